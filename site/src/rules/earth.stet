@@ -1,0 +1,250 @@
+// Where every scoop of earth is, and where every animal is. Other modules can change an Earth only
+// through these methods, so the rules here hold whatever the animals decide to try. A method that
+// returns false has refused, and has changed nothing.
+import ./hex { Cell, Column, share_wall, touches }
+
+pub const scoops_per_cell = 2
+
+pub type Scoops = Int where 0 <= it <= scoops_per_cell
+
+// What's in one cell: earth that has never been dug, and spoil that has been packed back in.
+pub data Fill { native: Scoops, packed: Scoops } where native + packed <= scoops_per_cell
+
+// An animal in mid-stride is in two cells, `from` and `cell`. At rest they're the same.
+pub data Body { cell: Cell, from: Cell, has_scoop: Bool }
+
+pub type Earth {
+  pub readonly fills: List<Fill>,
+  pub readonly piles: List<Size>,
+  pub readonly bodies: List<Body>,
+} where fills.size == hex.cell_count and piles.size == hex.columns
+  // No scoop is ever made or lost.
+  claim @fills.sum(missing) == @bodies.sum(carried) + @fills.sum(packed) + @piles.sum()
+  // No animal is ever in solid earth, and no stride jumps over any.
+  claim every body in @bodies {
+    is_empty(@fills[body.cell]) and is_empty(@fills[body.from]) and touches(body.from, body.cell)
+  }
+
+fn missing(fill: Fill) -> Int { scoops_per_cell - fill.native }
+
+fn packed(fill: Fill) -> Int { fill.packed }
+
+fn carried(body: Body) -> Int {
+  if body.has_scoop { 1 } else { 0 }
+}
+
+fn is_empty(fill: Fill) -> Bool { fill.native == 0 and fill.packed == 0 }
+
+pub fn Earth.new() -> Earth {
+  Earth {
+    fills: List.filled(hex.cell_count, Fill { native: scoops_per_cell, packed: 0 }),
+    piles: List.filled(hex.columns, 0),
+    bodies: [],
+  }
+}
+
+pub fn Earth.scoops_in(self, cell: Cell) -> Scoops { @fills[cell].native + @fills[cell].packed }
+
+// A cell with any earth in it at all is solid.
+pub fn Earth.is_open(self, cell: Cell) -> Bool { is_empty(@fills[cell]) }
+
+pub fn Earth.is_occupied(self, cell: Cell) -> Bool {
+  @bodies.any(body => body.cell == cell or body.from == cell)
+}
+
+// `dug` counts the scoops that have ever left their first place, each of them once.
+pub data Ledger { dug: Int = 0, carried: Int = 0, packed: Int = 0, piled: Int = 0 }
+
+pub fn Earth.ledger(self) -> Ledger {
+  claim result.dug == result.carried + result.packed + result.piled
+
+  Ledger {
+    dug: @fills.sum(missing),
+    carried: @bodies.sum(carried),
+    packed: @fills.sum(packed),
+    piled: @piles.sum(),
+  }
+}
+
+// ## Founding a burrow
+
+// Opens a cell that was dug before the story begins. Its earth is piled outside like any other.
+pub fn Earth.excavate(edit self, cell: Cell, column: Column) {
+  claim @is_open(cell) and @bodies == old @bodies
+
+  @piles[column] += @scoops_in(cell)
+  @fills[cell] = Fill { native: 0, packed: 0 }
+}
+
+// Adds an animal, which is the last of `bodies`.
+pub fn Earth.add_animal(edit self, cell: Cell) -> Bool {
+  claim result == old @is_open(cell)
+  claim if result {
+    @bodies == old @bodies + [Body { cell, from: cell, has_scoop: false }]
+  } else {
+    identical(self, old self)
+  }
+
+  if not @is_open(cell) { return false }
+  @bodies.push(Body { cell, from: cell, has_scoop: false })
+  true
+}
+
+// ## Walking
+
+// Begins a stride into the next cell.
+pub fn Earth.stride(edit self, animal: Size, to: Cell) -> Bool {
+  require animal < @bodies.size
+  spec body = old @bodies[animal]
+  claim result == (body.from == body.cell and share_wall(body.cell, to) and old @is_open(to))
+  claim if result {
+    @bodies == (old @bodies).with_item_at(animal, Body { ..body, cell: to })
+  } else {
+    identical(self, old self)
+  }
+
+  (from, cell) = (@bodies[animal].from, @bodies[animal].cell)
+  if from != cell or not share_wall(cell, to) or not @is_open(to) { return false }
+  @bodies[animal].cell = to
+  true
+}
+
+// Ends a stride, which frees the cell behind.
+pub fn Earth.arrive(edit self, animal: Size) {
+  require animal < @bodies.size
+  spec body = old @bodies[animal]
+  claim @bodies == (old @bodies).with_item_at(animal, Body { ..body, from: body.cell })
+
+  @bodies[animal].from = @bodies[animal].cell
+}
+
+// ## Moving earth
+
+// Nobody has moved, appeared or vanished.
+spec fn stayed(before: [Body], after: [Body]) -> Bool {
+  after.size == before.size
+    and every i, body in before { after[i].cell == body.cell and after[i].from == body.from }
+}
+
+// Takes a scoop out of the wall beside an animal. Packed spoil comes out before the earth behind
+// it.
+pub fn Earth.dig(edit self, animal: Size, face: Cell) -> Bool {
+  require animal < @bodies.size
+  spec body = old @bodies[animal]
+  claim result == (not body.has_scoop and share_wall(body.cell, face) and not old @is_open(face))
+  claim if result {
+    @bodies[animal].has_scoop and @scoops_in(face) == old @scoops_in(face) - 1
+  } else {
+    identical(self, old self)
+  }
+
+  claim stayed(old @bodies, @bodies)
+
+  digger = @bodies[animal]
+  if digger.has_scoop or not share_wall(digger.cell, face) or @is_open(face) { return false }
+  if @fills[face].packed > 0 { @fills[face].packed -= 1 } else { @fills[face].native -= 1 }
+  @bodies[animal].has_scoop = true
+  true
+}
+
+// Whether a scoop can be kicked from one cell to another, which is over one open cell at most.
+pub fn Earth.is_in_reach(self, from: Cell, to: Cell) -> Bool {
+  claim if result {
+    touches(from, to) or any between in 0..hex.cell_count {
+      @is_open(between) and share_wall(from, between) and share_wall(between, to)
+    }
+  }
+
+  touches(from, to) or hex.neighbors(from).any(next => @is_open(next) and share_wall(next, to))
+}
+
+// Passes a scoop to the next animal in a chain.
+pub fn Earth.pass(edit self, giver: Size, taker: Size) -> Bool {
+  require giver < @bodies.size, taker < @bodies.size
+  spec giving = old @bodies[giver]
+  spec taking = old @bodies[taker]
+  claim result
+    == (giving.has_scoop and not taking.has_scoop and old @is_in_reach(giving.cell, taking.cell))
+  claim if result {
+    @bodies[taker].has_scoop and not @bodies[giver].has_scoop
+  } else {
+    identical(self, old self)
+  }
+
+  claim stayed(old @bodies, @bodies)
+
+  if not @bodies[giver].has_scoop or @bodies[taker].has_scoop { return false }
+  if not @is_in_reach(@bodies[giver].cell, @bodies[taker].cell) { return false }
+  @bodies[giver].has_scoop = false
+  @bodies[taker].has_scoop = true
+  true
+}
+
+pub fn Earth.has_room(self, cell: Cell) -> Bool {
+  @scoops_in(cell) < scoops_per_cell and not @is_occupied(cell)
+}
+
+// Packs an animal's scoop into the cell beside it.
+pub fn Earth.pack(edit self, animal: Size, cell: Cell) -> Bool {
+  require animal < @bodies.size
+  spec body = old @bodies[animal]
+  claim result == (body.has_scoop and share_wall(body.cell, cell) and old @has_room(cell))
+  claim if result {
+    not @bodies[animal].has_scoop and @fills[cell].packed == old @fills[cell].packed + 1
+  } else {
+    identical(self, old self)
+  }
+
+  claim stayed(old @bodies, @bodies)
+
+  packer = @bodies[animal]
+  if not packer.has_scoop or not share_wall(packer.cell, cell) { return false }
+  if not @has_room(cell) { return false }
+  @fills[cell].packed += 1
+  @bodies[animal].has_scoop = false
+  true
+}
+
+// How many columns to either side a sweeper can throw a scoop.
+pub const kick_range = 2
+
+// Kicks a scoop out of a hole in the surface, onto the pile in a column nearby.
+pub fn Earth.kick_out(edit self, animal: Size, column: Column) -> Bool {
+  require animal < @bodies.size
+  spec body = old @bodies[animal]
+  spec is_near = (hex.column_of(body.cell) - column).abs() <= kick_range
+  claim result == (body.has_scoop and hex.row_of(body.cell) == 0 and is_near)
+  claim if result {
+    not @bodies[animal].has_scoop and @piles[column] == old @piles[column] + 1
+  } else {
+    identical(self, old self)
+  }
+
+  claim stayed(old @bodies, @bodies)
+
+  sweeper = @bodies[animal]
+  if not sweeper.has_scoop or hex.row_of(sweeper.cell) != 0 { return false }
+  if (hex.column_of(sweeper.cell) - column).abs() > kick_range { return false }
+  @piles[column] += 1
+  @bodies[animal].has_scoop = false
+  true
+}
+
+// A pile can stand this many scoops higher than the one beside it.
+pub const steepest = 5
+
+// Lets a scoop roll off each pile that's too steep.
+pub fn Earth.slump(edit self) {
+  claim @piles.sum() == old @piles.sum() and @fills == old @fills and @bodies == old @bodies
+
+  for right in 1..hex.columns {
+    left = right - 1
+    if @piles[left] > @piles[right] + steepest {
+      @piles[left] -= 1
+      @piles[right] += 1
+    } else if @piles[right] > @piles[left] + steepest {
+      @piles[right] -= 1
+      @piles[left] += 1
+    }
+  }
+}

@@ -1,0 +1,58 @@
+import ./hex { cell_at }
+
+// A level tunnel just under the surface, from column 10 to 14, with an animal at each given column.
+fn tunnel_with(animals: [Column]) -> Earth {
+  var earth = Earth.new()
+  for column in 10..=14 { earth.excavate(cell_at(column, 0), 12) }
+  for column in animals { expect earth.add_animal(cell_at(column, 0)) }
+  earth
+}
+
+test "a scoop is dug, passed back and kicked out" {
+  var earth = tunnel_with([14, 12])
+  expect earth.dig(0, cell_at(15, 0))
+  expect earth.ledger() == Ledger { dug: 11, carried: 1, piled: 10 }
+  expect earth.pass(0, 1) and earth.kick_out(1, 10)
+  expect earth.ledger() == Ledger { dug: 11, piled: 11 }
+}
+
+test "spoil that's packed away and dug again is only counted once" {
+  var earth = tunnel_with([13])
+  expect earth.dig(0, cell_at(13, 1)) and earth.pack(0, cell_at(14, 0))
+  expect earth.ledger() == Ledger { dug: 11, packed: 1, piled: 10 }
+  expect earth.dig(0, cell_at(14, 0))
+  expect earth.ledger() == Ledger { dug: 11, carried: 1, piled: 10 }
+}
+
+test "a half-dug cell is still solid" {
+  var earth = tunnel_with([14])
+  expect earth.dig(0, cell_at(15, 0))
+  expect not earth.stride(0, cell_at(15, 0))
+  expect earth.kick_out(0, 14) and earth.dig(0, cell_at(15, 0))
+  expect earth.stride(0, cell_at(15, 0))
+}
+
+test "nobody is buried, even by the tail" {
+  var earth = tunnel_with([12, 13])
+  expect earth.dig(0, cell_at(12, 1)) and earth.stride(1, cell_at(14, 0))
+  expect not earth.pack(0, cell_at(13, 0))
+  earth.arrive(1)
+  expect earth.pack(0, cell_at(13, 0))
+}
+
+test "a scoop can't be passed through a wall, or from far off" {
+  var earth = tunnel_with([14, 11])
+  earth.excavate(cell_at(16, 0), 12)
+  expect earth.add_animal(cell_at(16, 0)) and earth.dig(0, cell_at(14, 1))
+  expect not earth.pass(0, 1) and not earth.pass(0, 2)
+}
+
+test "a tall pile slumps into a cone" {
+  var earth = Earth.new()
+  for cell in 0..40 { earth.excavate(cell, 30) }
+  for _ in 0..100 { earth.slump() }
+  expect earth.piles.max() == earth.piles[30]
+  for k in 1..hex.columns {
+    expect (earth.piles[k] - earth.piles[k - 1]).abs() <= steepest
+  }
+}

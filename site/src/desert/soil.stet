@@ -1,0 +1,65 @@
+// How hard the dry ground is. The shaders color it by these same formulas, so what looks hard is.
+import random { Rng }
+import shading { Vec2, direction, noise, smoothstep, vec2 }
+import ./dice
+import ./land
+
+// `shift` picks one desert's layers out of the endless noise.
+pub data Layers { shift: F32 }
+
+// The depth that a place had before the layers were folded.
+pub fn Layers.level_at(self, at: Vec2) -> F32 {
+  fold = noise(vec2(at.x * 0.035 + @shift, at.y * 0.03)) - 0.5
+  ripple = noise(vec2(at.x * 0.16, at.y * 0.1 + @shift)) - 0.5
+  at.y + (fold * 7 + ripple * 1.3) * smoothstep(-1, 9, at.y)
+}
+
+// From 0 to 1, how much of a place is hardpan, which lies in two broken sheets.
+pub fn Layers.hardpan_at(self, at: Vec2) -> F32 {
+  level = @level_at(at)
+  sheet: F32 = if level < 18 { 12 } else { 24 }
+  thickness = noise(vec2(at.x * 0.09 - @shift, sheet + @shift)) * 4.4 - 1.3
+  smoothstep(-0.3, 0.3, thickness - (level - sheet).abs())
+}
+
+// Loose sand has a hardness of 1. The sun bakes a crust on top, and the weight above firms up
+// what's deep.
+pub fn Layers.hardness_at(self, at: Vec2) -> F32 {
+  1 + smoothstep(3, 1, at.y) * 0.8 + smoothstep(14, 34, at.y) * 0.7 + @hardpan_at(at) * 2
+}
+
+// No teeth can cut a boulder.
+pub data Boulder { center: Vec2, radii: Vec2, tilt: F32 }
+
+// Roughly how far a place is outside the boulder. It's negative inside.
+pub fn Boulder.distance_to(self, at: Vec2) -> F32 {
+  local = (at - @center).rotate(direction(-@tilt))
+  ((local / @radii).length() - 1) * @radii.y
+}
+
+pub data Soil { layers: Layers, boulders: List<Boulder> }
+
+const boulder_count = 11
+
+// The boulders keep away from the places in `clearings`, and from the ground above those.
+pub fn Soil.new(edit rng: Rng, clearings: [Vec2]) -> Soil {
+  layers = Layers { shift: dice.between(edit rng, 0, 200) }
+  var boulders = List<Boulder>()
+  while boulders.size < boulder_count {
+    x = dice.between(edit rng, 1, land.width - 1)
+    center = vec2(x, dice.between(edit rng, 6, land.depth - 1))
+    if clearings.any(at => (at.x - x).abs() < 8 and center.y < at.y + 6) { continue }
+    if boulders.any(other => land.distance(other.center, center) < 8) { continue }
+
+    height = dice.between(edit rng, 0.8, 1.5)
+    radii = vec2(height * dice.between(edit rng, 1.2, 1.7), height)
+    boulders.push(Boulder { center, radii, tilt: dice.between(edit rng, -0.5, 0.5) })
+  }
+
+  Soil { layers, boulders }
+}
+
+// Whether a tunnel here would cut into a boulder.
+pub fn Soil.is_rock(self, at: Vec2) -> Bool {
+  @boulders.any(boulder => boulder.distance_to(at) < 0.6)
+}

@@ -1,0 +1,15 @@
+test "every desert has loose sand and hardpan, and no boulder over a nest" (seed: u16) {
+  var rng = random.new(seed)
+  nest = vec2(40, 16)
+  soil = Soil.new(edit rng, [nest])
+
+  var hardness = List<F32>()
+  for x in 0..84 {
+    for y in 0..32 { hardness.push(soil.layers.hardness_at(vec2(F32(x), F32(y)))) }
+  }
+
+  expect hardness.all(it => 1 <= it < 4)
+  expect hardness.any(it => it < 1.1) and hardness.any(it => it > 2.8)
+  for y in 0..=16 { expect not soil.is_rock(vec2(40, F32(y))) }
+  expect soil.boulders.all(boulder => soil.is_rock(boulder.center))
+}

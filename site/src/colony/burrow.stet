@@ -1,0 +1,60 @@
+// The earth, and what the animals know about the tunnels that they've dug in it.
+import shading { Vec2, vec2 }
+import ../desert/land
+import ../rules/earth { Earth }
+import ../rules/hex { Cell, Column }
+import ./line { Line }
+
+// `point` is where the tunnel runs through a cell. A nest and its first shaft are `is_home`, and
+// are never packed.
+pub data Site { point: Vec2, last_used: F64 = 0.0, is_home: Bool = false }
+
+pub type Burrow { pub earth: Earth, pub sites: List<Site>, pub time: F64 = 0.0 }
+
+pub fn Burrow.new() -> Burrow {
+  sites = List.filled_by(hex.cell_count, cell => Site { point: land.center_of(cell) })
+  Burrow { earth: Earth.new(), sites }
+}
+
+pub fn Burrow.point(self, cell: Cell) -> Vec2 { @sites[cell].point }
+
+pub fn Burrow.tread(edit self, cell: Cell) { @sites[cell].last_used = @time }
+
+pub fn Burrow.open_neighbors(self, cell: Cell) -> List<Cell> {
+  hex.neighbors(cell).filter(next => @earth.is_open(next))
+}
+
+pub const nest_radii = vec2(2.9, 1.25)
+
+// Hollows out a nest, with a shaft that comes up `lean` units to one side. Returns the nest's
+// cells.
+pub fn Burrow.found_nest(edit self, middle: Cell, lean: F32) -> List<Cell> {
+  center = land.center_of(middle)
+  shaft = Line.toward(center + vec2(lean.clamp(-1, 1), 0), vec2(center.x + lean, 0))
+
+  var shaft_cells = List<Cell>()
+  var tip = land.cell_near(shaft.origin) else panic("a nest is well inside the world")
+  while hex.row_of(tip) > 0 {
+    tip = shaft.cell_after(tip) else panic("a shaft comes up inside the world")
+    @sites[tip].point = shaft.point_in(tip)
+    shaft_cells.push(tip)
+  }
+
+  var chamber = List<Cell>()
+  for cell in 0..hex.cell_count {
+    if ((land.center_of(cell) - center) / nest_radii).length() < 1 { chamber.push(cell) }
+  }
+
+  for k, cell in chamber + shaft_cells {
+    @earth.excavate(cell, column_beside(tip, k))
+    @sites[cell].is_home = true
+  }
+
+  chamber
+}
+
+// Spoil lands on either side of a hole by turns, and most of it lands close.
+pub fn column_beside(hole: Cell, throw: Int) -> Column {
+  offsets = [-1, 1, 0, -1, 1, -2, 2]
+  (hex.column_of(hole) + offsets[throw.floor_mod(offsets.size)]).clamp(0, hex.columns - 1)
+}

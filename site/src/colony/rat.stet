@@ -1,0 +1,93 @@
+// One mole rat. The Earth knows which cells it's in, and this adds how it's getting on between
+// them.
+import shading { Vec2, vec2 }
+import ../desert/land
+import ../rules/earth { Body }
+import ../rules/hex { Cell }
+import ./burrow { Burrow }
+import ./paths
+
+// Its place in the colony's list of rats, and in the Earth's list of bodies.
+pub type RatId = Size
+
+pub type Role = queen | resting
+
+// Units a second. A mole rat runs backward as fast as it does forward.
+const pace: F32 = 4.5
+
+// `progress` goes from 0 to 1 in each stride. `path` has the cells still to enter, with the next
+// one last.
+pub type Rat {
+  pub readonly id: RatId,
+  pub readonly family: Size,
+  pub role: Role,
+  pub facing: Vec2,
+  pub readonly distance_run: F32 = 0,
+  pub readonly progress: F32 = 0,
+  path: List<Cell> = [],
+  is_backing: Bool = false,
+}
+
+pub fn Rat.new(edit burrow: Burrow, cell: Cell, family: Size, role: Role) -> Rat {
+  id = burrow.earth.bodies.size
+  if not burrow.earth.add_animal(cell) { panic("an animal begins in a nest, which is open") }
+  Rat { id, family, role, facing: vec2(if id % 2 == 0 { 1 } else { -1 }, 0) }
+}
+
+pub fn Rat.body(self, burrow: Burrow) -> Body { burrow.earth.bodies[@id] }
+
+pub fn Rat.position(self, burrow: Burrow) -> Vec2 {
+  body = @body(burrow)
+  burrow.point(body.from).mix(burrow.point(body.cell), @progress)
+}
+
+pub fn Rat.is_at(self, cell: Cell, burrow: Burrow) -> Bool {
+  body = @body(burrow)
+  body.cell == cell and body.from == cell
+}
+
+pub fn Rat.is_still(self, burrow: Burrow) -> Bool {
+  @path.is_empty() and @body(burrow).from == @body(burrow).cell
+}
+
+// Sets off for a cell, or keeps going if that's where it's bound. With no way there, it stays put.
+pub fn Rat.go_to(edit self, goal: Cell, burrow: Burrow, is_backing: Bool = false) {
+  @is_backing = is_backing
+  if @path.first() == goal { return }
+  way = paths.between(burrow.earth, @body(burrow).cell, goal) else return @path.clear()
+  @path = way[1..].reversed()
+}
+
+pub fn Rat.walk(edit self, edit burrow: Burrow, seconds: F32) {
+  burrow.tread(@body(burrow).cell)
+  var to_go = pace * seconds
+  while to_go > 0 and @begin_stride(edit burrow) {
+    body = @body(burrow)
+    length = max(land.distance(burrow.point(body.from), burrow.point(body.cell)), 0.2)
+    left = (1 - @progress) * length
+    @distance_run += min(to_go, left)
+    @progress += to_go / length
+    if to_go >= left {
+      burrow.earth.arrive(@id)
+      @progress = 0
+    }
+
+    to_go -= left
+  }
+}
+
+// Returns whether it's in mid-stride afterward. A tunnel may have been packed since the path was
+// planned, and then the path is forgotten.
+fn Rat.begin_stride(edit self, edit burrow: Burrow) -> Bool {
+  body = @body(burrow)
+  if body.from != body.cell { return true }
+  next = @path.pop() else return false
+  if not burrow.earth.stride(@id, next) {
+    @path.clear()
+    return false
+  }
+
+  way = (burrow.point(next) - burrow.point(body.cell)).normalize_or_zero()
+  @facing = if @is_backing { -way } else { way }
+  true
+}

@@ -18,7 +18,7 @@ pub fn Layers.level_at(self, at: Vec2) -> F32 {
 pub fn Layers.hardpan_at(self, at: Vec2) -> F32 {
   level = @level_at(at)
   sheet: F32 = if level < 18 { 12 } else { 24 }
-  thickness = noise(vec2(at.x * 0.09 - @shift, sheet + @shift)) * 4.4 - 1.3
+  thickness = noise(vec2(at.x * 0.09 - @shift, sheet + @shift)) * 4.2 - 1.6
   smoothstep(-0.3, 0.3, thickness - (level - sheet).abs())
 }
 

@@ -1,0 +1,138 @@
+// The cutaway: layers of soil, the tunnels in them, and the spoil heaped on top.
+import gpu
+import graphics { Texture }
+import shading {
+  Quad, Rgb, Rgba, Vec2, abs, direction, exp, floor, fract, mix, noise, rgb, saturate, sin,
+  smoothstep, srgb, transparent, vec2, white,
+}
+import ../desert/land
+import ../desert/soil { Boulder, Layers }
+import ../rules/hex
+import ./hollows { walls_at }
+import ./paint { Look, square_random, to_ellipse }
+
+const crust = srgb(0xe0a95e)
+const sand = srgb(0xd6913f)
+const loam = srgb(0xc27433)
+const clay = srgb(0xa4552c)
+const bedrock = srgb(0x4d2a22)
+const hardpan = srgb(0xdfbd8c)
+const spoil = srgb(0xc9773a)
+const backfill = srgb(0x9c5526)
+const tunnel = srgb(0x4a2415)
+const stone = srgb(0x8f7868)
+
+// How much a scoop adds to the height of a pile.
+pub const scoop_height: F32 = 0.17
+
+// The height of the spoil, as a smooth curve through the columns' heights.
+pub fn mound_height(heights: gpu.Buffer<F32>, x: F32) -> F32 {
+  column = floor(x + 0.25).to_int_clamped(-9, hex.columns + 9)
+  t = fract(x + 0.25)
+  (before, here, after) =
+    (height_of(heights, column - 1), height_of(heights, column), height_of(heights, column + 1))
+  mix(mix(before, here, 0.5 + t / 2), mix(here, after, t / 2), t)
+}
+
+// Past the edge of the world, a pile slopes away.
+fn height_of(heights: gpu.Buffer<F32>, column: Int) -> F32 {
+  inside = column.clamp(0, hex.columns - 1)
+  max((heights.items().get(inside) else 0) - F32((column - inside).abs()) * 0.6, 0)
+}
+
+// The ground at a place, premultiplied. It's clear in the sky.
+pub fn color_at(
+  at: Vec2,
+  layers: Layers,
+  map: Texture,
+  heights: gpu.Buffer<F32>,
+  look: Look,
+) -> Rgba {
+  mound = mound_height(heights, at.x)
+  if at.y < -mound - 0.5 { return transparent }
+
+  rough = (noise(at * 2.3) - 0.5) * 0.13 + (noise(at * 7) - 0.5) * 0.06
+  walls = walls_at(map, at)
+  slope = mound_height(heights, at.x + 0.4) - mound_height(heights, at.x - 0.4)
+  var color =
+    heap_color(at, mound, slope).mix(soil_color(at, layers, look), look.cover(rough - at.y))
+  color = color.mix(backfill * crumbs(at), look.cover(walls.packed + rough) * 0.8)
+
+  // Passing bodies press and darken the earth around a tunnel.
+  wall = walls.open + rough
+  color *= 1 - smoothstep(0.9, -0.2, wall) * 0.22 - smoothstep(0.16, 0.04, wall) * 0.2
+  color = color.mix(tunnel_color(at, wall, map), look.cover(wall))
+
+  (color * light_at(at, look)).opaque() * look.cover(rough - mound - at.y)
+}
+
+// The cutaway is lit as if by a lamp, so that the colony can be watched at night.
+pub fn light_at(at: Vec2, look: Look) -> Rgb {
+  lamp = rgb(0.82, 0.78, 0.78).mix(look.daylight, 0.3) * 1.12
+  look.daylight.mix(lamp, smoothstep(-1.5, 3.5, at.y) * 0.9 + 0.1)
+}
+
+fn soil_color(at: Vec2, layers: Layers, look: Look) -> Rgb {
+  level = layers.level_at(at) + (noise(at * 1.7) - 0.5) * 0.25
+  var color = crust.mix(sand, smoothstep(1.7, 2.1, level))
+  color = color.mix(loam, smoothstep(6.5, 7, level) * 0.45 + smoothstep(15.5, 16, level) * 0.55)
+  color = color.mix(clay, smoothstep(20, 20.4, level) * 0.4 + smoothstep(27, 27.5, level) * 0.6)
+  color *= 0.87
+    + noise(vec2(at.x * 0.04, level * 1.1)) * 0.16
+    + noise(vec2(at.x * 0.2, level * 5)) * 0.1
+
+  nodules = noise(at * vec2(1.3, 2.6))
+  chalk = hardpan * (0.78 + smoothstep(0.02, 0.09, abs(nodules - 0.5)) * 0.14 + nodules * 0.12)
+  color =
+    color.mix(chalk, smoothstep(0.3, 0.5, layers.hardpan_at(at) * (0.6 + nodules * 0.8)) * 0.8)
+
+  // Nobody digs beyond the edges, where the soil gives way to rock.
+  outside = max(at.y - land.depth, abs(at.x - land.width / 2) - land.width / 2 - 2.5)
+  color = color.mix(bedrock, smoothstep(-1.5, 5, outside + nodules * 0.6) * 0.85)
+  with_pebbles(color, at * 0.8, look) * (0.94 + noise(at * 13) * 0.12)
+}
+
+fn with_pebbles(soil: Rgb, at: Vec2, look: Look) -> Rgb {
+  size = square_random(at, 4)
+  if size < 0.72 { return soil }
+  place = vec2(square_random(at, 5), square_random(at, 6))
+  local = at.map(fract) - place * 0.6 - 0.2
+  radii = vec2(1.35, 0.9) * (size - 0.62) * 0.36
+  distance = to_ellipse(local.rotate(direction(place.x * 2 - 1)), radii)
+  soil.mix(soil * (0.6 + place.y * 0.75 - local.y * 2.2) + 0.015, look.cover(distance))
+}
+
+fn crumbs(at: Vec2) -> F32 {
+  0.74 + smoothstep(0.3, 0.7, noise(at * 5.5)) * 0.3 + noise(at * 12) * 0.16
+}
+
+// Each day's spoil lies over the last's, so a heap has layers that follow its slopes.
+fn heap_color(at: Vec2, mound: F32, slope: F32) -> Rgb {
+  buried = at.y + mound
+  layered = 0.92 + noise(vec2(buried * 3.2, at.x * 0.3)) * 0.2 + smoothstep(0.3, 0, buried) * 0.3
+  spoil * (layered * mix(1, crumbs(at), 0.6) * (1 + slope * 0.3))
+}
+
+// The far wall of a tunnel, in the shadow of its roof, and scored by teeth.
+fn tunnel_color(at: Vec2, wall: F32, map: Texture) -> Rgb {
+  under_roof = smoothstep(-0.45, 0.25, walls_at(map, at - vec2(0.1, 0.42)).open)
+  scored = 0.85 + noise(at * vec2(6, 2.5)) * 0.3
+  tunnel * (scored * (1 - under_roof * 0.62) * (1 - smoothstep(-0.25, 0, wall) * 0.25))
+}
+
+pub fn boulder_quad(boulder: Boulder) -> Quad {
+  Quad.rectangle(boulder.center, boulder.radii * 2 + 1.6, boulder.tilt)
+}
+
+pub fn boulder_color(boulder: Boulder, at: Vec2, look: Look) -> Rgba {
+  distance = boulder.distance_to(at) + (noise(at * 0.9) - 0.4) * 0.35
+  local = (at - boulder.center) / boulder.radii.y
+  facets = floor((noise(at * 0.8 + 9) - local.y * 0.45 - local.x * 0.15) * 4) / 4
+  shade = (0.72 + facets * 0.42 + noise(at * 9) * 0.14) * (1 - smoothstep(-0.14, 0, distance) * 0.4)
+  shadow = smoothstep(0.35, 0, distance) * saturate(0.2 + local.y * 0.2)
+  paint.over(
+    shading.black.opaque() * shadow,
+    stone * light_at(at, look) * shade,
+    look.cover(distance),
+  )
+}

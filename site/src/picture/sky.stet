@@ -1,0 +1,78 @@
+// The sky through a day and a night, and the hills on the horizon.
+import math { tau }
+import shading { Rgb, Vec2, abs, cos, exp, fract, noise, rgb, sin, smoothstep, srgb, vec2 }
+import ../desert/land
+import ./paint { Look, square_random }
+
+pub const day_seconds = 240.0
+
+const noon_top = srgb(0x3f93b8)
+const noon_low = srgb(0xcfe6dc)
+const dusk_top = srgb(0x4a4f8c)
+const dusk_low = srgb(0xff9d52)
+const night_top = srgb(0x0a1030)
+const night_low = srgb(0x2b3562)
+const hill_color = srgb(0xb5673f)
+
+// `sun` is how high it stands, from -1 to 1, and `sun_x` is where.
+pub data Sky { sun: F32, sun_x: F32 }
+
+// The world begins in the morning, and its nights are shorter than its days.
+pub fn Sky.at(time: F64) -> Sky {
+  angle = fract(F32(time / day_seconds) + 0.08) * tau
+  Sky { sun: sin(angle) * 0.74 + 0.26, sun_x: land.width * (0.5 - cos(angle) * 0.42) }
+}
+
+fn Sky.by_hour(self, night: Rgb, dusk: Rgb, noon: Rgb) -> Rgb {
+  night.mix(dusk, smoothstep(-0.3, 0.02, @sun)).mix(noon, smoothstep(0.08, 0.6, @sun))
+}
+
+pub fn Sky.daylight(self) -> Rgb {
+  @by_hour(rgb(0.13, 0.16, 0.32), rgb(0.8, 0.5, 0.4), rgb(1.05, 1, 0.95))
+}
+
+pub fn Sky.color_at(self, at: Vec2, look: Look) -> Rgb {
+  low = @by_hour(night_low, dusk_low, noon_low)
+  var color = @by_hour(night_top, dusk_top, noon_top).mix(low, exp(min(at.y + 1, 0) * 0.2))
+  color += stars(at, look) * smoothstep(-0.05, -0.3, @sun)
+  color = @with_sun_and_moon(color, at, look)
+
+  drift = vec2(at.x * 0.05 + look.time * 0.006, at.y * 0.55)
+  wisps = noise(drift) * 0.65 + noise(drift * 3.1) * 0.35
+  cloud_color = @by_hour(night_low * 1.4, rgb(1, 0.45, 0.3), rgb(1, 0.98, 0.94))
+  color = color.mix(cloud_color, smoothstep(0.56, 0.85, wisps) * smoothstep(-3, -7, at.y) * 0.6)
+
+  hills = hill_color * look.daylight
+  color = color.mix(hills.mix(low, 0.68), look.cover(-at.y - mesa_height(at.x)))
+  color = color.mix(hills.mix(low, 0.42), look.cover(-at.y - dune_height(at.x, 0.07) * 3.1))
+  color.mix(hills.mix(low, 0.2), look.cover(-at.y - dune_height(at.x + 40, 0.11) * 1.5))
+}
+
+fn Sky.with_sun_and_moon(self, sky: Rgb, at: Vec2, look: Look) -> Rgb {
+  to_sun = (at - vec2(@sun_x, -1.5 - @sun * 9)).length()
+  sunlight = rgb(1, 0.4, 0.12).mix(rgb(1, 0.9, 0.65), smoothstep(0, 0.6, @sun))
+  halo = (exp(-to_sun * 0.5) * 0.7 + exp(-to_sun * 0.09) * 0.16) * smoothstep(-0.35, 0, @sun)
+  lit = (sky + sunlight * halo).mix(sunlight + 0.6, look.cover(to_sun - 1.1))
+
+  moon = at - vec2(land.width - @sun_x, 2 + @sun * 23)
+  crescent = max(moon.length() - 0.85, 0.75 - (moon - vec2(0.4, -0.18)).length())
+  moonlight = rgb(0.85, 0.9, 1)
+  glow = moonlight * (exp(-moon.length() * 0.6) * 0.06 * smoothstep(0, -0.2, @sun))
+  (lit + glow).mix(moonlight, look.cover(crescent))
+}
+
+fn stars(at: Vec2, look: Look) -> Rgb {
+  place = vec2(square_random(at, 1), square_random(at, 2)) * 0.7 + 0.15
+  size = square_random(at, 3)
+  twinkle = 0.75 + sin(look.time * 2 + place.x * 90) * 0.25
+  shine = look.cover((at.map(fract) - place).length() - size * 0.04) * smoothstep(0.6, 1, size)
+  rgb(0.9, 0.9, 1) * (shine * twinkle)
+}
+
+// Flat tops, with a cliff and then a slope of scree.
+fn mesa_height(x: F32) -> F32 {
+  rise = noise(vec2(x * 0.075, 3.7)) + noise(vec2(x * 0.6, 1.2)) * 0.03
+  1.6 + smoothstep(0.3, 0.62, rise) * 1.8 + smoothstep(0.59, 0.63, rise) * 1.5 + rise * 0.4
+}
+
+fn dune_height(x: F32, frequency: F32) -> F32 { noise(vec2(x * frequency, 8.3)) }

@@ -29,6 +29,8 @@ fn is_dark(color: TestColor) -> Bool { color.r < 90 and color.g < 50 }
 
 fn is_gray(color: TestColor) -> Bool { color.r > 70 and color.r - color.b < 60 }
 
+fn is_pink(color: TestColor) -> Bool { color.r > 170 and color.b > 120 and color.r > color.g + 25 }
+
 test "the cutaway shows sky, soil, boulders, shafts and volcanoes" {
   set_time_limit(120s)
   (tab, world) = (open_world(), World.new(1))
@@ -44,6 +46,12 @@ test "the cutaway shows sky, soil, boulders, shafts and volcanoes" {
     expect is_ochre(color_at(tab, vec2(hole.x - 1.2, -0.6)))
     expect is_ochre(color_at(tab, vec2(hole.x + 1.2, -0.6)))
   }
+}
+
+test "each queen lies in her nest" {
+  set_time_limit(120s)
+  (tab, world) = (open_world(), World.new(1))
+  for family in world.colony.families { expect is_pink(color_at(tab, family.center)) }
 }
 
 test "a browser with no GPU is told what it lacks" {

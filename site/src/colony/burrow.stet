@@ -24,7 +24,7 @@ pub fn Burrow.open_neighbors(self, cell: Cell) -> List<Cell> {
   hex.neighbors(cell).filter(next => @earth.is_open(next))
 }
 
-pub const nest_radii = vec2(2.9, 1.25)
+pub const nest_radii = vec2(3.6, 1.25)
 
 // Hollows out a nest, with a shaft that comes up `lean` units to one side. Returns the nest's
 // cells.

@@ -28,13 +28,19 @@ fn Colony.found_family(edit self, home: Vec2) {
   family = @families.size
   @families.push(Family { nest, center: land.center_of(middle) })
   @rats.push(Rat.new(edit @burrow, middle, family, :queen))
-  for k in 0..first_workers {
-    @rats.push(Rat.new(edit @burrow, nest[k % nest.size], family, :resting))
+  for _ in 0..first_workers {
+    @rats.push(Rat.new(edit @burrow, @families[family].bed(edit @rng), family, :resting))
   }
 }
 
 pub fn Colony.step(edit self, seconds: F32) {
   @burrow.time += seconds
   @burrow.earth.slump()
-  for edit rat in @rats { rat.walk(edit @burrow, seconds) }
+  for edit rat in @rats {
+    if rat.role == :resting {
+      @families[rat.family].huddle(edit rat, @burrow, edit @rng, seconds)
+    }
+
+    rat.walk(edit @burrow, seconds)
+  }
 }

@@ -34,6 +34,10 @@ pub fn Rat.new(edit burrow: Burrow, cell: Cell, family: Size, role: Role) -> Rat
   Rat { id, family, role, facing: vec2(if id % 2 == 0 { 1 } else { -1 }, 0) }
 }
 
+pub fn Rat.size(self) -> F32 {
+  if @role == :queen { 1.3 } else { 1 }
+}
+
 pub fn Rat.body(self, burrow: Burrow) -> Body { burrow.earth.bodies[@id] }
 
 pub fn Rat.position(self, burrow: Burrow) -> Vec2 {

@@ -2,7 +2,7 @@
 // holds distances and not colors, so edges stay sharp however far the viewer zooms in.
 import gpu
 import graphics { Frame, Texture }
-import shading { Camera2d, Quad, Vec2, mix, rgba, transparent, vec2 }
+import shading { Camera2d, Quad, Vec2, mix, rgba, smoothstep, transparent, vec2 }
 import ../colony/burrow { Burrow }
 import ../rules/earth { scoops_per_cell }
 import ../rules/hex { Cell }
@@ -60,6 +60,9 @@ pub fn walls_at(map: Texture, at: Vec2) -> Walls {
   texel = map.sample((at - area.top_left) / area.size)
   Walls { open: reach - texel.r, packed: reach - texel.g }
 }
+
+// A whisker or a tail that would poke into a wall fades out there.
+pub fn openness_at(map: Texture, at: Vec2) -> F32 { smoothstep(0.12, 0.02, walls_at(map, at).open) }
 
 pub fn draw_map(edit frame: Frame, hollows: [Hollow]) -> Texture {
   frame.render_to_texture(88 * texels_per_unit, 50 * texels_per_unit, transparent, (edit pass) => {

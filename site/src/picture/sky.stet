@@ -6,13 +6,14 @@ import ./paint { Look, square_random }
 
 pub const day_seconds = 240.0
 
-const noon_top = srgb(0x3f93b8)
-const noon_low = srgb(0xcfe6dc)
+const noon_top = srgb(0x2f8cc0)
+const noon_low = srgb(0xe6ead6)
 const dusk_top = srgb(0x4a4f8c)
 const dusk_low = srgb(0xff9d52)
 const night_top = srgb(0x0a1030)
 const night_low = srgb(0x2b3562)
-const hill_color = srgb(0xb5673f)
+const mesa_color = srgb(0xb98a94)
+const hill_color = srgb(0xe9b07a)
 
 // `sun` is how high it stands, from -1 to 1, and `sun_x` is where.
 pub data Sky { sun: F32, sun_x: F32 }
@@ -33,7 +34,7 @@ pub fn Sky.daylight(self) -> Rgb {
 
 pub fn Sky.color_at(self, at: Vec2, look: Look) -> Rgb {
   low = @by_hour(night_low, dusk_low, noon_low)
-  var color = @by_hour(night_top, dusk_top, noon_top).mix(low, exp(min(at.y + 1, 0) * 0.2))
+  var color = @by_hour(night_top, dusk_top, noon_top).mix(low, exp(min(at.y + 1, 0) * 0.26))
   color += stars(at, look) * smoothstep(-0.05, -0.3, @sun)
   color = @with_sun_and_moon(color, at, look)
 
@@ -43,9 +44,10 @@ pub fn Sky.color_at(self, at: Vec2, look: Look) -> Rgb {
   color = color.mix(cloud_color, smoothstep(0.56, 0.85, wisps) * smoothstep(-3, -7, at.y) * 0.6)
 
   hills = hill_color * look.daylight
-  color = color.mix(hills.mix(low, 0.68), look.cover(-at.y - mesa_height(at.x)))
+  mesa = (mesa_color * look.daylight * (0.9 + noise(at * vec2(0.1, 2.2)) * 0.2)).mix(low, 0.3)
+  color = color.mix(mesa, look.cover(-at.y - mesa_height(at.x)))
   color = color.mix(hills.mix(low, 0.42), look.cover(-at.y - dune_height(at.x, 0.07) * 3.1))
-  color.mix(hills.mix(low, 0.2), look.cover(-at.y - dune_height(at.x + 40, 0.11) * 1.5))
+  color.mix(hills.mix(low, 0.18), look.cover(-at.y - dune_height(at.x + 40, 0.11) * 1.5))
 }
 
 fn Sky.with_sun_and_moon(self, sky: Rgb, at: Vec2, look: Look) -> Rgb {

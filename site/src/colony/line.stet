@@ -11,6 +11,8 @@ pub fn Line.toward(origin: Vec2, target: Vec2) -> Line {
   Line { origin, heading: (target - origin).normalize_or_zero() }
 }
 
+pub fn Line.at(self, distance: F32) -> Vec2 { @origin + @heading * distance }
+
 // Of the cells ahead of `tip`, the one that's closest to the line.
 pub fn Line.cell_after(self, tip: Cell) -> Cell? {
   ahead = hex.neighbors(tip)

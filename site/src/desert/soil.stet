@@ -63,3 +63,5 @@ pub fn Soil.new(edit rng: Rng, clearings: [Vec2]) -> Soil {
 pub fn Soil.is_rock(self, at: Vec2) -> Bool {
   @boulders.any(boulder => boulder.distance_to(at) < 0.6)
 }
+
+pub fn Soil.hardness_at(self, at: Vec2) -> F32 { @layers.hardness_at(at) }

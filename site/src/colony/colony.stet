@@ -4,8 +4,10 @@ import shading { Vec2 }
 import ../desert/dice
 import ../desert/land
 import ./burrow { Burrow }
+import ./events { Event, What }
 import ./family { Family }
-import ./rat { Rat }
+import ./paths { Survey }
+import ./rat { Rat, RatId, Role }
 
 const first_workers = 11
 
@@ -14,6 +16,7 @@ pub type Colony {
   pub rats: List<Rat> = [],
   pub families: List<Family> = [],
   pub rng: Rng,
+  pub readonly events: List<Event> = [],
 }
 
 pub fn Colony.new(take rng: Rng, homes: [Vec2]) -> Colony {
@@ -35,12 +38,37 @@ fn Colony.found_family(edit self, home: Vec2) {
 
 pub fn Colony.step(edit self, seconds: F32) {
   @burrow.time += seconds
+  @events.retain(event => @burrow.time - event.time < events.memory)
   @burrow.earth.slump()
   for edit rat in @rats {
     if rat.role == :resting {
       @families[rat.family].huddle(edit rat, @burrow, edit @rng, seconds)
     }
 
-    rat.walk(edit @burrow, seconds)
+    rat.step(edit @burrow, seconds)
   }
+}
+
+pub fn Colony.note(edit self, what: What, at: Vec2) {
+  @events.push(Event { what, at, time: @burrow.time })
+}
+
+pub fn Colony.has_scoop(self, id: RatId) -> Bool { @burrow.earth.bodies[id].has_scoop }
+
+// Whether an animal is standing still with nothing to finish.
+pub fn Colony.is_ready(self, id: RatId) -> Bool {
+  @rats[id].act == :nothing and @rats[id].is_still(@burrow)
+}
+
+// Gives a job to the idle animal that's nearest to where a survey began. Once two burrows have met,
+// that may be a cousin.
+pub fn Colony.hire(edit self, survey: Survey, role: Role) -> RatId? {
+  idle = @rats.filter_map(rat => {
+    if rat.role != :resting { return none }
+    (rat.id, try survey.steps_to(rat.body(@burrow).cell))
+  })
+
+  (id, _) = try idle.min_by(it => it.1)
+  @rats[id].role = role
+  id
 }

@@ -10,7 +10,10 @@ import ./paths
 // Its place in the colony's list of rats, and in the Earth's list of bodies.
 pub type RatId = Size
 
-pub type Role = queen | resting
+pub type Role = queen | resting | digging | hauling
+
+// Something brief that it does on the spot.
+pub type Act = nothing | gnawing | kicking | gathering
 
 // Units a second. A mole rat runs backward as fast as it does forward.
 const pace: F32 = 4.5
@@ -24,6 +27,8 @@ pub type Rat {
   pub facing: Vec2,
   pub readonly distance_run: F32 = 0,
   pub readonly progress: F32 = 0,
+  pub readonly act: Act = :nothing,
+  pub readonly act_left: F32 = 0,
   path: List<Cell> = [],
   is_backing: Bool = false,
 }
@@ -54,16 +59,29 @@ pub fn Rat.is_still(self, burrow: Burrow) -> Bool {
   @path.is_empty() and @body(burrow).from == @body(burrow).cell
 }
 
+pub fn Rat.is_bound_for(self, goal: Cell, burrow: Burrow) -> Bool {
+  (@path.first() else @body(burrow).cell) == goal
+}
+
 // Sets off for a cell, or keeps going if that's where it's bound. With no way there, it stays put.
 pub fn Rat.go_to(edit self, goal: Cell, burrow: Burrow, is_backing: Bool = false) {
   @is_backing = is_backing
-  if @path.first() == goal { return }
+  if @is_bound_for(goal, burrow) { return }
   way = paths.between(burrow.earth, @body(burrow).cell, goal) else return @path.clear()
   @path = way[1..].reversed()
 }
 
-pub fn Rat.walk(edit self, edit burrow: Burrow, seconds: F32) {
+// It won't set off anywhere until the act is over.
+pub fn Rat.begin(edit self, act: Act, seconds: F32) { (@act, @act_left) = (act, seconds) }
+
+pub fn Rat.step(edit self, edit burrow: Burrow, seconds: F32) {
   burrow.tread(@body(burrow).cell)
+  @act_left = max(@act_left - seconds, 0)
+  if @act_left == 0 { @act = :nothing }
+  @walk(edit burrow, seconds)
+}
+
+fn Rat.walk(edit self, edit burrow: Burrow, seconds: F32) {
   var to_go = pace * seconds
   while to_go > 0 and @begin_stride(edit burrow) {
     body = @body(burrow)
@@ -85,6 +103,7 @@ pub fn Rat.walk(edit self, edit burrow: Burrow, seconds: F32) {
 fn Rat.begin_stride(edit self, edit burrow: Burrow) -> Bool {
   body = @body(burrow)
   if body.from != body.cell { return true }
+  if @act != :nothing { return false }
   next = @path.pop() else return false
   if not burrow.earth.stride(@id, next) {
     @path.clear()

@@ -1,0 +1,115 @@
+// The living chain behind a digger. Each hand waits at its own post, takes a scoop from the one in
+// front, and shuffles backward with it to the one behind. The last gets rid of it.
+import shading { vec2 }
+import ../rules/hex { Cell }
+import ./burrow { column_beside }
+import ./colony { Colony }
+import ./dump { Dump }
+import ./paths
+import ./rat { RatId }
+
+// A scoop is kicked this many cells from one animal to the next.
+const reach = 2
+const cells_per_hand = 5
+const most_hands = 8
+
+// `route` runs from the digger to the dump, and `hands` are in the same order. `recruits` are on
+// their way to join.
+pub type Chain {
+  pub readonly route: List<Cell>,
+  pub readonly dump: Dump,
+  pub readonly hands: List<RatId> = [],
+  pub readonly recruits: List<RatId> = [],
+}
+
+pub fn Chain.new(tip: Cell, colony: Colony) -> Chain {
+  survey = paths.survey(colony.burrow.earth, tip)
+  best = dump.choose(survey, colony.burrow, none)
+  Chain { route: survey.path_to(best.stand()), dump: best }
+}
+
+// Finds the best way to be rid of spoil from `tip`, and calls for more hands if it's a long one.
+pub fn Chain.plan(edit self, tip: Cell, edit colony: Colony) {
+  survey = paths.survey(colony.burrow.earth, tip)
+  @dump = dump.choose(survey, colony.burrow, @dump)
+  @route = survey.path_to(@dump.stand())
+
+  wanted = (@route.size / cells_per_hand + 1).clamp(1, most_hands)
+  if @hands.size + @recruits.size < wanted and colony.hire(survey, :hauling) is some(id) {
+    @recruits.push(id)
+  } else if @hands.size > wanted + 1 {
+    @release_one(edit colony)
+  }
+}
+
+fn Chain.release_one(edit self, edit colony: Colony) {
+  k = @hands.find_last_where(id => not colony.has_scoop(id)) else return
+  colony.rats[@hands.remove(k)].role = :resting
+}
+
+pub fn Chain.step(edit self, digger: RatId, edit colony: Colony) {
+  for cell in @route { colony.burrow.tread(cell) }
+  @muster(edit colony)
+
+  for k, id in @hands {
+    if not colony.has_scoop(id) {
+      @send(id, @post(k), edit colony)
+      hand_over(if k == 0 { digger } else { @hands[k - 1] }, id, edit colony)
+    } else if k + 1 < @hands.size {
+      @send(id, max(@post(k + 1) - reach, 0), edit colony)
+    } else {
+      @send(id, @route.size - 1, edit colony)
+      @unload(id, edit colony)
+    }
+  }
+}
+
+// A recruit takes its place in the chain wherever it first meets it.
+fn Chain.muster(edit self, edit colony: Colony) {
+  for k in reverse 0..@recruits.size {
+    id = @recruits[k]
+    if @place_of(id, colony) is some(place) {
+      ahead = @hands.count(hand => (@place_of(hand, colony) else 0) < place)
+      @hands.insert(ahead, @recruits.remove(k))
+    } else {
+      colony.rats[id].go_to(@route[@route.size / 2], colony.burrow)
+    }
+  }
+}
+
+fn Chain.place_of(self, id: RatId, colony: Colony) -> Int? {
+  @route.find(colony.burrow.earth.bodies[id].cell)
+}
+
+// Where on the route a hand waits. The last has half a stretch, since it has to unload as well.
+fn Chain.post(self, hand: Int) -> Int {
+  end = @route.size - 1
+  min(reach + 2 * hand * max(end - reach, 0) / (2 * @hands.size - 1), end)
+}
+
+// Everyone on the route faces the digger, whichever way they're going.
+fn Chain.send(self, id: RatId, place: Int, edit colony: Colony) {
+  if colony.rats[id].is_bound_for(@route[place], colony.burrow) { return }
+  is_backing = @place_of(id, colony) is some(now) and now < place
+  colony.rats[id].go_to(@route[place], colony.burrow, is_backing: is_backing)
+}
+
+fn hand_over(giver: RatId, taker: RatId, edit colony: Colony) {
+  if not colony.is_ready(giver) or not colony.is_ready(taker) { return }
+  if colony.burrow.earth.pass(giver, taker) {
+    colony.rats[giver].begin(:kicking, 0.2)
+    colony.rats[taker].begin(:gathering, 0.25)
+  }
+}
+
+fn Chain.unload(self, id: RatId, edit colony: Colony) {
+  if not colony.is_ready(id) { return }
+  match @dump {
+    :hole(cell) => {
+      if not colony.burrow.earth.kick_out(id, column_beside(cell, colony.rng.below(99))) { return }
+      colony.rats[id].facing = vec2(0, 1)
+      colony.rats[id].begin(:kicking, 0.6)
+      colony.note(:kicked, colony.burrow.point(cell))
+    }
+  }
+}

@@ -3,11 +3,16 @@
 import random
 import shading { vec2 }
 import ./colony/colony { Colony }
+import ./colony/crew { Crew }
 import ./desert/dice
 import ./desert/land
 import ./desert/soil { Soil }
 
-pub type World { pub readonly soil: Soil, pub readonly colony: Colony }
+pub type World {
+  pub readonly soil: Soil,
+  pub readonly colony: Colony,
+  pub readonly crews: List<Crew> = [],
+}
 
 pub fn World.new(seed: Int) -> World {
   var rng = random.stream(seed, 0)
@@ -16,9 +21,19 @@ pub fn World.new(seed: Int) -> World {
     vec2(x, dice.between(edit rng, 9, 18))
   })
 
-  World { soil: Soil.new(edit rng, homes), colony: Colony.new(random.stream(seed, 1), homes) }
+  var colony = Colony.new(random.stream(seed, 1), homes), crews = List<Crew>()
+  for nest in colony.families.map(family => family.nest[0]) {
+    for _ in 0..2 {
+      crews.push(Crew.new(nest, edit colony) else panic("a new family is idle"))
+    }
+  }
+
+  World { soil: Soil.new(edit rng, homes), colony, crews }
 }
 
 pub fn World.time(self) -> F64 { @colony.burrow.time }
 
-pub fn World.step(edit self, seconds: F32) { @colony.step(seconds) }
+pub fn World.step(edit self, seconds: F32) {
+  for edit crew in @crews { crew.step(edit @colony, @soil, seconds) }
+  @colony.step(seconds)
+}

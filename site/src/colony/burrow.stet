@@ -1,13 +1,21 @@
 // The earth, and what the animals know about the tunnels that they've dug in it.
 import shading { Vec2, vec2 }
 import ../desert/land
+import ../desert/soil { Soil }
 import ../rules/earth { Earth }
 import ../rules/hex { Cell, Column }
 import ./line { Line }
 
 // `point` is where the tunnel runs through a cell. A nest and its first shaft are `is_home`, and
-// are never packed.
-pub data Site { point: Vec2, last_used: F64 = 0.0, is_home: Bool = false }
+// are never packed. A cell that's partly full was worked on from `mouth`, and `gnawed` goes from 0
+// to 1 as its next scoop is loosened.
+pub data Site {
+  point: Vec2,
+  last_used: F64 = 0.0,
+  is_home: Bool = false,
+  mouth: Cell? = none,
+  gnawed: F32 = 0,
+}
 
 pub type Burrow { pub earth: Earth, pub sites: List<Site>, pub time: F64 = 0.0 }
 
@@ -23,6 +31,33 @@ pub fn Burrow.tread(edit self, cell: Cell) { @sites[cell].last_used = @time }
 pub fn Burrow.open_neighbors(self, cell: Cell) -> List<Cell> {
   hex.neighbors(cell).filter(next => @earth.is_open(next))
 }
+
+pub fn Burrow.open_cells_near(self, at: Vec2, radius: F32) -> Int {
+  land.cells_near(at, radius).count(cell => @earth.is_open(cell))
+}
+
+// ## Digging
+
+pub fn Burrow.mark_face(edit self, face: Cell, mouth: Cell, point: Vec2) {
+  @sites[face].point = point
+  @sites[face].mouth = mouth
+}
+
+// Spoil that was packed back in is looser than the earth that it replaced.
+pub fn Burrow.effort_at(self, cell: Cell, soil: Soil) -> F32 {
+  hardness = soil.hardness_at(@point(cell))
+  if @earth.fills[cell].packed > 0 { min(hardness, 0.7) } else { hardness }
+}
+
+// Loosens part of a scoop, and returns whether the digger now has all of it.
+pub fn Burrow.gnaw(edit self, digger: Size, face: Cell, amount: F32) -> Bool {
+  @sites[face].gnawed += amount
+  if @sites[face].gnawed < 1 { return false }
+  @sites[face].gnawed = 0
+  @earth.dig(digger, face)
+}
+
+// ## Founding
 
 pub const nest_radii = vec2(3.6, 1.25)
 

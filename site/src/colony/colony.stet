@@ -9,7 +9,7 @@ import ./family { Family }
 import ./paths { Survey }
 import ./rat { Rat, RatId, Role }
 
-const first_workers = 11
+const first_workers = 14
 
 pub type Colony {
   pub burrow: Burrow,

@@ -13,7 +13,7 @@ pub fn Dump.stand(self) -> Cell {
 }
 
 // It's hard to kick a scoop over a rim that's more than this many scoops high.
-const easy_rim = 12
+const easy_rim = 18
 
 // What a dump costs, in steps of hauling.
 fn Dump.cost(self, survey: Survey, burrow: Burrow) -> Int {

@@ -21,4 +21,21 @@ pub fn cell_near(at: Vec2) -> Cell? {
   hex.cell_at(column, row)
 }
 
+pub fn cells_near(at: Vec2, radius: F32) -> List<Cell> {
+  (low, high) = (at - radius - 1, at + radius + 1)
+  var cells = List<Cell>()
+  for row in row_near(low.y)..=row_near(high.y) {
+    for column in column_near(low.x)..=column_near(high.x) {
+      cell = hex.cell_at(column, row)
+      if distance(center_of(cell), at) < radius { cells.push(cell) }
+    }
+  }
+
+  cells
+}
+
+fn row_near(y: F32) -> Row { (y / row_height).to_int_clamped(0, hex.rows - 1) }
+
+pub fn column_near(x: F32) -> Column { (x + 0.25).to_int_clamped(0, hex.columns - 1) }
+
 pub fn distance(a: Vec2, b: Vec2) -> F32 { (a - b).length() }

@@ -23,7 +23,7 @@ const tunnel = srgb(0x4a2415)
 const stone = srgb(0x8f7868)
 
 // How much a scoop adds to the height of a pile.
-pub const scoop_height: F32 = 0.17
+pub const scoop_height: F32 = 0.125
 
 // The height of the spoil, as a smooth curve through the columns' heights.
 pub fn mound_height(heights: gpu.Buffer<F32>, x: F32) -> F32 {

@@ -231,7 +231,7 @@ pub fn Earth.kick_out(edit self, animal: Size, column: Column) -> Bool {
 }
 
 // A pile can stand this many scoops higher than the one beside it.
-pub const steepest = 4
+pub const steepest = 6
 
 // Lets a scoop roll off each pile that's too steep.
 pub fn Earth.slump(edit self) {

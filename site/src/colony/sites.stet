@@ -1,0 +1,72 @@
+// Where to begin the next tunnel. A digger thinks of a few dozen places, and takes the best.
+import random { Rng }
+import shading { Vec2, direction, vec2 }
+import ../desert/dice
+import ../desert/land
+import ../desert/soil { Soil }
+import ../rules/hex { Cell }
+import ./burrow { Burrow }
+import ./course { Course }
+import ./guess
+import ./line { Line }
+import ./paths { Survey }
+
+const ideas = 48
+const longest_drive = 34
+
+// A long straight tunnel into ground that the colony doesn't know.
+pub fn prospect(
+  survey: Survey,
+  burrow: Burrow,
+  soil: Soil,
+  finds: [Vec2],
+  edit rng: Rng,
+) -> Course? {
+  var options = List<(Course, F32)>()
+  for _ in 0..ideas {
+    tip = survey.cells[rng.below(survey.cells.size)]
+
+    // Most tunnels are nearly level, as the layers are.
+    heading = (dice.any_direction(edit rng) * vec2(1, 0.6)).normalize_or_zero()
+    course = Course.from(tip, heading, :prospect, longest_drive, burrow, soil) else continue
+    promise = guess.promise(course.line, soil, finds) else continue
+    room = room_along(course.line, burrow, soil)
+    if room < 3 { continue }
+
+    walk = F32(survey.steps_to(tip) else 0)
+    crowding = F32(burrow.open_cells_near(course.line.at(6), 4))
+    options.push((course, promise + F32(room) * 0.2 - crowding * 0.15 - walk * 0.025))
+  }
+
+  (try options.max_by(option => option.1)).0
+}
+
+// A slanting shaft up from the tunnels close by, well away from the other holes.
+pub fn vent(survey: Survey, burrow: Burrow, soil: Soil, edit rng: Rng) -> Course? {
+  nearby = survey.cells.filter(cell => (survey.steps_to(cell) else 0) <= 12)
+  for tip in nearby.sorted_by(cell => hex.row_of(cell)) {
+    heading = direction(dice.between(edit rng, -2.05, -1.1))
+    course = Course.from(tip, heading, :vent, 24, burrow, soil) else continue
+    length = course.line.origin.y / max(-course.line.heading.y, 0.1)
+    if length < 16 and is_clear_for_hole(course.line.at(length).x, burrow) { return course }
+  }
+
+  none
+}
+
+fn is_clear_for_hole(x: F32, burrow: Burrow) -> Bool {
+  3 < x < land.width - 3 and burrow.open_cells_near(vec2(x, -9), 11.5) == 0
+}
+
+// How many cells could be dug along a line before it met something, up to a dozen or so.
+fn room_along(line: Line, burrow: Burrow, soil: Soil) -> Int {
+  for distance in 2..14 {
+    at = line.at(F32(distance) + 0.4)
+    cell = land.cell_near(at) else return distance - 2
+    if guess.is_barred(soil, at) or not burrow.open_neighbors(cell).is_empty() {
+      return distance - 2
+    }
+  }
+
+  12
+}

@@ -27,7 +27,7 @@ task find_gpu {
 task play {
   run while @has_gpu == true and @screen is some(canvas)
 
-  var world = World.new(1)
+  var world = World.under_way(1)
   var scene = Scene.new(world)
   var last_frame = await Window.next_frame(), unspent = step_seconds / 4.0
   loop {

@@ -2,6 +2,7 @@
 // same world, so a second World says where each thing should be.
 import shading { Vec2, vec2 }
 import test_tabs { BrowserTab, TestColor, css, open_blank_tab, open_tab, wait }
+import ./desert/land
 
 with test_tabs
 
@@ -31,18 +32,30 @@ fn is_gray(color: TestColor) -> Bool { color.r > 70 and color.r - color.b < 60 }
 
 fn is_pink(color: TestColor) -> Bool { color.r > 170 and color.b > 120 and color.r > color.g + 25 }
 
+// The places in the tunnels that have no animal near them.
+fn empty_tunnels(world: World) -> List<Vec2> {
+  burrow = world.colony.burrow
+  land.cells_near(vec2(42, 16), 50)
+    .filter(cell => burrow.earth.is_open(cell))
+    .map(cell => burrow.point(cell))
+    .filter(at => world.colony.rats.all(rat => land.distance(rat.position(burrow), at) > 2.4))
+}
+
 test "the cutaway shows sky, soil, boulders, shafts and volcanoes" {
   set_time_limit(120s)
-  (tab, world) = (open_world(), World.new(1))
+  (tab, world) = (open_world(), World.under_way(1))
   burrow = world.colony.burrow
   expect is_sky(color_at(tab, vec2(60, -11)))
   expect is_ochre(color_at(tab, vec2(30, 4)))
   expect is_gray(color_at(tab, world.soil.boulders[0].center))
 
+  empty = empty_tunnels(world)
+  expect empty.size > 10
+  for at in empty[..10] { expect is_dark(color_at(tab, at)) }
+
   for column in 0..84 {
     if not burrow.earth.is_open(column) { continue }
     hole = burrow.point(column)
-    expect is_dark(color_at(tab, hole))
     expect is_ochre(color_at(tab, vec2(hole.x - 1.2, -0.6)))
     expect is_ochre(color_at(tab, vec2(hole.x + 1.2, -0.6)))
   }
@@ -50,8 +63,28 @@ test "the cutaway shows sky, soil, boulders, shafts and volcanoes" {
 
 test "each queen lies in her nest" {
   set_time_limit(120s)
-  (tab, world) = (open_world(), World.new(1))
+  (tab, world) = (open_world(), World.under_way(1))
   for family in world.colony.families { expect is_pink(color_at(tab, family.center)) }
+}
+
+test "the diggers are at their faces, and the scoops are with the hands that hold them" {
+  set_time_limit(120s)
+  (tab, world) = (open_world(), World.under_way(1))
+  burrow = world.colony.burrow
+  for crew in world.crews {
+    expect is_pink(color_at(tab, world.colony.rats[crew.digger].position(burrow)))
+  }
+
+  // A scoop lies just behind the feet that are kicking it.
+  loads = world.colony.rats
+    .filter(rat => world.colony.has_scoop(rat.id))
+    .map(rat => rat.position(burrow) - rat.facing * 1.7)
+  expect loads.size >= 4
+  expect loads.count(at => is_in_tunnel(at, world) and is_ochre(color_at(tab, at))) > loads.size / 2
+}
+
+fn is_in_tunnel(at: Vec2, world: World) -> Bool {
+  land.cells_near(at, 0.7).any(cell => world.colony.burrow.earth.is_open(cell))
 }
 
 test "a browser with no GPU is told what it lacks" {

@@ -31,6 +31,18 @@ pub fn World.new(seed: Int) -> World {
   World { soil: Soil.new(edit rng, homes), colony, crews }
 }
 
+// A world as the viewer first sees it, with the first tunnels already begun.
+pub fn World.under_way(seed: Int) -> World {
+  var world = World.new(seed)
+  world.run(40)
+  world
+}
+
+// Skips ahead, in longer steps than the page takes.
+pub fn World.run(edit self, seconds: Int) {
+  for _ in 0..seconds * 20 { @step(0.05) }
+}
+
 pub fn World.time(self) -> F64 { @colony.burrow.time }
 
 pub fn World.step(edit self, seconds: F32) {

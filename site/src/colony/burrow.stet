@@ -43,6 +43,14 @@ pub fn Burrow.mark_face(edit self, face: Cell, mouth: Cell, point: Vec2) {
   @sites[face].mouth = mouth
 }
 
+// The two ends of the hollow in a solid cell that has been gnawed at, or is only partly packed.
+pub fn Burrow.nook_in(self, cell: Cell) -> (Vec2, Vec2)? {
+  mouth = try @sites[cell].mouth
+  if @earth.is_open(cell) or not @earth.is_open(mouth) { return none }
+  left = (F32(@earth.scoops_in(cell)) - @sites[cell].gnawed) / F32(earth.scoops_per_cell)
+  (@point(mouth), @point(cell).mix(@point(mouth), left))
+}
+
 // Spoil that was packed back in is looser than the earth that it replaced.
 pub fn Burrow.effort_at(self, cell: Cell, soil: Soil) -> F32 {
   hardness = soil.hardness_at(@point(cell))

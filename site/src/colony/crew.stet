@@ -44,6 +44,7 @@ fn Crew.gnaw(edit self, course: Course, edit colony: Colony, soil: Soil, seconds
   colony.rats[@digger].begin(:gnawing, seconds * 1.5)
   effort = colony.burrow.effort_at(course.face, soil) * scoop_seconds
   if not colony.burrow.gnaw(@digger, course.face, seconds / effort) { return }
+  colony.rats[@digger].begin(:gathering, 0.25)
   if not colony.burrow.earth.is_open(course.face) { return }
 
   colony.burrow.tread(course.face)

@@ -7,7 +7,8 @@ import shading {
 }
 import ../desert/land
 import ../desert/soil { Boulder, Layers }
-import ../rules/hex
+import ../rules/earth { Earth }
+import ../rules/hex { Column }
 import ./hollows { walls_at }
 import ./paint { Look, square_random, to_ellipse }
 
@@ -23,7 +24,13 @@ const tunnel = srgb(0x4a2415)
 const stone = srgb(0x8f7868)
 
 // How much a scoop adds to the height of a pile.
-pub const scoop_height: F32 = 0.125
+const scoop_height: F32 = 0.125
+
+// How high a column's spoil is drawn. Over an open hole it dips, which makes the crater.
+pub fn pile_height(earth: Earth, column: Column) -> F32 {
+  height = F32(earth.piles[column]) * scoop_height
+  if earth.is_open(hex.cell_at(column, 0)) { max(height - 0.9, height * 0.6) } else { height }
+}
 
 // The height of the spoil, as a smooth curve through the columns' heights.
 pub fn mound_height(heights: gpu.Buffer<F32>, x: F32) -> F32 {

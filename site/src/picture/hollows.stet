@@ -23,7 +23,7 @@ pub data Hollow { from: Vec2, to: Vec2, end_radius: F32 = tunnel_radius, is_pack
 pub fn hollows_of(burrow: Burrow, mound_heights: [F32]) -> List<Hollow> {
   var hollows = List<Hollow>()
   for cell, fill in burrow.earth.fills {
-    if nook(burrow, cell) is some(hollow) { hollows.push(hollow) }
+    if burrow.nook_in(cell) is some((from, to)) { hollows.push(Hollow { from, to }) }
     if fill.native == scoops_per_cell { continue }
     for side in 0..6 {
       next = hex.neighbor(cell, side) else continue
@@ -50,16 +50,8 @@ fn link(burrow: Burrow, cell: Cell, next: Cell) -> Hollow? {
   Hollow { from: here, to: there, is_packed: true }
 }
 
-// The part of a solid cell that has been gnawed away, or hasn't been packed yet.
-fn nook(burrow: Burrow, cell: Cell) -> Hollow? {
-  mouth = try burrow.sites[cell].mouth
-  if burrow.earth.is_open(cell) or not burrow.earth.is_open(mouth) { return none }
-  left = (F32(burrow.earth.scoops_in(cell)) - burrow.sites[cell].gnawed) / F32(scoops_per_cell)
-  Hollow { from: burrow.point(mouth), to: burrow.point(cell).mix(burrow.point(mouth), left) }
-}
-
 fn chimney(hole: Vec2, mound_height: F32) -> Hollow {
-  Hollow { from: hole, to: vec2(hole.x, -mound_height - 0.5), end_radius: 0.8 }
+  Hollow { from: hole, to: vec2(hole.x, -mound_height - 0.6), end_radius: 1.0 }
 }
 
 pub data Walls { open: F32, packed: F32 }

@@ -13,7 +13,8 @@ const crease = srgb(0x8a4440)
 const ivory = srgb(0xfffbe8)
 
 // `along` runs from the middle to the nose, and `bend` is how far the waist is from that line.
-// `gait` is the angle that the legs have reached in their cycle.
+// `gait` is the angle that the legs have reached in their cycle. `kick` flings the hind legs
+// back, and `bite` opens the jaws.
 pub data Figure {
   middle: Vec2,
   along: Vec2,
@@ -21,11 +22,16 @@ pub data Figure {
   belly: F32,
   size: F32,
   gait: F32,
+  kick: F32,
+  bite: F32,
   quirk: F32,
 }
 
 pub fn Figure.of(rat: Rat, puppet: Puppet, burrow: Burrow) -> Figure {
-  (middle, along) = ((puppet.nose + puppet.rump) / 2, (puppet.nose - puppet.rump) / 2)
+  beat = F32((burrow.time * 22.0 + F64(rat.id)).sin())
+  bite = if rat.act == :gnawing { 0.5 + beat / 2 } else { 0 }
+  nose = puppet.nose * (1 - bite * 0.22)
+  (middle, along) = ((nose + puppet.rump) / 2, (nose - puppet.rump) / 2)
   Figure {
     middle: rat.position(burrow) + middle,
     along,
@@ -33,6 +39,8 @@ pub fn Figure.of(rat: Rat, puppet: Puppet, burrow: Burrow) -> Figure {
     belly: puppet.belly,
     size: rat.size(),
     gait: rat.distance_run * 7,
+    kick: if rat.act is :kicking | :gathering { 0.6 + beat * 0.4 } else { 0 },
+    bite,
     quirk: random(rat.id),
   }
 }
@@ -68,7 +76,7 @@ pub fn Figure.color_at(self, at: Vec2, look: Look) -> Rgba {
   color = over(color, crease * 0.45, look.cover(body - 0.035))
   color = over(color, skin * shading_at(p, body), look.cover(body))
   color = over(color, skin * 0.92, look.cover(@to_legs(p, @gait)))
-  with_face(color, p, look)
+  @with_face(color, p, look)
 }
 
 fn to_head(p: Vec2) -> F32 {
@@ -94,7 +102,7 @@ fn shading_at(p: Vec2, body: F32) -> shading.Rgb {
 fn Figure.to_legs(self, p: Vec2, gait: F32) -> F32 {
   (swing, lift) = (sin(gait) * 0.14, cos(gait) * 0.04)
   front = to_leg(p, vec2(0.3, 0.22), vec2(0.34 + swing, 0.45 - lift))
-  hind = to_leg(p, vec2(-0.6, 0.2), vec2(-0.62 - swing, 0.45 + lift))
+  hind = to_leg(p, vec2(-0.6, 0.2), vec2(-0.62 - swing, 0.45 + lift).mix(vec2(-1.15, 0.25), @kick))
   min(front, hind)
 }
 
@@ -103,9 +111,9 @@ fn to_leg(p: Vec2, hip: Vec2, heel: Vec2) -> F32 {
   min(shank, to_stroke(p, heel, heel + vec2(0.12, 0.02)) - 0.035)
 }
 
-fn with_face(head: Rgba, p: Vec2, look: Look) -> Rgba {
+fn Figure.with_face(self, head: Rgba, p: Vec2, look: Look) -> Rgba {
   upper = to_stroke(p, vec2(0.95, 0.05), vec2(1.02, 0.19))
-  lower = to_stroke(p, vec2(0.83, 0.2), vec2(0.96, 0.27))
+  lower = to_stroke(p, vec2(0.83, 0.2), vec2(0.98, 0.25 + @bite * 0.13))
   shut_eye = to_stroke(p, vec2(0.66, -0.075), vec2(0.73, -0.06)) - 0.016
   ear = abs((p - vec2(0.45, -0.11)).length() - 0.035) - 0.012
   nostril = to_ellipse(p - vec2(0.92, -0.035), vec2(0.03, 0.04))

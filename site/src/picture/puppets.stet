@@ -6,16 +6,28 @@ import ../desert/land
 import ../rules/hex { Cell }
 
 // The body's joints, as offsets from the shoulders. `belly` is 1 if it's clockwise from the nose,
-// and otherwise -1.
-pub data Puppet { nose: Vec2, waist: Vec2, rump: Vec2, belly: F32 = 1 }
+// and otherwise -1. `load` is where its scoop is, which goes from its nose to behind its feet.
+pub data Puppet { nose: Vec2, waist: Vec2, rump: Vec2, load: Vec2, belly: F32 = 1 }
 
 pub fn Puppet.of(rat: Rat, burrow: Burrow) -> Puppet {
   size = rat.size()
+  lean = if rat.act == :gnawing { depth_gnawed(rat, burrow) } else { 0 }
+  nose = rat.facing * (min(0.52 * size, 0.55) + lean)
   Puppet {
-    nose: rat.facing * min(0.52 * size, 0.55),
-    waist: trail(rat, burrow, 0.45 * size),
-    rump: trail(rat, burrow, 1.4 * size),
+    nose,
+    load: if rat.body(burrow).has_scoop { trail(rat, burrow, 1.7) } else { nose },
+    waist: trail(rat, burrow, 0.45 * size) + rat.facing * (lean * 0.85),
+    rump: trail(rat, burrow, 1.4 * size - lean * 0.7),
   }
+}
+
+// A digger stretches forward into the hollow that it's making.
+fn depth_gnawed(rat: Rat, burrow: Burrow) -> F32 {
+  cell = rat.body(burrow).cell
+  nooks = hex.neighbors(cell)
+    .filter(next => burrow.sites[next].mouth == cell)
+    .filter_map(next => burrow.nook_in(next))
+  max(nooks.map(((from, to)) => (to - from).dot(rat.facing)).max() else 0, 0)
 }
 
 // Eases toward the pose that the tunnel calls for, and rolls over to keep its feet underneath.
@@ -24,6 +36,7 @@ pub fn Puppet.follow(edit self, rat: Rat, burrow: Burrow, seconds: F32) {
   @nose = wanted.nose.mix(@nose, lag)
   @waist = wanted.waist.mix(@waist, lag)
   @rump = wanted.rump.mix(@rump, lag)
+  @load = wanted.load.mix(@load, exp(-seconds * 10))
 
   across = (@nose - @rump).normalize_or_zero().x
   if across * @belly < -0.2 { @belly = -@belly }

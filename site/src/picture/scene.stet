@@ -4,6 +4,8 @@ import gpu
 import graphics { Frame }
 import shading { Camera2d, black, exp, mix }
 import ../colony/colony { Colony }
+import ../desert/land
+import ../rules/hex
 import ../world { World }
 import ./ground
 import ./hollows
@@ -11,21 +13,24 @@ import ./mole_rat { Figure }
 import ./paint { Look }
 import ./puppets { Puppet }
 import ./sky { Sky }
+import ./specks { Speck }
 
 pub type Scene { mound_heights: List<F32>, puppets: List<Puppet> = [] }
 
 pub fn Scene.new(world: World) -> Scene {
-  piles = world.colony.burrow.earth.piles
-  var scene = Scene { mound_heights: piles.map(scoops => F32(scoops) * ground.scoop_height) }
+  earth = world.colony.burrow.earth
+  var scene = Scene {
+    mound_heights: List.filled_by(hex.columns, k => ground.pile_height(earth, k)),
+  }
+
   scene.follow(world, 0)
   scene
 }
 
 // Catches up with a world that has moved on by `seconds`.
 pub fn Scene.follow(edit self, world: World, seconds: F32) {
-  for column, scoops in world.colony.burrow.earth.piles {
-    height = F32(scoops) * ground.scoop_height
-    @mound_heights[column] = mix(height, @mound_heights[column], exp(-seconds * 1.5))
+  for column, edit height in @mound_heights {
+    height = mix(ground.pile_height(world.colony.burrow.earth, column), height, exp(-seconds))
   }
 
   for rat in world.colony.rats {
@@ -70,10 +75,39 @@ pub fn Scene.draw(self, world: World, canvas: HTMLCanvasElement, camera: Camera2
         figure.color_at(at, look) * hollows.openness_at(map, at)
       },
     )
+    pass.draw_quads(
+      gpu.Buffer.of(@loose_earth(world.colony, time)),
+      :premultiplied,
+      speck => speck.quad(),
+      (pixel, speck) => {
+        at = pixel.position_2d()
+        speck.color_at(at, look) * ground.light_at(at, look).opaque()
+      },
+    )
   })
 }
 
 // The queens come last, so that they lie on top of the heap.
 fn Scene.figures(self, colony: Colony) -> List<Figure> {
   colony.rats.map(rat => Figure.of(rat, @puppets[rat.id], colony.burrow)).sorted_by(it => it.size)
+}
+
+fn Scene.loose_earth(self, colony: Colony, time: F32) -> List<Speck> {
+  var found = List<Speck>()
+  for rat in colony.rats {
+    (at, puppet) = (rat.position(colony.burrow), @puppets[rat.id])
+    if colony.has_scoop(rat.id) { found.push(specks.scoop(at + puppet.load)) }
+    if rat.act == :gnawing {
+      specks.add_crumbs(edit found, at + puppet.nose, rat.facing, time)
+    }
+  }
+
+  for event in colony.events {
+    age = F32(colony.burrow.time - event.time)
+    if event.what == :kicked {
+      specks.add_eruption(edit found, event, age, x => -@mound_heights[land.column_near(x)])
+    }
+  }
+
+  found
 }

@@ -18,9 +18,9 @@ const hill_color = srgb(0xe9b07a)
 // `sun` is how high it stands, from -1 to 1, and `sun_x` is where.
 pub data Sky { sun: F32, sun_x: F32 }
 
-// The world begins in the morning, and its nights are shorter than its days.
+// The viewer arrives in the morning, and the nights are shorter than the days.
 pub fn Sky.at(time: F64) -> Sky {
-  angle = fract(F32(time / day_seconds) + 0.08) * tau
+  angle = fract(F32(time / day_seconds) - 0.09) * tau
   Sky { sun: sin(angle) * 0.74 + 0.26, sun_x: land.width * (0.5 - cos(angle) * 0.42) }
 }
 

@@ -50,8 +50,8 @@ test "the cutaway shows sky, soil, boulders, shafts and volcanoes" {
   expect is_gray(color_at(tab, world.soil.boulders[0].center))
 
   empty = empty_tunnels(world)
-  expect empty.size > 10
-  for at in empty[..10] { expect is_dark(color_at(tab, at)) }
+  expect not empty.is_empty()
+  for at in empty { expect is_dark(color_at(tab, at)) }
 
   for column in 0..84 {
     if not burrow.earth.is_open(column) { continue }
@@ -85,6 +85,20 @@ test "the diggers are at their faces, and the scoops are with the hands that hol
 
 fn is_in_tunnel(at: Vec2, world: World) -> Bool {
   land.cells_near(at, 0.7).any(cell => world.colony.burrow.earth.is_open(cell))
+}
+
+fn is_purple(color: TestColor) -> Bool { color.r > 120 and color.b > color.g + 20 }
+
+fn is_cream(color: TestColor) -> Bool { color.r > 220 and color.g > 200 and color.b < 200 }
+
+test "hidden tubers are purple, and found ones are cut open" {
+  set_time_limit(120s)
+  (tab, world) = (open_world(), World.under_way(1))
+  for tuber in world.garden.buried.tubers[..10] {
+    expect is_purple(color_at(tab, land.center_of(tuber.cell)))
+  }
+
+  expect world.colony.harvest.any(tuber => is_cream(color_at(tab, land.center_of(tuber.cell))))
 }
 
 test "a browser with no GPU is told what it lacks" {

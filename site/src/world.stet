@@ -5,11 +5,14 @@ import shading { vec2 }
 import ./colony/colony { Colony }
 import ./colony/crew { Crew }
 import ./desert/dice
+import ./desert/garden { Garden }
 import ./desert/land
 import ./desert/soil { Soil }
+import ./rules/tubers { Tuber }
 
 pub type World {
   pub readonly soil: Soil,
+  pub readonly garden: Garden,
   pub readonly colony: Colony,
   pub readonly crews: List<Crew> = [],
 }
@@ -28,7 +31,13 @@ pub fn World.new(seed: Int) -> World {
     }
   }
 
-  World { soil: Soil.new(edit rng, homes), colony, crews }
+  soil = Soil.new(edit rng, homes)
+  World {
+    soil,
+    garden: Garden.new(random.stream(seed, 2), soil, colony.burrow.earth),
+    colony,
+    crews,
+  }
 }
 
 // A world as the viewer first sees it, with the first tunnels already begun.
@@ -48,4 +57,14 @@ pub fn World.time(self) -> F64 { @colony.burrow.time }
 pub fn World.step(edit self, seconds: F32) {
   for edit crew in @crews { crew.step(edit @colony, @soil, seconds) }
   @colony.step(seconds)
+  @garden.step(@soil, @colony.burrow.earth, seconds)
+  for tuber in @garden.buried.uncover(@colony.burrow.earth) { @announce(tuber) }
+}
+
+// This is the only way that news of a tuber reaches the colony.
+fn World.announce(edit self, tuber: Tuber) {
+  @colony.discover(tuber)
+  at = land.center_of(tuber.cell)
+  finder = @crews.find_where(crew => land.distance(crew.position(@colony), at) < 3) else return
+  @crews[finder].strike(at, edit @colony, @soil)
 }

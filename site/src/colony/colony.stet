@@ -3,6 +3,7 @@ import random { Rng }
 import shading { Vec2 }
 import ../desert/dice
 import ../desert/land
+import ../rules/tubers { Tuber }
 import ./burrow { Burrow }
 import ./events { Event, What }
 import ./family { Family }
@@ -11,10 +12,13 @@ import ./rat { Rat, RatId, Role }
 
 const first_workers = 14
 
+// `harvest` has the tubers that have been found, and not yet eaten.
 pub type Colony {
   pub burrow: Burrow,
   pub rats: List<Rat> = [],
   pub families: List<Family> = [],
+  pub harvest: List<Tuber> = [],
+  pub readonly tubers_found: Int = 0,
   pub rng: Rng,
   pub readonly events: List<Event> = [],
 }
@@ -51,6 +55,12 @@ pub fn Colony.step(edit self, seconds: F32) {
 
 pub fn Colony.note(edit self, what: What, at: Vec2) {
   @events.push(Event { what, at, time: @burrow.time })
+}
+
+pub fn Colony.discover(edit self, tuber: Tuber) {
+  @harvest.push(tuber)
+  @tubers_found += 1
+  @note(:found, land.center_of(tuber.cell))
 }
 
 pub fn Colony.has_scoop(self, id: RatId) -> Bool { @burrow.earth.bodies[id].has_scoop }

@@ -6,8 +6,9 @@ import ./burrow { Burrow }
 import ./guess
 import ./line { Line }
 
-// A vent is a new hole to the surface, which shortens the haul.
-pub type Motive = prospect | vent
+// A search is a short branch near a find. A vent is a new hole to the surface, which shortens the
+// haul.
+pub type Motive = prospect | search | vent
 
 // The digger stands in `tip`, and gnaws at `face`. It gives up after `cells_left` more.
 pub data Course { motive: Motive, line: Line, tip: Cell, face: Cell, cells_left: Int }

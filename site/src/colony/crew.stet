@@ -1,4 +1,5 @@
 // A digger and the chain behind it.
+import shading { Vec2 }
 import ../desert/soil { Soil }
 import ../rules/hex { Cell }
 import ./chain { Chain }
@@ -14,11 +15,16 @@ const scoop_seconds: F32 = 1.1
 // A haul of more than this many cells calls for a new vent.
 const long_haul = 24
 
+// After a find, a digger tries this many branches before it gives the patch up.
+const branches_per_find = 3
+
 // `course` is none while the digger can't think where to dig.
 pub type Crew {
   pub readonly digger: RatId,
   pub readonly chain: Chain,
   pub readonly course: Course? = none,
+  last_find: Vec2 = Vec2.zero(),
+  branches_left: Int = 0,
 }
 
 // Forms a crew in a nest, if there's anyone idle to lead it.
@@ -26,6 +32,8 @@ pub fn Crew.new(nest: Cell, edit colony: Colony) -> Crew? {
   digger = try colony.hire(paths.survey(colony.burrow.earth, nest), :digging)
   Crew { digger, chain: Chain.new(nest, colony) }
 }
+
+pub fn Crew.position(self, colony: Colony) -> Vec2 { colony.rats[@digger].position(colony.burrow) }
 
 pub fn Crew.step(edit self, edit colony: Colony, soil: Soil, seconds: F32) {
   @chain.step(@digger, edit colony)
@@ -60,19 +68,33 @@ fn breakthrough(course: Course, colony: Colony) -> Bool {
   })
 }
 
+// The digger has broken into a tuber. It remembers where, and looks for more close by.
+pub fn Crew.strike(edit self, find: Vec2, edit colony: Colony, soil: Soil) {
+  colony.families[colony.rats[@digger].family].remember(find)
+  (@last_find, @branches_left) = (find, branches_per_find)
+  if @course?.motive != :vent { @think_again(edit colony, soil) }
+}
+
 fn Crew.think_again(edit self, edit colony: Colony, soil: Soil) {
   @course = none
+  if @next_course(edit colony, soil) is some(course) { @follow(course, edit colony) }
+}
+
+fn Crew.next_course(edit self, edit colony: Colony, soil: Soil) -> Course? {
   survey = paths.survey(colony.burrow.earth, colony.burrow.earth.bodies[@digger].cell)
-  var next: Course? = none
+  if @branches_left > 0 {
+    @branches_left -= 1
+    if sites.search(@last_find, survey, colony.burrow, soil, edit colony.rng) is some(it) {
+      return it
+    }
+  }
+
   if @chain.route.size > long_haul {
-    next = sites.vent(survey, colony.burrow, soil, edit colony.rng)
+    if sites.vent(survey, colony.burrow, soil, edit colony.rng) is some(it) { return it }
   }
 
-  if next is none {
-    next = sites.prospect(survey, colony.burrow, soil, [], edit colony.rng)
-  }
-
-  if next is some(course) { @follow(course, edit colony) }
+  finds = colony.families[colony.rats[@digger].family].finds
+  sites.prospect(survey, colony.burrow, soil, finds, edit colony.rng)
 }
 
 fn Crew.follow(edit self, course: Course, edit colony: Colony) {

@@ -39,3 +39,21 @@ test "a crew that's far from any hole digs a new one" {
   work(edit crew, edit colony, 400)
   expect colony.burrow.earth.fills[..hex.columns].count(fill => fill.native == 0) >= 2
 }
+
+test "a find sets off three short branches around it, and then the crew moves on" {
+  var colony = one_family()
+  fixtures.open_row(edit colony, 6, 20, 34)
+  var crew = new_crew(edit colony)
+  find = land.center_of(hex.cell_at(35, 6))
+  crew.strike(find, edit colony, bare_soil)
+
+  var branches = 0, left = 0
+  while crew.course is some(course) and course.motive == :search {
+    expect land.distance(colony.burrow.point(course.tip), find) < 10
+    if course.cells_left > left { branches += 1 }
+    left = course.cells_left
+    work(edit crew, edit colony, 1)
+  }
+
+  expect branches == 3 and colony.families[0].finds == [find]
+}

@@ -1,7 +1,7 @@
 // What has just happened. The picture raises dust from these, and the page reports some of them.
 import shading { Vec2 }
 
-pub type What = kicked
+pub type What = kicked | found
 
 pub data Event { what: What, at: Vec2, time: F64 }
 

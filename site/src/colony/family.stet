@@ -5,7 +5,15 @@ import ../rules/hex { Cell }
 import ./burrow { Burrow }
 import ./rat { Rat }
 
-pub data Family { nest: List<Cell>, center: Vec2 }
+// How many of its latest finds a family remembers.
+const finds_remembered = 6
+
+pub data Family { nest: List<Cell>, center: Vec2, finds: List<Vec2> = [] }
+
+pub fn Family.remember(edit self, find: Vec2) {
+  if @finds.size == finds_remembered { _ = @finds.remove(0) }
+  @finds.push(find)
+}
 
 // An animal with nothing to do goes home, and now and then shifts to another place in the heap.
 pub fn Family.huddle(self, edit rat: Rat, burrow: Burrow, edit rng: Rng, seconds: F32) {

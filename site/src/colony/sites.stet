@@ -41,6 +41,23 @@ pub fn prospect(
   (try options.max_by(option => option.1)).0
 }
 
+const branch_cells = 6
+
+// A short branch from the tunnels around a find, in case it was one of a patch.
+pub fn search(find: Vec2, survey: Survey, burrow: Burrow, soil: Soil, edit rng: Rng) -> Course? {
+  nearby = survey.cells.filter(cell => land.distance(burrow.point(cell), find) < 3.5)
+  var options = List<(Course, F32)>()
+  for _ in 0..ideas / 2 {
+    (tip, heading) = (try rng.choice(nearby), dice.any_direction(edit rng))
+    course = Course.from(tip, heading, :search, branch_cells, burrow, soil) else continue
+    promise = guess.promise(course.line, soil, [find]) else continue
+    if room_along(course.line, burrow, soil) < 3 { continue }
+    options.push((course, promise - F32(burrow.open_cells_near(course.line.at(3.5), 3)) * 0.4))
+  }
+
+  (try options.max_by(option => option.1)).0
+}
+
 // A slanting shaft up from the tunnels close by, well away from the other holes.
 pub fn vent(survey: Survey, burrow: Burrow, soil: Soil, edit rng: Rng) -> Course? {
   nearby = survey.cells.filter(cell => (survey.steps_to(cell) else 0) <= 12)

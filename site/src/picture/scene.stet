@@ -5,8 +5,9 @@ import graphics { Frame }
 import shading { Camera2d, black, exp, mix }
 import ../colony/colony { Colony }
 import ../desert/land
-import ../rules/hex
+import ../rules/hex { Cell }
 import ../world { World }
+import ./food { Bulb }
 import ./ground
 import ./hollows
 import ./mole_rat { Figure }
@@ -15,7 +16,11 @@ import ./puppets { Puppet }
 import ./sky { Sky }
 import ./specks { Speck }
 
-pub type Scene { mound_heights: List<F32>, puppets: List<Puppet> = [] }
+pub type Scene {
+  mound_heights: List<F32>,
+  puppets: List<Puppet> = [],
+  swells: Map<Cell, F32> = Map(),
+}
 
 pub fn Scene.new(world: World) -> Scene {
   earth = world.colony.burrow.earth
@@ -23,7 +28,7 @@ pub fn Scene.new(world: World) -> Scene {
     mound_heights: List.filled_by(hex.columns, k => ground.pile_height(earth, k)),
   }
 
-  scene.follow(world, 0)
+  scene.follow(world, 60)
   scene
 }
 
@@ -32,6 +37,11 @@ pub fn Scene.follow(edit self, world: World, seconds: F32) {
   for column, edit height in @mound_heights {
     height = mix(ground.pile_height(world.colony.burrow.earth, column), height, exp(-seconds))
   }
+
+  @swells = Map.of(
+    world.garden.buried.tubers,
+    tuber => (tuber.cell, mix(1, @swells.get(tuber.cell) else 0, exp(-seconds * 6))),
+  )
 
   for rat in world.colony.rats {
     if rat.id == @puppets.size { @puppets.push(Puppet.of(rat, world.colony.burrow)) }
@@ -67,6 +77,12 @@ pub fn Scene.draw(self, world: World, canvas: HTMLCanvasElement, camera: Camera2
       (pixel, boulder) => ground.boulder_color(boulder, pixel.position_2d(), look),
     )
     pass.draw_quads(
+      gpu.Buffer.of(@bulbs(world)),
+      :premultiplied,
+      bulb => bulb.quad(),
+      (pixel, bulb) => bulb.color_at(pixel.position_2d(), look),
+    )
+    pass.draw_quads(
       gpu.Buffer.of(@figures(world.colony)),
       :premultiplied,
       figure => figure.quad(),
@@ -85,6 +101,15 @@ pub fn Scene.draw(self, world: World, canvas: HTMLCanvasElement, camera: Camera2
       },
     )
   })
+}
+
+fn Scene.bulbs(self, world: World) -> List<Bulb> {
+  hidden = world.garden.buried.tubers.map(tuber => Bulb {
+    ..Bulb.of(tuber, false),
+    swell: @swells.get(tuber.cell) else 0,
+  })
+
+  hidden + world.colony.harvest.map(tuber => Bulb.of(tuber, true))
 }
 
 // The queens come last, so that they lie on top of the heap.

@@ -1,0 +1,57 @@
+// Where wild tubers grow: in patches, with barren ground between.
+import random { Rng }
+import shading { Vec2, vec2 }
+import ../rules/earth { Earth }
+import ../rules/hex { Cell }
+import ../rules/tubers { Bites, Buried, Tuber }
+import ./dice
+import ./land
+import ./soil { Soil }
+
+const wild_tubers = 36
+const seconds_between_patches = 25.0
+
+// It has random numbers of its own, so that what grows can't sway the colony's choices.
+pub type Garden { pub buried: Buried = Buried.new(), rng: Rng }
+
+pub fn Garden.new(take rng: Rng, soil: Soil, earth: Earth) -> Garden {
+  var garden = Garden { rng }
+  while garden.buried.tubers.size < wild_tubers { garden.sow_patch(soil, earth) }
+  garden
+}
+
+// New patches come up as the old ones are found.
+pub fn Garden.step(edit self, soil: Soil, earth: Earth, seconds: F32) {
+  if @rng.chance(seconds / seconds_between_patches) and @buried.tubers.size < wild_tubers {
+    @sow_patch(soil, earth)
+  }
+}
+
+fn Garden.sow_patch(edit self, soil: Soil, earth: Earth) {
+  shallowness = dice.between(edit @rng, 0, 1)
+  center = vec2(dice.between(edit @rng, 4, land.width - 4), 5 + shallowness.pow(1.6) * 23)
+  for _ in 0..@rng.between(4, 8) {
+    @sow(
+      center + dice.any_direction(edit @rng) * vec2(5, 3) * dice.between(edit @rng, 0.2, 1),
+      soil,
+      earth,
+    )
+  }
+}
+
+// A wild tuber needs room, away from the tunnels and from other tubers.
+fn Garden.sow(edit self, at: Vec2, soil: Soil, earth: Earth) {
+  if land.cells_near(at, 2.5).any(cell => earth.is_open(cell)) { return }
+  if @buried.tubers.any(tuber => land.distance(land.center_of(tuber.cell), at) < 2.4) { return }
+  _ = @plant(at, @rng.between(4, 9), soil, earth)
+}
+
+// Returns false unless there's soil there, deep enough for a tunnel to reach.
+pub fn Garden.plant(edit self, at: Vec2, bites: Bites, soil: Soil, earth: Earth) -> Bool {
+  cell = land.cell_near(at) else return false
+  if hex.row_of(cell) < 2 or earth.is_open(cell) or soil.is_rock(land.center_of(cell)) {
+    return false
+  }
+
+  @buried.add(Tuber { cell, bites })
+}

@@ -32,13 +32,14 @@ fn is_gray(color: TestColor) -> Bool { color.r > 70 and color.r - color.b < 60 }
 
 fn is_pink(color: TestColor) -> Bool { color.r > 170 and color.b > 120 and color.r > color.g + 25 }
 
-// The places in the tunnels that have no animal near them.
+// The places in the tunnels that have no animal or tuber near them.
 fn empty_tunnels(world: World) -> List<Vec2> {
   burrow = world.colony.burrow
   land.cells_near(vec2(42, 16), 50)
     .filter(cell => burrow.earth.is_open(cell))
     .map(cell => burrow.point(cell))
     .filter(at => world.colony.rats.all(rat => land.distance(rat.position(burrow), at) > 2.4))
+    .filter(at => world.colony.harvest.all(it => land.distance(land.center_of(it.cell), at) > 2))
 }
 
 test "the cutaway shows sky, soil, boulders, shafts and volcanoes" {

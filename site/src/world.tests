@@ -1,4 +1,5 @@
 import ./colony/paths
+import ./rules/hex
 import ./rules/tubers { Buried }
 
 test "three families begin in burrows that aren't joined" (seed: u16) {
@@ -13,7 +14,7 @@ test "three families begin in burrows that aren't joined" (seed: u16) {
 test "diggers can't sense buried food: with none at all, they dig the same until they touch some" {
   seed = each(1..=4)
   var fed = World.new(seed), barren = World.new(seed)
-  while fed.colony.tubers_found == 0 {
+  while fed.colony.count_of(:found) == 0 {
     expect fed.colony.burrow.earth.bodies == barren.colony.burrow.earth.bodies
     expect fed.crews.map(crew => crew.course) == barren.crews.map(crew => crew.course)
     barren.garden.buried = Buried.new()
@@ -21,5 +22,40 @@ test "diggers can't sense buried food: with none at all, they dig the same until
     barren.step(0.05)
   }
 
-  expect fed.time() > 3.0 and barren.colony.tubers_found == 0
+  expect fed.time() > 3.0 and barren.colony.count_of(:found) == 0
+}
+
+// What the proofs leave to the animals' good sense.
+fn expect_sound(world: World) {
+  (colony, earth) = (world.colony, world.colony.burrow.earth)
+  reached = Set.of(colony.families.flat_map(family => paths.survey(earth, family.nest[0]).cells))
+  for cell in 0..hex.cell_count {
+    if colony.burrow.sites[cell].is_home { expect earth.is_open(cell) }
+    if not earth.is_open(cell) { continue }
+    expect reached.has(cell)
+    expect world.soil.boulders.all(boulder => boulder.distance_to(colony.burrow.point(cell)) > 0)
+  }
+}
+
+test "for twenty minutes, no tunnel is cut off from a nest and no crew gets stuck" {
+  set_time_limit(120s)
+  var world = World.new(each(1..=3))
+  for _ in 0..20 {
+    var has_dug = List.filled(world.crews.size, false)
+    for _ in 0..12 {
+      for _ in 0..100 {
+        world.step(0.05)
+        for k, edit flag in has_dug {
+          if world.colony.rats[world.crews[k].digger].act == :gathering { flag = true }
+        }
+      }
+
+      expect_sound(world)
+    }
+
+    expect has_dug.all(it => it)
+  }
+
+  ledger = world.colony.burrow.earth.ledger()
+  expect ledger.packed > 300 and 600 < ledger.piled < 1800
 }

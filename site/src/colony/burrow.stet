@@ -8,10 +8,11 @@ import ./line { Line }
 
 // `point` is where the tunnel runs through a cell. A nest and its first shaft are `is_home`, and
 // are never packed. A cell that's partly full was worked on from `mouth`, and `gnawed` goes from 0
-// to 1 as its next scoop is loosened.
+// to 1 as its next scoop is loosened. A chain claims the tunnel that it means to pack.
 pub data Site {
   point: Vec2,
   last_used: F64 = 0.0,
+  claimed_until: F64 = 0.0,
   is_home: Bool = false,
   mouth: Cell? = none,
   gnawed: F32 = 0,
@@ -34,6 +35,11 @@ pub fn Burrow.open_neighbors(self, cell: Cell) -> List<Cell> {
 
 pub fn Burrow.open_cells_near(self, at: Vec2, radius: F32) -> Int {
   land.cells_near(at, radius).count(cell => @earth.is_open(cell))
+}
+
+// The cells near a place that have ever been dug, even if they've been packed since.
+pub fn Burrow.known_cells_near(self, at: Vec2, radius: F32) -> Int {
+  land.cells_near(at, radius).count(cell => @earth.fills[cell].native == 0)
 }
 
 // ## Digging

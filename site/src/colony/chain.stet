@@ -2,7 +2,7 @@
 // front, and shuffles backward with it to the one behind. The last gets rid of it.
 import shading { vec2 }
 import ../rules/hex { Cell }
-import ./burrow { column_beside }
+import ./burrow { Burrow, column_beside }
 import ./colony { Colony }
 import ./dump { Dump }
 import ./paths
@@ -11,7 +11,7 @@ import ./rat { RatId }
 // A scoop is kicked this many cells from one animal to the next.
 const reach = 2
 const cells_per_hand = 5
-const most_hands = 8
+const most_hands = 7
 
 // `route` runs from the digger to the dump, and `hands` are in the same order. `recruits` are on
 // their way to join.
@@ -30,6 +30,7 @@ pub fn Chain.new(tip: Cell, colony: Colony) -> Chain {
 
 // Finds the best way to be rid of spoil from `tip`, and calls for more hands if it's a long one.
 pub fn Chain.plan(edit self, tip: Cell, edit colony: Colony) {
+  colony.burrow.tread(tip)
   survey = paths.survey(colony.burrow.earth, tip)
   @dump = dump.choose(survey, colony.burrow, @dump)
   @route = survey.path_to(@dump.stand())
@@ -48,7 +49,8 @@ fn Chain.release_one(edit self, edit colony: Colony) {
 }
 
 pub fn Chain.step(edit self, digger: RatId, edit colony: Colony) {
-  for cell in @route { colony.burrow.tread(cell) }
+  if not @route.all(cell => colony.burrow.earth.is_open(cell)) { @plan(@route[0], edit colony) }
+  @keep_route(edit colony.burrow)
   @muster(edit colony)
 
   for k, id in @hands {
@@ -59,7 +61,19 @@ pub fn Chain.step(edit self, digger: RatId, edit colony: Colony) {
       @send(id, max(@post(k + 1) - reach, 0), edit colony)
     } else {
       @send(id, @route.size - 1, edit colony)
-      @unload(id, edit colony)
+    }
+  }
+
+  if @hands.last() is some(id) and colony.has_scoop(id) { @unload(id, edit colony) }
+}
+
+// Stops other chains from packing what this one needs.
+fn Chain.keep_route(self, edit burrow: Burrow) {
+  burrow.tread(@route[0])
+  match @dump {
+    :hole(_) => for cell in @route { burrow.tread(cell) }
+    :backfill(cell, _) => {
+      for claimed in @route + [cell] { burrow.sites[claimed].claimed_until = burrow.time + 1.0 }
     }
   }
 }
@@ -102,14 +116,32 @@ fn hand_over(giver: RatId, taker: RatId, edit colony: Colony) {
   }
 }
 
-fn Chain.unload(self, id: RatId, edit colony: Colony) {
-  if not colony.is_ready(id) { return }
+fn Chain.unload(edit self, id: RatId, edit colony: Colony) {
+  if not colony.is_ready(id) or not colony.rats[id].is_at(@dump.stand(), colony.burrow) { return }
   match @dump {
-    :hole(cell) => {
-      if not colony.burrow.earth.kick_out(id, column_beside(cell, colony.rng.below(99))) { return }
-      colony.rats[id].facing = vec2(0, 1)
-      colony.rats[id].begin(:kicking, 0.6)
-      colony.note(:kicked, colony.burrow.point(cell))
+    :hole(cell) => kick_out(id, cell, edit colony)
+    :backfill(cell, stand) => {
+      // Other chains have been packing too, so this plug may no longer be a safe one.
+      offers = dump.on_offer(paths.survey(colony.burrow.earth, @route[0]), colony.burrow)
+      if offers.any(it => it is :backfill(safe, _) and safe == cell) {
+        pack(id, cell, stand, edit colony)
+      }
+
+      @plan(@route[0], edit colony)
     }
   }
+}
+
+fn kick_out(id: RatId, hole: Cell, edit colony: Colony) {
+  if not colony.burrow.earth.kick_out(id, column_beside(hole, colony.rng.below(99))) { return }
+  colony.rats[id].facing = vec2(0, 1)
+  colony.rats[id].begin(:kicking, 0.6)
+  colony.note(:kicked, colony.burrow.point(hole))
+}
+
+fn pack(id: RatId, cell: Cell, stand: Cell, edit colony: Colony) {
+  if not colony.burrow.earth.pack(id, cell) { return }
+  colony.burrow.mark_face(cell, stand, colony.burrow.point(cell))
+  colony.rats[id].begin(:kicking, 0.6)
+  colony.note(:packed, colony.burrow.point(cell))
 }

@@ -18,7 +18,7 @@ pub type Colony {
   pub rats: List<Rat> = [],
   pub families: List<Family> = [],
   pub harvest: List<Tuber> = [],
-  pub readonly tubers_found: Int = 0,
+  counts: Map<What, Int> = Map(),
   pub rng: Rng,
   pub readonly events: List<Event> = [],
 }
@@ -55,11 +55,14 @@ pub fn Colony.step(edit self, seconds: F32) {
 
 pub fn Colony.note(edit self, what: What, at: Vec2) {
   @events.push(Event { what, at, time: @burrow.time })
+  @counts.get_or_insert(what, 0) += 1
 }
+
+// How many times something has ever happened.
+pub fn Colony.count_of(self, what: What) -> Int { @counts.get(what) else 0 }
 
 pub fn Colony.discover(edit self, tuber: Tuber) {
   @harvest.push(tuber)
-  @tubers_found += 1
   @note(:found, land.center_of(tuber.cell))
 }
 

@@ -1,11 +1,14 @@
 // A digger and the chain behind it.
 import shading { Vec2 }
+import ../desert/dice
+import ../desert/land
 import ../desert/soil { Soil }
 import ../rules/hex { Cell }
 import ./chain { Chain }
 import ./colony { Colony }
-import ./course { Course }
-import ./paths
+import ./course { Course, Motive }
+import ./hearing
+import ./paths { Survey }
 import ./rat { RatId }
 import ./sites
 
@@ -14,6 +17,13 @@ const scoop_seconds: F32 = 1.1
 
 // A haul of more than this many cells calls for a new vent.
 const long_haul = 24
+
+// A digger thumps about this often, and much more while it's answering someone.
+const thump_seconds = 22.0
+const reply_seconds = 6.0
+
+// A new way through is a meeting if it saves this many steps.
+const least_shortcut = 16
 
 // After a find, a digger tries this many branches before it gives the patch up.
 const branches_per_find = 3
@@ -25,18 +35,22 @@ pub type Crew {
   pub readonly course: Course? = none,
   last_find: Vec2 = Vec2.zero(),
   branches_left: Int = 0,
+  next_thump: F64,
+  heard_until: F64 = 0.0,
 }
 
 // Forms a crew in a nest, if there's anyone idle to lead it.
 pub fn Crew.new(nest: Cell, edit colony: Colony) -> Crew? {
   digger = try colony.hire(paths.survey(colony.burrow.earth, nest), :digging)
-  Crew { digger, chain: Chain.new(nest, colony) }
+  next_thump = colony.burrow.time + colony.rng.float() * thump_seconds
+  Crew { digger, chain: Chain.new(nest, colony), next_thump }
 }
 
 pub fn Crew.position(self, colony: Colony) -> Vec2 { colony.rats[@digger].position(colony.burrow) }
 
 pub fn Crew.step(edit self, edit colony: Colony, soil: Soil, seconds: F32) {
   @chain.step(@digger, edit colony)
+  @listen(edit colony, soil)
   course = @course else return @think_again(edit colony, soil)
   colony.burrow.tread(course.face)
   if colony.burrow.earth.is_open(course.face) { return @think_again(edit colony, soil) }
@@ -45,8 +59,11 @@ pub fn Crew.step(edit self, edit colony: Colony, soil: Soil, seconds: F32) {
   if not colony.rats[@digger].is_at(course.tip, colony.burrow) { return }
   colony.rats[@digger].facing = course.line.heading
   if colony.has_scoop(@digger) or colony.rats[@digger].act is not :nothing | :gnawing { return }
+  if colony.burrow.time >= @next_thump { return @thump(edit colony) }
   @gnaw(course, edit colony, soil, seconds)
 }
+
+// ## Digging
 
 fn Crew.gnaw(edit self, course: Course, edit colony: Colony, soil: Soil, seconds: F32) {
   colony.rats[@digger].begin(:gnawing, seconds * 1.5)
@@ -56,23 +73,82 @@ fn Crew.gnaw(edit self, course: Course, edit colony: Colony, soil: Soil, seconds
   if not colony.burrow.earth.is_open(course.face) { return }
 
   colony.burrow.tread(course.face)
-  next = if breakthrough(course, colony) { none } else { course.continued(colony.burrow, soil) }
-  if next is some(onward) { @follow(onward, edit colony) } else { @think_again(edit colony, soil) }
+  if not broke_through(course, edit colony) {
+    if course.continued(colony.burrow, soil) is some(next) { return @follow(next, edit colony) }
+    if course.has_arrived(colony.burrow) { colony.note(:fooled, colony.burrow.point(course.face)) }
+  }
+
+  @think_again(edit colony, soil)
 }
 
 // Whether the cell that has just been opened leads into some other tunnel.
-fn breakthrough(course: Course, colony: Colony) -> Bool {
-  colony.burrow.open_neighbors(course.face).any(next => {
-    around = paths.between(colony.burrow.earth, course.tip, next, avoiding: course.face)
-    (around?.size else hex.cell_count) > 4
-  })
+fn broke_through(course: Course, edit colony: Colony) -> Bool {
+  at = colony.burrow.point(course.face)
+  var longest = 0
+  for next in colony.burrow.open_neighbors(course.face) {
+    around = paths.between(colony.burrow.earth, course.tip, next, avoiding: course.face) else {
+      colony.note(:joined, at)
+      return true
+    }
+
+    longest = max(longest, around.size)
+  }
+
+  if longest > least_shortcut { colony.note(:met, at) }
+  longest > 4
+}
+
+// ## Signals
+
+fn Crew.thump(edit self, edit colony: Colony) {
+  colony.rats[@digger].begin(:thumping, 0.7)
+  colony.note(:thumped, @position(colony))
+  pause = if @course?.motive is some(:answer(_)) { reply_seconds } else { thump_seconds }
+  @next_thump = colony.burrow.time + pause * (0.75 + colony.rng.float() / 2.0)
+}
+
+// How loud a sound has to be to draw a digger away from its work.
+table attention_for(motive: Motive) -> F32 {
+  :prospect  => 0.2
+  :answer(_) => 0.3
+  :search    => 0.45
+  :vent      => 0.65
+}
+
+fn Crew.listen(edit self, edit colony: Colony, soil: Soil) {
+  ear = @position(colony)
+  sound = hearing.latest_at(ear, colony.events, @heard_until, colony.burrow.time) else return
+  @heard_until = sound.made_at
+  if sound.loudness < attention_for(@course?.motive else :prospect) { return }
+  survey = @survey(colony)
+  if not hearing.seems_shortcut(sound.source, survey, colony.burrow) { return }
+
+  // The farther off a sound is, the harder it is to place.
+  error = dice.any_direction(edit colony.rng) * (land.distance(ear, sound.source) * 0.06)
+  target = sound.source + error
+  if edit @course is some(course) and course.motive is :answer(earlier) {
+    if land.distance(earlier, target) < 5 {
+      course.motive = :answer(target)
+      return
+    }
+  }
+
+  @follow(sites.answer(target, survey, colony.burrow, soil) else return, edit colony)
+  colony.rats[@digger].begin(:listening, 0.8)
+  @next_thump = colony.burrow.time
+}
+
+// ## Deciding
+
+fn Crew.survey(self, colony: Colony) -> Survey {
+  paths.survey(colony.burrow.earth, colony.burrow.earth.bodies[@digger].cell)
 }
 
 // The digger has broken into a tuber. It remembers where, and looks for more close by.
 pub fn Crew.strike(edit self, find: Vec2, edit colony: Colony, soil: Soil) {
   colony.families[colony.rats[@digger].family].remember(find)
   (@last_find, @branches_left) = (find, branches_per_find)
-  if @course?.motive != :vent { @think_again(edit colony, soil) }
+  if (@course?.motive else :prospect) is :prospect | :search { @think_again(edit colony, soil) }
 }
 
 fn Crew.think_again(edit self, edit colony: Colony, soil: Soil) {
@@ -81,7 +157,7 @@ fn Crew.think_again(edit self, edit colony: Colony, soil: Soil) {
 }
 
 fn Crew.next_course(edit self, edit colony: Colony, soil: Soil) -> Course? {
-  survey = paths.survey(colony.burrow.earth, colony.burrow.earth.bodies[@digger].cell)
+  survey = @survey(colony)
   if @branches_left > 0 {
     @branches_left -= 1
     if sites.search(@last_find, survey, colony.burrow, soil, edit colony.rng) is some(it) {
@@ -93,12 +169,13 @@ fn Crew.next_course(edit self, edit colony: Colony, soil: Soil) -> Course? {
     if sites.vent(survey, colony.burrow, soil, edit colony.rng) is some(it) { return it }
   }
 
-  finds = colony.families[colony.rats[@digger].family].finds
-  sites.prospect(survey, colony.burrow, soil, finds, edit colony.rng)
+  family = colony.families[colony.rats[@digger].family]
+  sites.prospect(survey, colony.burrow, soil, family, edit colony.rng)
 }
 
 fn Crew.follow(edit self, course: Course, edit colony: Colony) {
   @course = course
+  colony.burrow.tread(course.face)
   colony.burrow.mark_face(course.face, course.tip, course.line.point_in(course.face))
   @chain.plan(course.tip, edit colony)
 }

@@ -1,4 +1,5 @@
-import shading
+import random
+import shading { vec2 }
 import ../desert/land
 import ./fixtures { bare_soil, one_family }
 
@@ -17,14 +18,8 @@ test "a crew drives a straight tunnel through empty sand" {
   var colony = one_family()
   var crew = new_crew(edit colony)
   start = hex.cell_at(23, 6)
-  east = Course.from(
-    start,
-    shading.vec2(1, -0.1).normalize_or_zero(),
-    :prospect,
-    30,
-    colony.burrow,
-    bare_soil,
-  )
+  east =
+    Course.from(start, vec2(1, -0.1).normalize_or_zero(), :prospect, 30, colony.burrow, bare_soil)
   crew.follow(east else panic("the way is clear"), edit colony)
   work(edit crew, edit colony, 70)
 
@@ -56,4 +51,38 @@ test "a find sets off three short branches around it, and then the crew moves on
   }
 
   expect branches == 3 and colony.families[0].finds == [find]
+}
+
+test "a tap draws a digger to an empty place" {
+  var colony = one_family()
+  var crew = new_crew(edit colony)
+  work(edit crew, edit colony, 1)
+  tap = vec2(33, 6)
+  colony.note(:tapped, tap)
+  work(edit crew, edit colony, 60)
+
+  expect colony.count_of(:fooled) == 1 and colony.burrow.open_cells_near(tap, 2) > 0
+}
+
+test "two diggers in separate burrows hear each other, and their tunnels meet" {
+  var colony = Colony.new(random.new(each(1..=5)), [vec2(30, 6), vec2(44, 6)])
+  var crews = List<Crew>()
+
+  // Both begin by digging straight down, so they'd never meet by chance.
+  for family in copy colony.families {
+    floor = land.cell_near(family.center + vec2(0.5, 0.9)) else panic("it's in the nest")
+    down = Course.from(floor, vec2(0, 1), :prospect, 30, colony.burrow, bare_soil)
+    var crew = Crew.new(floor, edit colony) else panic("the family is idle")
+    crew.follow(down else panic("the way is clear"), edit colony)
+    crews.push(crew)
+  }
+
+  while colony.count_of(:joined) == 0 and colony.burrow.time < 70.0 {
+    for edit crew in crews { crew.step(edit colony, bare_soil, 0.05) }
+    colony.step(0.05)
+  }
+
+  (west, east) = (colony.families[0].nest[0], colony.families[1].nest[0])
+  expect colony.count_of(:joined) == 1
+    and paths.between(colony.burrow.earth, west, east) is not none
 }

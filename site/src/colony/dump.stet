@@ -1,34 +1,82 @@
 // Where a chain gets rid of its spoil.
+import ../rules/earth { scoops_per_cell }
 import ../rules/hex { Cell }
 import ./burrow { Burrow }
 import ./paths { Survey }
 
-// The last animal in a chain stands in a hole at the surface.
-pub type Dump = hole(Cell)
+// The last animal in a chain either stands in a hole at the surface, or packs the cell behind it.
+pub type Dump = hole(Cell) | backfill(cell: Cell, stand: Cell)
 
 pub fn Dump.stand(self) -> Cell {
   match self {
     :hole(cell) => cell
+    :backfill(_, stand) => stand
   }
+}
+
+// How long a tunnel has to go unused before it's packed. A way through is kept for longer.
+const dead_end_seconds = 30.0
+const passage_seconds = 100.0
+
+fn is_disused(cell: Cell, burrow: Burrow) -> Bool {
+  idle = burrow.time - burrow.sites[cell].last_used
+  if burrow.sites[cell].is_home or idle < dead_end_seconds { return false }
+  idle >= passage_seconds or not burrow.earth.is_open(cell) or burrow.open_neighbors(cell).size < 2
+}
+
+// The dumps within walking distance. Only the survey's far ends may be packed, so that nothing is
+// ever cut off behind a plug.
+pub fn on_offer(survey: Survey, burrow: Burrow) -> List<Dump> {
+  var dumps = List<Dump>()
+  for cell in survey.cells {
+    if hex.row_of(cell) == 0 { dumps.push(:hole(cell)) }
+    if half_filled_beside(cell, burrow) is some(nook) {
+      if is_disused(nook, burrow) { dumps.push(:backfill(nook, cell)) }
+    } else if survey.way_into_end(cell) is some(stand) and is_disused(cell, burrow) {
+      if not burrow.earth.is_occupied(cell) { dumps.push(:backfill(cell, stand)) }
+    }
+  }
+
+  dumps
+}
+
+fn half_filled_beside(cell: Cell, burrow: Burrow) -> Cell? {
+  for side in 0..6 {
+    next = hex.neighbor(cell, side) else continue
+    if 0 < burrow.earth.scoops_in(next) < scoops_per_cell { return next }
+  }
+
+  none
 }
 
 // It's hard to kick a scoop over a rim that's more than this many scoops high.
 const easy_rim = 18
 
-// What a dump costs, in steps of hauling.
+// What a dump costs, in steps of hauling. A young colony keeps its tunnels, and an old one with
+// more than it can use goes out of its way to fill them.
 fn Dump.cost(self, survey: Survey, burrow: Burrow) -> Int {
   steps = survey.steps_to(@stand()) else panic("dumps are found by the survey")
   match self {
     :hole(cell) => steps + max(burrow.earth.piles[hex.column_of(cell)] - easy_rim, 0) * 2
+    :backfill(_, _) => steps * 3 / 2 + 24 - burrow.earth.piles.sum() / 40
   }
 }
 
-// A chain has to re-form to change its dump, so the one in use gets this many steps' grace.
-const loyalty = 8
+// A chain has to re-form to change its dump, so carrying on gets this many steps' grace.
+const loyalty = 16
+
+fn Dump.carries_on_from(self, earlier: Dump?) -> Bool {
+  self == earlier or (self is :backfill(cell, _) and cell == earlier?.stand())
+}
+
+fn Dump.is_claimed(self, burrow: Burrow) -> Bool {
+  self is :backfill(cell, _) and burrow.sites[cell].claimed_until > burrow.time
+}
 
 // The cheapest dump for the survey's first cell. A home shaft is always open, so there is one.
 pub fn choose(survey: Survey, burrow: Burrow, in_use: Dump?) -> Dump {
-  dumps = survey.cells.filter(cell => hex.row_of(cell) == 0).map(cell => Dump.hole(cell))
-  best = dumps.min_by(it => it.cost(survey, burrow) - (if it == in_use { loyalty } else { 0 }))
+  best = on_offer(survey, burrow)
+    .filter(it => it.carries_on_from(in_use) or not it.is_claimed(burrow))
+    .min_by(it => it.cost(survey, burrow) - (if it.carries_on_from(in_use) { loyalty } else { 0 }))
   best else panic("every burrow has a way out")
 }

@@ -1,7 +1,9 @@
 // What has just happened. The picture raises dust from these, and the page reports some of them.
 import shading { Vec2 }
 
-pub type What = kicked | found
+// `joined` is a meeting of two separate burrows, and `met` is a shortcut within one. A crew is
+// `fooled` when it digs all the way to a sound and finds nobody.
+pub type What = kicked | packed | found | thumped | tapped | joined | met | fooled
 
 pub data Event { what: What, at: Vec2, time: F64 }
 

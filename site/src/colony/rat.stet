@@ -13,7 +13,7 @@ pub type RatId = Size
 pub type Role = queen | resting | digging | hauling
 
 // Something brief that it does on the spot.
-pub type Act = nothing | gnawing | kicking | gathering
+pub type Act = nothing | gnawing | kicking | gathering | thumping | listening
 
 // Units a second. A mole rat runs backward as fast as it does forward.
 const pace: F32 = 4.5
@@ -75,7 +75,8 @@ pub fn Rat.go_to(edit self, goal: Cell, burrow: Burrow, is_backing: Bool = false
 pub fn Rat.begin(edit self, act: Act, seconds: F32) { (@act, @act_left) = (act, seconds) }
 
 pub fn Rat.step(edit self, edit burrow: Burrow, seconds: F32) {
-  burrow.tread(@body(burrow).cell)
+  // A tunnel that's only visited to be filled in is still disused.
+  if @role != :hauling { burrow.tread(@body(burrow).cell) }
   @act_left = max(@act_left - seconds, 0)
   if @act_left == 0 { @act = :nothing }
   @walk(edit burrow, seconds)

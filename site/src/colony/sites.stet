@@ -7,6 +7,7 @@ import ../desert/soil { Soil }
 import ../rules/hex { Cell }
 import ./burrow { Burrow }
 import ./course { Course }
+import ./family { Family }
 import ./guess
 import ./line { Line }
 import ./paths { Survey }
@@ -14,12 +15,15 @@ import ./paths { Survey }
 const ideas = 48
 const longest_drive = 34
 
+// A family would rather not dig more than this far to either side of its nest.
+const home_range: F32 = 14
+
 // A long straight tunnel into ground that the colony doesn't know.
 pub fn prospect(
   survey: Survey,
   burrow: Burrow,
   soil: Soil,
-  finds: [Vec2],
+  family: Family,
   edit rng: Rng,
 ) -> Course? {
   var options = List<(Course, F32)>()
@@ -29,13 +33,15 @@ pub fn prospect(
     // Most tunnels are nearly level, as the layers are.
     heading = (dice.any_direction(edit rng) * vec2(1, 0.6)).normalize_or_zero()
     course = Course.from(tip, heading, :prospect, longest_drive, burrow, soil) else continue
-    promise = guess.promise(course.line, soil, finds) else continue
+    promise = guess.promise(course.line, soil, family.finds) else continue
     room = room_along(course.line, burrow, soil)
     if room < 3 { continue }
 
     walk = F32(survey.steps_to(tip) else 0)
-    crowding = F32(burrow.open_cells_near(course.line.at(6), 4))
-    options.push((course, promise + F32(room) * 0.2 - crowding * 0.15 - walk * 0.025))
+    ahead = course.line.at(7)
+    known = F32(burrow.open_cells_near(ahead, 4) + burrow.known_cells_near(ahead, 5))
+    astray = max((ahead.x - family.center.x).abs() - home_range, 0)
+    options.push((course, promise + F32(room) * 0.2 - known * 0.08 - walk * 0.02 - astray * 0.2))
   }
 
   (try options.max_by(option => option.1)).0
@@ -56,6 +62,23 @@ pub fn search(find: Vec2, survey: Survey, burrow: Burrow, soil: Soil, edit rng: 
   }
 
   (try options.max_by(option => option.1)).0
+}
+
+// The way toward a sound, from whichever of the tunnels close by comes nearest to it.
+pub fn answer(target: Vec2, survey: Survey, burrow: Burrow, soil: Soil) -> Course? {
+  nearby = survey.cells.filter(cell => (survey.steps_to(cell) else 0) <= 20)
+  best_first = nearby.sorted_by(
+    cell => land.distance(burrow.point(cell), target) + F32(survey.steps_to(cell) else 0) * 0.2
+  )
+
+  for tip in best_first[..min(best_first.size, 6)] {
+    aim = Line.toward(burrow.point(tip), target).heading
+    cells = (land.distance(burrow.point(tip), target) * 1.5).to_int_clamped(0, 99) + 4
+    course = Course.from(tip, aim, :answer(target), cells, burrow, soil) else continue
+    if course.line.heading.dot(aim) > 0.6 { return course }
+  }
+
+  none
 }
 
 // A slanting shaft up from the tunnels close by, well away from the other holes.

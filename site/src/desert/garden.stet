@@ -9,7 +9,7 @@ import ./land
 import ./soil { Soil }
 
 const wild_tubers = 36
-const seconds_between_patches = 25.0
+const seconds_between_patches = 15.0
 
 // It has random numbers of its own, so that what grows can't sway the colony's choices.
 pub type Garden { pub buried: Buried = Buried.new(), rng: Rng }
@@ -41,7 +41,7 @@ fn Garden.sow_patch(edit self, soil: Soil, earth: Earth) {
 
 // A wild tuber needs room, away from the tunnels and from other tubers.
 fn Garden.sow(edit self, at: Vec2, soil: Soil, earth: Earth) {
-  if land.cells_near(at, 2.5).any(cell => earth.is_open(cell)) { return }
+  if land.cells_near(at, 2.1).any(cell => earth.is_open(cell)) { return }
   if @buried.tubers.any(tuber => land.distance(land.center_of(tuber.cell), at) < 2.4) { return }
   _ = @plant(at, @rng.between(4, 9), soil, earth)
 }

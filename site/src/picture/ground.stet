@@ -19,7 +19,7 @@ const clay = srgb(0xa4552c)
 const bedrock = srgb(0x4d2a22)
 const hardpan = srgb(0xdfbd8c)
 const spoil = srgb(0xc9773a)
-const backfill = srgb(0x9c5526)
+const backfill = srgb(0x8a5236)
 const tunnel = srgb(0x4a2415)
 const stone = srgb(0x8f7868)
 
@@ -63,7 +63,7 @@ pub fn color_at(
   slope = mound_height(heights, at.x + 0.4) - mound_height(heights, at.x - 0.4)
   var color =
     heap_color(at, mound, slope).mix(soil_color(at, layers, look), look.cover(rough - at.y))
-  color = color.mix(backfill * crumbs(at), look.cover(walls.packed + rough) * 0.8)
+  color = color.mix(backfill.mix(color, 0.55) * crumbs(at) * 0.72, look.cover(walls.packed + rough))
 
   // Passing bodies press and darken the earth around a tunnel.
   wall = walls.open + rough

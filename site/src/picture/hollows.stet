@@ -30,8 +30,9 @@ pub fn hollows_of(burrow: Burrow, mound_heights: [F32]) -> List<Hollow> {
       if link(burrow, cell, next) is some(hollow) { hollows.push(hollow) }
     }
 
-    if hex.row_of(cell) == 0 and burrow.earth.is_open(cell) {
-      hollows.push(chimney(burrow.point(cell), mound_heights[hex.column_of(cell)]))
+    if hex.row_of(cell) == 0 and fill.native == 0 {
+      shaft = chimney(burrow.point(cell), mound_heights[hex.column_of(cell)])
+      hollows.push(Hollow { ..shaft, is_packed: fill.packed > 0 })
     }
   }
 

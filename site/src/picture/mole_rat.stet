@@ -30,7 +30,14 @@ pub data Figure {
 pub fn Figure.of(rat: Rat, puppet: Puppet, burrow: Burrow) -> Figure {
   beat = F32((burrow.time * 22.0 + F64(rat.id)).sin())
   bite = if rat.act == :gnawing { 0.5 + beat / 2 } else { 0 }
-  nose = puppet.nose * (1 - bite * 0.22)
+  roof = puppet.nose.normalize_or_zero().perpendicular() * -puppet.belly
+  nod: F32 = match rat.act {
+    :thumping => 0.15 + beat * 0.2
+    :listening => 0.25
+    else => 0
+  }
+
+  nose = puppet.nose * (1 - bite * 0.15) + roof * nod
   (middle, along) = ((nose + puppet.rump) / 2, (nose - puppet.rump) / 2)
   Figure {
     middle: rat.position(burrow) + middle,

@@ -13,10 +13,11 @@ pub fn Puppet.of(rat: Rat, burrow: Burrow) -> Puppet {
   size = rat.size()
   lean = if rat.act == :gnawing { depth_gnawed(rat, burrow) } else { 0 }
   nose = rat.facing * (min(0.52 * size, 0.55) + lean)
+  waist = 0.45 * size - lean * 0.85
   Puppet {
     nose,
     load: if rat.body(burrow).has_scoop { trail(rat, burrow, 1.7) } else { nose },
-    waist: trail(rat, burrow, 0.45 * size) + rat.facing * (lean * 0.85),
+    waist: if waist > 0 { trail(rat, burrow, waist) } else { rat.facing * -waist },
     rump: trail(rat, burrow, 1.4 * size - lean * 0.7),
   }
 }

@@ -13,6 +13,7 @@ import ./hollows
 import ./mole_rat { Figure }
 import ./paint { Look }
 import ./puppets { Puppet }
+import ./signs { Guide }
 import ./sky { Sky }
 import ./specks { Speck }
 
@@ -77,6 +78,12 @@ pub fn Scene.draw(self, world: World, canvas: HTMLCanvasElement, camera: Camera2
       (pixel, boulder) => ground.boulder_color(boulder, pixel.position_2d(), look),
     )
     pass.draw_quads(
+      gpu.Buffer.of(world.crews.filter_map(crew => Guide.of(try crew.course))),
+      :premultiplied,
+      guide => guide.quad(),
+      (pixel, guide) => guide.color_at(pixel.position_2d(), look),
+    )
+    pass.draw_quads(
       gpu.Buffer.of(@bulbs(world)),
       :premultiplied,
       bulb => bulb.quad(),
@@ -99,6 +106,14 @@ pub fn Scene.draw(self, world: World, canvas: HTMLCanvasElement, camera: Camera2
         at = pixel.position_2d()
         speck.color_at(at, look) * ground.light_at(at, look).opaque()
       },
+    )
+    pass.draw_quads(
+      gpu.Buffer.of(
+        world.colony.events.filter_map(it => signs.ring_of(it, F32(world.time() - it.time)))
+      ),
+      :premultiplied,
+      ring => ring.quad(),
+      (pixel, ring) => ring.color_at(pixel.position_2d(), look),
     )
   })
 }
@@ -129,6 +144,7 @@ fn Scene.loose_earth(self, colony: Colony, time: F32) -> List<Speck> {
 
   for event in colony.events {
     age = F32(colony.burrow.time - event.time)
+    if event.what == :packed { found.push(specks.puff(event.at, age)) }
     if event.what == :kicked {
       specks.add_eruption(edit found, event, age, x => -@mound_heights[land.column_near(x)])
     }

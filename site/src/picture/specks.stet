@@ -39,6 +39,16 @@ pub fn add_crumbs(edit specks: List<Speck>, teeth: Vec2, facing: Vec2, time: F32
   }
 }
 
+pub fn puff(at: Vec2, age: F32) -> Speck {
+  Speck {
+    at,
+    radius: 0.5 + age * 0.6,
+    color: dust,
+    opacity: smoothstep(0.9, 0, age) * 0.6,
+    haze: 1,
+  }
+}
+
 const gravity: F32 = 11
 const chimney_seconds: F32 = 0.3
 
@@ -50,9 +60,9 @@ pub fn add_eruption(edit specks: List<Speck>, kick: Event, age: F32, surface_at:
   }
 
   (flight, seed) = (age - chimney_seconds, (kick.time * 6000.0).to_int_clamped())
-  puff = crater + vec2(flight * 0.35, -0.8 - flight.sqrt() * 1.3)
+  cloud = crater + vec2(flight * 0.35, -0.8 - flight.sqrt() * 1.3)
   opacity = smoothstep(0, 0.15, flight) * smoothstep(2.6, 0.2, flight) * 0.5
-  specks.push(Speck { at: puff, radius: 0.6 + flight * 0.6, color: dust, opacity, haze: 1 })
+  specks.push(Speck { at: cloud, radius: 0.6 + flight * 0.6, color: dust, opacity, haze: 1 })
 
   for k in 0..30 {
     (aim, force) = (random(seed +% k), random(seed +% k +% 50))

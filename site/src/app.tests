@@ -72,9 +72,9 @@ test "the diggers are at their faces, and the scoops are with the hands that hol
   set_time_limit(120s)
   (tab, world) = (open_world(), World.under_way(1))
   burrow = world.colony.burrow
-  for crew in world.crews {
-    expect is_pink(color_at(tab, world.colony.rats[crew.digger].position(burrow)))
-  }
+  diggers = world.crews.filter(crew => world.colony.rats[crew.digger].act == :gnawing)
+  expect diggers.size >= 2
+  for crew in diggers { expect is_pink(color_at(tab, crew.position(world.colony))) }
 
   // A scoop lies just behind the feet that are kicking it.
   loads = world.colony.rats

@@ -4,6 +4,7 @@ import random
 import shading { vec2 }
 import ./colony/colony { Colony }
 import ./colony/crew { Crew }
+import ./colony/forage
 import ./desert/dice
 import ./desert/garden { Garden }
 import ./desert/land
@@ -24,20 +25,8 @@ pub fn World.new(seed: Int) -> World {
     vec2(x, dice.between(edit rng, 9, 18))
   })
 
-  var colony = Colony.new(random.stream(seed, 1), homes), crews = List<Crew>()
-  for nest in colony.families.map(family => family.nest[0]) {
-    for _ in 0..2 {
-      crews.push(Crew.new(nest, edit colony) else panic("a new family is idle"))
-    }
-  }
-
-  soil = Soil.new(edit rng, homes)
-  World {
-    soil,
-    garden: Garden.new(random.stream(seed, 2), soil, colony.burrow.earth),
-    colony,
-    crews,
-  }
+  (soil, colony) = (Soil.new(edit rng, homes), Colony.new(random.stream(seed, 1), homes))
+  World { soil, garden: Garden.new(random.stream(seed, 2), soil, colony.burrow.earth), colony }
 }
 
 // A world as the viewer first sees it, with the first tunnels already begun.
@@ -55,10 +44,19 @@ pub fn World.run(edit self, seconds: Int) {
 pub fn World.time(self) -> F64 { @colony.burrow.time }
 
 pub fn World.step(edit self, seconds: F32) {
+  for family in 0..@colony.families.size { @muster_crew(family) }
   for edit crew in @crews { crew.step(edit @colony, @soil, seconds) }
+  for id in 0..@colony.rats.size { forage.step(id, edit @colony, seconds) }
   @colony.step(seconds)
   @garden.step(@soil, @colony.burrow.earth, seconds)
   for tuber in @garden.buried.uncover(@colony.burrow.earth) { @announce(tuber) }
+}
+
+// A family fields one crew for every seven members, once it has a few to spare.
+fn World.muster_crew(edit self, family: Size) {
+  if @crews.count(crew => crew.family == family) >= @colony.families[family].members / 7 { return }
+  if @colony.rats.count(rat => rat.family == family and rat.role == :resting) < 3 { return }
+  if Crew.new(family, edit @colony) is some(crew) { @crews.push(crew) }
 }
 
 // This is the only way that news of a tuber reaches the colony.

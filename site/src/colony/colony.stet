@@ -3,6 +3,7 @@ import random { Rng }
 import shading { Vec2 }
 import ../desert/dice
 import ../desert/land
+import ../rules/hex { Cell }
 import ../rules/tubers { Tuber }
 import ./burrow { Burrow }
 import ./events { Event, What }
@@ -11,6 +12,7 @@ import ./paths { Survey }
 import ./rat { Rat, RatId, Role }
 
 const first_workers = 14
+const foragers = 3
 
 // `harvest` has the tubers that have been found, and not yet eaten.
 pub type Colony {
@@ -34,23 +36,48 @@ fn Colony.found_family(edit self, home: Vec2) {
   nest = @burrow.found_nest(middle, dice.between(edit @rng, -6, 6))
   family = @families.size
   @families.push(Family { nest, center: land.center_of(middle) })
-  @rats.push(Rat.new(edit @burrow, middle, family, :queen))
-  for _ in 0..first_workers {
-    @rats.push(Rat.new(edit @burrow, @families[family].bed(edit @rng), family, :resting))
+  @add_rat(family, middle, :queen)
+  for k in 0..first_workers {
+    bed = @families[family].bed(edit @rng)
+    @add_rat(family, bed, if k < foragers { :foraging(:waiting) } else { :resting })
   }
+}
+
+fn Colony.add_rat(edit self, family: Size, cell: Cell, role: Role) {
+  @rats.push(Rat.new(edit @burrow, cell, family, role))
+  @families[family].members += 1
 }
 
 pub fn Colony.step(edit self, seconds: F32) {
   @burrow.time += seconds
   @events.retain(event => @burrow.time - event.time < events.memory)
   @burrow.earth.slump()
-  for edit rat in @rats {
-    if rat.role == :resting {
-      @families[rat.family].huddle(edit rat, @burrow, edit @rng, seconds)
-    }
+  for family in 0..@families.size { @breed(family) }
 
-    rat.step(edit @burrow, seconds)
+  // The way to a tuber isn't disused while there's any of it left.
+  for tuber in @harvest {
+    for cell in hex.neighbors(tuber.cell) + [tuber.cell] { @burrow.tread(cell) }
   }
+
+  for id in 0..@rats.size {
+    if @rats[id].role is :resting | :pup { @huddle(id, seconds) }
+    @rats[id].step(edit @burrow, seconds)
+  }
+}
+
+fn Colony.breed(edit self, family: Size) {
+  if not @families[family].afford_pup(@burrow.time) { return }
+  bed = @families[family].bed(edit @rng)
+  @add_rat(family, bed, :pup)
+  @note(:born, @burrow.point(bed))
+}
+
+// An animal with nothing to do goes home, and now and then shifts to another place in the heap.
+pub fn Colony.huddle(edit self, id: RatId, seconds: F32) {
+  if not @rats[id].is_still(@burrow) { return }
+  family = @families[@rats[id].family]
+  if family.nest.has(@burrow.earth.bodies[id].cell) and not @rng.chance(seconds / 15) { return }
+  @rats[id].go_to(family.bed(edit @rng), @burrow)
 }
 
 pub fn Colony.note(edit self, what: What, at: Vec2) {

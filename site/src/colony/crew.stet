@@ -3,7 +3,6 @@ import shading { Vec2 }
 import ../desert/dice
 import ../desert/land
 import ../desert/soil { Soil }
-import ../rules/hex { Cell }
 import ./chain { Chain }
 import ./colony { Colony }
 import ./course { Course, Motive }
@@ -30,6 +29,7 @@ const branches_per_find = 3
 
 // `course` is none while the digger can't think where to dig.
 pub type Crew {
+  pub readonly family: Size,
   pub readonly digger: RatId,
   pub readonly chain: Chain,
   pub readonly course: Course? = none,
@@ -39,11 +39,12 @@ pub type Crew {
   heard_until: F64 = 0.0,
 }
 
-// Forms a crew in a nest, if there's anyone idle to lead it.
-pub fn Crew.new(nest: Cell, edit colony: Colony) -> Crew? {
+// Forms a crew in a family's nest, if there's anyone idle to lead it.
+pub fn Crew.new(family: Size, edit colony: Colony) -> Crew? {
+  nest = colony.families[family].pantry()
   digger = try colony.hire(paths.survey(colony.burrow.earth, nest), :digging)
   next_thump = colony.burrow.time + colony.rng.float() * thump_seconds
-  Crew { digger, chain: Chain.new(nest, colony), next_thump }
+  Crew { family, digger, chain: Chain.new(nest, colony), next_thump }
 }
 
 pub fn Crew.position(self, colony: Colony) -> Vec2 { colony.rats[@digger].position(colony.burrow) }
@@ -67,8 +68,9 @@ pub fn Crew.step(edit self, edit colony: Colony, soil: Soil, seconds: F32) {
 
 fn Crew.gnaw(edit self, course: Course, edit colony: Colony, soil: Soil, seconds: F32) {
   colony.rats[@digger].begin(:gnawing, seconds * 1.5)
+  vigor = colony.families[@family].feed_digger(seconds)
   effort = colony.burrow.effort_at(course.face, soil) * scoop_seconds
-  if not colony.burrow.gnaw(@digger, course.face, seconds / effort) { return }
+  if not colony.burrow.gnaw(@digger, course.face, seconds * vigor / effort) { return }
   colony.rats[@digger].begin(:gathering, 0.25)
   if not colony.burrow.earth.is_open(course.face) { return }
 
@@ -146,7 +148,7 @@ fn Crew.survey(self, colony: Colony) -> Survey {
 
 // The digger has broken into a tuber. It remembers where, and looks for more close by.
 pub fn Crew.strike(edit self, find: Vec2, edit colony: Colony, soil: Soil) {
-  colony.families[colony.rats[@digger].family].remember(find)
+  colony.families[@family].remember(find)
   (@last_find, @branches_left) = (find, branches_per_find)
   if (@course?.motive else :prospect) is :prospect | :search { @think_again(edit colony, soil) }
 }
@@ -169,7 +171,7 @@ fn Crew.next_course(edit self, edit colony: Colony, soil: Soil) -> Course? {
     if sites.vent(survey, colony.burrow, soil, edit colony.rng) is some(it) { return it }
   }
 
-  family = colony.families[colony.rats[@digger].family]
+  family = colony.families[@family]
   sites.prospect(survey, colony.burrow, soil, family, edit colony.rng)
 }
 

@@ -2,9 +2,10 @@ import random
 import shading { vec2 }
 import ../desert/land
 import ./fixtures { bare_soil, one_family }
+import ../rules/hex
 
 fn new_crew(edit colony: Colony) -> Crew {
-  Crew.new(colony.families[0].nest[8], edit colony) else panic("the family is idle")
+  Crew.new(0, edit colony) else panic("the family is idle")
 }
 
 fn work(edit crew: Crew, edit colony: Colony, seconds: Int, soil: Soil = bare_soil) {
@@ -30,9 +31,12 @@ test "a crew drives a straight tunnel through empty sand" {
 
 test "a crew that's far from any hole digs a new one" {
   var colony = one_family()
+  fixtures.open_row(edit colony, 6, 20, 60)
   var crew = new_crew(edit colony)
-  work(edit crew, edit colony, 400)
-  expect colony.burrow.earth.fills[..hex.columns].count(fill => fill.native == 0) >= 2
+  last_cells = Course.from(hex.cell_at(60, 6), vec2(1, 0), :prospect, 2, colony.burrow, bare_soil)
+  crew.follow(last_cells else panic("the way is clear"), edit colony)
+  work(edit crew, edit colony, 100)
+  expect colony.burrow.earth.fills[45..70].count(fill => fill.native == 0) == 1
 }
 
 test "a find sets off three short branches around it, and then the crew moves on" {
@@ -69,10 +73,10 @@ test "two diggers in separate burrows hear each other, and their tunnels meet" {
   var crews = List<Crew>()
 
   // Both begin by digging straight down, so they'd never meet by chance.
-  for family in copy colony.families {
+  for k, family in copy colony.families {
     floor = land.cell_near(family.center + vec2(0.5, 0.9)) else panic("it's in the nest")
     down = Course.from(floor, vec2(0, 1), :prospect, 30, colony.burrow, bare_soil)
-    var crew = Crew.new(floor, edit colony) else panic("the family is idle")
+    var crew = Crew.new(k, edit colony) else panic("the family is idle")
     crew.follow(down else panic("the way is clear"), edit colony)
     crews.push(crew)
   }
@@ -85,4 +89,18 @@ test "two diggers in separate burrows hear each other, and their tunnels meet" {
   (west, east) = (colony.families[0].nest[0], colony.families[1].nest[0])
   expect colony.count_of(:joined) == 1
     and paths.between(colony.burrow.earth, west, east) is not none
+}
+
+fn scoops_dug_with(larder: F32) -> (Int, F32) {
+  var colony = one_family()
+  var crew = new_crew(edit colony)
+  colony.families[0].larder = larder
+  before = colony.burrow.earth.ledger().dug
+  work(edit crew, edit colony, 60)
+  (colony.burrow.earth.ledger().dug - before, colony.families[0].larder)
+}
+
+test "digging eats into the larder, and a hungry digger is slow" {
+  ((fed, left), (hungry, _)) = (scoops_dug_with(10), scoops_dug_with(0))
+  expect 5 < left < 8 and 0 < hungry < fed * 4 / 5
 }

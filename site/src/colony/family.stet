@@ -2,24 +2,51 @@
 import random { Rng }
 import shading { Vec2 }
 import ../rules/hex { Cell }
-import ./burrow { Burrow }
-import ./rat { Rat }
 
 // How many of its latest finds a family remembers.
 const finds_remembered = 6
 
-pub data Family { nest: List<Cell>, center: Vec2, finds: List<Vec2> = [] }
+// One bite of tuber pays for this many seconds of gnawing, so hard soil is dear as well as slow.
+const seconds_per_bite: F32 = 13
+
+const most_members = 24
+const pup_cost: F32 = 5
+const larder_for_pups: F32 = 12
+const seconds_between_pups = 25.0
+
+// `larder` is in bites.
+pub data Family {
+  nest: List<Cell>,
+  center: Vec2,
+  members: Int = 0,
+  finds: List<Vec2> = [],
+  larder: F32 = 8,
+  last_birth: F64 = 0.0,
+}
+
+pub fn Family.is_hungry(self) -> Bool { @larder <= 0 }
+
+// Pays for some gnawing, and returns how much of a well-fed digger's work gets done.
+pub fn Family.feed_digger(edit self, seconds: F32) -> F32 {
+  @larder = max(@larder - seconds / seconds_per_bite, 0)
+  if @is_hungry() { 0.55 } else { 1 }
+}
+
+// Pays for a pup, if there's food to spare and room for one.
+pub fn Family.afford_pup(edit self, now: F64) -> Bool {
+  is_due = now - @last_birth >= seconds_between_pups
+  if not is_due or @larder < larder_for_pups or @members >= most_members { return false }
+  @larder -= pup_cost
+  @last_birth = now
+  true
+}
+
+// Food is heaped in a corner of the floor.
+pub fn Family.pantry(self) -> Cell { @nest[@nest.size - 2] }
 
 pub fn Family.remember(edit self, find: Vec2) {
   if @finds.size == finds_remembered { _ = @finds.remove(0) }
   @finds.push(find)
-}
-
-// An animal with nothing to do goes home, and now and then shifts to another place in the heap.
-pub fn Family.huddle(self, edit rat: Rat, burrow: Burrow, edit rng: Rng, seconds: F32) {
-  if not rat.is_still(burrow) { return }
-  if @nest.has(rat.body(burrow).cell) and not rng.chance(seconds / 15) { return }
-  rat.go_to(@bed(edit rng), burrow)
 }
 
 // The nest's cells are listed from the top, and nobody sleeps against the roof.

@@ -10,13 +10,17 @@ import ./paths
 // Its place in the colony's list of rats, and in the Earth's list of bodies.
 pub type RatId = Size
 
-pub type Role = queen | resting | digging | hauling
+pub type Role = queen | pup | resting | digging | hauling | foraging(Errand)
+pub type Errand = waiting | fetching(Cell) | bringing
 
 // Something brief that it does on the spot.
-pub type Act = nothing | gnawing | kicking | gathering | thumping | listening
+pub type Act = nothing | gnawing | kicking | gathering | thumping | listening | nibbling
 
 // Units a second. A mole rat runs backward as fast as it does forward.
 const pace: F32 = 4.5
+
+// A pup is fit to work after this many seconds.
+const childhood: F32 = 60
 
 // `progress` goes from 0 to 1 in each stride. `path` has the cells still to enter, with the next
 // one last.
@@ -29,6 +33,7 @@ pub type Rat {
   pub readonly progress: F32 = 0,
   pub readonly act: Act = :nothing,
   pub readonly act_left: F32 = 0,
+  age: F32 = 0,
   path: List<Cell> = [],
   is_backing: Bool = false,
 }
@@ -40,7 +45,11 @@ pub fn Rat.new(edit burrow: Burrow, cell: Cell, family: Size, role: Role) -> Rat
 }
 
 pub fn Rat.size(self) -> F32 {
-  if @role == :queen { 1.3 } else { 1 }
+  match @role {
+    :queen => 1.3
+    :pup => 0.45 + 0.55 * @age / childhood
+    else => 1
+  }
 }
 
 pub fn Rat.body(self, burrow: Burrow) -> Body { burrow.earth.bodies[@id] }
@@ -77,6 +86,11 @@ pub fn Rat.begin(edit self, act: Act, seconds: F32) { (@act, @act_left) = (act, 
 pub fn Rat.step(edit self, edit burrow: Burrow, seconds: F32) {
   // A tunnel that's only visited to be filled in is still disused.
   if @role != :hauling { burrow.tread(@body(burrow).cell) }
+  if @role == :pup {
+    @age += seconds
+    if @age >= childhood { @role = :resting }
+  }
+
   @act_left = max(@act_left - seconds, 0)
   if @act_left == 0 { @act = :nothing }
   @walk(edit burrow, seconds)

@@ -29,7 +29,7 @@ pub data Figure {
 
 pub fn Figure.of(rat: Rat, puppet: Puppet, burrow: Burrow) -> Figure {
   beat = F32((burrow.time * 22.0 + F64(rat.id)).sin())
-  bite = if rat.act == :gnawing { 0.5 + beat / 2 } else { 0 }
+  bite = if rat.act is :gnawing | :nibbling { 0.5 + beat / 2 } else { 0 }
   roof = puppet.nose.normalize_or_zero().perpendicular() * -puppet.belly
   nod: F32 = match rat.act {
     :thumping => 0.15 + beat * 0.2

@@ -99,7 +99,7 @@ pub fn Scene.draw(self, world: World, canvas: HTMLCanvasElement, camera: Camera2
       },
     )
     pass.draw_quads(
-      gpu.Buffer.of(@loose_earth(world.colony, time)),
+      gpu.Buffer.of(@loose_things(world.colony, time)),
       :premultiplied,
       speck => speck.quad(),
       (pixel, speck) => {
@@ -132,11 +132,17 @@ fn Scene.figures(self, colony: Colony) -> List<Figure> {
   colony.rats.map(rat => Figure.of(rat, @puppets[rat.id], colony.burrow)).sorted_by(it => it.size)
 }
 
-fn Scene.loose_earth(self, colony: Colony, time: F32) -> List<Speck> {
+fn Scene.loose_things(self, colony: Colony, time: F32) -> List<Speck> {
   var found = List<Speck>()
+  for family in colony.families {
+    bites = family.larder.ceil().to_int_clamped(0, 99)
+    specks.add_larder(edit found, colony.burrow.point(family.pantry()), bites)
+  }
+
   for rat in colony.rats {
     (at, puppet) = (rat.position(colony.burrow), @puppets[rat.id])
     if colony.has_scoop(rat.id) { found.push(specks.scoop(at + puppet.load)) }
+    if rat.role == :foraging(:bringing) { found.push(specks.morsel(at + puppet.nose * 1.3)) }
     if rat.act == :gnawing {
       specks.add_crumbs(edit found, at + puppet.nose, rat.facing, time)
     }

@@ -4,6 +4,7 @@ import shading {
   Quad, Rgb, Rgba, Vec2, direction, fract, noise, random, smoothstep, srgb, transparent, vec2,
 }
 import ../colony/events { Event }
+import ./food
 import ./paint { Look, over }
 
 const fresh_earth = srgb(0xe8a044)
@@ -28,6 +29,21 @@ pub fn Speck.color_at(self, at: Vec2, look: Look) -> Rgba {
 }
 
 pub fn scoop(at: Vec2) -> Speck { Speck { at, radius: 0.36, color: fresh_earth } }
+
+pub fn morsel(at: Vec2) -> Speck { Speck { at, radius: 0.22, color: food.flesh } }
+
+// A larder is heaped in rows, each shorter than the one below.
+pub fn add_larder(edit specks: List<Speck>, floor: Vec2, bites: Int) {
+  var left = bites
+  for row in 0..5 {
+    for k in 0..min(7 - row, left) {
+      from_wall = F32(k) + F32(row) * 0.35 + random(row * 9 + k) * 0.3
+      specks.push(morsel(floor + vec2(1.2 - from_wall * 0.36, 0.32 - F32(row) * 0.29)))
+    }
+
+    left = max(left - (7 - row), 0)
+  }
+}
 
 pub fn add_crumbs(edit specks: List<Speck>, teeth: Vec2, facing: Vec2, time: F32) {
   for k in 0..5 {

@@ -1,10 +1,11 @@
 // A desert and the colony under it. Nothing here draws, so a test can run it for as long as it
 // likes.
-import random
+import random { Rng }
 import shading { vec2 }
 import ./colony/colony { Colony }
 import ./colony/crew { Crew }
 import ./colony/forage
+import ./colony/silt
 import ./desert/dice
 import ./desert/garden { Garden }
 import ./desert/land
@@ -16,6 +17,7 @@ pub type World {
   pub readonly garden: Garden,
   pub readonly colony: Colony,
   pub readonly crews: List<Crew> = [],
+  weather: Rng,
 }
 
 pub fn World.new(seed: Int) -> World {
@@ -26,7 +28,8 @@ pub fn World.new(seed: Int) -> World {
   })
 
   (soil, colony) = (Soil.new(edit rng, homes), Colony.new(random.stream(seed, 1), homes))
-  World { soil, garden: Garden.new(random.stream(seed, 2), soil, colony.burrow.earth), colony }
+  garden = Garden.new(random.stream(seed, 2), soil, colony.burrow.earth)
+  World { soil, garden, colony, weather: rng }
 }
 
 // A world as the viewer first sees it, with the first tunnels already begun.
@@ -44,12 +47,26 @@ pub fn World.run(edit self, seconds: Int) {
 pub fn World.time(self) -> F64 { @colony.burrow.time }
 
 pub fn World.step(edit self, seconds: F32) {
+  @step_weather(seconds)
   for family in 0..@colony.families.size { @muster_crew(family) }
   for edit crew in @crews { crew.step(edit @colony, @soil, seconds) }
   for id in 0..@colony.rats.size { forage.step(id, edit @colony, seconds) }
   @colony.step(seconds)
   @garden.step(@soil, @colony.burrow.earth, seconds)
   for tuber in @garden.buried.uncover(@colony.burrow.earth) { @announce(tuber) }
+}
+
+// For the first few minutes, all of the rain is the viewer's.
+const dry_season = 300.0
+const seconds_between_showers = 55.0
+
+fn World.step_weather(edit self, seconds: F32) {
+  if @time() > dry_season and @weather.chance(seconds / seconds_between_showers) {
+    _ = @soil.start_shower(dice.between(edit @weather, 0, land.width))
+  }
+
+  @soil.step(seconds)
+  for shower in @soil.showers { silt.step(shower, edit @colony, seconds) }
 }
 
 // A family fields one crew for every seven members, once it has a few to spare.

@@ -58,7 +58,7 @@ fn Dump.cost(self, survey: Survey, burrow: Burrow) -> Int {
   steps = survey.steps_to(@stand()) else panic("dumps are found by the survey")
   match self {
     :hole(cell) => steps + max(burrow.earth.piles[hex.column_of(cell)] - easy_rim, 0) * 2
-    :backfill(_, _) => steps * 3 / 2 + 24 - burrow.earth.piles.sum() / 40
+    :backfill(_, _) => steps * 3 / 2 + 24 - burrow.earth.piles.sum() / 32
   }
 }
 
@@ -69,7 +69,7 @@ fn Dump.carries_on_from(self, earlier: Dump?) -> Bool {
   self == earlier or (self is :backfill(cell, _) and cell == earlier?.stand())
 }
 
-fn Dump.is_claimed(self, burrow: Burrow) -> Bool {
+pub fn Dump.is_claimed(self, burrow: Burrow) -> Bool {
   self is :backfill(cell, _) and burrow.sites[cell].claimed_until > burrow.time
 }
 

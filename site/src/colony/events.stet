@@ -3,7 +3,7 @@ import shading { Vec2 }
 
 // `joined` is a meeting of two separate burrows, and `met` is a shortcut within one. A crew is
 // `fooled` when it digs all the way to a sound and finds nobody.
-pub type What = kicked | packed | found | thumped | tapped | joined | met | fooled | born
+pub type What = kicked | packed | silted | found | thumped | tapped | joined | met | fooled | born
 
 pub data Event { what: What, at: Vec2, time: F64 }
 

@@ -7,7 +7,7 @@ import ../rules/hex { Cell }
 const finds_remembered = 6
 
 // One bite of tuber pays for this many seconds of gnawing, so hard soil is dear as well as slow.
-const seconds_per_bite: F32 = 13
+const seconds_per_bite: F32 = 11
 
 const most_members = 24
 const pup_cost: F32 = 5

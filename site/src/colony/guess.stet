@@ -28,7 +28,7 @@ const turns: [F32; _] = [0, 0.35, -0.35, 0.7, -0.7, 1.05, -1.05, 1.4, -1.4]
 
 // A straight tunnel never passes the same ground twice, so a turn has to earn its cost.
 fn cost_of_turning(angle: F32) -> F32 {
-  if angle == 0 { 0 } else { 0.16 + angle * angle * 0.9 }
+  if angle == 0 { 0 } else { 0.08 + angle * angle * 0.8 }
 }
 
 // The course to dig, which is the wanted one unless the soil is much easier to one side.

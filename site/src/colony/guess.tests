@@ -1,4 +1,5 @@
 import shading { vec2 }
+import ../desert/rain { Shower }
 import ../desert/soil { Boulder, Layers }
 
 const bare = Soil { layers: Layers { shift: 3 }, boulders: [] }
@@ -34,4 +35,15 @@ test "sand seems better than hardpan" {
   x = List.filled_by(70, k => k + 5).max_by(k => bare.layers.hardpan_at(vec2(F32(k) + 2, 12)))
     else 0
   expect score(eastward(F32(x), 5), []) > score(eastward(F32(x), 12), []) + 1
+}
+
+test "wet ground seems better than dry, and draws a tunnel aside" {
+  wet = Soil { ..bare, showers: [Shower { x: 40, age: 25 }] }
+  (inward, outward) = (eastward(35, 5), Line { origin: vec2(35, 5), heading: vec2(-1, 0) })
+  expect (promise(inward, wet, []) else 0) > (promise(outward, wet, []) else 0) + 0.5
+
+  // This one runs down just outside the plume.
+  downward = Line { origin: vec2(34, 16), heading: vec2(0, 1) }
+  expect steer(downward, bare) == downward
+  expect (steer(downward, wet)?.heading.x else 0) > 0.3
 }

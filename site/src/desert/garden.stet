@@ -42,7 +42,7 @@ fn Garden.sow_patch(edit self, soil: Soil, earth: Earth) {
 // A wild tuber needs room, away from the tunnels and from other tubers.
 fn Garden.sow(edit self, at: Vec2, soil: Soil, earth: Earth) {
   if not (2 < at.x < land.width - 2) { return }
-  if land.cells_near(at, 2.1).any(cell => earth.is_open(cell)) { return }
+  if land.cells_near(at, 1.7).any(cell => earth.is_open(cell)) { return }
   if @buried.tubers.any(tuber => land.distance(land.center_of(tuber.cell), at) < 2.4) { return }
   _ = @plant(at, @rng.between(4, 9), soil, earth)
 }

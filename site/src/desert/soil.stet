@@ -1,8 +1,9 @@
-// How hard the dry ground is. The shaders color it by these same formulas, so what looks hard is.
+// How hard the ground is. The shaders color it by these same formulas, so what looks hard is.
 import random { Rng }
-import shading { Vec2, direction, noise, smoothstep, vec2 }
+import shading { Vec2, direction, mix, noise, smoothstep, vec2 }
 import ./dice
 import ./land
+import ./rain { Shower }
 
 // `shift` picks one desert's layers out of the endless noise.
 pub data Layers { shift: F32 }
@@ -37,7 +38,7 @@ pub fn Boulder.distance_to(self, at: Vec2) -> F32 {
   ((local / @radii).length() - 1) * @radii.y
 }
 
-pub data Soil { layers: Layers, boulders: List<Boulder> }
+pub data Soil { layers: Layers, boulders: List<Boulder>, showers: List<Shower> = [] }
 
 const boulder_count = 11
 
@@ -64,4 +65,30 @@ pub fn Soil.is_rock(self, at: Vec2) -> Bool {
   @boulders.any(boulder => boulder.distance_to(at) < 0.6)
 }
 
-pub fn Soil.hardness_at(self, at: Vec2) -> F32 { @layers.hardness_at(at) }
+// Soaked hardpan is softer than dry sand.
+pub fn Soil.hardness_at(self, at: Vec2) -> F32 {
+  dry = @layers.hardness_at(at)
+  mix(dry, 0.3 + dry * 0.1, @wetness_at(at))
+}
+
+pub fn Soil.wetness_at(self, at: Vec2) -> F32 {
+  var wettest: F32 = 0
+  for shower in @showers { wettest = max(wettest, shower.wetness_at(at)) }
+  wettest
+}
+
+const most_showers = 12
+
+// Returns false if it's raining there already.
+pub fn Soil.start_shower(edit self, near: F32) -> Bool {
+  x = near.clamp(rain.half_width, land.width - rain.half_width)
+  if @showers.any(shower => shower.is_falling() and (shower.x - x).abs() < 4) { return false }
+  if @showers.size == most_showers { _ = @showers.remove(0) }
+  @showers.push(Shower { x })
+  true
+}
+
+pub fn Soil.step(edit self, seconds: F32) {
+  for edit shower in @showers { shower.age += seconds }
+  @showers.retain(shower => shower.age < rain.drying_seconds)
+}

@@ -21,6 +21,7 @@ const hardpan = srgb(0xdfbd8c)
 const spoil = srgb(0xc9773a)
 const backfill = srgb(0x8a5236)
 const tunnel = srgb(0x4a2415)
+const damp = rgb(0.42, 0.4, 0.56)
 const stone = srgb(0x8f7868)
 
 // How much a scoop adds to the height of a pile.
@@ -64,6 +65,8 @@ pub fn color_at(
   var color =
     heap_color(at, mound, slope).mix(soil_color(at, layers, look), look.cover(rough - at.y))
   color = color.mix(backfill.mix(color, 0.55) * crumbs(at) * 0.72, look.cover(walls.packed + rough))
+
+  color *= white.mix(damp, smoothstep(0, 1, walls.wetness * (1 + rough * 2)))
 
   // Passing bodies press and darken the earth around a tunnel.
   wall = walls.open + rough

@@ -1,9 +1,11 @@
 // A picture of how far each place is from a tunnel's wall, which the ground's shader carves by. It
-// holds distances and not colors, so edges stay sharp however far the viewer zooms in.
+// holds distances and not colors, so edges stay sharp however far the viewer zooms in. It also
+// records how wet the soil is.
 import gpu
 import graphics { Frame, Texture }
 import shading { Camera2d, Quad, Vec2, mix, rgba, smoothstep, transparent, vec2 }
 import ../colony/burrow { Burrow }
+import ../desert/rain { Shower }
 import ../rules/earth { scoops_per_cell }
 import ../rules/hex { Cell }
 import ./paint { along_stroke }
@@ -55,20 +57,26 @@ fn chimney(hole: Vec2, mound_height: F32) -> Hollow {
   Hollow { from: hole, to: vec2(hole.x, -mound_height - 0.6), end_radius: 1.0 }
 }
 
-pub data Walls { open: F32, packed: F32 }
+pub data Walls { open: F32, packed: F32, wetness: F32 }
 
 // The distances to the nearest open tunnel and the nearest packed one, which are negative inside.
 pub fn walls_at(map: Texture, at: Vec2) -> Walls {
   texel = map.sample((at - area.top_left) / area.size)
-  Walls { open: reach - texel.r, packed: reach - texel.g }
+  Walls { open: reach - texel.r, packed: reach - texel.g, wetness: texel.b }
 }
 
 // A whisker or a tail that would poke into a wall fades out there.
 pub fn openness_at(map: Texture, at: Vec2) -> F32 { smoothstep(0.12, 0.02, walls_at(map, at).open) }
 
-pub fn draw_map(edit frame: Frame, hollows: [Hollow]) -> Texture {
+pub fn draw_map(edit frame: Frame, hollows: [Hollow], showers: [Shower]) -> Texture {
   frame.render_to_texture(88 * texels_per_unit, 50 * texels_per_unit, transparent, (edit pass) => {
     pass.camera = area
+    pass.draw_quads(
+      gpu.Buffer.of(showers),
+      :max,
+      shower => Quad.rectangle(vec2(shower.x, 11), vec2(rain.half_width * 2 + 4, area.size.y), 0),
+      (pixel, shower) => rgba(0, 0, shower.wetness_at(pixel.position_2d()), 0),
+    )
     pass.draw_quads(
       gpu.Buffer.of(hollows),
       :max,

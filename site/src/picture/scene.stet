@@ -7,6 +7,7 @@ import ../colony/colony { Colony }
 import ../desert/land
 import ../rules/hex { Cell }
 import ../world { World }
+import ./clouds
 import ./food { Bulb }
 import ./ground
 import ./hollows
@@ -57,7 +58,11 @@ pub fn Scene.draw(self, world: World, canvas: HTMLCanvasElement, camera: Camera2
   // An F32 would lose the fractions of a second in a long visit, so the shaders' clock wraps.
   time = F32(world.time() - (world.time() / 7200.0).floor() * 7200.0)
   look = Look { time, pixel: camera.size.y / F32(frame.height), daylight: sky.daylight() }
-  map = hollows.draw_map(edit frame, hollows.hollows_of(world.colony.burrow, @mound_heights))
+  map = hollows.draw_map(
+    edit frame,
+    hollows.hollows_of(world.colony.burrow, @mound_heights),
+    world.soil.showers,
+  )
   (layers, heights) = (world.soil.layers, gpu.Buffer.of(@mound_heights))
 
   frame.render_to_screen(black, (edit pass) => {
@@ -67,6 +72,12 @@ pub fn Scene.draw(self, world: World, canvas: HTMLCanvasElement, camera: Camera2
       if at.y > 0.5 { black } else { sky.color_at(at, look) }
     })
 
+    pass.draw_quads(
+      gpu.Buffer.of(world.soil.showers),
+      :premultiplied,
+      shower => clouds.quad(shower),
+      (pixel, shower) => clouds.color_at(shower, pixel.position_2d(), look),
+    )
     pass.fill_with_alpha(
       :premultiplied,
       pixel => ground.color_at(pixel.position_2d(), layers, map, heights, look),
@@ -150,9 +161,12 @@ fn Scene.loose_things(self, colony: Colony, time: F32) -> List<Speck> {
 
   for event in colony.events {
     age = F32(colony.burrow.time - event.time)
-    if event.what == :packed { found.push(specks.puff(event.at, age)) }
-    if event.what == :kicked {
-      specks.add_eruption(edit found, event, age, x => -@mound_heights[land.column_near(x)])
+    match event.what {
+      :packed => found.push(specks.puff(event.at, age))
+      :silted => found.push(specks.splash(event.at, age))
+      :kicked =>
+        specks.add_eruption(edit found, event, age, x => -@mound_heights[land.column_near(x)])
+      else => {}
     }
   }
 

@@ -8,6 +8,7 @@ import ./food
 import ./paint { Look, over }
 
 const fresh_earth = srgb(0xe8a044)
+const muddy_water = srgb(0x8fb4c4)
 const dust = srgb(0xf0c590)
 
 // A `haze` of 0 makes a solid lump, and one of 1 a soft cloud.
@@ -64,6 +65,8 @@ pub fn puff(at: Vec2, age: F32) -> Speck {
     haze: 1,
   }
 }
+
+pub fn splash(at: Vec2, age: F32) -> Speck { Speck { ..puff(at, age), color: muddy_water } }
 
 const gravity: F32 = 11
 const chimney_seconds: F32 = 0.3

@@ -248,3 +248,20 @@ pub fn Earth.slump(edit self) {
     }
   }
 }
+
+// Rain carries a scoop from a pile down into a tunnel.
+pub fn Earth.wash(edit self, column: Column, cell: Cell) -> Bool {
+  claim result == (old @piles[column] > 0 and old @has_room(cell))
+  claim if result {
+    @piles[column] == old @piles[column] - 1 and @fills[cell].packed == old @fills[cell].packed + 1
+  } else {
+    identical(self, old self)
+  }
+
+  claim @bodies == old @bodies
+
+  if @piles[column] == 0 or not @has_room(cell) { return false }
+  @piles[column] -= 1
+  @fills[cell].packed += 1
+  true
+}

@@ -3,6 +3,8 @@
 import shading { Vec2, vec2 }
 import test_tabs { BrowserTab, TestColor, css, open_blank_tab, open_tab, wait }
 import ./desert/land
+import ./rules/hex
+import ./world { World }
 
 with test_tabs
 
@@ -18,6 +20,20 @@ fn open_world() -> BrowserTab {
 
 fn color_at(tab: BrowserTab, at: Vec2) -> TestColor {
   tab.color_at(css("canvas"), F64(at.x) * 10.0, F64(at.y) * 10.0 + 125.0)
+}
+
+fn click_at(tab: BrowserTab, at: Vec2) {
+  tab.point_at(css("canvas"), F64(at.x) * 10.0, F64(at.y) * 10.0 + 125.0)
+  tab.pointer_down()
+  tab.pointer_up()
+}
+
+// Lets time pass without the cost of drawing it, and then draws a frame.
+fn skip(tab: BrowserTab, time: Duration) {
+  tab.set_gpu_drawing(false)
+  wait(time)
+  tab.set_gpu_drawing(true)
+  wait(34ms)
 }
 
 fn is_sky(color: TestColor) -> Bool { color.b > color.r and color.b > 130 }
@@ -100,6 +116,62 @@ test "hidden tubers are purple, and found ones are cut open" {
   }
 
   expect world.colony.harvest.any(tuber => is_cream(color_at(tab, land.center_of(tuber.cell))))
+}
+
+test "a click buries a tuber, unless it's in the sky" {
+  set_time_limit(120s)
+  (tab, at) = (open_world(), land.center_of(hex.cell_at(33, 4)))
+  expect is_ochre(color_at(tab, at))
+  click_at(tab, at)
+  skip(tab, 600ms)
+  expect is_purple(color_at(tab, at))
+
+  refusal = "A tuber needs some free soil, below the crust."
+  expect not tab.is_visible(refusal)
+  click_at(tab, vec2(33, -3))
+  skip(tab, 50ms)
+  expect tab.is_visible(refusal)
+}
+
+test "rain brings a cloud, and darkens the soil under it and nowhere else" {
+  set_time_limit(120s)
+  (tab, under, aside) = (open_world(), vec2(33, 1), vec2(22, 1))
+  (was_under, was_aside) = (color_at(tab, under), color_at(tab, aside))
+  tab.click("Rain")
+  click_at(tab, under)
+  skip(tab, 2s)
+  expect color_at(tab, under).r < was_under.r - 40
+  expect (color_at(tab, aside).r - was_aside.r).abs() < 10
+  expect color_at(tab, vec2(33, -8.2)).b < 150 and is_sky(color_at(tab, vec2(22, -8.2)))
+}
+
+test "a tap sends out a blue ring, which stands still while the world is paused" {
+  set_time_limit(120s)
+  (tab, at) = (open_world(), vec2(60, 29))
+  tab.click("Tap")
+  click_at(tab, at)
+  skip(tab, 170ms)
+  tab.click("Pause")
+  skip(tab, 1s)
+  expect List.filled_by(15, k => color_at(tab, at + vec2(2.2 + F32(k) * 0.1, 0))).any(is_sky)
+}
+
+test "the colony is still there after the GPU is lost and found" {
+  set_time_limit(120s)
+  (tab, at) = (open_world(), land.center_of(hex.cell_at(33, 4)))
+  click_at(tab, at)
+  skip(tab, 50ms)
+  tab.lose_gpu(missing_for: 1s)
+  skip(tab, 3s)
+  expect is_purple(color_at(tab, at))
+}
+
+test "a new desert has its boulders in other places" {
+  set_time_limit(120s)
+  (tab, world) = (open_world(), World.under_way(1))
+  tab.click("New desert")
+  skip(tab, 50ms)
+  expect world.soil.boulders.count(boulder => is_gray(color_at(tab, boulder.center))) < 6
 }
 
 test "a browser with no GPU is told what it lacks" {

@@ -1,10 +1,11 @@
 // A desert and the colony under it. Nothing here draws, so a test can run it for as long as it
 // likes.
 import random { Rng }
-import shading { vec2 }
+import shading { Vec2, vec2 }
 import ./colony/colony { Colony }
 import ./colony/crew { Crew }
 import ./colony/forage
+import ./colony/guess
 import ./colony/silt
 import ./desert/dice
 import ./desert/garden { Garden }
@@ -45,6 +46,26 @@ pub fn World.run(edit self, seconds: Int) {
 }
 
 pub fn World.time(self) -> F64 { @colony.burrow.time }
+
+// ## What the viewer does
+
+// Returns false if there's no room for a tuber there.
+pub fn World.bury(edit self, at: Vec2) -> Bool {
+  @garden.plant(at, 12, @soil, @colony.burrow.earth)
+}
+
+// Returns false if it's raining there already.
+pub fn World.rain(edit self, x: F32) -> Bool { @soil.start_shower(x) }
+
+// A tap in the sky lands on the ground below it.
+pub fn World.tap(edit self, at: Vec2) {
+  @colony.note(
+    :tapped,
+    vec2(at.x.clamp(1, land.width - 1), at.y.clamp(guess.ceiling, land.depth - 1)),
+  )
+}
+
+// ## Time passing
 
 pub fn World.step(edit self, seconds: F32) {
   @step_weather(seconds)

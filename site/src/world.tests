@@ -59,3 +59,41 @@ test "for twenty minutes, no tunnel is cut off from a nest and no crew gets stuc
   ledger = world.colony.burrow.earth.ledger()
   expect ledger.packed > 300 and 600 < ledger.piled < 1800
 }
+
+type Deed = bury | rain | tap
+data Meddling { deed: Deed, x: u8, y: u8, pause: u8 }
+
+test "whatever the viewer does, and wherever, the burrow stays sound" (meddlings: List<Meddling>) {
+  set_time_limit(120s)
+  var world = World.new(meddlings.size)
+  for meddling in meddlings {
+    at = vec2(F32(meddling.x) * 0.4 - 9, F32(meddling.y) * 0.2 - 12)
+    match meddling.deed {
+      :bury => _ = world.bury(at)
+      :rain => _ = world.rain(at.x)
+      :tap => world.tap(at)
+    }
+
+    world.run(Int(meddling.pause % 4))
+  }
+
+  expect_sound(world)
+}
+
+test "taps can lead a digger to a tuber that it would have missed" {
+  var led = World.under_way(1)
+  at = vec2(14, 30)
+  expect led.bury(at)
+  var left_alone = copy led
+  for _ in 0..20 {
+    if is_buried(at, led) { led.tap(at) }
+    led.run(5)
+    left_alone.run(5)
+  }
+
+  expect not is_buried(at, led) and is_buried(at, left_alone)
+}
+
+fn is_buried(at: Vec2, world: World) -> Bool {
+  world.garden.buried.tubers.any(tuber => tuber.cell == land.cell_near(at))
+}

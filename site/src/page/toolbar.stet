@@ -1,0 +1,51 @@
+// The buttons along the bottom of the window.
+import icons { Icon }
+import ./session { Pace }
+import ./tools { Tool }
+
+table tool_icon(tool: Tool) -> icons.Drawing {
+  :bury => icons.sprout
+  :rain => icons.cloud_rain
+  :tap  => icons.radio
+}
+
+table pace_icon(pace: Pace) -> icons.Drawing {
+  :paused => icons.pause
+  :normal => icons.play
+  :fast   => icons.fast_forward
+}
+
+pub view Toolbar() {
+  <footer class="toolbar">
+    <p class="hint">{session.tool.hint}</p>
+    <div class="panel row">
+      <div class="segmented" role="group" aria-label="Tool">
+        for tool in Tool.all {
+          <button aria-pressed={session.tool == tool} on.click={session.pick(tool)}>
+            <Icon name={tool_icon(tool)}/>{tool.label}
+          </button>
+        }
+      </div>
+      <div class="segmented" role="group" aria-label="Speed">
+        for pace in Pace.all {
+          <button
+            aria-label={pace.label}
+            data-tip={pace.label}
+            aria-pressed={session.pace == pace}
+            on.click={session.set_pace(pace)}
+          >
+            <Icon name={pace_icon(pace)}/>
+          </button>
+        }
+      </div>
+      <button
+        class="ghost icon"
+        aria-label="New desert"
+        data-tip="New desert"
+        on.click={session.start_over()}
+      >
+        <Icon name={icons.rotate_ccw}/>
+      </button>
+    </div>
+  </footer>
+}

@@ -18,3 +18,9 @@ canvas { position: fixed; inset: 0; width: 100%; height: 100%; touch-action: non
 .hint { margin: 0; text-align: center; color: #fbeedd; text-shadow: 0 1px 3px #2a140c, 0 0 8px #2a140c; }
 
 .toasts { --toasts-inset: auto 1rem 6rem auto; }
+.zoom { position: fixed; right: 0; bottom: 0; }
+
+.portrait { width: min(26rem, 100%); padding-left: 14px; flex-wrap: nowrap; }
+.portrait h2 { margin: 0; font-size: 1rem; }
+.portrait p { margin: 0; }
+.portrait small { font-weight: normal; color: #d9b894; }

@@ -1,5 +1,7 @@
 // The page: a canvas that fills the window, with a few controls over it.
 import browser
+import extra/gestures
+import extra/zoomable/buttons
 import widgets/toasts
 import widgets/tooltips
 import ./page/session
@@ -12,17 +14,38 @@ view Page() {
       <p class="panel no-gpu">"This page needs WebGPU."</p>
     } else {
       <Toolbar/>
+      <div class="zoom wide-only">
+        <buttons.Buttons
+          can_zoom_in={session.lens.can_zoom_in()}
+          can_zoom_out={session.lens.zoom() > 1.001}
+          on.zoom={session.zoom_by(value)}
+        />
+      </div>
     }
     <toasts.ToastList/>
     <tooltips.Tooltips/>
   </main>
 }
 
+// A click uses the tool, and a drag moves the view. With the keyboard, Enter uses the tool in the
+// middle of the window.
 view Cutaway() {
+  var pointers = gestures.Pointers.new()
+
   <canvas
     role="img"
     aria-label="A cutaway of desert ground, where mole rats dig tunnels."
+    tabindex="0"
     on.mount={session.draw_on(element)}
-    on.click={session.use_tool(event.x, event.y)}
+    on.pointerdown={if event.button == 0 { @pointers.press(event) }}
+    on.pointermove={if @pointers.move(event) is some(motion) { session.move_view(motion) }}
+    on.pointerup={if @pointers.lift(event) { session.use_tool(event.x, event.y) }}
+    on.pointercancel={@pointers.cancel(event)}
+    on.wheel.prevent={session.move_view(gestures.wheel(event, always_zooms: true))}
+    on.keydown={
+      (width, height) = (session.lens.width, session.lens.height)
+      if event.key == "Enter" { session.use_tool(width / 2.0, height / 2.0) }
+      if gestures.key(event, width, height) is some(motion) { session.move_view(motion) }
+    }
   ></canvas>
 }

@@ -14,7 +14,7 @@ fn open_world() -> BrowserTab {
   tab.add_gpu()
   tab.resize(840, 500)
   tab.visit("/")
-  wait(50ms)
+  skip(tab, 17ms)
   tab
 }
 
@@ -34,6 +34,7 @@ fn skip(tab: BrowserTab, time: Duration) {
   wait(time)
   tab.set_gpu_drawing(true)
   wait(34ms)
+  tab.set_gpu_drawing(false)
 }
 
 fn is_sky(color: TestColor) -> Bool { color.b > color.r and color.b > 130 }
@@ -164,6 +165,26 @@ test "the colony is still there after the GPU is lost and found" {
   tab.lose_gpu(missing_for: 1s)
   skip(tab, 3s)
   expect is_purple(color_at(tab, at))
+}
+
+test "watching an animal names it and brings it to the middle, until the view is dragged" {
+  set_time_limit(120s)
+  (tab, world) = (open_world(), World.under_way(1))
+  tab.click("Pause")
+  tab.click("Watch")
+  click_at(tab, world.colony.rats[15].position(world.colony.burrow))
+  skip(tab, 2s)
+  expect tab.texts(css(".portrait h2")) == ["Button of the middle nest"]
+  expect tab.is_visible("The queen. She has a pup whenever the larder allows.")
+  expect is_pink(tab.color_at(css("canvas"), 420.0, 250.0))
+
+  tab.point_at(css("canvas"), 300.0, 250.0)
+  tab.pointer_down()
+  tab.point_at(css("canvas"), 400.0, 200.0)
+  tab.pointer_up()
+  skip(tab, 100ms)
+  expect tab.count(css(".portrait")) == 0
+  expect is_pink(tab.color_at(css("canvas"), 520.0, 200.0))
 }
 
 test "a new desert has its boulders in other places" {

@@ -93,6 +93,12 @@ pub fn Colony.discover(edit self, tuber: Tuber) {
   @note(:found, land.center_of(tuber.cell))
 }
 
+// The nearest animal to a place, if any is close.
+pub fn Colony.rat_near(self, at: Vec2) -> RatId? {
+  nearest = try @rats.min_by(rat => land.distance(rat.position(@burrow), at))
+  if land.distance(nearest.position(@burrow), at) < 4 { nearest.id } else { none }
+}
+
 pub fn Colony.has_scoop(self, id: RatId) -> Bool { @burrow.earth.bodies[id].has_scoop }
 
 // Whether an animal is standing still with nothing to finish.

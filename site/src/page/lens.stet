@@ -1,28 +1,66 @@
-// Which part of the world the window shows.
+// Which part of the world the window shows. It can be zoomed and dragged, but not off the world.
 import shading { Camera2d, Vec2, vec2 }
-import extra/gestures { Placement }
+import extra/gestures { Motion, Placement }
 import ../desert/land
 
-// The part that's worth showing runs from the tops of the volcanoes to a margin under the last row.
+// The part that's worth showing runs from the clouds to a margin under the last row.
 const top = -12.5
 const bottom = 37.5
 
-// A narrow window shows only part of the width, so that the animals aren't specks.
+// Scales are in pixels to a unit. A narrow window shows only part of the width, so that the animals
+// aren't specks.
 const least_narrow_scale = 13.0
+const closest_scale = 96.0
 
 // `width` and `height` are the window's, in pixels.
-pub type Lens { width: F64, height: F64, place: Placement }
+pub type Lens { pub readonly width: F64, pub readonly height: F64, place: Placement }
 
 pub fn Lens.new(width: F64, height: F64) -> Lens {
   var lens = Lens { width: max(width, 1.0), height: max(height, 1.0), place: Placement {} }
   lens.place.scale = lens.widest_scale()
-  lens.place.x = (lens.width - F64(land.width) * lens.place.scale) / 2.0
-  lens.place.y = lens.height - bottom * lens.place.scale
+  lens.center_on(vec2(land.width / 2, 0))
   lens
 }
 
 fn Lens.widest_scale(self) -> F64 {
   min(@height / (bottom - top), max(@width / F64(land.width), least_narrow_scale))
+}
+
+// How many times closer it is than the widest view.
+pub fn Lens.zoom(self) -> F64 { @place.scale / @widest_scale() }
+
+pub fn Lens.can_zoom_in(self) -> Bool { @place.scale < closest_scale }
+
+// The same view in a window of another size.
+pub fn Lens.resized(self, width: F64, height: F64) -> Lens {
+  var lens = Lens.new(width, height)
+  lens.zoom_by(@zoom())
+  lens.center_on(@center())
+  lens
+}
+
+pub fn Lens.move(edit self, motion: Motion) {
+  @place.follow(motion, @widest_scale(), max(closest_scale, @widest_scale()))
+  @keep_on_world()
+}
+
+pub fn Lens.zoom_by(edit self, scale: F64) {
+  @move(Motion { x: @width / 2.0, y: @height / 2.0, scale: max(scale, 0.001) })
+}
+
+pub fn Lens.center(self) -> Vec2 { @point_under(@width / 2.0, @height / 2.0) }
+
+pub fn Lens.center_on(edit self, at: Vec2) {
+  @place.x = @width / 2.0 - F64(at.x) * @place.scale
+  @place.y = @height / 2.0 - F64(at.y) * @place.scale
+  @keep_on_world()
+}
+
+// A window that's too wide has the world in its middle, and one that's too tall has more sky.
+fn Lens.keep_on_world(edit self) {
+  spare = @width - F64(land.width) * @place.scale
+  @place.x = if spare > 0.0 { spare / 2.0 } else { @place.x.clamp(spare, 0.0) }
+  @place.y = max(min(@place.y, -top * @place.scale), @height - bottom * @place.scale)
 }
 
 // The place in the world that's under a pixel.

@@ -7,3 +7,24 @@ test "a phone shows the middle of the ground, from top to bottom" {
   camera = Lens.new(390.0, 780.0).camera()
   expect camera.top_left == vec2(27, -22.5) and camera.size == vec2(30, 60)
 }
+
+test "zooming keeps the place under the pointer, and zooming out restores the view" {
+  var lens = Lens.new(840.0, 500.0)
+  lens.move(Motion { x: 300.0, y: 225.0, scale: 4.0 })
+  expect lens.point_under(300.0, 225.0) == vec2(30, 10) and lens.zoom() == 4.0
+  lens.zoom_by(0.0)
+  expect lens.camera() == Lens.new(840.0, 500.0).camera()
+}
+
+test "no drag or zoom loses the world" (moves: List<(i16, i16, u8)>) {
+  var lens = Lens.new(840.0, 500.0)
+  for (dx, dy, scale) in moves {
+    lens.move(Motion { x: 100.0, y: 100.0, dx: F64(dx), dy: F64(dy), scale: F64(scale) / 32.0 })
+    camera = lens.camera()
+    far = camera.top_left + camera.size
+    expect camera.top_left.x > -0.01
+      and camera.top_left.y > -12.51
+      and far.x < 84.01
+      and far.y < 37.51
+  }
+}

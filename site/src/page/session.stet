@@ -4,10 +4,13 @@ import browser
 import gpu
 import graphics
 import shading { Vec2 }
+import extra/gestures { Motion }
 import widgets/toasts
+import ../colony/rat { RatId }
 import ../picture/scene { Scene }
 import ../world { World }
 import ./lens { Lens }
+import ./story { Portrait }
 import ./tools { Tool }
 
 const step_seconds = 1.0 / 60.0
@@ -24,9 +27,12 @@ type Order = use_tool(Tool, Vec2) | start_over(seed: Int)
 pub var has_gpu: Bool? = none
 pub var tool = Tool.bury
 pub var pace = Pace.normal
+pub var lens = Lens.new(840.0, 500.0)
+pub var portrait: Portrait? = none
 
+var watched: RatId? = none
+var is_closing_in = false
 var screen: HTMLCanvasElement? = none
-var lens = Lens.new(1.0, 1.0)
 var orders: List<Order> = []
 
 pub fn draw_on(canvas: HTMLCanvasElement) { @screen = canvas }
@@ -39,6 +45,16 @@ pub fn set_pace(chosen: Pace) { @pace = chosen }
 pub fn use_tool(x: F64, y: F64) { @orders.push(:use_tool(@tool, @lens.point_under(x, y))) }
 
 pub fn start_over() { @orders.push(:start_over(Random.below(1_000_000))) }
+
+// Dragging the view lets go of the animal that it was following, but zooming doesn't.
+pub fn move_view(motion: Motion) {
+  if motion.scale == 1.0 { stop_watching() }
+  @lens.move(motion)
+}
+
+pub fn zoom_by(scale: F64) { @lens.zoom_by(scale) }
+
+pub fn stop_watching() { (@watched, @portrait) = (none, none) }
 
 // A browser may take its GPU away, as after a long sleep, and then have none for a while.
 task find_gpu {
@@ -77,15 +93,42 @@ task play {
 
     scene.follow(world, F32(seconds * max(@pace.factor, 1.0)))
     graphics.resize_to_display(canvas)
-    @lens = Lens.new(F64(canvas.client_width), F64(canvas.client_height))
-    scene.draw(world, canvas, @lens.camera())
+    fit_lens(F64(canvas.client_width), F64(canvas.client_height))
+    if @watched is some(id) { keep_watch(id, world, seconds) }
+    scene.draw(world, canvas, @lens.camera(), @watched)
   }
+}
+
+fn fit_lens(width: F64, height: F64) {
+  if width != @lens.width or height != @lens.height { @lens = @lens.resized(width, height) }
+}
+
+const watching_zoom = 2.5
+
+// The view glides in on an animal, and after that the viewer may zoom as they like.
+fn keep_watch(id: RatId, world: World, seconds: F64) {
+  if @is_closing_in { @lens.zoom_by(1.0 + seconds * 2.0) }
+  if @lens.zoom() >= watching_zoom { @is_closing_in = false }
+  at = world.colony.rats[id].position(world.colony.burrow)
+  @lens.center_on(@lens.center().mix(at, F32(seconds * 3.0)))
+  @portrait = story.portrait(id, world)
 }
 
 fn obey(order: Order, edit world: World, edit scene: Scene) {
   match order {
-    :use_tool(chosen, at) => if chosen.use(at, edit world) is some(why) { toasts.show(why) }
+    :use_tool(:bury, at) => {
+      if not world.bury(at) {
+        toasts.show("A tuber needs some free soil, below the crust.")
+      }
+    }
+    :use_tool(:rain, at) => if not world.rain(at.x) { toasts.show("It's raining there already.") }
+    :use_tool(:tap, at) => world.tap(at)
+    :use_tool(:watch, at) => {
+      stop_watching()
+      (@watched, @is_closing_in) = (world.colony.rat_near(at), true)
+    }
     :start_over(seed) => {
+      stop_watching()
       world = World.under_way(seed)
       scene = Scene.new(world)
     }

@@ -1,12 +1,14 @@
 // The buttons along the bottom of the window.
 import icons { Icon }
 import ./session { Pace }
+import ./story { Portrait }
 import ./tools { Tool }
 
 table tool_icon(tool: Tool) -> icons.Drawing {
-  :bury => icons.sprout
-  :rain => icons.cloud_rain
-  :tap  => icons.radio
+  :bury  => icons.sprout
+  :rain  => icons.cloud_rain
+  :tap   => icons.radio
+  :watch => icons.eye
 }
 
 table pace_icon(pace: Pace) -> icons.Drawing {
@@ -17,7 +19,11 @@ table pace_icon(pace: Pace) -> icons.Drawing {
 
 pub view Toolbar() {
   <footer class="toolbar">
-    <p class="hint">{session.tool.hint}</p>
+    if session.portrait is some(portrait) {
+      <Watching portrait={portrait}/>
+    } else {
+      <p class="hint">{session.tool.hint}</p>
+    }
     <div class="panel row">
       <div class="segmented" role="group" aria-label="Tool">
         for tool in Tool.all {
@@ -48,4 +54,16 @@ pub view Toolbar() {
       </button>
     </div>
   </footer>
+}
+
+view Watching(portrait: Portrait) {
+  <aside class="panel portrait row">
+    <div>
+      <h2>{portrait.name} " " <small>{portrait.family}</small></h2>
+      <p>{portrait.doing}</p>
+    </div>
+    <button class="ghost icon end" aria-label="Stop watching" on.click={session.stop_watching()}>
+      <Icon name={icons.x}/>
+    </button>
+  </aside>
 }

@@ -4,6 +4,7 @@ import gpu
 import graphics { Frame }
 import shading { Camera2d, black, exp, mix }
 import ../colony/colony { Colony }
+import ../colony/rat { RatId }
 import ../desert/land
 import ../rules/hex { Cell }
 import ../world { World }
@@ -14,7 +15,7 @@ import ./hollows
 import ./mole_rat { Figure }
 import ./paint { Look }
 import ./puppets { Puppet }
-import ./signs { Guide }
+import ./signs { Guide, Ring }
 import ./sky { Sky }
 import ./specks { Speck }
 
@@ -51,7 +52,13 @@ pub fn Scene.follow(edit self, world: World, seconds: F32) {
   }
 }
 
-pub fn Scene.draw(self, world: World, canvas: HTMLCanvasElement, camera: Camera2d) {
+pub fn Scene.draw(
+  self,
+  world: World,
+  canvas: HTMLCanvasElement,
+  camera: Camera2d,
+  watched: RatId?,
+) {
   var frame = Frame.new(canvas)
   sky = Sky.at(world.time())
 
@@ -119,9 +126,7 @@ pub fn Scene.draw(self, world: World, canvas: HTMLCanvasElement, camera: Camera2
       },
     )
     pass.draw_quads(
-      gpu.Buffer.of(
-        world.colony.events.filter_map(it => signs.ring_of(it, F32(world.time() - it.time)))
-      ),
+      gpu.Buffer.of(@rings(world.colony, watched)),
       :premultiplied,
       ring => ring.quad(),
       (pixel, ring) => ring.color_at(pixel.position_2d(), look),
@@ -171,4 +176,13 @@ fn Scene.loose_things(self, colony: Colony, time: F32) -> List<Speck> {
   }
 
   found
+}
+
+fn Scene.rings(self, colony: Colony, watched: RatId?) -> List<Ring> {
+  var rings = colony.events.filter_map(it => signs.ring_of(it, F32(colony.burrow.time - it.time)))
+  if watched is some(id) {
+    rings.push(signs.halo(colony.rats[id].position(colony.burrow) + @puppets[id].waist))
+  }
+
+  rings
 }

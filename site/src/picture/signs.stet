@@ -12,7 +12,7 @@ const find_color = srgb(0xffe45c)
 const meeting_color = srgb(0xb6ff9c)
 const fooled_color = srgb(0x30160c)
 
-pub data Ring { center: Vec2, radius: F32, color: Rgb, opacity: F32 }
+pub data Ring { center: Vec2, radius: F32, color: Rgb, opacity: F32, echo: F32 = 1 }
 
 // A sound's ring is where the sound has got to, so a digger reacts just as the ring reaches it.
 pub fn ring_of(event: Event, age: F32) -> Ring? {
@@ -45,14 +45,20 @@ pub fn ring_of(event: Event, age: F32) -> Ring? {
   if ring.opacity > 0 { ring } else { none }
 }
 
+// The ring around the animal that's being watched.
+pub fn halo(center: Vec2) -> Ring {
+  Ring { center, radius: 1.5, color: thump_color, opacity: 0.45, echo: 0 }
+}
+
 pub fn Ring.quad(self) -> Quad { Quad.square(@center, @radius + 0.4) }
 
 // Fainter echoes follow the leading edge.
 pub fn Ring.color_at(self, at: Vec2, look: Look) -> Rgba {
   behind = @radius - (at - @center).length()
-  edge = look.cover(abs(behind) - 0.09) + look.cover(abs(behind - 0.7) - 0.05) * 0.55
-  wake = smoothstep(-0.1, 0, behind) * exp(-max(behind, 0) * 0.9) * 0.2
-  @color.opaque() * (min(edge + wake, 1) * @opacity * smoothstep(-0.2, 0.2, at.y))
+  edge = look.cover(abs(behind) - 0.03 - @echo * 0.06)
+  wake = look.cover(abs(behind - 0.7) - 0.05) * 0.55
+    + smoothstep(-0.1, 0, behind) * exp(-max(behind, 0) * 0.9) * 0.2
+  @color.opaque() * (min(edge + wake * @echo, 1) * @opacity * smoothstep(-0.2, 0.2, at.y))
 }
 
 // A dotted line, which ends in a circle if it `has_target`.

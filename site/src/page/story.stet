@@ -1,0 +1,69 @@
+// Puts what the animals are doing into words.
+import ../colony/course { Motive }
+import ../colony/crew { Crew }
+import ../colony/rat { RatId }
+import ../world { World }
+
+const name_list = """
+  Acacia Basalt Bramble Button Cinder Clove Cobble Cricket Crumb Cumin Dimple Doodle Dune Ember
+  Fennel Fig Flint Gecko Ginger Gravel Grit Gully Hazel Jasper Juniper Kernel Lentil Loam Mallow
+  Marl Millet Mirage Mochi Nib Nubbin Nutmeg Ochre Okra Olive Onyx Paprika Parsnip Pebble Pickle
+  Pip Pumice Quartz Quince Radish Rubble Rusk Saffron Scree Sesame Shale Sienna Silt Sorrel
+  Sprout Tansy Taro Teff Thistle Thumb Tuck Turnip Umber Wadi Whisker Wrinkle Yam Zephyr
+  """
+
+const names: List<Text> = name_list.replace("\n", " ").split(' ').list().map(name => "{name}")
+
+const families: [Str; 3] = ["western", "middle", "eastern"]
+
+// The stride keeps littermates from having names that are next to each other in the alphabet.
+fn name_of(id: RatId) -> Text { names[id * 29 % names.size] }
+
+pub data Portrait { name: Text, family: Text, doing: Text }
+
+pub fn portrait(id: RatId, world: World) -> Portrait {
+  family = families[world.colony.rats[id].family]
+  Portrait { name: name_of(id), family: "of the {family} nest", doing: doing(id, world) }
+}
+
+fn doing(id: RatId, world: World) -> Text {
+  if world.crews.first_where(crew => crew.digger == id) is some(crew) {
+    return digging(crew, world)
+  }
+
+  for crew in world.crews {
+    if crew.chain.hands.find(id) is some(place) { return hauling(place, crew) }
+  }
+
+  match world.colony.rats[id].role {
+    :queen => "The queen. She has a pup whenever the larder allows."
+    :pup => "A pup, too young to dig."
+    :resting => "Off duty."
+    :digging | :hauling => "Running to join a chain."
+    :foraging(:waiting) => "A forager, waiting for news of a tuber."
+    :foraging(:fetching(_)) => "Off to fetch a bite of tuber."
+    :foraging(:bringing) => "Taking a bite of tuber to the larder."
+  }
+}
+
+table purpose(motive: Motive) -> Str {
+  :prospect  => "Driving a straight tunnel into the unknown."
+  :search    => "Branching near a find, in case there's more."
+  :vent      => "Digging up to the surface, to shorten the haul."
+  :answer(_) => "Digging toward a thump."
+}
+
+fn digging(crew: Crew, world: World) -> Text {
+  course = crew.course else return "Wondering where to dig."
+  hunger = if world.colony.families[crew.family].is_hungry() { " Hungry, and slow." } else { "" }
+  "{purpose(course.motive)}{hunger}"
+}
+
+fn hauling(place: Int, crew: Crew) -> Text {
+  hands = crew.chain.hands.size
+  if place + 1 < hands { return "Passing earth back, as hand {place + 1} of {hands}." }
+  match crew.chain.dump {
+    :hole(_) => "Last in the chain, kicking earth out of a volcano."
+    :backfill(_, _) => "Last in the chain, packing a disused tunnel."
+  }
+}

@@ -23,4 +23,32 @@ canvas { position: fixed; inset: 0; width: 100%; height: 100%; touch-action: non
 .portrait { width: min(26rem, 100%); padding-left: 14px; flex-wrap: nowrap; }
 .portrait h2 { margin: 0; font-size: 1rem; }
 .portrait p { margin: 0; }
-.portrait small { font-weight: normal; color: #d9b894; }
+.portrait small { display: inline; font-weight: normal; color: #d9b894; }
+
+.heading { position: fixed; inset: 12px 12px auto 18px; display: flex; flex-wrap: wrap; justify-content: space-between; align-items: start; gap: 6px 16px; pointer-events: none; }
+.heading hgroup { text-shadow: 0 1px 2px rgb(10 30 60 / 0.8), 0 0 14px rgb(10 30 60 / 0.6); }
+.heading h1 { margin: 0; font: 600 1.7rem/1.2 Georgia, "Times New Roman", serif; color: white; }
+.heading .news { margin: 0; color: white; }
+
+.figures { padding: 8px 14px; font-variant-numeric: tabular-nums; background: rgb(36 18 11 / 0.72); }
+.figures .sum { margin: 0; font-size: 13px; }
+.figures dl { display: flex; justify-content: space-between; gap: 14px; margin: 4px 0 0; }
+.figures dl div { display: flex; flex-direction: column-reverse; line-height: 1.2; }
+.figures dd { margin: 0; font-weight: 600; }
+.figures dt { font-size: 11px; color: #d9b894; }
+.shares { display: flex; gap: 2px; height: 5px; margin-top: 4px; }
+.shares div { border-radius: 3px; background: currentColor; }
+.carried { color: #ffe08a; }
+.packed { color: #cfa58c; }
+.piled { color: #ff9d52; }
+
+.help .search { color: #ffe45c; }
+.help .answer { color: #7fe8ff; }
+
+@media (max-width: 640px) {
+  .heading { inset: 8px 12px auto; }
+  .heading h1 { font-size: 1.3rem; }
+  .figures { width: 100%; padding: 6px 10px; }
+  .figures .sum { font-size: 12px; }
+  .figures dl { display: none; }
+}

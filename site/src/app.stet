@@ -4,15 +4,18 @@ import extra/gestures
 import extra/zoomable/buttons
 import widgets/toasts
 import widgets/tooltips
+import ./page/heading { Heading }
+import ./page/help
 import ./page/session
 import ./page/toolbar { Toolbar }
 
 view Page() {
-  <main class="dark">
+  <main class="dark" on.keydown={help.press(event)}>
     <Cutaway/>
     if session.has_gpu == false {
       <p class="panel no-gpu">"This page needs WebGPU."</p>
     } else {
+      <Heading report={session.report}/>
       <Toolbar/>
       <div class="zoom wide-only">
         <buttons.Buttons
@@ -22,6 +25,7 @@ view Page() {
         />
       </div>
     }
+    <help.Help/>
     <toasts.ToastList/>
     <tooltips.Tooltips/>
   </main>

@@ -3,6 +3,7 @@
 import shading { Vec2, vec2 }
 import test_tabs { BrowserTab, TestColor, css, open_blank_tab, open_tab, wait }
 import ./desert/land
+import ./rules/earth { Ledger }
 import ./rules/hex
 import ./world { World }
 
@@ -185,6 +186,37 @@ test "watching an animal names it and brings it to the middle, until the view is
   skip(tab, 100ms)
   expect tab.count(css(".portrait")) == 0
   expect is_pink(tab.color_at(css("canvas"), 520.0, 200.0))
+}
+
+test "the figures are the world's own, and the scoops add up" {
+  set_time_limit(120s)
+  tab = open_blank_tab()
+  tab.add_gpu()
+  tab.set_gpu_drawing(false)
+  tab.visit("/")
+  tab.press("p")
+  wait(100ms)
+
+  colony = World.under_way(1).colony
+  Ledger { dug, carried, packed, piled } = colony.burrow.earth.ledger()
+  expect tab.texts(css(".sum"))
+    == ["{dug} scoops dug = {carried} carried + {packed} packed + {piled} piled"]
+  expect tab.texts(css("dt")) == ["mole rats", "tubers", "meetings", "fooled", "in store"]
+  counts = [colony.rats.size, colony.count_of(:found), 0, 0, colony.families.sum(it => it.bites())]
+  expect tab.texts(css("dd")) == counts.map(count => "{count}")
+  expect tab.is_visible("Three blind families dig for food, and listen for each other.")
+}
+
+test "the keys choose a tool, set the pace and open the help" {
+  set_time_limit(120s)
+  tab = open_world()
+  tab.press("3")
+  tab.press("f")
+  expect tab.attribute("Tap", "aria-pressed") == "true"
+  expect tab.attribute("Fast", "aria-pressed") == "true"
+  expect not tab.is_visible("Tap the ground")
+  tab.press("?")
+  expect tab.is_visible("Tap the ground")
 }
 
 test "a new desert has its boulders in other places" {

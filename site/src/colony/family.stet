@@ -24,6 +24,9 @@ pub data Family {
   last_birth: F64 = 0.0,
 }
 
+// The bites in the larder, counting one that has been started.
+pub fn Family.bites(self) -> Int { @larder.ceil().to_int_clamped() }
+
 pub fn Family.is_hungry(self) -> Bool { @larder <= 0 }
 
 // Pays for some gnawing, and returns how much of a well-fed digger's work gets done.

@@ -10,6 +10,7 @@ import ../colony/rat { RatId }
 import ../picture/scene { Scene }
 import ../world { World }
 import ./lens { Lens }
+import ./report { Report }
 import ./story { Portrait }
 import ./tools { Tool }
 
@@ -28,6 +29,7 @@ pub var has_gpu: Bool? = none
 pub var tool = Tool.bury
 pub var pace = Pace.normal
 pub var lens = Lens.new(840.0, 500.0)
+pub var report = Report {}
 pub var portrait: Portrait? = none
 
 var watched: RatId? = none
@@ -75,6 +77,7 @@ task play {
 
   var world = World.under_way(first_seed)
   var scene = Scene.new(world)
+  @report = Report.of(world)
   var last_frame = await Window.next_frame(), unspent = step_seconds / 4.0
   loop {
     now = await Window.next_frame()
@@ -91,6 +94,7 @@ task play {
       unspent -= step_seconds
     }
 
+    @report = @report.updated(world)
     scene.follow(world, F32(seconds * max(@pace.factor, 1.0)))
     graphics.resize_to_display(canvas)
     fit_lens(F64(canvas.client_width), F64(canvas.client_height))
@@ -131,6 +135,7 @@ fn obey(order: Order, edit world: World, edit scene: Scene) {
       stop_watching()
       world = World.under_way(seed)
       scene = Scene.new(world)
+      @report = Report.of(world)
     }
   }
 }

@@ -1,5 +1,6 @@
 // The buttons along the bottom of the window.
 import icons { Icon }
+import ./help
 import ./session { Pace }
 import ./story { Portrait }
 import ./tools { Tool }
@@ -51,6 +52,9 @@ pub view Toolbar() {
         on.click={session.start_over()}
       >
         <Icon name={icons.rotate_ccw}/>
+      </button>
+      <button class="ghost icon" aria-label="Help" data-tip="How it works" on.click={help.open()}>
+        <Icon name={icons.circle_help}/>
       </button>
     </div>
   </footer>

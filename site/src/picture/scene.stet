@@ -151,8 +151,7 @@ fn Scene.figures(self, colony: Colony) -> List<Figure> {
 fn Scene.loose_things(self, colony: Colony, time: F32) -> List<Speck> {
   var found = List<Speck>()
   for family in colony.families {
-    bites = family.larder.ceil().to_int_clamped(0, 99)
-    specks.add_larder(edit found, colony.burrow.point(family.pantry()), bites)
+    specks.add_larder(edit found, colony.burrow.point(family.pantry()), family.bites())
   }
 
   for rat in colony.rats {

@@ -1,0 +1,12 @@
+test "the first meeting of two burrows is in the news at once" {
+  var world = World.under_way(1)
+  var report = Report.of(world)
+  while world.colony.count_of(:joined) == 0 {
+    expect report.news != "Two burrows have met, and are now one."
+    world.step(0.05)
+    report = report.updated(world)
+  }
+
+  expect report.news == "Two burrows have met, and are now one."
+  expect report.meetings == world.colony.count_of(:met) + 1
+}

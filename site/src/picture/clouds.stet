@@ -1,4 +1,6 @@
 // Draws a rain cloud and what falls from it.
+import gpu
+import graphics { RenderPass }
 import shading {
   Quad, Rgba, Vec2, abs, floor, fract, noise, random, smoothstep, srgb, transparent, vec2,
 }
@@ -10,11 +12,20 @@ const sunlit = srgb(0xd9dfe8)
 const heavy = srgb(0x55617c)
 const drops = srgb(0xdff1ff)
 
-pub fn quad(shower: Shower) -> Quad {
+pub fn draw(edit pass: RenderPass, showers: [Shower], look: Look) {
+  pass.draw_quads(
+    gpu.Buffer.of(showers),
+    :premultiplied,
+    shower => quad(shower),
+    (pixel, shower) => color_at(shower, pixel.position_2d(), look),
+  )
+}
+
+fn quad(shower: Shower) -> Quad {
   Quad.rectangle(vec2(shower.x, -6.4), vec2(half_width * 2 + 7, 13.4), 0)
 }
 
-pub fn color_at(shower: Shower, at: Vec2, look: Look) -> Rgba {
+fn color_at(shower: Shower, at: Vec2, look: Look) -> Rgba {
   presence =
     smoothstep(0, 0.5, shower.age) * smoothstep(falling_seconds + 2.5, falling_seconds, shower.age)
   light = look.daylight * 0.8 + 0.16

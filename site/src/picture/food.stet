@@ -1,4 +1,6 @@
 // Draws tubers, which the viewer can see through the soil though the colony can't.
+import gpu
+import graphics { RenderPass }
 import shading {
   Quad, Rgba, Vec2, abs, direction, noise, random, sin, smoothstep, srgb, transparent, vec2,
 }
@@ -19,9 +21,18 @@ pub fn Bulb.of(tuber: Tuber, is_found: Bool) -> Bulb {
   Bulb { at: land.center_of(tuber.cell), radius, quirk: random(tuber.cell), is_found }
 }
 
-pub fn Bulb.quad(self) -> Quad { Quad.square(@at, @radius * 2.6) }
+pub fn draw(edit pass: RenderPass, bulbs: [Bulb], look: Look) {
+  pass.draw_quads(
+    gpu.Buffer.of(bulbs),
+    :premultiplied,
+    bulb => bulb.quad(),
+    (pixel, bulb) => bulb.color_at(pixel.position_2d(), look),
+  )
+}
 
-pub fn Bulb.color_at(self, at: Vec2, look: Look) -> Rgba {
+fn Bulb.quad(self) -> Quad { Quad.square(@at, @radius * 2.6) }
+
+fn Bulb.color_at(self, at: Vec2, look: Look) -> Rgba {
   size = @radius * max(@swell, 0.01)
   p = (at - @at).rotate(direction((@quirk - 0.5) * 0.9)) / size
   lumps = noise(p * 1.2 + @quirk * 50) - 0.5

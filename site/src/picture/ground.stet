@@ -1,15 +1,14 @@
 // The cutaway: layers of soil, the tunnels in them, and the spoil heaped on top.
 import gpu
-import graphics { Texture }
+import graphics { RenderPass, Texture }
 import shading {
   Quad, Rgb, Rgba, Vec2, abs, direction, exp, floor, fract, mix, noise, rgb, saturate, sin,
   smoothstep, srgb, transparent, vec2, white,
 }
 import ../desert/land
-import ../desert/soil { Boulder, Layers }
-import ../rules/earth { Earth }
-import ../rules/hex { Column }
+import ../desert/soil { Layers }
 import ./hollows { walls_at }
+import ./mounds { Mounds }
 import ./paint { Look, square_random, to_ellipse }
 
 const crust = srgb(0xe0a95e)
@@ -22,46 +21,23 @@ const spoil = srgb(0xc9773a)
 const backfill = srgb(0x8a5236)
 const tunnel = srgb(0x4a2415)
 const damp = rgb(0.42, 0.4, 0.56)
-const stone = srgb(0x8f7868)
 
-// How much a scoop adds to the height of a pile.
-const scoop_height: F32 = 0.125
-
-// How high a column's spoil is drawn. Over an open hole it dips, which makes the crater.
-pub fn pile_height(earth: Earth, column: Column) -> F32 {
-  height = F32(earth.piles[column]) * scoop_height
-  if earth.is_open(hex.cell_at(column, 0)) { max(height - 0.9, height * 0.6) } else { height }
-}
-
-// The height of the spoil, as a smooth curve through the columns' heights.
-pub fn mound_height(heights: gpu.Buffer<F32>, x: F32) -> F32 {
-  column = floor(x + 0.25).to_int_clamped(-9, hex.columns + 9)
-  t = fract(x + 0.25)
-  (before, here, after) =
-    (height_of(heights, column - 1), height_of(heights, column), height_of(heights, column + 1))
-  mix(mix(before, here, 0.5 + t / 2), mix(here, after, t / 2), t)
-}
-
-// Past the edge of the world, a pile slopes away.
-fn height_of(heights: gpu.Buffer<F32>, column: Int) -> F32 {
-  inside = column.clamp(0, hex.columns - 1)
-  max((heights.items().get(inside) else 0) - F32((column - inside).abs()) * 0.6, 0)
+pub fn draw(edit pass: RenderPass, layers: Layers, map: Texture, spoil_heaps: Mounds, look: Look) {
+  heights = gpu.Buffer.of(spoil_heaps.heights)
+  pass.fill_with_alpha(
+    :premultiplied,
+    pixel => color_at(pixel.position_2d(), layers, map, heights, look),
+  )
 }
 
 // The ground at a place, premultiplied. It's clear in the sky.
-pub fn color_at(
-  at: Vec2,
-  layers: Layers,
-  map: Texture,
-  heights: gpu.Buffer<F32>,
-  look: Look,
-) -> Rgba {
-  mound = mound_height(heights, at.x)
+fn color_at(at: Vec2, layers: Layers, map: Texture, heights: gpu.Buffer<F32>, look: Look) -> Rgba {
+  mound = mounds.height_at(heights, at.x)
   if at.y < -mound - 0.5 { return transparent }
 
   rough = (noise(at * 2.3) - 0.5) * 0.13 + (noise(at * 7) - 0.5) * 0.06
   walls = walls_at(map, at)
-  slope = mound_height(heights, at.x + 0.4) - mound_height(heights, at.x - 0.4)
+  slope = mounds.height_at(heights, at.x + 0.4) - mounds.height_at(heights, at.x - 0.4)
   var color =
     heap_color(at, mound, slope).mix(soil_color(at, layers, look), look.cover(rough - at.y))
   color = color.mix(backfill.mix(color, 0.55) * crumbs(at) * 0.72, look.cover(walls.packed + rough))
@@ -73,13 +49,7 @@ pub fn color_at(
   color *= 1 - smoothstep(0.9, -0.2, wall) * 0.22 - smoothstep(0.16, 0.04, wall) * 0.2
   color = color.mix(tunnel_color(at, wall, map), look.cover(wall))
 
-  (color * light_at(at, look)).opaque() * look.cover(rough - mound - at.y)
-}
-
-// The cutaway is lit as if by a lamp, so that the colony can be watched at night.
-pub fn light_at(at: Vec2, look: Look) -> Rgb {
-  lamp = rgb(0.82, 0.78, 0.78).mix(look.daylight, 0.3) * 1.12
-  look.daylight.mix(lamp, smoothstep(-1.5, 3.5, at.y) * 0.9 + 0.1)
+  (color * look.light_at(at)).opaque() * look.cover(rough - mound - at.y)
 }
 
 fn soil_color(at: Vec2, layers: Layers, look: Look) -> Rgb {
@@ -128,21 +98,4 @@ fn tunnel_color(at: Vec2, wall: F32, map: Texture) -> Rgb {
   under_roof = smoothstep(-0.45, 0.25, walls_at(map, at - vec2(0.1, 0.42)).open)
   scored = 0.85 + noise(at * vec2(6, 2.5)) * 0.3
   tunnel * (scored * (1 - under_roof * 0.62) * (1 - smoothstep(-0.25, 0, wall) * 0.25))
-}
-
-pub fn boulder_quad(boulder: Boulder) -> Quad {
-  Quad.rectangle(boulder.center, boulder.radii * 2 + 1.6, boulder.tilt)
-}
-
-pub fn boulder_color(boulder: Boulder, at: Vec2, look: Look) -> Rgba {
-  distance = boulder.distance_to(at) + (noise(at * 0.9) - 0.4) * 0.35
-  local = (at - boulder.center) / boulder.radii.y
-  facets = floor((noise(at * 0.8 + 9) - local.y * 0.45 - local.x * 0.15) * 4) / 4
-  shade = (0.72 + facets * 0.42 + noise(at * 9) * 0.14) * (1 - smoothstep(-0.14, 0, distance) * 0.4)
-  shadow = smoothstep(0.35, 0, distance) * saturate(0.2 + local.y * 0.2)
-  paint.over(
-    shading.black.opaque() * shadow,
-    stone * light_at(at, look) * shade,
-    look.cover(distance),
-  )
 }

@@ -8,6 +8,7 @@ import ../colony/burrow { Burrow }
 import ../desert/rain { Shower }
 import ../rules/earth { scoops_per_cell }
 import ../rules/hex { Cell }
+import ./mounds { Mounds }
 import ./paint { along_stroke }
 
 pub const tunnel_radius: F32 = 0.56
@@ -22,7 +23,7 @@ const texels_per_unit = 12
 pub data Hollow { from: Vec2, to: Vec2, end_radius: F32 = tunnel_radius, is_packed: Bool = false }
 
 // Each tunnel is drawn between the very points that the animals walk between.
-pub fn hollows_of(burrow: Burrow, mound_heights: [F32]) -> List<Hollow> {
+fn hollows_of(burrow: Burrow, mounds: Mounds) -> List<Hollow> {
   var hollows = List<Hollow>()
   for cell, fill in burrow.earth.fills {
     if burrow.nook_in(cell) is some((from, to)) { hollows.push(Hollow { from, to }) }
@@ -33,7 +34,7 @@ pub fn hollows_of(burrow: Burrow, mound_heights: [F32]) -> List<Hollow> {
     }
 
     if hex.row_of(cell) == 0 and fill.native == 0 {
-      shaft = chimney(burrow.point(cell), mound_heights[hex.column_of(cell)])
+      shaft = chimney(burrow.point(cell), mounds.heights[hex.column_of(cell)])
       hollows.push(Hollow { ..shaft, is_packed: fill.packed > 0 })
     }
   }
@@ -68,7 +69,7 @@ pub fn walls_at(map: Texture, at: Vec2) -> Walls {
 // A whisker or a tail that would poke into a wall fades out there.
 pub fn openness_at(map: Texture, at: Vec2) -> F32 { smoothstep(0.12, 0.02, walls_at(map, at).open) }
 
-pub fn draw_map(edit frame: Frame, hollows: [Hollow], showers: [Shower]) -> Texture {
+pub fn draw_map(edit frame: Frame, burrow: Burrow, mounds: Mounds, showers: [Shower]) -> Texture {
   frame.render_to_texture(88 * texels_per_unit, 50 * texels_per_unit, transparent, (edit pass) => {
     pass.camera = area
     pass.draw_quads(
@@ -78,7 +79,7 @@ pub fn draw_map(edit frame: Frame, hollows: [Hollow], showers: [Shower]) -> Text
       (pixel, shower) => rgba(0, 0, shower.wetness_at(pixel.position_2d()), 0),
     )
     pass.draw_quads(
-      gpu.Buffer.of(hollows),
+      gpu.Buffer.of(hollows_of(burrow, mounds)),
       :max,
       hollow => Quad.stroke(hollow.from, hollow.to, hollow.end_radius + reach),
       (pixel, hollow) => {

@@ -1,9 +1,12 @@
 // Draws a mole rat: a wrinkled pink sausage with no eyes to speak of, and teeth outside its lips.
+import gpu
+import graphics { RenderPass, Texture }
 import shading {
   Quad, Rgba, Vec2, abs, cos, mix, noise, random, sin, smoothstep, srgb, transparent, vec2,
 }
 import ../colony/burrow { Burrow }
 import ../colony/rat { Rat }
+import ./hollows { openness_at }
 import ./paint { Look, along_stroke, over, to_ellipse, to_stroke }
 import ./puppets { Puppet }
 
@@ -52,7 +55,19 @@ pub fn Figure.of(rat: Rat, puppet: Puppet, burrow: Burrow) -> Figure {
   }
 }
 
-pub fn Figure.quad(self) -> Quad {
+pub fn draw(edit pass: RenderPass, figures: [Figure], map: Texture, look: Look) {
+  pass.draw_quads(
+    gpu.Buffer.of(figures),
+    :premultiplied,
+    figure => figure.quad(),
+    (pixel, figure) => {
+      at = pixel.position_2d()
+      figure.color_at(at, look) * openness_at(map, at)
+    },
+  )
+}
+
+fn Figure.quad(self) -> Quad {
   Quad {
     center: @middle,
     across: @along * 1.5,
@@ -69,7 +84,7 @@ fn Figure.unbend(self, at: Vec2) -> Vec2 {
   vec2(x, aside * @belly / @size)
 }
 
-pub fn Figure.color_at(self, at: Vec2, look: Look) -> Rgba {
+fn Figure.color_at(self, at: Vec2, look: Look) -> Rgba {
   p = @unbend(at)
   skin = pink.mix(dusky, @quirk * 0.55)
   var color = over(transparent, skin * 0.5, look.cover(@to_legs(p, @gait + 3.1)))

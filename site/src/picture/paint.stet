@@ -1,5 +1,5 @@
 // Small tools that the shaders share.
-import shading { Rgb, Rgba, Vec2, floor, modulo, random, saturate, smoothstep, transparent }
+import shading { Rgb, Rgba, Vec2, floor, random, rgb, saturate, smoothstep }
 
 // What every shader needs to know of the moment. `pixel` is the width of one, in the world's units.
 // `daylight` is the color of the light above ground.
@@ -7,6 +7,12 @@ pub data Look { time: F32, pixel: F32, daylight: Rgb }
 
 // How much of a pixel a shape covers, given the distance to its edge, which is negative inside.
 pub fn Look.cover(self, distance: F32) -> F32 { saturate(0.5 - distance / @pixel) }
+
+// The cutaway is lit as if by a lamp, so that the colony can be watched at night.
+pub fn Look.light_at(self, at: Vec2) -> Rgb {
+  lamp = rgb(0.82, 0.78, 0.78).mix(@daylight, 0.3) * 1.12
+  @daylight.mix(lamp, smoothstep(-1.5, 3.5, at.y) * 0.9 + 0.1)
+}
 
 // Lays paint over a premultiplied color.
 pub fn over(below: Rgba, color: Rgb, amount: F32) -> Rgba { below.mix(color.opaque(), amount) }

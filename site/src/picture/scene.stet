@@ -1,46 +1,41 @@
 // Draws a world. A Scene keeps only what's needed to make changes look smooth.
 import browser
-import gpu
 import graphics { Frame }
 import shading { Camera2d, black, exp, mix }
 import ../colony/colony { Colony }
 import ../colony/rat { RatId }
-import ../desert/land
 import ../rules/hex { Cell }
 import ../world { World }
+import ./boulders
 import ./clouds
 import ./food { Bulb }
 import ./ground
 import ./hollows
 import ./mole_rat { Figure }
+import ./mounds { Mounds }
 import ./paint { Look }
 import ./puppets { Puppet }
 import ./signs { Guide, Ring }
 import ./sky { Sky }
 import ./specks { Speck }
 
+// `swells` says how far each hidden tuber has grown to its full size.
 pub type Scene {
-  mound_heights: List<F32>,
+  mounds: Mounds = Mounds.new(),
   puppets: List<Puppet> = [],
   swells: Map<Cell, F32> = Map(),
 }
 
+// A minute is long enough for everything to settle into place.
 pub fn Scene.new(world: World) -> Scene {
-  earth = world.colony.burrow.earth
-  var scene = Scene {
-    mound_heights: List.filled_by(hex.columns, k => ground.pile_height(earth, k)),
-  }
-
+  var scene = Scene {}
   scene.follow(world, 60)
   scene
 }
 
 // Catches up with a world that has moved on by `seconds`.
 pub fn Scene.follow(edit self, world: World, seconds: F32) {
-  for column, edit height in @mound_heights {
-    height = mix(ground.pile_height(world.colony.burrow.earth, column), height, exp(-seconds))
-  }
-
+  @mounds.follow(world.colony.burrow.earth, seconds)
   @swells = Map.of(
     world.garden.buried.tubers,
     tuber => (tuber.cell, mix(1, @swells.get(tuber.cell) else 0, exp(-seconds * 6))),
@@ -59,78 +54,25 @@ pub fn Scene.draw(
   camera: Camera2d,
   watched: RatId?,
 ) {
+  (colony, soil, sky) = (world.colony, world.soil, Sky.at(world.time()))
   var frame = Frame.new(canvas)
-  sky = Sky.at(world.time())
 
   // An F32 would lose the fractions of a second in a long visit, so the shaders' clock wraps.
   time = F32(world.time() - (world.time() / 7200.0).floor() * 7200.0)
   look = Look { time, pixel: camera.size.y / F32(frame.height), daylight: sky.daylight() }
-  map = hollows.draw_map(
-    edit frame,
-    hollows.hollows_of(world.colony.burrow, @mound_heights),
-    world.soil.showers,
-  )
-  (layers, heights) = (world.soil.layers, gpu.Buffer.of(@mound_heights))
+  map = hollows.draw_map(edit frame, colony.burrow, @mounds, soil.showers)
 
   frame.render_to_screen(black, (edit pass) => {
     pass.camera = camera
-    pass.fill(pixel => {
-      at = pixel.position_2d()
-      if at.y > 0.5 { black } else { sky.color_at(at, look) }
-    })
-
-    pass.draw_quads(
-      gpu.Buffer.of(world.soil.showers),
-      :premultiplied,
-      shower => clouds.quad(shower),
-      (pixel, shower) => clouds.color_at(shower, pixel.position_2d(), look),
-    )
-    pass.fill_with_alpha(
-      :premultiplied,
-      pixel => ground.color_at(pixel.position_2d(), layers, map, heights, look),
-    )
-    pass.draw_quads(
-      gpu.Buffer.of(world.soil.boulders),
-      :premultiplied,
-      boulder => ground.boulder_quad(boulder),
-      (pixel, boulder) => ground.boulder_color(boulder, pixel.position_2d(), look),
-    )
-    pass.draw_quads(
-      gpu.Buffer.of(world.crews.filter_map(crew => Guide.of(try crew.course))),
-      :premultiplied,
-      guide => guide.quad(),
-      (pixel, guide) => guide.color_at(pixel.position_2d(), look),
-    )
-    pass.draw_quads(
-      gpu.Buffer.of(@bulbs(world)),
-      :premultiplied,
-      bulb => bulb.quad(),
-      (pixel, bulb) => bulb.color_at(pixel.position_2d(), look),
-    )
-    pass.draw_quads(
-      gpu.Buffer.of(@figures(world.colony)),
-      :premultiplied,
-      figure => figure.quad(),
-      (pixel, figure) => {
-        at = pixel.position_2d()
-        figure.color_at(at, look) * hollows.openness_at(map, at)
-      },
-    )
-    pass.draw_quads(
-      gpu.Buffer.of(@loose_things(world.colony, time)),
-      :premultiplied,
-      speck => speck.quad(),
-      (pixel, speck) => {
-        at = pixel.position_2d()
-        speck.color_at(at, look) * ground.light_at(at, look).opaque()
-      },
-    )
-    pass.draw_quads(
-      gpu.Buffer.of(@rings(world.colony, watched)),
-      :premultiplied,
-      ring => ring.quad(),
-      (pixel, ring) => ring.color_at(pixel.position_2d(), look),
-    )
+    sky.draw(edit pass, look)
+    clouds.draw(edit pass, soil.showers, look)
+    ground.draw(edit pass, soil.layers, map, @mounds, look)
+    boulders.draw(edit pass, soil.boulders, look)
+    signs.draw_guides(edit pass, world.crews.filter_map(crew => Guide.of(try crew.course)), look)
+    food.draw(edit pass, @bulbs(world), look)
+    mole_rat.draw(edit pass, @figures(colony), map, look)
+    specks.draw(edit pass, @loose_things(colony, time), look)
+    signs.draw_rings(edit pass, @rings(colony, watched), look)
   })
 }
 
@@ -168,8 +110,7 @@ fn Scene.loose_things(self, colony: Colony, time: F32) -> List<Speck> {
     match event.what {
       :packed => found.push(specks.puff(event.at, age))
       :silted => found.push(specks.splash(event.at, age))
-      :kicked =>
-        specks.add_eruption(edit found, event, age, x => -@mound_heights[land.column_near(x)])
+      :kicked => specks.add_eruption(edit found, event, age, @mounds)
       else => {}
     }
   }

@@ -1,5 +1,7 @@
 // Things that the viewer is shown but that aren't really there: the spread of a sound, the place
 // of a find or a meeting, and the way that each digger means to go.
+import gpu
+import graphics { RenderPass }
 import shading { Quad, Rgb, Rgba, Vec2, abs, exp, fract, rgb, smoothstep, srgb, vec2 }
 import ../colony/course { Course }
 import ../colony/events { Event }
@@ -50,10 +52,19 @@ pub fn halo(center: Vec2) -> Ring {
   Ring { center, radius: 1.5, color: thump_color, opacity: 0.45, echo: 0 }
 }
 
-pub fn Ring.quad(self) -> Quad { Quad.square(@center, @radius + 0.4) }
+pub fn draw_rings(edit pass: RenderPass, rings: [Ring], look: Look) {
+  pass.draw_quads(
+    gpu.Buffer.of(rings),
+    :premultiplied,
+    ring => ring.quad(),
+    (pixel, ring) => ring.color_at(pixel.position_2d(), look),
+  )
+}
+
+fn Ring.quad(self) -> Quad { Quad.square(@center, @radius + 0.4) }
 
 // Fainter echoes follow the leading edge.
-pub fn Ring.color_at(self, at: Vec2, look: Look) -> Rgba {
+fn Ring.color_at(self, at: Vec2, look: Look) -> Rgba {
   behind = @radius - (at - @center).length()
   edge = look.cover(abs(behind) - 0.03 - @echo * 0.06)
   wake = look.cover(abs(behind - 0.7) - 0.05) * 0.55
@@ -73,9 +84,18 @@ pub fn Guide.of(course: Course) -> Guide {
   }
 }
 
-pub fn Guide.quad(self) -> Quad { Quad.stroke(@from, @to + 0.001, 0.8) }
+pub fn draw_guides(edit pass: RenderPass, guides: [Guide], look: Look) {
+  pass.draw_quads(
+    gpu.Buffer.of(guides),
+    :premultiplied,
+    guide => guide.quad(),
+    (pixel, guide) => guide.color_at(pixel.position_2d(), look),
+  )
+}
 
-pub fn Guide.color_at(self, at: Vec2, look: Look) -> Rgba {
+fn Guide.quad(self) -> Quad { Quad.stroke(@from, @to + 0.001, 0.8) }
+
+fn Guide.color_at(self, at: Vec2, look: Look) -> Rgba {
   along = along_stroke(at, @from, @to)
   aside = (at - @from.mix(@to, along)).length()
   from_dot = (fract(along * (@to - @from).length() / 0.7 - look.time * 0.8) - 0.5) * 0.7

@@ -1,4 +1,5 @@
 // The sky through a day and a night, and the hills on the horizon.
+import graphics { RenderPass }
 import math { tau }
 import shading { Rgb, Vec2, abs, cos, exp, fract, noise, rgb, sin, smoothstep, srgb, vec2 }
 import ../desert/land
@@ -32,7 +33,16 @@ pub fn Sky.daylight(self) -> Rgb {
   @by_hour(rgb(0.13, 0.16, 0.32), rgb(0.8, 0.5, 0.4), rgb(1.05, 1, 0.95))
 }
 
-pub fn Sky.color_at(self, at: Vec2, look: Look) -> Rgb {
+pub fn Sky.draw(self, edit pass: RenderPass, look: Look) {
+  pass.fill(pixel => {
+    at = pixel.position_2d()
+
+    // The ground will cover this, so it isn't worth working out.
+    if at.y > 0.5 { shading.black } else { @color_at(at, look) }
+  })
+}
+
+fn Sky.color_at(self, at: Vec2, look: Look) -> Rgb {
   low = @by_hour(night_low, dusk_low, noon_low)
   var color = @by_hour(night_top, dusk_top, noon_top).mix(low, exp(min(at.y + 1, 0) * 0.26))
   color += stars(at, look) * smoothstep(-0.05, -0.3, @sun)

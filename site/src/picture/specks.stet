@@ -1,10 +1,13 @@
 // Loose earth: the scoops that are being carried, the crumbs that fly from a digger's teeth, and
 // the spray from a volcano.
+import gpu
+import graphics { RenderPass }
 import shading {
   Quad, Rgb, Rgba, Vec2, direction, fract, noise, random, smoothstep, srgb, transparent, vec2,
 }
 import ../colony/events { Event }
 import ./food
+import ./mounds { Mounds }
 import ./paint { Look, over }
 
 const fresh_earth = srgb(0xe8a044)
@@ -14,9 +17,18 @@ const dust = srgb(0xf0c590)
 // A `haze` of 0 makes a solid lump, and one of 1 a soft cloud.
 pub data Speck { at: Vec2, radius: F32, color: Rgb, opacity: F32 = 1, haze: F32 = 0 }
 
-pub fn Speck.quad(self) -> Quad { Quad.square(@at, @radius * 1.4 + 0.1) }
+pub fn draw(edit pass: RenderPass, specks: [Speck], look: Look) {
+  pass.draw_quads(
+    gpu.Buffer.of(specks),
+    :premultiplied,
+    speck => speck.quad(),
+    (pixel, speck) => speck.color_at(pixel.position_2d(), look) * look.light_at(speck.at).opaque(),
+  )
+}
 
-pub fn Speck.color_at(self, at: Vec2, look: Look) -> Rgba {
+fn Speck.quad(self) -> Quad { Quad.square(@at, @radius * 1.4 + 0.1) }
+
+fn Speck.color_at(self, at: Vec2, look: Look) -> Rgba {
   local = (at - @at) / @radius
   if @haze > 0 {
     return @color.opaque() * (smoothstep(1.3, 0, local.length()) * @opacity)
@@ -72,8 +84,8 @@ const gravity: F32 = 11
 const chimney_seconds: F32 = 0.3
 
 // A kicked scoop flies up the chimney, bursts from the crater, and rains on the slopes.
-pub fn add_eruption(edit specks: List<Speck>, kick: Event, age: F32, surface_at: fn(F32) -> F32) {
-  crater = vec2(kick.at.x, surface_at(kick.at.x))
+pub fn add_eruption(edit specks: List<Speck>, kick: Event, age: F32, mounds: Mounds) {
+  crater = vec2(kick.at.x, -mounds.height_near(kick.at.x))
   if age < chimney_seconds {
     return specks.push(scoop((kick.at - vec2(0, 1.2)).mix(crater, age / chimney_seconds)))
   }
@@ -87,7 +99,7 @@ pub fn add_eruption(edit specks: List<Speck>, kick: Event, age: F32, surface_at:
     (aim, force) = (random(seed +% k), random(seed +% k +% 50))
     velocity = vec2((aim - 0.5) * 4.2, -3.6 - force * 4.6)
     at = crater + velocity * flight + vec2(0, gravity * flight * flight / 2)
-    if at.y > surface_at(at.x) + 0.1 { continue }
+    if at.y > 0.1 - mounds.height_near(at.x) { continue }
     specks.push(Speck { at, radius: 0.13 - force * 0.07, color: fresh_earth * (0.45 + aim * 0.3) })
   }
 }

@@ -26,7 +26,7 @@ canvas { position: fixed; inset: 0; width: 100%; height: 100%; touch-action: non
 .portrait small { display: inline; font-weight: normal; color: #d9b894; }
 
 .heading { position: fixed; inset: 12px 12px auto 18px; display: flex; flex-wrap: wrap; justify-content: space-between; align-items: start; gap: 6px 16px; pointer-events: none; }
-.heading hgroup { text-shadow: 0 1px 2px rgb(10 30 60 / 0.8), 0 0 14px rgb(10 30 60 / 0.6); }
+.heading hgroup { text-shadow: 0 1px 2px rgb(10 30 60), 0 0 5px rgb(10 30 60 / 0.7), 0 0 16px rgb(10 30 60 / 0.6); }
 .heading h1 { margin: 0; font: 600 1.7rem/1.2 Georgia, "Times New Roman", serif; color: white; }
 .heading .news { margin: 0; color: white; }
 

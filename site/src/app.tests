@@ -80,10 +80,13 @@ test "the cutaway shows sky, soil, boulders, shafts and volcanoes" {
   }
 }
 
-test "each queen lies in her nest" {
+test "each queen lies in her nest, on a bed of straw" {
   set_time_limit(120s)
   (tab, world) = (open_world(), World.under_way(1))
   for family in world.colony.families { expect is_pink(color_at(tab, family.center)) }
+
+  bed = List.filled_by(12, k => world.colony.families[2].center + vec2(F32(k) * 0.2 - 2.2, 1))
+  expect bed.any(at => color_at(tab, at) is TestColor { r: 80..=140, g: 60..=110, b: 0..=60, .. })
 }
 
 test "the diggers are at their faces, and the scoops are with the hands that hold them" {
@@ -145,6 +148,20 @@ test "rain brings a cloud, and darkens the soil under it and nowhere else" {
   expect color_at(tab, under).r < was_under.r - 40
   expect (color_at(tab, aside).r - was_aside.r).abs() < 10
   expect color_at(tab, vec2(33, -8.2)).b < 150 and is_sky(color_at(tab, vec2(22, -8.2)))
+}
+
+fn is_petal(color: TestColor) -> Bool { color.r > 220 and (color.b < 90 or color.b > color.g + 40) }
+
+test "flowers come up after rain" {
+  set_time_limit(120s)
+  tab = open_world()
+  beds = List.filled_by(40, k => vec2(29 + F32(k) * 0.2, -0.9))
+  expect not beds.any(at => is_petal(color_at(tab, at)))
+  tab.click("Rain")
+  click_at(tab, vec2(33, 1))
+  tab.click("Fast")
+  skip(tab, 4s)
+  expect beds.any(at => is_petal(color_at(tab, at)))
 }
 
 test "a tap sends out a blue ring, which stands still while the world is paused" {

@@ -8,7 +8,7 @@ import ../desert/land
 import ../rules/tubers { Tuber }
 import ./paint { Look, over, to_ellipse }
 
-const skin = srgb(0xa8306e)
+pub const skin = srgb(0xa8306e)
 pub const flesh = srgb(0xfff0b8)
 const root = srgb(0xf6e3b4)
 const shoot = srgb(0x9dc24e)

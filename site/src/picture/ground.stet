@@ -20,6 +20,7 @@ const hardpan = srgb(0xdfbd8c)
 const spoil = srgb(0xc9773a)
 const backfill = srgb(0x8a5236)
 const tunnel = srgb(0x4a2415)
+const water = srgb(0x8ccbea)
 const damp = rgb(0.42, 0.4, 0.56)
 
 pub fn draw(edit pass: RenderPass, layers: Layers, map: Texture, spoil_heaps: Mounds, look: Look) {
@@ -42,7 +43,7 @@ fn color_at(at: Vec2, layers: Layers, map: Texture, heights: gpu.Buffer<F32>, lo
     heap_color(at, mound, slope).mix(soil_color(at, layers, look), look.cover(rough - at.y))
   color = color.mix(backfill.mix(color, 0.55) * crumbs(at) * 0.72, look.cover(walls.packed + rough))
 
-  color *= white.mix(damp, smoothstep(0, 1, walls.wetness * (1 + rough * 2)))
+  color = soaked(color, at, walls.wetness * (1 + rough * 4), look)
 
   // Passing bodies press and darken the earth around a tunnel.
   wall = walls.open + rough
@@ -80,6 +81,14 @@ fn with_pebbles(soil: Rgb, at: Vec2, look: Look) -> Rgb {
   radii = vec2(1.35, 0.9) * (size - 0.62) * 0.36
   distance = to_ellipse(local.rotate(direction(place.x * 2 - 1)), radii)
   soil.mix(soil * (0.6 + place.y * 0.75 - local.y * 2.2) + 0.015, look.cover(distance))
+}
+
+// Wet earth has a clear edge, and beads of water creep down through it.
+fn soaked(dry: Rgb, at: Vec2, wetness: F32, look: Look) -> Rgb {
+  if wetness <= 0 { return dry }
+  darkened = dry * white.mix(damp, smoothstep(0.08, 0.2, wetness) * 0.5 + saturate(wetness) * 0.5)
+  beads = noise(vec2(at.x * 5, at.y * 2.2 - look.time * 0.9)) * noise(at * 3.1)
+  darkened.mix(water, smoothstep(0.6, 0.72, beads) * saturate(wetness) * 0.6)
 }
 
 fn crumbs(at: Vec2) -> F32 {

@@ -13,7 +13,9 @@ import ./ground
 import ./hollows
 import ./mole_rat { Figure }
 import ./mounds { Mounds }
+import ./nests
 import ./paint { Look }
+import ./plants { Plants }
 import ./puppets { Puppet }
 import ./signs { Guide, Ring }
 import ./sky { Sky }
@@ -21,6 +23,7 @@ import ./specks { Speck }
 
 // `swells` says how far each hidden tuber has grown to its full size.
 pub type Scene {
+  plants: Plants,
   mounds: Mounds = Mounds.new(),
   puppets: List<Puppet> = [],
   swells: Map<Cell, F32> = Map(),
@@ -28,7 +31,7 @@ pub type Scene {
 
 // A minute is long enough for everything to settle into place.
 pub fn Scene.new(world: World) -> Scene {
-  var scene = Scene {}
+  var scene = Scene { plants: Plants.new(world.soil) }
   scene.follow(world, 60)
   scene
 }
@@ -36,6 +39,7 @@ pub fn Scene.new(world: World) -> Scene {
 // Catches up with a world that has moved on by `seconds`.
 pub fn Scene.follow(edit self, world: World, seconds: F32) {
   @mounds.follow(world.colony.burrow.earth, seconds)
+  @plants.follow(world.soil, @mounds, seconds)
   @swells = Map.of(
     world.garden.buried.tubers,
     tuber => (tuber.cell, mix(1, @swells.get(tuber.cell) else 0, exp(-seconds * 6))),
@@ -65,9 +69,12 @@ pub fn Scene.draw(
   frame.render_to_screen(black, (edit pass) => {
     pass.camera = camera
     sky.draw(edit pass, look)
+    @plants.draw(edit pass, look)
     clouds.draw(edit pass, soil.showers, look)
     ground.draw(edit pass, soil.layers, map, @mounds, look)
     boulders.draw(edit pass, soil.boulders, look)
+    nests.draw(edit pass, colony.families.map(family => family.center), map, look)
+    specks.draw(edit pass, larders(colony), look)
     signs.draw_guides(edit pass, world.crews.filter_map(crew => Guide.of(try crew.course)), look)
     food.draw(edit pass, @bulbs(world), look)
     mole_rat.draw(edit pass, @figures(colony), map, look)
@@ -90,12 +97,17 @@ fn Scene.figures(self, colony: Colony) -> List<Figure> {
   colony.rats.map(rat => Figure.of(rat, @puppets[rat.id], colony.burrow)).sorted_by(it => it.size)
 }
 
-fn Scene.loose_things(self, colony: Colony, time: F32) -> List<Speck> {
+fn larders(colony: Colony) -> List<Speck> {
   var found = List<Speck>()
   for family in colony.families {
     specks.add_larder(edit found, colony.burrow.point(family.pantry()), family.bites())
   }
 
+  found
+}
+
+fn Scene.loose_things(self, colony: Colony, time: F32) -> List<Speck> {
+  var found = List<Speck>()
   for rat in colony.rats {
     (at, puppet) = (rat.position(colony.burrow), @puppets[rat.id])
     if colony.has_scoop(rat.id) { found.push(specks.scoop(at + puppet.load)) }

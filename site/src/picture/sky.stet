@@ -84,7 +84,7 @@ fn stars(at: Vec2, look: Look) -> Rgb {
 // Flat tops, with a cliff and then a slope of scree.
 fn mesa_height(x: F32) -> F32 {
   rise = noise(vec2(x * 0.075, 3.7)) + noise(vec2(x * 0.6, 1.2)) * 0.03
-  1.6 + smoothstep(0.3, 0.62, rise) * 1.8 + smoothstep(0.59, 0.63, rise) * 1.5 + rise * 0.4
+  0.3 + smoothstep(0.2, 0.62, rise) * 2.8 + smoothstep(0.59, 0.63, rise) * 1.5 + rise * 0.4
 }
 
 fn dune_height(x: F32, frequency: F32) -> F32 { noise(vec2(x * frequency, 8.3)) }

@@ -12,10 +12,18 @@ import ./paint { Look, over }
 
 const fresh_earth = srgb(0xe8a044)
 const muddy_water = srgb(0x8fb4c4)
+const shadow = srgb(0x53300f)
 const dust = srgb(0xf0c590)
 
 // A `haze` of 0 makes a solid lump, and one of 1 a soft cloud.
-pub data Speck { at: Vec2, radius: F32, color: Rgb, opacity: F32 = 1, haze: F32 = 0 }
+pub data Speck {
+  at: Vec2,
+  radius: F32,
+  color: Rgb,
+  rim: Rgb = shadow,
+  opacity: F32 = 1,
+  haze: F32 = 0,
+}
 
 pub fn draw(edit pass: RenderPass, specks: [Speck], look: Look) {
   pass.draw_quads(
@@ -34,16 +42,18 @@ fn Speck.color_at(self, at: Vec2, look: Look) -> Rgba {
     return @color.opaque() * (smoothstep(1.3, 0, local.length()) * @opacity)
   }
 
-  lumps = noise(local * 1.6 + @at * 1.5)
-  distance = (local.length() - 0.82 - lumps * 0.36) * @radius
-  shade = 0.72 + lumps * 0.4 - local.y * 0.22
-  outline = over(transparent, @color * 0.15, look.cover(distance - @radius * 0.12))
+  lumps = noise(local * 2.2 + @at * 1.5)
+  distance = (local.length() - 0.72 - lumps * 0.5) * @radius
+  shade = 0.55 + lumps * 0.35 + noise(local * 5 + @at) * 0.35 - local.y * 0.22
+  outline = over(transparent, @rim, look.cover(distance - @radius * 0.16))
   over(outline, @color * shade, look.cover(distance)) * @opacity
 }
 
 pub fn scoop(at: Vec2) -> Speck { Speck { at, radius: 0.36, color: fresh_earth } }
 
-pub fn morsel(at: Vec2) -> Speck { Speck { at, radius: 0.22, color: food.flesh } }
+pub fn morsel(at: Vec2) -> Speck {
+  Speck { at, radius: 0.22, color: food.flesh, rim: food.skin }
+}
 
 // A larder is heaped in rows, each shorter than the one below.
 pub fn add_larder(edit specks: List<Speck>, floor: Vec2, bites: Int) {
@@ -51,7 +61,7 @@ pub fn add_larder(edit specks: List<Speck>, floor: Vec2, bites: Int) {
   for row in 0..5 {
     for k in 0..min(7 - row, left) {
       from_wall = F32(k) + F32(row) * 0.35 + random(row * 9 + k) * 0.3
-      specks.push(morsel(floor + vec2(1.2 - from_wall * 0.36, 0.32 - F32(row) * 0.29)))
+      specks.push(morsel(floor + vec2(1.35 - from_wall * 0.36, 0.32 - F32(row) * 0.29)))
     }
 
     left = max(left - (7 - row), 0)
@@ -99,7 +109,8 @@ pub fn add_eruption(edit specks: List<Speck>, kick: Event, age: F32, mounds: Mou
     (aim, force) = (random(seed +% k), random(seed +% k +% 50))
     velocity = vec2((aim - 0.5) * 4.2, -3.6 - force * 4.6)
     at = crater + velocity * flight + vec2(0, gravity * flight * flight / 2)
+    color = fresh_earth * (0.35 + random(seed +% k +% 99) * 0.5)
     if at.y > 0.1 - mounds.height_near(at.x) { continue }
-    specks.push(Speck { at, radius: 0.13 - force * 0.07, color: fresh_earth * (0.45 + aim * 0.3) })
+    specks.push(Speck { at, radius: 0.15 - force * 0.08, color, rim: color })
   }
 }

@@ -6,7 +6,7 @@ import ../desert/soil { Soil }
 import ./chain { Chain }
 import ./colony { Colony }
 import ./course { Course, Motive }
-import ./hearing
+import ./hearing { Ear, Sound }
 import ./paths { Survey }
 import ./rat { RatId }
 import ./sites
@@ -36,7 +36,7 @@ pub type Crew {
   last_find: Vec2 = Vec2.zero(),
   branches_left: Int = 0,
   next_thump: F64,
-  heard_until: F64 = 0.0,
+  ear: Ear,
 }
 
 // Forms a crew in a family's nest, if there's anyone idle to lead it.
@@ -44,7 +44,8 @@ pub fn Crew.new(family: Size, edit colony: Colony) -> Crew? {
   nest = colony.families[family].pantry()
   digger = try colony.hire(paths.survey(colony.burrow.earth, nest), :digging)
   next_thump = colony.burrow.time + colony.rng.float() * thump_seconds
-  Crew { family, digger, chain: Chain.new(nest, colony), next_thump }
+  ear = Ear { at: colony.rats[digger].position(colony.burrow), time: colony.burrow.time }
+  Crew { family, digger, chain: Chain.new(nest, colony), next_thump, ear }
 }
 
 pub fn Crew.position(self, colony: Colony) -> Vec2 { colony.rats[@digger].position(colony.burrow) }
@@ -112,22 +113,27 @@ fn Crew.thump(edit self, edit colony: Colony) {
 // How loud a sound has to be to draw a digger away from its work.
 table attention_for(motive: Motive) -> F32 {
   :prospect  => 0.2
-  :answer(_) => 0.3
+  :answer(_) => 0.5
   :search    => 0.45
   :vent      => 0.65
 }
 
 fn Crew.listen(edit self, edit colony: Colony, soil: Soil) {
-  ear = @position(colony)
-  sound = hearing.latest_at(ear, colony.events, @heard_until, colony.burrow.time) else return
-  @heard_until = sound.made_at
-  if sound.loudness < attention_for(@course?.motive else :prospect) { return }
+  before = replace(edit @ear, Ear { at: @position(colony), time: colony.burrow.time })
+  for sound in hearing.sounds_between(before, @ear, colony.events) {
+    @heed(sound, edit colony, soil)
+  }
+}
+
+fn Crew.heed(edit self, sound: Sound, edit colony: Colony, soil: Soil) {
   survey = @survey(colony)
   if not hearing.seems_shortcut(sound.source, survey, colony.burrow) { return }
 
   // The farther off a sound is, the harder it is to place.
-  error = dice.any_direction(edit colony.rng) * (land.distance(ear, sound.source) * 0.06)
+  error = dice.any_direction(edit colony.rng) * (land.distance(@ear.at, sound.source) * 0.06)
   target = sound.source + error
+
+  // Another thump from much the same place only corrects the aim.
   if edit @course is some(course) and course.motive is :answer(earlier) {
     if land.distance(earlier, target) < 5 {
       course.motive = :answer(target)
@@ -135,6 +141,7 @@ fn Crew.listen(edit self, edit colony: Colony, soil: Soil) {
     }
   }
 
+  if sound.loudness < attention_for(@course?.motive else :prospect) { return }
   @follow(sites.answer(target, survey, colony.burrow, soil) else return, edit colony)
   colony.rats[@digger].begin(:listening, 0.8)
   @next_thump = colony.burrow.time

@@ -17,22 +17,28 @@ pub table range_of(what: What) -> F32 {
 }
 
 // `loudness` falls from 1 at the source to 0 at the end of its range.
-pub data Sound { source: Vec2, loudness: F32, made_at: F64 }
+pub data Sound { source: Vec2, loudness: F32 }
 
-// The latest sound to have reached a place, of those that were made after `since`.
-pub fn latest_at(ear: Vec2, events: [Event], since: F64, now: F64) -> Sound? {
-  event = try events.last_where(event => {
-    reached = min(F32(now - event.time) * sound_speed, range_of(event.what))
-    event.time > since and land.distance(event.at, ear) < reached
-  })
+// Where a listener was, and when.
+pub data Ear { at: Vec2, time: F64 }
 
-  loudness = 1 - land.distance(event.at, ear) / range_of(event.what)
-  Sound { source: event.at, loudness, made_at: event.time }
+fn Ear.has_been_reached_by(self, event: Event) -> Bool {
+  land.distance(event.at, @at) < min(F32(@time - event.time) * sound_speed, range_of(event.what))
+}
+
+// The sounds that have arrived between one moment and the next.
+pub fn sounds_between(before: Ear, now: Ear, events: [Event]) -> List<Sound> {
+  events
+    .filter(event => now.has_been_reached_by(event) and not before.has_been_reached_by(event))
+    .map(event => Sound {
+      source: event.at,
+      loudness: 1 - land.distance(event.at, now.at) / range_of(event.what),
+    })
 }
 
 // Whether a sound came from somewhere that's a long way round by tunnel, or has no known tunnel.
 pub fn seems_shortcut(source: Vec2, survey: Survey, burrow: Burrow) -> Bool {
   straight = land.distance(burrow.point(survey.cells[0]), source)
-  walk = land.cells_near(source, 1.8).filter_map(cell => survey.steps_to(cell)).min()
-  walk is none or F32(walk else 0) > straight * 2 + 10
+  walks = land.cells_near(source, 1.8).filter_map(cell => survey.steps_to(cell))
+  walks.all(steps => F32(steps) > straight * 2 + 10)
 }

@@ -123,6 +123,70 @@ test "hidden tubers are purple, and found ones are cut open" {
   expect world.colony.harvest.any(tuber => is_cream(color_at(tab, land.center_of(tuber.cell))))
 }
 
+// Whether any of the pixels along a line is of the kind that's wanted.
+fn shows_along(tab: BrowserTab, from: Vec2, to: Vec2, is_wanted: fn(TestColor) -> Bool) -> Bool {
+  List.filled_by(13, k => from.mix(to, F32(k) / 12)).any(at => is_wanted(color_at(tab, at)))
+}
+
+test "a line of dots shows where a prospector is heading, and food is heaped in the nests" {
+  set_time_limit(120s)
+  (tab, world) = (open_world(), World.under_way(1))
+  drives = world.crews.filter_map(crew => crew.course).filter(course => course.motive == :prospect)
+  line = drives.first_where(course => 5 < course.line.origin.x < 79)?.line else panic("one is")
+  expect shows_along(tab, line.at(1.6), line.at(2.8), color => color.b > 140)
+
+  stocked = world.colony.families.max_by(family => family.larder) else panic("there are three")
+  floor = world.colony.burrow.point(stocked.pantry())
+  expect shows_along(tab, floor + vec2(-1, 0.3), floor + vec2(1.4, 0.3), is_cream)
+}
+
+test "a sweeper's kick sprays earth above its volcano" {
+  set_time_limit(120s)
+  var world = World.under_way(1), steps = 0
+  while not world.colony.events.any(it => it.what == :kicked and it.time > 40.1) {
+    world.step(F32(1.0 / 60.0))
+    steps += 1
+  }
+
+  x = world.colony.events.last_where(it => it.what == :kicked)?.at.x else panic("it was just found")
+  tab = open_world()
+  skip(tab, 1s * steps / 60 + 600ms)
+  heights = List.filled_by(6, k => -2.9 - F32(k) * 0.2)
+  expect heights.any(y => shows_along(tab, vec2(x - 1, y), vec2(x + 1, y), is_ochre))
+}
+
+test "some minutes on, it's night, old tunnels are packed, and new volcanoes have risen" {
+  set_time_limit(240s)
+  tab = open_world()
+  tab.click("Fast")
+  tab.set_frame_rate(16)
+  wait(40s)
+  tab.set_frame_rate(60)
+  skip(tab, 100ms)
+
+  var world = World.under_way(1)
+  for _ in 0..160 * 60 { world.step(F32(1.0 / 60.0)) }
+  earth = world.colony.burrow.earth
+  night = color_at(tab, vec2(30, -11))
+  expect night.r < 70 and night.r < night.b < 130
+
+  // Backfill is darker than the soil at that depth, but not as dark as a tunnel.
+  packed = land.cells_near(vec2(42, 0), 60)
+    .filter(
+      cell => earth.fills[cell].packed == 2 and world.colony.burrow.open_neighbors(cell).is_empty()
+    )
+    .map(cell => world.colony.burrow.point(cell))
+  expect packed.size >= 5
+  expect packed.count(at => 95 < color_at(tab, at).r < 160) > packed.size * 3 / 4
+
+  holes = List.filled_by(hex.columns, k => k).filter(column => earth.is_open(column))
+  expect holes.size > 3
+  for hole in holes.filter(column => earth.piles[column] > 12) {
+    slope = color_at(tab, vec2(F32(hole) - 1.3, -0.5))
+    expect slope.r > slope.b + 25
+  }
+}
+
 test "a click buries a tuber, unless it's in the sky" {
   set_time_limit(120s)
   (tab, at) = (open_world(), land.center_of(hex.cell_at(33, 4)))

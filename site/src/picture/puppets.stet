@@ -11,24 +11,26 @@ pub data Puppet { nose: Vec2, waist: Vec2, rump: Vec2, load: Vec2, belly: F32 = 
 
 pub fn Puppet.of(rat: Rat, burrow: Burrow) -> Puppet {
   size = rat.size()
-  lean = if rat.act == :gnawing { depth_gnawed(rat, burrow) } else { 0 }
-  nose = rat.facing * (min(0.52 * size, 0.55) + lean)
+  stretch = if rat.act == :gnawing { hollow_ahead(rat, burrow) } else { Vec2.zero() }
+  (nose, lean) = (stretch + rat.facing * min(0.52 * size, 0.55), stretch.length())
   waist = 0.45 * size - lean * 0.85
   Puppet {
     nose,
     load: if rat.body(burrow).has_scoop { trail(rat, burrow, 1.7) } else { nose },
-    waist: if waist > 0 { trail(rat, burrow, waist) } else { rat.facing * -waist },
+    waist: if waist > 0 { trail(rat, burrow, waist) } else { stretch.normalize_or_zero() * -waist },
     rump: trail(rat, burrow, 1.4 * size - lean * 0.7),
   }
 }
 
 // A digger stretches forward into the hollow that it's making.
-fn depth_gnawed(rat: Rat, burrow: Burrow) -> F32 {
+fn hollow_ahead(rat: Rat, burrow: Burrow) -> Vec2 {
   cell = rat.body(burrow).cell
-  nooks = hex.neighbors(cell)
+  hollows = hex.neighbors(cell)
     .filter(next => burrow.sites[next].mouth == cell)
     .filter_map(next => burrow.nook_in(next))
-  max(nooks.map(((from, to)) => (to - from).dot(rat.facing)).max() else 0, 0)
+    .map(((from, to)) => to - from)
+    .filter(hollow => hollow.dot(rat.facing) > 0)
+  hollows.max_by(hollow => hollow.dot(rat.facing)) else Vec2.zero()
 }
 
 // Eases toward the pose that the tunnel calls for, and rolls over to keep its feet underneath.

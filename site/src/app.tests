@@ -3,52 +3,15 @@
 import shading { Vec2, vec2 }
 import test_tabs { BrowserTab, TestColor, css, open_blank_tab, open_tab, wait }
 import ./desert/land
+import ./page/looking {
+  click_at, color_at, is_cream, is_dark, is_gray, is_ochre, is_petal, is_pink, is_purple, is_sky,
+  open_world, shows_along, skip,
+}
 import ./rules/earth { Ledger }
 import ./rules/hex
 import ./world { World }
 
 with test_tabs
-
-// At this size a unit is ten pixels, and the surface is 125 pixels down.
-fn open_world() -> BrowserTab {
-  tab = open_blank_tab()
-  tab.add_gpu()
-  tab.resize(840, 500)
-  tab.visit("/")
-  skip(tab, 17ms)
-  tab
-}
-
-fn color_at(tab: BrowserTab, at: Vec2) -> TestColor {
-  tab.color_at(css("canvas"), F64(at.x) * 10.0, F64(at.y) * 10.0 + 125.0)
-}
-
-fn click_at(tab: BrowserTab, at: Vec2) {
-  tab.point_at(css("canvas"), F64(at.x) * 10.0, F64(at.y) * 10.0 + 125.0)
-  tab.pointer_down()
-  tab.pointer_up()
-}
-
-// Lets time pass without the cost of drawing it, and then draws a frame.
-fn skip(tab: BrowserTab, time: Duration) {
-  tab.set_gpu_drawing(false)
-  wait(time)
-  tab.set_gpu_drawing(true)
-  wait(34ms)
-  tab.set_gpu_drawing(false)
-}
-
-fn is_sky(color: TestColor) -> Bool { color.b > color.r and color.b > 130 }
-
-fn is_ochre(color: TestColor) -> Bool {
-  color.r > 130 and color.r > color.g > color.b and color.r - color.b > 70
-}
-
-fn is_dark(color: TestColor) -> Bool { color.r < 90 and color.g < 50 }
-
-fn is_gray(color: TestColor) -> Bool { color.r > 70 and color.r - color.b < 60 }
-
-fn is_pink(color: TestColor) -> Bool { color.r > 170 and color.b > 120 and color.r > color.g + 25 }
 
 // The places in the tunnels that have no animal or tuber near them.
 fn empty_tunnels(world: World) -> List<Vec2> {
@@ -80,6 +43,15 @@ test "the cutaway shows sky, soil, boulders, shafts and volcanoes" {
   }
 }
 
+test "quiver trees stand against the sky" {
+  set_time_limit(120s)
+  tab = open_world()
+  crowns = List.filled_by(8, k => -3.4 - F32(k) * 0.2)
+  expect crowns.any(
+    y => shows_along(tab, vec2(36, y), vec2(40, y), it => it.g > it.r and it.b < 110)
+  )
+}
+
 test "each queen lies in her nest, on a bed of straw" {
   set_time_limit(120s)
   (tab, world) = (open_world(), World.under_way(1))
@@ -109,10 +81,6 @@ fn is_in_tunnel(at: Vec2, world: World) -> Bool {
   land.cells_near(at, 0.7).any(cell => world.colony.burrow.earth.is_open(cell))
 }
 
-fn is_purple(color: TestColor) -> Bool { color.r > 120 and color.b > color.g + 20 }
-
-fn is_cream(color: TestColor) -> Bool { color.r > 220 and color.g > 200 and color.b < 200 }
-
 test "hidden tubers are purple, and found ones are cut open" {
   set_time_limit(120s)
   (tab, world) = (open_world(), World.under_way(1))
@@ -121,11 +89,6 @@ test "hidden tubers are purple, and found ones are cut open" {
   }
 
   expect world.colony.harvest.any(tuber => is_cream(color_at(tab, land.center_of(tuber.cell))))
-}
-
-// Whether any of the pixels along a line is of the kind that's wanted.
-fn shows_along(tab: BrowserTab, from: Vec2, to: Vec2, is_wanted: fn(TestColor) -> Bool) -> Bool {
-  List.filled_by(13, k => from.mix(to, F32(k) / 12)).any(at => is_wanted(color_at(tab, at)))
 }
 
 test "a line of dots shows where a prospector is heading, and food is heaped in the nests" {
@@ -213,8 +176,6 @@ test "rain brings a cloud, and darkens the soil under it and nowhere else" {
   expect (color_at(tab, aside).r - was_aside.r).abs() < 10
   expect color_at(tab, vec2(33, -8.2)).b < 150 and is_sky(color_at(tab, vec2(22, -8.2)))
 }
-
-fn is_petal(color: TestColor) -> Bool { color.r > 220 and (color.b < 90 or color.b > color.g + 40) }
 
 test "flowers come up after rain" {
   set_time_limit(120s)

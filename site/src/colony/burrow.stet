@@ -15,6 +15,7 @@ pub data Site {
   claimed_until: F64 = 0.0,
   is_home: Bool = false,
   mouth: Cell? = none,
+  last_worked: F64 = 0.0,
   gnawed: F32 = 0,
 }
 
@@ -47,6 +48,7 @@ pub fn Burrow.known_cells_near(self, at: Vec2, radius: F32) -> Int {
 pub fn Burrow.mark_face(edit self, face: Cell, mouth: Cell, point: Vec2) {
   @sites[face].point = point
   @sites[face].mouth = mouth
+  @sites[face].last_worked = @time
 }
 
 // The two ends of the hollow in a solid cell that has been gnawed at, or is only partly packed.

@@ -41,7 +41,8 @@ fn color_at(at: Vec2, layers: Layers, map: Texture, heights: gpu.Buffer<F32>, lo
   slope = mounds.height_at(heights, at.x + 0.4) - mounds.height_at(heights, at.x - 0.4)
   var color =
     heap_color(at, mound, slope).mix(soil_color(at, layers, look), look.cover(rough - at.y))
-  color = color.mix(backfill.mix(color, 0.55) * crumbs(at) * 0.72, look.cover(walls.packed + rough))
+  scar = look.cover(walls.packed + rough) * (0.22 + walls.freshness * 0.78)
+  color = color.mix(backfill.mix(color, 0.55) * crumbs(at) * 0.66, scar)
 
   color = soaked(color, at, walls.wetness * (1 + rough * 4), look)
 

@@ -3,7 +3,7 @@
 // records how wet the soil is.
 import gpu
 import graphics { Frame, Texture }
-import shading { Camera2d, Quad, Vec2, mix, rgba, smoothstep, transparent, vec2 }
+import shading { Camera2d, Quad, Vec2, exp, mix, rgba, smoothstep, transparent, vec2 }
 import ../colony/burrow { Burrow }
 import ../desert/rain { Shower }
 import ../rules/earth { scoops_per_cell }
@@ -20,7 +20,14 @@ const area = Camera2d { top_left: vec2(-2, -14), size: vec2(88, 50) }
 const texels_per_unit = 12
 
 // A stretch of tunnel, which may widen toward its end, and may have been packed with spoil.
-pub data Hollow { from: Vec2, to: Vec2, end_radius: F32 = tunnel_radius, is_packed: Bool = false }
+// Backfill's `freshness` falls from 1 as it settles, so that old scars don't muddy the picture.
+pub data Hollow {
+  from: Vec2,
+  to: Vec2,
+  end_radius: F32 = tunnel_radius,
+  is_packed: Bool = false,
+  freshness: F32 = 0,
+}
 
 // Each tunnel is drawn between the very points that the animals walk between.
 fn hollows_of(burrow: Burrow, mounds: Mounds) -> List<Hollow> {
@@ -35,7 +42,11 @@ fn hollows_of(burrow: Burrow, mounds: Mounds) -> List<Hollow> {
 
     if hex.row_of(cell) == 0 and fill.native == 0 {
       shaft = chimney(burrow.point(cell), mounds.heights[hex.column_of(cell)])
-      hollows.push(Hollow { ..shaft, is_packed: fill.packed > 0 })
+      hollows.push(Hollow {
+        ..shaft,
+        is_packed: fill.packed > 0,
+        freshness: freshness(cell, burrow),
+      })
     }
   }
 
@@ -51,19 +62,23 @@ fn link(burrow: Burrow, cell: Cell, next: Cell) -> Hollow? {
   }
 
   if earth.fills[cell].packed == 0 or earth.fills[next].native > 0 { return none }
-  Hollow { from: here, to: there, is_packed: true }
+  Hollow { from: here, to: there, is_packed: true, freshness: freshness(cell, burrow) }
+}
+
+fn freshness(cell: Cell, burrow: Burrow) -> F32 {
+  exp(F32(burrow.sites[cell].last_worked - burrow.time) / 200)
 }
 
 fn chimney(hole: Vec2, mound_height: F32) -> Hollow {
   Hollow { from: hole, to: vec2(hole.x, -mound_height - 0.6), end_radius: 1.0 }
 }
 
-pub data Walls { open: F32, packed: F32, wetness: F32 }
+pub data Walls { open: F32, packed: F32, wetness: F32, freshness: F32 }
 
 // The distances to the nearest open tunnel and the nearest packed one, which are negative inside.
 pub fn walls_at(map: Texture, at: Vec2) -> Walls {
   texel = map.sample((at - area.top_left) / area.size)
-  Walls { open: reach - texel.r, packed: reach - texel.g, wetness: texel.b }
+  Walls { open: reach - texel.r, packed: reach - texel.g, wetness: texel.b, freshness: texel.a }
 }
 
 // A whisker or a tail that would poke into a wall fades out there.
@@ -87,7 +102,8 @@ pub fn draw_map(edit frame: Frame, burrow: Burrow, mounds: Mounds, showers: [Sho
         along = along_stroke(at, hollow.from, hollow.to)
         radius = mix(tunnel_radius, hollow.end_radius, along * along * along)
         nearness = reach + radius - (at - hollow.from.mix(hollow.to, along)).length()
-        if hollow.is_packed { rgba(0, nearness, 0, 0) } else { rgba(nearness, 0, 0, 0) }
+        if not hollow.is_packed { return rgba(nearness, 0, 0, 0) }
+        rgba(0, nearness, 0, hollow.freshness * smoothstep(-0.4, -0.1, nearness - reach))
       },
     )
   })

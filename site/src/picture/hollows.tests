@@ -18,3 +18,12 @@ test "every animal is drawn inside a tunnel that's drawn, from its nose to its r
     }
   }
 }
+
+test "backfill fades as it settles" {
+  var burrow = Burrow.new()
+  burrow.time = 500.0
+  burrow.mark_face(100, 101, burrow.point(100))
+  expect freshness(100, burrow) == 1
+  burrow.time = 1100.0
+  expect freshness(100, burrow) < 0.1
+}

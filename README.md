@@ -31,7 +31,8 @@ Which cells share a wall is a definition that those claims rest on. That it matc
 - **Diggers never see buried food.** The code in `colony/` isn't given the hidden tubers. A test digs one world with its tubers and one with none, and every animal moves alike until the first is touched.
 - Headings answer to past finds, to the hardness of the soil and to thumps. A digger also knows the colony's own tunnels, and avoids ground that has been dug already.
 - A scoop goes through every hand of its chain in turn.
-- Only disused tunnels are packed. No tunnel is cut off from a nest, none goes through a boulder, and no crew is stuck for a minute. Those are checked over twenty minutes of three deserts, and all but the last under random meddling too.
+- A tunnel is packed only once it's disused, and a nest never is.
+- No tunnel is cut off from a nest, none goes through a boulder, and no crew is stuck for a minute. Those are checked over twenty minutes of three deserts, and all but the last under random meddling too.
 - Each animal is drawn inside a tunnel that's drawn. The page's tests look in the picture for each kind of thing, and read its figures.
 
 Nothing about the shaders is proved, and they've only been run on Chromium's software GPU.
@@ -41,7 +42,7 @@ Nothing about the shaders is proved, and they've only been run on Chromium's sof
 - The colony begins as three related families in separate burrows, so that there's something to meet. Once two burrows join, they share idle workers and tubers.
 - A tuber counts as found once any tunnel touches it, even one that you bury beside an empty tunnel.
 - Animals squeeze past each other, as real ones do. None dies: hunger slows a family's diggers and stops its pups, and a family stops growing at 24.
-- After five minutes it sometimes rains by itself. That frees the surface for more spoil, so the volcanoes never stop for good.
+- After five minutes it sometimes rains by itself. That wears the volcanoes down, and gives an old colony a reason to go on building them.
 - Each visit opens on the same desert, forty seconds in. **New desert** makes a random one.
 
 ## The code

@@ -97,3 +97,84 @@ test "taps can lead a digger to a tuber that it would have missed" {
 fn is_buried(at: Vec2, world: World) -> Bool {
   world.garden.buried.tubers.any(tuber => tuber.cell == land.cell_near(at))
 }
+
+// ## Every digger keeps digging
+
+// A world that fails the test if a digger goes a minute without taking a scoop. `deadlines` says
+// when each crew's minute is up.
+type Vigil { world: World, deadlines: List<F64> = [] }
+
+// The world as the page opens it, watched from its founding.
+fn Vigil.new(seed: Int) -> Vigil {
+  var vigil = Vigil { world: World.new(seed) }
+  for _ in 0..40 * 20 { vigil.step(0.05) }
+  vigil
+}
+
+fn Vigil.step(edit self, seconds: F32) {
+  had_scoop = @world.crews.map(crew => @world.colony.has_scoop(crew.digger))
+  @world.step(seconds)
+  for k, crew in @world.crews {
+    if k == @deadlines.size {
+      @deadlines.push(@world.time() + 60.0)
+    } else if @world.colony.has_scoop(crew.digger) and not had_scoop[k] {
+      @deadlines[k] = @world.time() + 60.0
+    }
+
+    expect @world.time() < @deadlines[k]
+  }
+}
+
+// Time passes in the page's own steps.
+fn Vigil.wait(edit self, time: Duration) {
+  for _ in 0..time.ms() * 60 / 1000 { @step(F32(1.0 / 60.0)) }
+}
+
+// A tap gives every digger a fresh minute.
+fn Vigil.tap(edit self, at: Vec2) {
+  @world.tap(at)
+  @deadlines.fill(@world.time() + 60.0)
+}
+
+fn Vigil.digger_at(self, crew: Int) -> Vec2 { @world.crews[crew].position(@world.colony) }
+
+test "diggers that hear one another keep digging, in deserts where several come within earshot" {
+  set_time_limit(240s)
+  (seed, minutes) =
+    each((120, 20), (52, 20), (125, 4), (25, 20), (102, 20), (132, 20), (294, 20), (300, 20))
+  var vigil = Vigil.new(seed)
+  vigil.wait(1m * minutes - 40s)
+}
+
+test "after a minute of taps to its left and right, a digger gets back to work" {
+  set_time_limit(120s)
+  var vigil = Vigil.new(1)
+  crew = each(0..vigil.world.crews.size)
+  for k in 0..120 {
+    vigil.tap(vigil.digger_at(crew) + vec2(if k % 2 == 0 { -8 } else { 8 }, 0))
+    vigil.wait(500ms)
+  }
+
+  vigil.wait(1m)
+}
+
+fn are_all_joined(world: World) -> Bool {
+  survey = paths.survey(world.colony.burrow.earth, world.colony.families[0].nest[0])
+  world.colony.families.all(family => survey.steps_to(family.nest[0]) is not none)
+}
+
+test "all three burrows join within twenty minutes, and in half of the deserts within two" {
+  set_time_limit(240s)
+  var times = List<F64>()
+  for seed in 1..=30 {
+    var vigil = Vigil.new(seed)
+    while not are_all_joined(vigil.world) {
+      expect vigil.world.time() < 1200.0
+      vigil.wait(1s)
+    }
+
+    times.push(vigil.world.time())
+  }
+
+  expect times.count(time => time <= 120.0) >= 15
+}

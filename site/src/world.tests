@@ -1,3 +1,5 @@
+import math { tau }
+import shading { direction }
 import ./colony/paths
 import ./rules/hex
 import ./rules/tubers { Buried }
@@ -156,6 +158,29 @@ test "after a minute of taps to its left and right, a digger gets back to work" 
   }
 
   vigil.wait(1m)
+}
+
+// Something that keeps happening near one digger, wherever it goes. It's `distance` body lengths
+// away, at `hour` on a clock's face, and comes round every so many quarters of a second.
+data Bother { hour: u8, distance: u8, quarters: u8 }
+  where hour < 12 and 1 <= distance <= 20 and 1 <= quarters <= 16
+
+fn Bother.offset(self) -> Vec2 { direction(F32(@hour) * tau / 12) * F32(@distance) }
+
+test "whatever goes on around a digger, it takes a scoop each minute" (
+  seed: u16,
+  bothers: List<Bother>,
+) {
+  set_time_limit(240s)
+  var vigil = Vigil.new(seed)
+  for quarter in 0..90 * 4 {
+    for k, bother in bothers {
+      if (quarter + k) % Int(bother.quarters) != 0 { continue }
+      vigil.world.colony.note(:thumped, vigil.digger_at(0) + bother.offset())
+    }
+
+    vigil.wait(250ms)
+  }
 }
 
 fn are_all_joined(world: World) -> Bool {

@@ -27,7 +27,9 @@ const least_shortcut = 16
 // After a find, a digger tries this many branches before it gives the patch up.
 const branches_per_find = 3
 
-// `course` is none while the digger can't think where to dig.
+// `course` is none while the digger can't think where to dig. A digger `has_turned` if it has been
+// drawn from its course since its last scoop. Nothing draws it away again until it has taken
+// another, or it might never dig at all. `unanswered` is the loudest sound that has had to wait.
 pub type Crew {
   pub readonly family: Size,
   pub readonly digger: RatId,
@@ -37,6 +39,8 @@ pub type Crew {
   branches_left: Int = 0,
   next_thump: F64,
   ear: Ear,
+  has_turned: Bool = false,
+  unanswered: Sound? = none,
 }
 
 // Forms a crew in a family's nest, if there's anyone idle to lead it.
@@ -73,6 +77,7 @@ fn Crew.gnaw(edit self, course: Course, edit colony: Colony, soil: Soil, seconds
   effort = colony.burrow.effort_at(course.face, soil) * scoop_seconds
   if not colony.burrow.gnaw(@digger, course.face, seconds * vigor / effort) { return }
   colony.rats[@digger].begin(:gathering, 0.25)
+  @has_turned = false
   if not colony.burrow.earth.is_open(course.face) { return }
 
   colony.burrow.tread(course.face)
@@ -120,6 +125,7 @@ table attention_for(motive: Motive) -> F32 {
 
 fn Crew.listen(edit self, edit colony: Colony, soil: Soil) {
   before = replace(edit @ear, Ear { at: @position(colony), time: colony.burrow.time })
+  if not @has_turned and @unanswered.take() is some(sound) { @heed(sound, edit colony, soil) }
   for sound in hearing.sounds_between(before, @ear, colony.events) {
     @heed(sound, edit colony, soil)
   }
@@ -142,9 +148,15 @@ fn Crew.heed(edit self, sound: Sound, edit colony: Colony, soil: Soil) {
   }
 
   if sound.loudness < attention_for(@course?.motive else :prospect) { return }
+  if @has_turned {
+    if sound.loudness >= (@unanswered?.loudness else 0) { @unanswered = sound }
+    return
+  }
+
   @follow(sites.answer(target, survey, colony.burrow, soil) else return, edit colony)
   colony.rats[@digger].begin(:listening, 0.8)
   @next_thump = colony.burrow.time
+  @has_turned = true
 }
 
 // ## Deciding

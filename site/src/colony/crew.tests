@@ -68,6 +68,31 @@ test "a tap draws a digger to an empty place" {
   expect colony.count_of(:fooled) == 1 and colony.burrow.open_cells_near(tap, 2) > 0
 }
 
+fn is_answering(crew: Crew, sound: Vec2) -> Bool {
+  crew.course?.motive is some(:answer(target)) and land.distance(target, sound) < 1
+}
+
+test "a digger that has just turned to one sound takes a scoop, and then answers the loudest other" {
+  var colony = one_family()
+  var crew = new_crew(edit colony)
+  work(edit crew, edit colony, 1)
+  (first, loud, faint) = (vec2(33, 6), vec2(20, 14), vec2(4, 6))
+  colony.note(:tapped, first)
+  work(edit crew, edit colony, 1)
+  expect is_answering(crew, first)
+
+  colony.note(:tapped, loud)
+  colony.note(:tapped, faint)
+  while not colony.has_scoop(crew.digger) {
+    expect is_answering(crew, first) and colony.burrow.time < 15.0
+    crew.step(edit colony, bare_soil, 0.05)
+    colony.step(0.05)
+  }
+
+  work(edit crew, edit colony, 1)
+  expect is_answering(crew, loud)
+}
+
 test "two diggers in separate burrows hear each other, and their tunnels meet" {
   var colony = Colony.new(random.new(each(1..=5)), [vec2(30, 6), vec2(44, 6)])
   var crews = List<Crew>()

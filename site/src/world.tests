@@ -160,6 +160,15 @@ test "after a minute of taps to its left and right, a digger gets back to work" 
   vigil.wait(1m)
 }
 
+test "a digger keeps digging while tubers are buried under its nose" {
+  set_time_limit(240s)
+  var vigil = Vigil.new(83)
+  for quarter in 0..12 * 60 * 4 {
+    _ = vigil.world.bury(vigil.digger_at(0) + direction(F32(quarter)))
+    vigil.wait(250ms)
+  }
+}
+
 // Something that keeps happening near one digger, wherever it goes. It's `distance` body lengths
 // away, at `hour` on a clock's face, and comes round every so many quarters of a second.
 data Bother { hour: u8, distance: u8, quarters: u8 }

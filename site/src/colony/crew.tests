@@ -57,6 +57,22 @@ test "a find sets off three short branches around it, and then the crew moves on
   expect branches == 3 and colony.families[0].finds == [find]
 }
 
+test "a digger that's beaten to its face finds another close by" {
+  var colony = one_family(each(1..=8))
+  fixtures.open_row(edit colony, 6, 20, 75)
+  for row in 0..6 { fixtures.open_row(edit colony, row, 60, 60) }
+  var crew = new_crew(edit colony)
+  (tip, face) = (hex.cell_at(75, 6), hex.cell_at(76, 6))
+  east = Course.from(tip, vec2(1, 0), :prospect, 30, colony.burrow, bare_soil)
+  crew.follow(east else panic("the way is clear"), edit colony)
+  while not colony.rats[crew.digger].is_at(tip, colony.burrow) { work(edit crew, edit colony, 1) }
+
+  colony.burrow.earth.excavate(face, 70)
+  crew.step(edit colony, bare_soil, 0.05)
+  next = crew.course?.tip else panic("there's room all around")
+  expect paths.survey(colony.burrow.earth, tip).steps_to(next) is some(0..=20)
+}
+
 test "a tap draws a digger to an empty place" {
   var colony = one_family()
   var crew = new_crew(edit colony)

@@ -170,8 +170,9 @@ test "a digger keeps digging while tubers are buried under its nose" {
 }
 
 // Something that keeps happening near one digger, wherever it goes. It's `distance` body lengths
-// away, at `hour` on a clock's face, and comes round every so many quarters of a second.
-data Bother { hour: u8, distance: u8, quarters: u8 }
+// away, at `hour` on a clock's face, and comes round every so many quarters of a second. With no
+// `deed` of the viewer's, it's a relative's thump.
+data Bother { deed: Deed?, hour: u8, distance: u8, quarters: u8 }
   where hour < 12 and 1 <= distance <= 20 and 1 <= quarters <= 16
 
 fn Bother.offset(self) -> Vec2 { direction(F32(@hour) * tau / 12) * F32(@distance) }
@@ -185,10 +186,30 @@ test "whatever goes on around a digger, it takes a scoop each minute" (
   for quarter in 0..90 * 4 {
     for k, bother in bothers {
       if (quarter + k) % Int(bother.quarters) != 0 { continue }
-      vigil.world.colony.note(:thumped, vigil.digger_at(0) + bother.offset())
+      at = vigil.digger_at(0) + bother.offset()
+      match bother.deed {
+        none => vigil.world.colony.note(:thumped, at)
+        some(:bury) => _ = vigil.world.bury(at)
+        some(:rain) => _ = vigil.world.rain(at.x)
+        some(:tap) => if quarter < 20 * 4 { vigil.tap(at) }
+      }
     }
 
     vigil.wait(250ms)
+  }
+}
+
+test "through twenty minutes of burying and rain, every digger takes a scoop each minute" {
+  set_time_limit(240s)
+  seed = each(1..=8)
+  var vigil = Vigil.new(seed), rng = random.new(seed)
+  for _ in 0..5 {
+    crew = rng.below(vigil.world.crews.size)
+    for _ in 0..4 * 60 * 4 {
+      _ = vigil.world.bury(vigil.digger_at(crew) + dice.any_direction(edit rng))
+      if rng.chance(0.003) { _ = vigil.world.rain(dice.between(edit rng, 0, land.width)) }
+      vigil.wait(250ms)
+    }
   }
 }
 

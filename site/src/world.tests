@@ -177,11 +177,7 @@ data Bother { deed: Deed?, hour: u8, distance: u8, quarters: u8 }
 
 fn Bother.offset(self) -> Vec2 { direction(F32(@hour) * tau / 12) * F32(@distance) }
 
-test "whatever goes on around a digger, it takes a scoop each minute" (
-  seed: u16,
-  bothers: List<Bother>,
-) {
-  set_time_limit(240s)
+fn keep_bothering(seed: Int, bothers: [Bother]) {
   var vigil = Vigil.new(seed)
   for quarter in 0..90 * 4 {
     for k, bother in bothers {
@@ -197,6 +193,19 @@ test "whatever goes on around a digger, it takes a scoop each minute" (
 
     vigil.wait(250ms)
   }
+}
+
+test "whatever goes on around a digger, it takes a scoop each minute" (
+  seed: u16,
+  bothers: List<Bother>,
+) {
+  set_time_limit(240s)
+  keep_bothering(seed, bothers)
+}
+
+test "a digger between a near thumper and a far one keeps digging" {
+  near = Bother { deed: none, hour: 0, distance: 1, quarters: 1 }
+  keep_bothering(0, [near, Bother { ..near, distance: 6 }])
 }
 
 test "through twenty minutes of burying and rain, every digger takes a scoop each minute" {

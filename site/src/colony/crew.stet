@@ -24,6 +24,9 @@ const reply_seconds = 6.0
 // A new way through is a meeting if it saves this many steps.
 const least_shortcut = 16
 
+// A digger that has turned from its course looks for the next within this many steps.
+const short_walk = 20
+
 // After a find, a digger tries this many branches before it gives the patch up.
 const branches_per_find = 3
 
@@ -59,7 +62,7 @@ pub fn Crew.step(edit self, edit colony: Colony, soil: Soil, seconds: F32) {
   @listen(edit colony, soil)
   course = @course else return @think_again(edit colony, soil)
   colony.burrow.tread(course.face)
-  if colony.burrow.earth.is_open(course.face) { return @think_again(edit colony, soil) }
+  if colony.burrow.earth.is_open(course.face) { return @turn_aside(edit colony, soil) }
 
   colony.rats[@digger].go_to(course.tip, colony.burrow)
   if not colony.rats[@digger].is_at(course.tip, colony.burrow) { return }
@@ -169,7 +172,13 @@ fn Crew.survey(self, colony: Colony) -> Survey {
 pub fn Crew.strike(edit self, find: Vec2, edit colony: Colony, soil: Soil) {
   colony.families[@family].remember(find)
   (@last_find, @branches_left) = (find, branches_per_find)
-  if (@course?.motive else :prospect) is :prospect | :search { @think_again(edit colony, soil) }
+  if @has_turned { return }
+  if (@course?.motive else :prospect) is :prospect | :search { @turn_aside(edit colony, soil) }
+}
+
+fn Crew.turn_aside(edit self, edit colony: Colony, soil: Soil) {
+  @has_turned = true
+  @think_again(edit colony, soil)
 }
 
 fn Crew.think_again(edit self, edit colony: Colony, soil: Soil) {
@@ -178,7 +187,8 @@ fn Crew.think_again(edit self, edit colony: Colony, soil: Soil) {
 }
 
 fn Crew.next_course(edit self, edit colony: Colony, soil: Soil) -> Course? {
-  survey = @survey(colony)
+  // It may have crossed the desert once already since its last scoop.
+  survey = if @has_turned { @survey(colony).within(short_walk) } else { @survey(colony) }
   if @branches_left > 0 {
     @branches_left -= 1
     if sites.search(@last_find, survey, colony.burrow, soil, edit colony.rng) is some(it) {

@@ -41,6 +41,14 @@ fn Survey.mark_at(self, cell: Cell) -> Mark {
 
 pub fn Survey.steps_to(self, cell: Cell) -> Int? { @marks.get(cell)?.steps }
 
+// The part of a survey that's no more than so many steps from its start.
+pub fn Survey.within(self, steps: Size) -> Survey {
+  Survey {
+    cells: @cells.filter(cell => @mark_at(cell).steps <= steps),
+    marks: @marks.filter((_, mark) => mark.steps <= steps),
+  }
+}
+
 // If no shortest way goes on past this cell, it could be filled without cutting anything off. This
 // is then the cell before it.
 pub fn Survey.way_into_end(self, cell: Cell) -> Cell? {

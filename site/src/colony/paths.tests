@@ -21,3 +21,9 @@ test "there's no path through solid earth" {
   expect found.cells.size == 6 and found.steps_to(cell_at(11, 10)) == 3
   expect found.steps_to(cell_at(20, 10)) is none
 }
+
+test "a survey can be cut down to what's close by" {
+  near = survey(ring(), cell_at(9, 10)).within(2)
+  expect near.cells.size == 5 and near.steps_to(cell_at(10, 9)) == 2
+  expect near.steps_to(cell_at(11, 10)) is none
+}

@@ -145,3 +145,31 @@ test "digging eats into the larder, and a hungry digger is slow" {
   ((fed, left), (hungry, _)) = (scoops_dug_with(10), scoops_dug_with(0))
   expect 5 < left < 8 and 0 < hungry < fed * 4 / 5
 }
+
+// Level tunnels in every `gap`th row, from the west edge to `column` and down to `row`. They're all
+// in use, as they are when there's food left in their walls.
+data Warren { gap: Int, column: Int, row: Int }
+  where 1 <= gap <= 4 and 30 <= column < hex.columns and 6 <= row < hex.rows - 1
+
+fn expect_scoop_each_minute_in(warren: Warren) {
+  var colony = one_family()
+  for row in 2..=warren.row {
+    (from, to) = if (row - 2) % warren.gap == 0 { (0, warren.column) } else { (20, 20) }
+    fixtures.open_row(edit colony, row, from, to)
+  }
+
+  for edit site in colony.burrow.sites { site.last_used = 1000.0 }
+  var crew = new_crew(edit colony), last_scoop = 0.0
+  while colony.burrow.time < 90.0 {
+    had_scoop = colony.has_scoop(crew.digger)
+    crew.step(edit colony, bare_soil, 0.05)
+    colony.step(0.05)
+    if colony.has_scoop(crew.digger) and not had_scoop { last_scoop = colony.burrow.time }
+    expect colony.burrow.time - last_scoop < 60.0
+  }
+}
+
+test "a digger finds something to dig in a desert that's riddled with tunnels" {
+  set_time_limit(120s)
+  expect_scoop_each_minute_in(Warren { gap: 3, column: 83, row: 35 })
+}

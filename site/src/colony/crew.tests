@@ -146,15 +146,16 @@ test "digging eats into the larder, and a hungry digger is slow" {
   expect 5 < left < 8 and 0 < hungry < fed * 4 / 5
 }
 
-// Level tunnels in every `gap`th row, from the west edge to `column` and down to `row`. They're all
-// in use, as they are when there's food left in their walls.
-data Warren { gap: Int, column: Int, row: Int }
-  where 1 <= gap <= 4 and 30 <= column < hex.columns and 6 <= row < hex.rows - 1
+// Level tunnels in every `gap`th row, which fill the desert but for a strip to the east and one
+// below. They're all in use, as they are when there's food left in their walls.
+data Warren { gap: Int, spare_columns: Int, spare_rows: Int }
+  where 2 <= gap <= 4 and 0 <= spare_columns <= 8 and 0 <= spare_rows <= 8
 
 fn expect_scoop_each_minute_in(warren: Warren) {
   var colony = one_family()
-  for row in 2..=warren.row {
-    (from, to) = if (row - 2) % warren.gap == 0 { (0, warren.column) } else { (20, 20) }
+  east = hex.columns - 1 - warren.spare_columns
+  for row in 2..hex.rows - warren.spare_rows {
+    (from, to) = if (row - 2) % warren.gap == 0 { (0, east) } else { (20, 20) }
     fixtures.open_row(edit colony, row, from, to)
   }
 
@@ -171,5 +172,10 @@ fn expect_scoop_each_minute_in(warren: Warren) {
 
 test "a digger finds something to dig in a desert that's riddled with tunnels" {
   set_time_limit(120s)
-  expect_scoop_each_minute_in(Warren { gap: 3, column: 83, row: 35 })
+  expect_scoop_each_minute_in(Warren { gap: 3, spare_columns: 0, spare_rows: 2 })
+}
+
+test "however much has been dug already, a digger takes a scoop each minute" (warren: Warren) {
+  set_time_limit(120s)
+  expect_scoop_each_minute_in(warren)
 }

@@ -27,6 +27,9 @@ const least_shortcut = 16
 // A digger that has turned from its course looks for the next within this many steps.
 const short_walk = 20
 
+// A digger that can't think where to dig settles for any wall after this many seconds.
+const patience: F32 = 0.5
+
 // After a find, a digger tries this many branches before it gives the patch up.
 const branches_per_find = 3
 
@@ -44,6 +47,7 @@ pub type Crew {
   ear: Ear,
   has_turned: Bool = false,
   unanswered: Sound? = none,
+  seconds_wondering: F32 = 0,
 }
 
 // Forms a crew in a family's nest, if there's anyone idle to lead it.
@@ -60,7 +64,7 @@ pub fn Crew.position(self, colony: Colony) -> Vec2 { colony.rats[@digger].positi
 pub fn Crew.step(edit self, edit colony: Colony, soil: Soil, seconds: F32) {
   @chain.step(@digger, edit colony)
   @listen(edit colony, soil)
-  course = @course else return @think_again(edit colony, soil)
+  course = @course else return @wonder(edit colony, soil, seconds)
   colony.burrow.tread(course.face)
   if colony.burrow.earth.is_open(course.face) { return @turn_aside(edit colony, soil) }
 
@@ -181,6 +185,13 @@ fn Crew.turn_aside(edit self, edit colony: Colony, soil: Soil) {
   @think_again(edit colony, soil)
 }
 
+// In a desert that's riddled with tunnels, there may be no room for a proper one.
+fn Crew.wonder(edit self, edit colony: Colony, soil: Soil, seconds: F32) {
+  @seconds_wondering += seconds
+  if @seconds_wondering < patience { return @think_again(edit colony, soil) }
+  @follow(sites.nearest_wall(@survey(colony), colony.burrow, soil) else return, edit colony)
+}
+
 fn Crew.think_again(edit self, edit colony: Colony, soil: Soil) {
   @course = none
   if @next_course(edit colony, soil) is some(course) { @follow(course, edit colony) }
@@ -205,7 +216,7 @@ fn Crew.next_course(edit self, edit colony: Colony, soil: Soil) -> Course? {
 }
 
 fn Crew.follow(edit self, course: Course, edit colony: Colony) {
-  @course = course
+  (@course, @seconds_wondering) = (course, 0)
   colony.burrow.tread(course.face)
   colony.burrow.mark_face(course.face, course.tip, course.line.point_in(course.face))
   @chain.plan(course.tip, edit colony)

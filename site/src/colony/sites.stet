@@ -47,6 +47,19 @@ pub fn prospect(
   (try options.max_by(option => option.1)).0
 }
 
+// The nearest earth that can be dug at all, for when there's no room left for a proper tunnel.
+pub fn nearest_wall(survey: Survey, burrow: Burrow, soil: Soil) -> Course? {
+  for tip in survey.cells {
+    for wall in hex.neighbors(tip) {
+      if burrow.earth.is_open(wall) { continue }
+      heading = Line.toward(land.center_of(tip), land.center_of(wall)).heading
+      return Course.from(tip, heading, :prospect, longest_drive, burrow, soil) else continue
+    }
+  }
+
+  none
+}
+
 const branch_cells = 6
 
 // A short branch from the tunnels around a find, in case it was one of a patch.

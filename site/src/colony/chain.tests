@@ -53,3 +53,72 @@ test "a short haul lets the spare hands go" {
   expect chain.hands.size == 3
   expect colony.rats.count(rat => rat.role == :hauling) == 3
 }
+
+// ## Jams
+
+// A hand that's `steps` back from the digger.
+data Hand { steps: u8, is_full: Bool } where steps <= 40
+
+// A digger has just taken a scoop, at the end of a tunnel that winds 175 steps from the nest. If it
+// `has_vent`, there's also a hole 15 steps away, with a very high rim. All of it is in use.
+fn seconds_to_pass_scoop(hands: [Hand], has_vent: Bool) -> F64 {
+  var colony = one_family()
+  for (row, from, to) in [(6, 20, 60), (10, 5, 60), (14, 5, 70)] {
+    open_row(edit colony, row, from, to)
+  }
+
+  for row in 7..10 { open_row(edit colony, row, 60, 60) }
+  for row in 11..14 { open_row(edit colony, row, 5, 5) }
+  if has_vent {
+    for row in 0..14 { open_row(edit colony, row, 70, 70) }
+  }
+
+  // The earth from a sealed cave makes the rim.
+  for row in 25..hex.rows { open_row(edit colony, row, 0, 83) }
+  for edit site in colony.burrow.sites { site.last_used = 1000.0 }
+
+  end = cell_at(69, 14)
+  survey = paths.survey(colony.burrow.earth, end)
+  places = [Hand { steps: 0, is_full: true }] + hands
+  var ids = List<RatId>()
+  for place in places {
+    id = colony.hire(survey, :hauling) else panic("a family has eleven idle")
+    colony.rats[id].go_to(end - Int(place.steps), colony.burrow)
+    ids.push(id)
+  }
+
+  for _ in 0..50 * 20 { colony.step(0.05) }
+  for k, place in places {
+    if place.is_full { take_scoop(ids[k], edit colony) }
+  }
+
+  var chain = Chain { ..Chain.new(end, colony), hands: ids[1..] }
+  start = colony.burrow.time
+  while colony.has_scoop(ids[0]) and colony.burrow.time < start + 200.0 {
+    chain.step(ids[0], edit colony)
+    colony.step(0.05)
+  }
+
+  colony.burrow.time - start
+}
+
+fn take_scoop(id: RatId, edit colony: Colony) {
+  for wall in hex.neighbors(colony.burrow.earth.bodies[id].cell) {
+    if colony.burrow.earth.dig(id, wall) { return }
+  }
+
+  panic("there's a wall within reach")
+}
+
+// That leaves a digger time to gnaw the hardest soil, on an empty stomach, within the minute.
+const longest_wait = 50.0
+
+test "a full chain doesn't keep its digger waiting while it hauls to a far hole" {
+  full = Hand { steps: 1, is_full: true }
+  expect seconds_to_pass_scoop([full, full, full, full, full], true) < longest_wait
+}
+
+test "a free hand at the back of a long chain doesn't leave its digger waiting" {
+  (full, free) = (Hand { steps: 1, is_full: true }, Hand { steps: 4, is_full: false })
+  expect seconds_to_pass_scoop([full, full, full, full, full, free], false) < longest_wait
+}

@@ -122,3 +122,12 @@ test "a free hand at the back of a long chain doesn't leave its digger waiting" 
   (full, free) = (Hand { steps: 1, is_full: true }, Hand { steps: 4, is_full: false })
   expect seconds_to_pass_scoop([full, full, full, full, full, free], false) < longest_wait
 }
+
+type Hands = List<Hand> where 1 <= it.size <= most_hands
+
+test "wherever the hands are, and whichever are full, the digger isn't kept waiting" (
+  hands: Hands,
+) {
+  set_time_limit(120s)
+  expect seconds_to_pass_scoop(hands, true) < longest_wait
+}

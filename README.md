@@ -43,6 +43,7 @@ Nothing about the shaders is proved, and they've only been run on Chromium's sof
 - A tuber counts as found once any tunnel touches it, even one that you bury beside an empty tunnel.
 - Once a sound, a find or another crew's digging has turned a digger from its course, it looks for work close by, and no sound or find turns it again until it has taken a scoop. It keeps the loudest sound in mind, and answers that after the scoop. It branches at the latest find when its tunnel ends.
 - A digger that can find no room for a proper tunnel digs the nearest wall.
+- A chain hauls no more than 45 steps unless there's no dump that near. Once its digger has held a scoop for 15 seconds, the first hand that's free squeezes to the front of the line.
 - Animals squeeze past each other, as real ones do. None dies: hunger slows a family's diggers and stops its pups, and a family stops growing at 24.
 - After five minutes it sometimes rains by itself. That wears the volcanoes down, and gives an old colony a reason to go on building them.
 - Each visit opens on the same desert, forty seconds in. **New desert** makes a random one.

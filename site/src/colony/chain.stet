@@ -13,13 +13,17 @@ const reach = 2
 const cells_per_hand = 5
 const most_hands = 7
 
+// A chain is jammed once its digger has held the same scoop for this many seconds.
+const jam_seconds = 15.0
+
 // `route` runs from the digger to the dump, and `hands` are in the same order. `recruits` are on
-// their way to join.
+// their way to join. `last_free` is when the digger was last without a scoop.
 pub type Chain {
   pub readonly route: List<Cell>,
   pub readonly dump: Dump,
   pub readonly hands: List<RatId> = [],
   pub readonly recruits: List<RatId> = [],
+  last_free: F64 = 0.0,
 }
 
 pub fn Chain.new(tip: Cell, colony: Colony) -> Chain {
@@ -53,6 +57,7 @@ pub fn Chain.step(edit self, digger: RatId, edit colony: Colony) {
   if is_blocked or @hands.size + @recruits.size == 0 { @plan(@route[0], edit colony) }
   @keep_route(edit colony.burrow)
   @muster(edit colony)
+  @clear_jam(digger, colony)
 
   for k, id in @hands {
     if not colony.has_scoop(id) {
@@ -90,6 +95,15 @@ fn Chain.muster(edit self, edit colony: Colony) {
       colony.rats[id].go_to(@route[@route.size / 2], colony.burrow)
     }
   }
+}
+
+// A gap is slow to work its way up a full chain, and loses ground whenever the route changes. So in
+// a jam, the first hand that's free squeezes past the rest, and becomes the first in line.
+fn Chain.clear_jam(edit self, digger: RatId, colony: Colony) {
+  if not colony.has_scoop(digger) { @last_free = colony.burrow.time }
+  if colony.burrow.time - @last_free < jam_seconds { return }
+  free = @hands.remove(@hands.find_where(id => not colony.has_scoop(id)) else return)
+  @hands.insert(0, free)
 }
 
 fn Chain.place_of(self, id: RatId, colony: Colony) -> Int? {

@@ -49,13 +49,21 @@ fn half_filled_beside(cell: Cell, burrow: Burrow) -> Cell? {
   none
 }
 
+fn Dump.haul(self, survey: Survey) -> Int {
+  survey.steps_to(@stand()) else panic("dumps are found by the survey")
+}
+
+// When every hand is full, the digger waits while a scoop goes all the way to the dump and an empty
+// hand comes all the way back. At this many steps, that takes about twenty seconds.
+const longest_haul = 45
+
 // It's hard to kick a scoop over a rim that's more than this many scoops high.
 const easy_rim = 18
 
 // What a dump costs, in steps of hauling. A young colony keeps its tunnels, and an old one with
 // more than it can use goes out of its way to fill them.
 fn Dump.cost(self, survey: Survey, burrow: Burrow) -> Int {
-  steps = survey.steps_to(@stand()) else panic("dumps are found by the survey")
+  steps = @haul(survey)
   match self {
     :hole(cell) => steps + max(burrow.earth.piles[hex.column_of(cell)] - easy_rim, 0) * 2
     :backfill(_, _) => steps * 3 / 2 + 24 - burrow.earth.piles.sum() / 32
@@ -73,10 +81,15 @@ pub fn Dump.is_claimed(self, burrow: Burrow) -> Bool {
   self is :backfill(cell, _) and burrow.sites[cell].claimed_until > burrow.time
 }
 
-// The cheapest dump for the survey's first cell. A home shaft is always open, so there is one.
+// The cheapest dump within the longest haul of the survey's first cell, or else the nearest. A home
+// shaft is always open, so there is one.
 pub fn choose(survey: Survey, burrow: Burrow, in_use: Dump?) -> Dump {
   best = on_offer(survey, burrow)
     .filter(it => it.carries_on_from(in_use) or not it.is_claimed(burrow))
-    .min_by(it => it.cost(survey, burrow) - (if it.carries_on_from(in_use) { loyalty } else { 0 }))
+    .min_by(it => {
+      grace = if it.carries_on_from(in_use) { loyalty } else { 0 }
+      (max(it.haul(survey), longest_haul), it.cost(survey, burrow) - grace)
+    })
+
   best else panic("every burrow has a way out")
 }

@@ -32,7 +32,9 @@ Which cells share a wall is a definition that those claims rest on. That it matc
 - Headings answer to past finds, to the hardness of the soil and to thumps. A digger also knows the colony's own tunnels, and avoids ground that has been dug already.
 - A scoop goes through every hand of its chain in turn.
 - A tunnel is packed only once it's disused, and a nest never is.
-- No tunnel is cut off from a nest, none goes through a boulder, and no crew is stuck for a minute. Those are checked over twenty minutes of three deserts, and all but the last under random meddling too.
+- No tunnel is cut off from a nest, and none goes through a boulder. Those are checked over twenty minutes of three deserts, and under random meddling.
+- **Every digger takes a scoop at least once a minute,** or within a minute of the last tap. That's checked in eight deserts that are left alone, over twenty minutes of burying and rain in eight more, under random thumps and taps, and in crowded burrows. It needs some earth to be left: tunnels with food in their walls aren't packed, so nearly an hour of nonstop burying can get the whole desert dug out.
+- All three burrows join within twenty minutes in each of thirty deserts, and within two minutes in at least half of them.
 - Each animal is drawn inside a tunnel that's drawn. The page's tests look in the picture for each kind of thing, and read its figures.
 
 Nothing about the shaders is proved, and they've only been run on Chromium's software GPU.

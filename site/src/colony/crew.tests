@@ -73,12 +73,12 @@ test "a digger that's beaten to its face finds another close by" {
   expect paths.survey(colony.burrow.earth, tip).steps_to(next) is some(0..=20)
 }
 
-test "a tap draws a digger to an empty place" {
+test "a tap, or a thump whose maker has gone, draws a digger to an empty place" {
   var colony = one_family()
   var crew = new_crew(edit colony)
   work(edit crew, edit colony, 1)
   tap = vec2(33, 6)
-  colony.note(:tapped, tap)
+  colony.note(each(:tapped, :thumped), tap)
   work(edit crew, edit colony, 60)
 
   expect colony.count_of(:fooled) == 1 and colony.burrow.open_cells_near(tap, 2) > 0

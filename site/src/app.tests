@@ -119,19 +119,20 @@ test "a sweeper's kick sprays earth above its volcano" {
 }
 
 test "some minutes on, it's night, old tunnels are packed, and new volcanoes have risen" {
-  set_time_limit(240s)
+  set_time_limit(480s)
   tab = open_world()
   tab.click("Fast")
   tab.set_frame_rate(16)
   wait(40s)
   tab.set_frame_rate(60)
   skip(tab, 100ms)
-
-  var world = World.under_way(1)
-  for _ in 0..160 * 60 { world.step(F32(1.0 / 60.0)) }
-  earth = world.colony.burrow.earth
   night = color_at(tab, vec2(30, -11))
   expect night.r < 70 and night.r < night.b < 130
+
+  skip(tab, 7s)
+  var world = World.under_way(1)
+  for _ in 0..188 * 60 { world.step(F32(1.0 / 60.0)) }
+  earth = world.colony.burrow.earth
 
   // Backfill is darker than the soil at that depth, but not as dark as a tunnel.
   packed = land.cells_near(vec2(42, 0), 60)

@@ -30,10 +30,10 @@ Which cells share a wall is a definition that those claims rest on. That it matc
 
 - **Diggers never see buried food.** The code in `colony/` isn't given the hidden tubers. A test digs one world with its tubers and one with none, and every animal moves alike until the first is touched.
 - Headings answer to past finds, to the hardness of the soil and to thumps. A digger also knows the colony's own tunnels, and avoids ground that has been dug already.
-- A scoop goes through every hand of its chain in turn.
+- A scoop goes through every hand of its chain in turn, unless the chain is jammed.
 - A tunnel is packed only once it's disused, and a nest never is.
 - No tunnel is cut off from a nest, and none goes through a boulder. Those are checked over twenty minutes of three deserts, and under random meddling.
-- **Every digger takes a scoop at least once a minute,** or within a minute of the last tap. That's checked in eight deserts that are left alone, over twenty minutes of burying and rain in eight more, under random thumps and taps, and in crowded burrows. It needs some earth to be left: tunnels with food in their walls aren't packed, so nearly an hour of nonstop burying can get the whole desert dug out.
+- **Every digger takes a scoop at least once a minute,** or within a minute of the last tap. That's checked in eight deserts that are left alone, over twenty minutes of burying and rain in eight more, under random thumps and taps, and in crowded burrows. It needs some earth to be left: tunnels with food in their walls aren't packed, so burying two tubers a second for three quarters of an hour gets the desert all but dug out, and diggers then wait longer.
 - All three burrows join within twenty minutes in each of thirty deserts, and within two minutes in at least half of them.
 - Each animal is drawn inside a tunnel that's drawn. The page's tests look in the picture for each kind of thing, and read its figures.
 

@@ -57,6 +57,8 @@ pub data Ledger { dug: Int = 0, carried: Int = 0, packed: Int = 0, piled: Int = 
 
 pub fn Earth.ledger(self) -> Ledger {
   claim result.dug == result.carried + result.packed + result.piled
+  claim result.carried == @bodies.count(body => body.has_scoop)
+  claim result.packed == @fills.sum(fill => fill.packed) and result.piled == @piles.sum()
 
   Ledger {
     dug: @fills.sum(missing),
@@ -70,7 +72,9 @@ pub fn Earth.ledger(self) -> Ledger {
 
 // Opens a cell that was dug before the story begins. Its earth is piled outside like any other.
 pub fn Earth.excavate(edit self, cell: Cell, column: Column) {
-  claim @is_open(cell) and @bodies == old @bodies
+  claim @fills == (old @fills).with_item_at(cell, Fill { native: 0, packed: 0 })
+  claim is_one_pile_changed(old @piles, @piles, column, old @scoops_in(cell))
+  claim @bodies == old @bodies
 
   @piles[column] += @scoops_in(cell)
   @fills[cell] = Fill { native: 0, packed: 0 }
@@ -84,6 +88,8 @@ pub fn Earth.add_animal(edit self, cell: Cell) -> Bool {
   } else {
     identical(self, old self)
   }
+
+  claim @fills == old @fills and @piles == old @piles
 
   if not @is_open(cell) { return false }
   @bodies.push(Body { cell, from: cell, has_scoop: false })
@@ -103,6 +109,8 @@ pub fn Earth.stride(edit self, animal: Size, to: Cell) -> Bool {
     identical(self, old self)
   }
 
+  claim @fills == old @fills and @piles == old @piles
+
   (from, cell) = (@bodies[animal].from, @bodies[animal].cell)
   if from != cell or not share_wall(cell, to) or not @is_open(to) { return false }
   @bodies[animal].cell = to
@@ -114,16 +122,34 @@ pub fn Earth.arrive(edit self, animal: Size) {
   require animal < @bodies.size
   spec body = old @bodies[animal]
   claim @bodies == (old @bodies).with_item_at(animal, Body { ..body, from: body.cell })
+  claim @fills == old @fills and @piles == old @piles
 
   @bodies[animal].from = @bodies[animal].cell
 }
 
 // ## Moving earth
 
-// Nobody has moved, appeared or vanished.
-spec fn stayed(before: [Body], after: [Body]) -> Bool {
-  after.size == before.size
-    and every i, body in before { after[i].cell == body.cell and after[i].from == body.from }
+// The same animals in the same places, but one of them has taken a scoop or given one up.
+spec fn with_scoop(bodies: [Body], animal: Size, has_scoop: Bool) -> [Body] {
+  require animal < bodies.size
+
+  bodies.with_item_at(animal, Body { ..bodies[animal], has_scoop })
+}
+
+// One cell has gained so much spoil and so much undug earth, and every other is as it was.
+spec fn is_one_cell_changed(was: [Fill], now: [Fill], cell: Cell, spoil: Int, undug: Int) -> Bool {
+  require cell < was.size == now.size
+
+  now[cell].packed == was[cell].packed + spoil
+    and now[cell].native == was[cell].native + undug
+    and now == was.with_item_at(cell, now[cell])
+}
+
+// One pile has gained so many scoops, and every other is as it was.
+spec fn is_one_pile_changed(was: [Size], now: [Size], column: Column, scoops: Int) -> Bool {
+  require column < was.size == now.size
+
+  now[column] == was[column] + scoops and now == was.with_item_at(column, now[column])
 }
 
 // Takes a scoop out of the wall beside an animal. Packed spoil comes out before the earth behind
@@ -131,14 +157,15 @@ spec fn stayed(before: [Body], after: [Body]) -> Bool {
 pub fn Earth.dig(edit self, animal: Size, face: Cell) -> Bool {
   require animal < @bodies.size
   spec body = old @bodies[animal]
+  spec spoil = min(old @fills[face].packed, 1)
   claim result == (not body.has_scoop and share_wall(body.cell, face) and not old @is_open(face))
   claim if result {
-    @bodies[animal].has_scoop and @scoops_in(face) == old @scoops_in(face) - 1
+    @bodies == with_scoop(old @bodies, animal, true)
+      and is_one_cell_changed(old @fills, @fills, face, -spoil, spoil - 1)
+      and @piles == old @piles
   } else {
     identical(self, old self)
   }
-
-  claim stayed(old @bodies, @bodies)
 
   digger = @bodies[animal]
   if digger.has_scoop or not share_wall(digger.cell, face) or @is_open(face) { return false }
@@ -149,11 +176,11 @@ pub fn Earth.dig(edit self, animal: Size, face: Cell) -> Bool {
 
 // Whether a scoop can be kicked from one cell to another, which is over one open cell at most.
 pub fn Earth.is_in_reach(self, from: Cell, to: Cell) -> Bool {
-  claim if result {
-    touches(from, to) or any between in 0..hex.cell_count {
-      @is_open(between) and share_wall(from, between) and share_wall(between, to)
-    }
+  spec has_gap = any between: Cell {
+    @is_open(between) and share_wall(from, between) and share_wall(between, to)
   }
+
+  claim result == (touches(from, to) or has_gap)
 
   touches(from, to) or hex.neighbors(from).any(next => @is_open(next) and share_wall(next, to))
 }
@@ -166,12 +193,12 @@ pub fn Earth.pass(edit self, giver: Size, taker: Size) -> Bool {
   claim result
     == (giving.has_scoop and not taking.has_scoop and old @is_in_reach(giving.cell, taking.cell))
   claim if result {
-    @bodies[taker].has_scoop and not @bodies[giver].has_scoop
+    @bodies == with_scoop(with_scoop(old @bodies, giver, false), taker, true)
+      and @fills == old @fills
+      and @piles == old @piles
   } else {
     identical(self, old self)
   }
-
-  claim stayed(old @bodies, @bodies)
 
   if not @bodies[giver].has_scoop or @bodies[taker].has_scoop { return false }
   if not @is_in_reach(@bodies[giver].cell, @bodies[taker].cell) { return false }
@@ -190,12 +217,12 @@ pub fn Earth.pack(edit self, animal: Size, cell: Cell) -> Bool {
   spec body = old @bodies[animal]
   claim result == (body.has_scoop and share_wall(body.cell, cell) and old @has_room(cell))
   claim if result {
-    not @bodies[animal].has_scoop and @fills[cell].packed == old @fills[cell].packed + 1
+    @bodies == with_scoop(old @bodies, animal, false)
+      and is_one_cell_changed(old @fills, @fills, cell, 1, 0)
+      and @piles == old @piles
   } else {
     identical(self, old self)
   }
-
-  claim stayed(old @bodies, @bodies)
 
   packer = @bodies[animal]
   if not packer.has_scoop or not share_wall(packer.cell, cell) { return false }
@@ -215,12 +242,12 @@ pub fn Earth.kick_out(edit self, animal: Size, column: Column) -> Bool {
   spec is_near = (hex.column_of(body.cell) - column).abs() <= kick_range
   claim result == (body.has_scoop and hex.row_of(body.cell) == 0 and is_near)
   claim if result {
-    not @bodies[animal].has_scoop and @piles[column] == old @piles[column] + 1
+    @bodies == with_scoop(old @bodies, animal, false)
+      and is_one_pile_changed(old @piles, @piles, column, 1)
+      and @fills == old @fills
   } else {
     identical(self, old self)
   }
-
-  claim stayed(old @bodies, @bodies)
 
   sweeper = @bodies[animal]
   if not sweeper.has_scoop or hex.row_of(sweeper.cell) != 0 { return false }
@@ -253,12 +280,12 @@ pub fn Earth.slump(edit self) {
 pub fn Earth.wash(edit self, column: Column, cell: Cell) -> Bool {
   claim result == (old @piles[column] > 0 and old @has_room(cell))
   claim if result {
-    @piles[column] == old @piles[column] - 1 and @fills[cell].packed == old @fills[cell].packed + 1
+    is_one_pile_changed(old @piles, @piles, column, -1)
+      and is_one_cell_changed(old @fills, @fills, cell, 1, 0)
+      and @bodies == old @bodies
   } else {
     identical(self, old self)
   }
-
-  claim @bodies == old @bodies
 
   if @piles[column] == 0 or not @has_room(cell) { return false }
   @piles[column] -= 1

@@ -41,8 +41,14 @@ pub fn neighbor(cell: Cell, side: Side) -> Cell? {
   cell_at(try Column.of(halves / 2), try Row.of(row_of(cell) + sides[side].1))
 }
 
+pub proof fn every_wall_is_a_side(cell: Cell, other: Cell) {
+  require share_wall(cell, other)
+
+  claim any side in 0..6 { neighbor(cell, side) == other }
+}
+
 pub fn neighbors(cell: Cell) -> List<Cell> {
-  claim every other in result { share_wall(cell, other) }
+  claim every other: Cell { result.has(other) == share_wall(cell, other) }
 
   var found = List<Cell>()
   for side in 0..6 {

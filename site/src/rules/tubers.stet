@@ -15,9 +15,7 @@ pub fn Buried.new() -> Buried { Buried {} }
 
 // Whether there's a tunnel in a cell, or on the other side of one of its walls.
 fn is_exposed(cell: Cell, earth: Earth) -> Bool {
-  claim if result {
-    any open in 0..hex.cell_count { earth.is_open(open) and hex.touches(cell, open) }
-  }
+  claim result == any open in 0..hex.cell_count { earth.is_open(open) and hex.touches(cell, open) }
 
   earth.is_open(cell) or hex.neighbors(cell).any(next => earth.is_open(next))
 }

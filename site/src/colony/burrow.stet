@@ -97,7 +97,7 @@ pub fn Burrow.found_nest(edit self, middle: Cell, lean: F32) -> List<Cell> {
   }
 
   for k, cell in chamber + shaft_cells {
-    @earth.excavate(cell, column_beside(tip, k))
+    if not @earth.excavate(cell, column_beside(tip, k)) { panic("nests come before animals") }
     @sites[cell].is_home = true
   }
 

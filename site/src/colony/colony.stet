@@ -25,22 +25,30 @@ pub type Colony {
   pub readonly events: List<Event> = [],
 }
 
+// An animal that's there from the start.
+data Founder { family: Size, cell: Cell, role: Role }
+
+// Every nest is dug before any animal is put in one, since after that only animals can dig.
 pub fn Colony.new(take rng: Rng, homes: [Vec2]) -> Colony {
-  var colony = Colony { burrow: Burrow.new(), rng }
-  for home in homes { colony.found_family(home) }
+  var colony = Colony { burrow: Burrow.new(), rng }, founders = List<Founder>()
+  for home in homes { founders.append(colony.found_family(home)) }
+  for founder in founders { colony.add_rat(founder.family, founder.cell, founder.role) }
   colony
 }
 
-fn Colony.found_family(edit self, home: Vec2) {
+fn Colony.found_family(edit self, home: Vec2) -> List<Founder> {
   middle = land.cell_near(home) else panic("a home is inside the world")
   nest = @burrow.found_nest(middle, dice.between(edit @rng, -6, 6))
   family = @families.size
   @families.push(Family { nest, center: land.center_of(middle) })
-  @add_rat(family, middle, :queen)
+
+  var founders: List<Founder> = [Founder { family, cell: middle, role: :queen }]
   for k in 0..first_workers {
-    bed = @families[family].bed(edit @rng)
-    @add_rat(family, bed, if k < foragers { :foraging(:waiting) } else { :resting })
+    role: Role = if k < foragers { :foraging(:waiting) } else { :resting }
+    founders.push(Founder { family, cell: @families[family].bed(edit @rng), role })
   }
+
+  founders
 }
 
 fn Colony.add_rat(edit self, family: Size, cell: Cell, role: Role) {

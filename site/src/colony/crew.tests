@@ -2,6 +2,7 @@ import random
 import shading { vec2 }
 import ../desert/land
 import ./fixtures { bare_soil, one_family }
+import ../rules/earth { carve }
 import ../rules/hex
 
 fn new_crew(edit colony: Colony) -> Crew {
@@ -67,7 +68,7 @@ test "a digger that's beaten to its face finds another close by" {
   crew.follow(east else panic("the way is clear"), edit colony)
   while not colony.rats[crew.digger].is_at(tip, colony.burrow) { work(edit crew, edit colony, 1) }
 
-  colony.burrow.earth.excavate(face, 70)
+  carve(edit colony.burrow.earth, face, 70)
   crew.step(edit colony, bare_soil, 0.05)
   next = crew.course?.tip else panic("there's room all around")
   expect paths.survey(colony.burrow.earth, tip).steps_to(next) is some(0..=20)

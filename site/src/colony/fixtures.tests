@@ -2,6 +2,7 @@
 import random
 import shading { vec2 }
 import ../desert/soil { Layers, Soil }
+import ../rules/earth { carve }
 import ../rules/hex { Column, Row, cell_at }
 import ./colony { Colony }
 
@@ -11,5 +12,5 @@ pub const bare_soil = Soil { layers: Layers { shift: 3 }, boulders: [] }
 pub fn one_family(seed: Int = 1) -> Colony { Colony.new(random.new(seed), [vec2(20.25, 5.7)]) }
 
 pub fn open_row(edit colony: Colony, row: Row, from: Column, to: Column) {
-  for column in from..=to { colony.burrow.earth.excavate(cell_at(column, row), 70) }
+  for column in from..=to { carve(edit colony.burrow.earth, cell_at(column, row), 70) }
 }

@@ -1,10 +1,11 @@
+import ../rules/earth { carve }
 import ../rules/hex { cell_at }
 
 // A ring of six cells around (10, 10), and a pocket that's joined to nothing.
 fn ring() -> Earth {
   var earth = Earth.new()
-  for cell in hex.neighbors(cell_at(10, 10)) { earth.excavate(cell, 0) }
-  earth.excavate(cell_at(20, 10), 0)
+  for cell in hex.neighbors(cell_at(10, 10)) { carve(edit earth, cell, 0) }
+  carve(edit earth, cell_at(20, 10), 0)
   earth
 }
 

@@ -1,8 +1,9 @@
+import ../rules/earth { carve }
 import ../rules/hex { cell_at }
 
 fn corridor() -> Burrow {
   var burrow = Burrow.new()
-  for column in 10..=30 { burrow.earth.excavate(cell_at(column, 4), 0) }
+  for column in 10..=30 { carve(edit burrow.earth, cell_at(column, 4), 0) }
   burrow
 }
 

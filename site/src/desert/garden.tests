@@ -1,3 +1,5 @@
+import ../rules/earth { carve }
+
 test "wild tubers grow in patches" (seed: u16) {
   var rng = random.new(seed)
   soil = Soil.new(edit rng, [])
@@ -11,7 +13,7 @@ test "a tuber can't be planted in the sky, the crust, a boulder or a tunnel" {
   var rng = random.new(1), earth = Earth.new()
   soil = Soil.new(edit rng, [vec2(40, 10)])
   var garden = Garden { rng }
-  earth.excavate(hex.cell_at(40, 8), 0)
+  carve(edit earth, hex.cell_at(40, 8), 0)
   for at in [
     vec2(40, -2),
     vec2(40, 0.8),

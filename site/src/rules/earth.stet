@@ -24,6 +24,34 @@ pub type Earth {
   claim every body in @bodies {
     is_empty(@fills[body.cell]) and is_empty(@fills[body.from]) and touches(body.from, body.cell)
   }
+  // No animal vanishes, or gets anywhere but by a stride from the cell that it was in.
+  claim every method {
+    @bodies.size >= old @bodies.size and every i, body in old @bodies { strode(body, @bodies[i]) }
+  }
+  // Once there's an animal, earth only leaves a cell in the paws of one that's beside it.
+  claim every method {
+    every cell: Cell {
+      if @scoops_in(cell) < old @scoops_in(cell) and not (old @bodies).is_empty() {
+        any i, body in old @bodies {
+          share_wall(body.cell, cell) and not body.has_scoop and @bodies[i].has_scoop
+        }
+      }
+    }
+  }
+  // Apart from the rain's mud, it only enters a cell in the same way.
+  claim every method except [wash] {
+    every cell: Cell {
+      if @scoops_in(cell) > old @scoops_in(cell) {
+        any i, body in old @bodies {
+          share_wall(body.cell, cell) and body.has_scoop and not @bodies[i].has_scoop
+        }
+      }
+    }
+  }
+
+spec fn strode(was: Body, now: Body) -> Bool {
+  now.from == was.cell or (now.from == was.from and now.cell == was.cell)
+}
 
 fn missing(fill: Fill) -> Int { scoops_per_cell - fill.native }
 
@@ -70,14 +98,22 @@ pub fn Earth.ledger(self) -> Ledger {
 
 // ## Founding a burrow
 
-// Opens a cell that was dug before the story begins. Its earth is piled outside like any other.
-pub fn Earth.excavate(edit self, cell: Cell, column: Column) {
-  claim @fills == (old @fills).with_item_at(cell, Fill { native: 0, packed: 0 })
-  claim is_one_pile_changed(old @piles, @piles, column, old @scoops_in(cell))
-  claim @bodies == old @bodies
+// Opens a cell that was dug before there was any animal to watch. Its earth is piled outside like
+// any other.
+pub fn Earth.excavate(edit self, cell: Cell, column: Column) -> Bool {
+  claim result == (old @bodies).is_empty()
+  claim if result {
+    @fills == (old @fills).with_item_at(cell, Fill { native: 0, packed: 0 })
+      and is_one_pile_changed(old @piles, @piles, column, old @scoops_in(cell))
+      and @bodies == old @bodies
+  } else {
+    identical(self, old self)
+  }
 
+  if not @bodies.is_empty() { return false }
   @piles[column] += @scoops_in(cell)
   @fills[cell] = Fill { native: 0, packed: 0 }
+  true
 }
 
 // Adds an animal, which is the last of `bodies`.

@@ -1,9 +1,15 @@
 import ./hex { cell_at }
 
+// Opens a cell by magic, as only a test can, and piles its earth in a column.
+pub fn carve(edit earth: Earth, cell: Cell, column: Column) {
+  earth.piles[column] += earth.scoops_in(cell)
+  earth.fills[cell] = Fill { native: 0, packed: 0 }
+}
+
 // A level tunnel just under the surface, from column 10 to 14, with an animal at each given column.
 fn tunnel_with(animals: [Column]) -> Earth {
   var earth = Earth.new()
-  for column in 10..=14 { earth.excavate(cell_at(column, 0), 12) }
+  for column in 10..=14 { carve(edit earth, cell_at(column, 0), 12) }
   for column in animals { expect earth.add_animal(cell_at(column, 0)) }
   earth
 }
@@ -42,17 +48,24 @@ test "nobody is buried, even by the tail" {
 
 test "a scoop can't be passed through a wall, or from far off" {
   var earth = tunnel_with([14, 11])
-  earth.excavate(cell_at(16, 0), 12)
+  carve(edit earth, cell_at(16, 0), 12)
   expect earth.add_animal(cell_at(16, 0)) and earth.dig(0, cell_at(14, 1))
   expect not earth.pass(0, 1) and not earth.pass(0, 2)
 }
 
 test "a tall pile slumps into a cone" {
   var earth = Earth.new()
-  for cell in 0..40 { earth.excavate(cell, 30) }
+  for cell in 0..40 { carve(edit earth, cell, 30) }
   for _ in 0..100 { earth.slump() }
   expect earth.piles.max() == earth.piles[30]
   for k in 1..hex.columns {
     expect (earth.piles[k] - earth.piles[k - 1]).abs() <= steepest
   }
+}
+
+test "once there's an animal, only digging opens a cell" {
+  var earth = Earth.new()
+  expect earth.excavate(cell_at(10, 0), 12) and earth.add_animal(cell_at(10, 0))
+  expect not earth.excavate(cell_at(11, 0), 12)
+  expect earth.ledger() == Ledger { dug: 2, piled: 2 }
 }

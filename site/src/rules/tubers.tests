@@ -1,3 +1,4 @@
+import ./earth { carve }
 import ./hex { cell_at }
 
 test "a tuber stays hidden until a tunnel touches it, and is found only once" {
@@ -5,9 +6,9 @@ test "a tuber stays hidden until a tunnel touches it, and is found only once" {
   tuber = Tuber { cell: cell_at(20, 10), bites: 5 }
   expect buried.add(tuber)
 
-  earth.excavate(cell_at(18, 10), 18)
+  carve(edit earth, cell_at(18, 10), 18)
   expect buried.uncover(earth).is_empty()
-  earth.excavate(cell_at(19, 10), 18)
+  carve(edit earth, cell_at(19, 10), 18)
   expect buried.uncover(earth) == [tuber]
   expect buried.uncover(earth).is_empty()
 }

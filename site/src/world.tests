@@ -32,7 +32,7 @@ fn expect_sound(world: World) {
   (colony, earth) = (world.colony, world.colony.burrow.earth)
   reached = Set.of(colony.families.flat_map(family => paths.survey(earth, family.nest[0]).cells))
   for cell in 0..hex.cell_count {
-    if colony.burrow.sites[cell].is_home { expect earth.is_open(cell) }
+    if earth.homes[cell] { expect earth.is_open(cell) }
     if not earth.is_open(cell) { continue }
     expect reached.has(cell)
     expect world.soil.boulders.all(boulder => boulder.distance_to(colony.burrow.point(cell)) > 0)

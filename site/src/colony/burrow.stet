@@ -6,14 +6,13 @@ import ../rules/earth { Earth }
 import ../rules/hex { Cell, Column }
 import ./line { Line }
 
-// `point` is where the tunnel runs through a cell. A nest and its first shaft are `is_home`, and
-// are never packed. A cell that's partly full was worked on from `mouth`, and `gnawed` goes from 0
-// to 1 as its next scoop is loosened. A chain claims the tunnel that it means to pack.
+// `point` is where the tunnel runs through a cell. A cell that's partly full was worked on from
+// `mouth`, and `gnawed` goes from 0 to 1 as its next scoop is loosened. A chain claims the tunnel
+// that it means to pack.
 pub data Site {
   point: Vec2,
   last_used: F64 = 0.0,
   claimed_until: F64 = 0.0,
-  is_home: Bool = false,
   mouth: Cell? = none,
   last_worked: F64 = 0.0,
   gnawed: F32 = 0,
@@ -98,7 +97,6 @@ pub fn Burrow.found_nest(edit self, middle: Cell, lean: F32) -> List<Cell> {
 
   for k, cell in chamber + shaft_cells {
     if not @earth.excavate(cell, column_beside(tip, k)) { panic("nests come before animals") }
-    @sites[cell].is_home = true
   }
 
   chamber

@@ -20,7 +20,7 @@ const passage_seconds = 100.0
 
 fn is_disused(cell: Cell, burrow: Burrow) -> Bool {
   idle = burrow.time - burrow.sites[cell].last_used
-  if burrow.sites[cell].is_home or idle < dead_end_seconds { return false }
+  if burrow.earth.homes[cell] or idle < dead_end_seconds { return false }
   idle >= passage_seconds or not burrow.earth.is_open(cell) or burrow.open_neighbors(cell).size < 2
 }
 

@@ -13,17 +13,24 @@ pub data Fill { native: Scoops, packed: Scoops } where native + packed <= scoops
 // An animal in mid-stride is in two cells, `from` and `cell`. At rest they're the same.
 pub data Body { cell: Cell, from: Cell, has_scoop: Bool }
 
+// `homes` says which cells are part of a nest or of its first shaft.
 pub type Earth {
   pub readonly fills: List<Fill>,
   pub readonly piles: List<Size>,
   pub readonly bodies: List<Body>,
-} where fills.size == hex.cell_count and piles.size == hex.columns
+  pub readonly homes: List<Bool>,
+} where fills.size == hex.cell_count and piles.size == hex.columns and homes.size == hex.cell_count
   // No scoop is ever made or lost.
   claim @fills.sum(missing) == @bodies.sum(carried) + @fills.sum(packed) + @piles.sum()
   // No animal is ever in solid earth, and no stride jumps over any.
   claim every body in @bodies {
     is_empty(@fills[body.cell]) and is_empty(@fills[body.from]) and touches(body.from, body.cell)
   }
+  // A home is never packed, and never stops being one.
+  claim every cell: Cell {
+    if @homes[cell] { is_empty(@fills[cell]) }
+  }
+  claim every method except [excavate] { @homes == old @homes }
   // No animal vanishes, or gets anywhere but by a stride from the cell that it was in.
   claim every method {
     @bodies.size >= old @bodies.size and every i, body in old @bodies { strode(body, @bodies[i]) }
@@ -68,6 +75,7 @@ pub fn Earth.new() -> Earth {
     fills: List.filled(hex.cell_count, Fill { native: scoops_per_cell, packed: 0 }),
     piles: List.filled(hex.columns, 0),
     bodies: [],
+    homes: List.filled(hex.cell_count, false),
   }
 }
 
@@ -98,13 +106,14 @@ pub fn Earth.ledger(self) -> Ledger {
 
 // ## Founding a burrow
 
-// Opens a cell that was dug before there was any animal to watch. Its earth is piled outside like
-// any other.
+// Opens one cell of a home, which was dug before there was any animal to watch. Its earth is piled
+// outside like any other.
 pub fn Earth.excavate(edit self, cell: Cell, column: Column) -> Bool {
   claim result == (old @bodies).is_empty()
   claim if result {
     @fills == (old @fills).with_item_at(cell, Fill { native: 0, packed: 0 })
       and is_one_pile_changed(old @piles, @piles, column, old @scoops_in(cell))
+      and @homes == (old @homes).with_item_at(cell, true)
       and @bodies == old @bodies
   } else {
     identical(self, old self)
@@ -113,6 +122,7 @@ pub fn Earth.excavate(edit self, cell: Cell, column: Column) -> Bool {
   if not @bodies.is_empty() { return false }
   @piles[column] += @scoops_in(cell)
   @fills[cell] = Fill { native: 0, packed: 0 }
+  @homes[cell] = true
   true
 }
 
@@ -244,7 +254,7 @@ pub fn Earth.pass(edit self, giver: Size, taker: Size) -> Bool {
 }
 
 pub fn Earth.has_room(self, cell: Cell) -> Bool {
-  @scoops_in(cell) < scoops_per_cell and not @is_occupied(cell)
+  @scoops_in(cell) < scoops_per_cell and not @is_occupied(cell) and not @homes[cell]
 }
 
 // Packs an animal's scoop into the cell beside it.

@@ -69,3 +69,11 @@ test "once there's an animal, only digging opens a cell" {
   expect not earth.excavate(cell_at(11, 0), 12)
   expect earth.ledger() == Ledger { dug: 2, piled: 2 }
 }
+
+test "neither an animal nor the rain can fill in a home" {
+  var earth = Earth.new()
+  expect earth.excavate(cell_at(10, 0), 12) and earth.excavate(cell_at(11, 0), 12)
+  expect earth.add_animal(cell_at(10, 0)) and earth.dig(0, cell_at(9, 0))
+  expect not earth.pack(0, cell_at(11, 0)) and not earth.wash(12, cell_at(11, 0))
+  expect earth.pack(0, cell_at(9, 0))
+}

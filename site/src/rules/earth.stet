@@ -2,6 +2,7 @@
 // through these methods, so the rules here hold whatever the animals decide to try. A method that
 // returns false has refused, and has changed nothing.
 import ./hex { Cell, Column, share_wall, touches }
+import ./tunnels
 
 pub const scoops_per_cell = 2
 
@@ -10,16 +11,18 @@ pub type Scoops = Int where 0 <= it <= scoops_per_cell
 // What's in one cell: earth that has never been dug, and spoil that has been packed back in.
 pub data Fill { native: Scoops, packed: Scoops } where native + packed <= scoops_per_cell
 
+pub type Fills = List<Fill> where it.size == hex.cell_count
+
 // An animal in mid-stride is in two cells, `from` and `cell`. At rest they're the same.
 pub data Body { cell: Cell, from: Cell, has_scoop: Bool }
 
 // `homes` says which cells are part of a nest or of its first shaft.
 pub type Earth {
-  pub readonly fills: List<Fill>,
+  pub readonly fills: Fills,
   pub readonly piles: List<Size>,
   pub readonly bodies: List<Body>,
   pub readonly homes: List<Bool>,
-} where fills.size == hex.cell_count and piles.size == hex.columns and homes.size == hex.cell_count
+} where piles.size == hex.columns and homes.size == hex.cell_count
   // No scoop is ever made or lost.
   claim @fills.sum(missing) == @bodies.sum(carried) + @fills.sum(packed) + @piles.sum()
   // No animal is ever in solid earth, and no stride jumps over any.
@@ -31,6 +34,8 @@ pub type Earth {
     if @homes[cell] { is_empty(@fills[cell]) }
   }
   claim every method except [excavate] { @homes == old @homes }
+  // Tunnels that have met are never parted.
+  claim every method { tunnels.parts_nothing(old @fills, @fills) }
   // No animal vanishes, or gets anywhere but by a stride from the cell that it was in.
   claim every method {
     @bodies.size >= old @bodies.size and every i, body in old @bodies { strode(body, @bodies[i]) }
@@ -68,7 +73,7 @@ fn carried(body: Body) -> Int {
   if body.has_scoop { 1 } else { 0 }
 }
 
-fn is_empty(fill: Fill) -> Bool { fill.native == 0 and fill.packed == 0 }
+pub fn is_empty(fill: Fill) -> Bool { fill.native == 0 and fill.packed == 0 }
 
 pub fn Earth.new() -> Earth {
   Earth {
@@ -253,8 +258,14 @@ pub fn Earth.pass(edit self, giver: Size, taker: Size) -> Bool {
   true
 }
 
+// Whether a cell can take a scoop without burying anyone, spoiling a home or blocking the only way
+// to somewhere.
 pub fn Earth.has_room(self, cell: Cell) -> Bool {
-  @scoops_in(cell) < scoops_per_cell and not @is_occupied(cell) and not @homes[cell]
+  spec is_free = @scoops_in(cell) < scoops_per_cell and not @is_occupied(cell) and not @homes[cell]
+  claim result == (is_free and (not @is_open(cell) or tunnels.has_way_round(@fills, cell)))
+
+  if @scoops_in(cell) == scoops_per_cell or @is_occupied(cell) or @homes[cell] { return false }
+  not @is_open(cell) or tunnels.finds_way_round(@fills, cell)
 }
 
 // Packs an animal's scoop into the cell beside it.
@@ -275,6 +286,7 @@ pub fn Earth.pack(edit self, animal: Size, cell: Cell) -> Bool {
   if not @has_room(cell) { return false }
   @fills[cell].packed += 1
   @bodies[animal].has_scoop = false
+  proof if old @is_open(cell) { tunnels.plug_parts_nothing(old @fills, @fills, cell) }
   true
 }
 
@@ -336,5 +348,6 @@ pub fn Earth.wash(edit self, column: Column, cell: Cell) -> Bool {
   if @piles[column] == 0 or not @has_room(cell) { return false }
   @piles[column] -= 1
   @fills[cell].packed += 1
+  proof if old @is_open(cell) { tunnels.plug_parts_nothing(old @fills, @fills, cell) }
   true
 }

@@ -40,7 +40,8 @@ test "a half-dug cell is still solid" {
 
 test "nobody is buried, even by the tail" {
   var earth = tunnel_with([12, 13])
-  expect earth.dig(0, cell_at(12, 1)) and earth.stride(1, cell_at(14, 0))
+  for column in 12..=13 { carve(edit earth, cell_at(column, 1), 12) }
+  expect earth.dig(0, cell_at(11, 1)) and earth.stride(1, cell_at(14, 0))
   expect not earth.pack(0, cell_at(13, 0))
   earth.arrive(1)
   expect earth.pack(0, cell_at(13, 0))
@@ -76,4 +77,20 @@ test "neither an animal nor the rain can fill in a home" {
   expect earth.add_animal(cell_at(10, 0)) and earth.dig(0, cell_at(9, 0))
   expect not earth.pack(0, cell_at(11, 0)) and not earth.wash(12, cell_at(11, 0))
   expect earth.pack(0, cell_at(9, 0))
+}
+
+test "the only way to somewhere can't be filled in, but a dead end or one side of a loop can" {
+  var earth = tunnel_with([11])
+  expect earth.dig(0, cell_at(11, 1))
+  expect not earth.pack(0, cell_at(12, 0)) and not earth.wash(12, cell_at(12, 0))
+  expect earth.has_room(cell_at(14, 0))
+
+  for cell in [cell_at(10, 1), cell_at(11, 2), cell_at(12, 2), cell_at(13, 2)] {
+    carve(edit earth, cell, 12)
+  }
+
+  expect not earth.has_room(cell_at(12, 0))
+  carve(edit earth, cell_at(13, 1), 12)
+  expect earth.pack(0, cell_at(12, 0))
+  expect not earth.wash(12, cell_at(12, 2))
 }

@@ -83,7 +83,8 @@ pub fn Burrow.found_nest(edit self, middle: Cell, lean: F32) -> List<Cell> {
   shaft = Line.toward(center + vec2(lean.clamp(-1, 1), 0), vec2(center.x + lean, 0))
 
   var shaft_cells = List<Cell>()
-  var tip = land.cell_near(shaft.origin) else panic("a nest is well inside the world")
+  foot = land.cell_near(shaft.origin) else panic("a nest is well inside the world")
+  var tip = foot
   while hex.row_of(tip) > 0 {
     tip = shaft.cell_after(tip) else panic("a shaft comes up inside the world")
     @sites[tip].point = shaft.point_in(tip)
@@ -95,8 +96,12 @@ pub fn Burrow.found_nest(edit self, middle: Cell, lean: F32) -> List<Cell> {
     if ((land.center_of(cell) - center) / nest_radii).length() < 1 { chamber.push(cell) }
   }
 
-  for k, cell in chamber + shaft_cells {
-    if not @earth.excavate(cell, column_beside(tip, k)) { panic("nests come before animals") }
+  // It's dug down the shaft, and then outward from the foot of that.
+  throws = chamber + shaft_cells
+  outward = chamber.sorted_by(cell => land.distance(land.center_of(cell), land.center_of(foot)))
+  for cell in shaft_cells.reversed() + outward {
+    column = column_beside(tip, throws.find(cell) else panic("these are the same cells"))
+    if not @earth.excavate(cell, column) { panic("a home is in one piece, and has nobody in it") }
   }
 
   chamber

@@ -11,3 +11,17 @@ test "a nest is joined to the surface, and its earth is piled by the hole" {
   expect burrow.earth.piles[hex.column_of(hole) - 2..hex.column_of(hole) + 3].sum()
     == reached.size * 2
 }
+
+test "a nest can be founded at any depth and lean, and all of it is one home" (
+  column: u8,
+  row: u8,
+  lean: u8,
+) {
+  var burrow = Burrow.new()
+  middle = hex.cell_at(12 + Int(column) % 60, 6 + Int(row) % 20)
+  nest = burrow.found_nest(middle, F32(lean) / 255 * 12 - 6)
+  reached = paths.survey(burrow.earth, middle).cells
+  expect nest.size == 19 and nest.all(cell => reached.has(cell))
+  expect reached.any(cell => hex.row_of(cell) == 0)
+  for cell, is_home in burrow.earth.homes { expect is_home == reached.has(cell) }
+}

@@ -2,7 +2,7 @@
 // through these methods, so the rules here hold whatever the animals decide to try. A method that
 // returns false has refused, and has changed nothing.
 import ./hex { Cell, Column, share_wall, touches }
-import ./tunnels
+import ./tunnels { Region }
 
 pub const scoops_per_cell = 2
 
@@ -21,8 +21,8 @@ pub type Earth {
   pub readonly fills: Fills,
   pub readonly piles: List<Size>,
   pub readonly bodies: List<Body>,
-  pub readonly homes: List<Bool>,
-} where piles.size == hex.columns and homes.size == hex.cell_count
+  pub readonly homes: Region,
+} where piles.size == hex.columns
   // No scoop is ever made or lost.
   claim @fills.sum(missing) == @bodies.sum(carried) + @fills.sum(packed) + @piles.sum()
   // No animal is ever in solid earth, and no stride jumps over any.
@@ -34,6 +34,10 @@ pub type Earth {
     if @homes[cell] { is_empty(@fills[cell]) }
   }
   claim every method except [excavate] { @homes == old @homes }
+  // No tunnel is cut off from a home, or from the surface.
+  claim every cell: Cell {
+    if is_empty(@fills[cell]) { tunnels.has_way_out(@fills, @homes, cell) }
+  }
   // Tunnels that have met are never parted.
   claim every method { tunnels.parts_nothing(old @fills, @fills) }
   // No animal vanishes, or gets anywhere but by a stride from the cell that it was in.
@@ -111,10 +115,11 @@ pub fn Earth.ledger(self) -> Ledger {
 
 // ## Founding a burrow
 
-// Opens one cell of a home, which was dug before there was any animal to watch. Its earth is piled
-// outside like any other.
+// Opens one cell of a home, which was dug before there was any animal to watch. A home is dug from
+// the surface down, and its earth is piled outside like any other.
 pub fn Earth.excavate(edit self, cell: Cell, column: Column) -> Bool {
-  claim result == (old @bodies).is_empty()
+  spec is_beside_home = any next: Cell { share_wall(cell, next) and old @homes[next] }
+  claim result == ((old @bodies).is_empty() and (hex.row_of(cell) == 0 or is_beside_home))
   claim if result {
     @fills == (old @fills).with_item_at(cell, Fill { native: 0, packed: 0 })
       and is_one_pile_changed(old @piles, @piles, column, old @scoops_in(cell))
@@ -125,6 +130,7 @@ pub fn Earth.excavate(edit self, cell: Cell, column: Column) -> Bool {
   }
 
   if not @bodies.is_empty() { return false }
+  if hex.row_of(cell) > 0 and not hex.neighbors(cell).any(next => @homes[next]) { return false }
   @piles[column] += @scoops_in(cell)
   @fills[cell] = Fill { native: 0, packed: 0 }
   @homes[cell] = true

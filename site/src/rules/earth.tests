@@ -71,6 +71,13 @@ test "once there's an animal, only digging opens a cell" {
   expect earth.ledger() == Ledger { dug: 2, piled: 2 }
 }
 
+test "a home is dug from the surface down" {
+  var earth = Earth.new()
+  expect not earth.excavate(cell_at(10, 1), 12)
+  expect earth.excavate(cell_at(10, 0), 12) and earth.excavate(cell_at(10, 1), 12)
+  expect not earth.excavate(cell_at(10, 3), 12)
+}
+
 test "neither an animal nor the rain can fill in a home" {
   var earth = Earth.new()
   expect earth.excavate(cell_at(10, 0), 12) and earth.excavate(cell_at(11, 0), 12)

@@ -30,6 +30,13 @@ pub spec fn parts_nothing(was: Fills, now: Fills) -> Bool {
   }
 }
 
+// A cell is joined to the place where some home comes up to the surface.
+pub spec fn has_way_out(fills: Fills, homes: Region, cell: Cell) -> Bool {
+  any hole: Cell {
+    homes[hole] and hex.row_of(hole) == 0 and are_joined(fills, cell, hole)
+  }
+}
+
 pub spec fn plugged(fills: Fills, cell: Cell) -> Fills {
   fills.with_item_at(cell, Fill { native: 0, packed: 1 })
 }

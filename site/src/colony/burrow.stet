@@ -19,6 +19,7 @@ pub data Site {
 }
 
 pub type Burrow { pub earth: Earth, pub sites: List<Site>, pub time: F64 = 0.0 }
+  where sites.size == hex.cell_count
 
 pub fn Burrow.new() -> Burrow {
   sites = List.filled_by(hex.cell_count, cell => Site { point: land.center_of(cell) })

@@ -27,13 +27,18 @@ pub type Chain {
 }
 
 pub fn Chain.new(tip: Cell, colony: Colony) -> Chain {
+  require colony.burrow.earth.is_open(tip)
+
   survey = paths.survey(colony.burrow.earth, tip)
   best = dump.choose(survey, colony.burrow, none)
   Chain { route: survey.path_to(best.stand()), dump: best }
 }
 
 // Finds the best way to be rid of spoil from `tip`, and calls for more hands if it's a long one.
+// A tip stays open because its chain treads it at every step.
 pub fn Chain.plan(edit self, tip: Cell, edit colony: Colony) {
+  require colony.burrow.earth.is_open(tip)
+
   colony.burrow.tread(tip)
   survey = paths.survey(colony.burrow.earth, tip)
   @dump = dump.choose(survey, colony.burrow, @dump)

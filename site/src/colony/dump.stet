@@ -27,6 +27,12 @@ fn is_disused(cell: Cell, burrow: Burrow) -> Bool {
 // The dumps within walking distance. Only the survey's far ends may be packed, so that nothing is
 // ever cut off behind a plug.
 pub fn on_offer(survey: Survey, burrow: Burrow) -> List<Dump> {
+  claim every cell in survey.cells {
+    if hex.row_of(cell) == 0 { result.has(:hole(cell)) }
+  }
+
+  claim every dump in result { survey.cells.has(dump.stand()) }
+
   var dumps = List<Dump>()
   for cell in survey.cells {
     if hex.row_of(cell) == 0 { dumps.push(:hole(cell)) }
@@ -84,12 +90,21 @@ pub fn Dump.is_claimed(self, burrow: Burrow) -> Bool {
 // The cheapest dump within the longest haul of the survey's first cell, or else the nearest. A home
 // shaft is always open, so there is one.
 pub fn choose(survey: Survey, burrow: Burrow, in_use: Dump?) -> Dump {
-  best = on_offer(survey, burrow)
-    .filter(it => it.carries_on_from(in_use) or not it.is_claimed(burrow))
-    .min_by(it => {
-      grace = if it.carries_on_from(in_use) { loyalty } else { 0 }
-      (max(it.haul(survey), longest_haul), it.cost(survey, burrow) - grace)
-    })
+  proved require survey.has_hole()
+  claim never panics
+
+  free =
+    on_offer(survey, burrow).filter(it => it.carries_on_from(in_use) or not it.is_claimed(burrow))
+
+  prove every it in free { survey.steps_to(it.stand()) is not none }
+  prove every cell in survey.cells {
+    if hex.row_of(cell) == 0 { free.has(:hole(cell)) }
+  }
+
+  best = free.min_by(it => {
+    grace = if it.carries_on_from(in_use) { loyalty } else { 0 }
+    (max(it.haul(survey), longest_haul), it.cost(survey, burrow) - grace)
+  })
 
   best else panic("every burrow has a way out")
 }

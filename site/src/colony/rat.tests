@@ -27,7 +27,9 @@ test "a rat that backs up keeps facing the way it came" {
 }
 
 test "a rat stops short of a plug that wasn't there when it set off" {
+  // The Earth only takes a plug if there's a way round it.
   var burrow = corridor()
+  for column in 19..=20 { carve(edit burrow.earth, cell_at(column, 3), 0) }
   var rat = Rat.new(edit burrow, cell_at(10, 4), 0, :resting)
   packer = Rat.new(edit burrow, cell_at(21, 4), 0, :resting)
   rat.go_to(cell_at(30, 4), burrow)

@@ -20,6 +20,8 @@ pub type World {
   pub readonly crews: List<Crew> = [],
   weather: Rng,
 }
+  // Each family's nest stays open, so there's always a bed for a pup.
+  claim @colony.is_housed()
 
 pub fn World.new(seed: Int) -> World {
   var rng = random.stream(seed, 0)

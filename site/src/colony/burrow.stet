@@ -80,6 +80,11 @@ pub const nest_radii = vec2(3.6, 1.25)
 // Hollows out a nest, with a shaft that comes up `lean` units to one side. Returns the nest's
 // cells.
 pub fn Burrow.found_nest(edit self, middle: Cell, lean: F32) -> List<Cell> {
+  claim result.has(middle) and every cell in result { @earth.homes[cell] }
+  claim every cell: Cell {
+    if old @earth.homes[cell] { @earth.homes[cell] }
+  }
+
   center = land.center_of(middle)
   shaft = Line.toward(center + vec2(lean.clamp(-1, 1), 0), vec2(center.x + lean, 0))
 
@@ -92,20 +97,38 @@ pub fn Burrow.found_nest(edit self, middle: Cell, lean: F32) -> List<Cell> {
     shaft_cells.push(tip)
   }
 
+  // It's dug down the shaft, and then outward from the foot of that.
+  chamber = chamber_around(middle)
+  outward = chamber.sorted_by(cell => land.distance(land.center_of(cell), land.center_of(foot)))
+  @dig_home(shaft_cells.reversed() + outward, tip, chamber + shaft_cells)
+  chamber
+}
+
+fn chamber_around(middle: Cell) -> List<Cell> {
+  claim result.has(middle)
+
   var chamber = List<Cell>()
   for cell in 0..hex.cell_count {
-    if ((land.center_of(cell) - center) / nest_radii).length() < 1 { chamber.push(cell) }
-  }
+    invariant cell <= middle or chamber.has(middle)
 
-  // It's dug down the shaft, and then outward from the foot of that.
-  throws = chamber + shaft_cells
-  outward = chamber.sorted_by(cell => land.distance(land.center_of(cell), land.center_of(foot)))
-  for cell in shaft_cells.reversed() + outward {
-    column = column_beside(tip, throws.find(cell) else panic("these are the same cells"))
-    if not @earth.excavate(cell, column) { panic("a home is in one piece, and has nobody in it") }
+    offset = (land.center_of(cell) - land.center_of(middle)) / nest_radii
+    if cell == middle or offset.length() < 1 { chamber.push(cell) }
   }
 
   chamber
+}
+
+// Opens the cells in order. Their spoil is thrown from the hole in the order of `throws`.
+fn Burrow.dig_home(edit self, cells: [Cell], hole: Cell, throws: [Cell]) {
+  claim every cell in cells { @earth.homes[cell] }
+  claim every cell: Cell {
+    if old @earth.homes[cell] { @earth.homes[cell] }
+  }
+
+  for cell in cells {
+    column = column_beside(hole, throws.find(cell) else panic("every cell has its throw"))
+    if not @earth.excavate(cell, column) { panic("a home is in one piece, and has nobody in it") }
+  }
 }
 
 // Spoil lands on either side of a hole by turns, and most of it lands close.

@@ -25,18 +25,47 @@ pub type Colony {
   pub readonly events: List<Event> = [],
 }
 
+// Every cell of every family's nest is a home, which the Earth keeps open.
+pub spec fn Colony.is_housed(self) -> Bool {
+  every family in @families {
+    every cell in family.nest { @burrow.earth.homes[cell] }
+  }
+}
+
 // An animal that's there from the start.
 data Founder { family: Size, cell: Cell, role: Role }
 
+spec fn Colony.has_homes_for(self, founders: [Founder]) -> Bool {
+  every founder in founders { @burrow.earth.homes[founder.cell] }
+}
+
 // Every nest is dug before any animal is put in one, since after that only animals can dig.
 pub fn Colony.new(take rng: Rng, homes: [Vec2]) -> Colony {
+  claim result.is_housed()
+
   var colony = Colony { burrow: Burrow.new(), rng }, founders = List<Founder>()
-  for home in homes { founders.append(colony.found_family(home)) }
-  for founder in founders { colony.add_rat(founder.family, founder.cell, founder.role) }
+  for home in homes {
+    invariant colony.is_housed() and colony.has_homes_for(founders)
+
+    founders.append(colony.found_family(home))
+  }
+
+  for founder in founders {
+    invariant colony.is_housed() and colony.has_homes_for(founders)
+
+    colony.add_rat(founder.family, founder.cell, founder.role)
+  }
+
   colony
 }
 
 fn Colony.found_family(edit self, home: Vec2) -> List<Founder> {
+  proved require @is_housed()
+  claim @is_housed() and @has_homes_for(result)
+  claim every cell: Cell {
+    if old @burrow.earth.homes[cell] { @burrow.earth.homes[cell] }
+  }
+
   middle = land.cell_near(home) else panic("a home is inside the world")
   nest = @burrow.found_nest(middle, dice.between(edit @rng, -6, 6))
   family = @families.size
@@ -44,6 +73,8 @@ fn Colony.found_family(edit self, home: Vec2) -> List<Founder> {
 
   var founders: List<Founder> = [Founder { family, cell: middle, role: :queen }]
   for k in 0..first_workers {
+    invariant @has_homes_for(founders)
+
     role: Role = if k < foragers { :foraging(:waiting) } else { :resting }
     founders.push(Founder { family, cell: @families[family].bed(edit @rng), role })
   }
@@ -52,11 +83,16 @@ fn Colony.found_family(edit self, home: Vec2) -> List<Founder> {
 }
 
 fn Colony.add_rat(edit self, family: Size, cell: Cell, role: Role) {
+  proved require @burrow.earth.homes[cell]
+
   @rats.push(Rat.new(edit @burrow, cell, family, role))
   @families[family].members += 1
 }
 
 pub fn Colony.step(edit self, seconds: F32) {
+  proved require @is_housed()
+  claim @is_housed()
+
   @burrow.time += seconds
   @events.retain(event => @burrow.time - event.time < events.memory)
   @burrow.earth.slump()
@@ -74,6 +110,8 @@ pub fn Colony.step(edit self, seconds: F32) {
 }
 
 fn Colony.breed(edit self, family: Size) {
+  proved require @is_housed()
+
   if not @families[family].afford_pup(@burrow.time) { return }
   bed = @families[family].bed(edit @rng)
   @add_rat(family, bed, :pup)

@@ -54,5 +54,7 @@ pub fn Family.remember(edit self, find: Vec2) {
 
 // The nest's cells are listed from the top, and nobody sleeps against the roof.
 pub fn Family.bed(self, edit rng: Rng) -> Cell {
+  claim @nest.has(result)
+
   @nest[rng.between(@nest.size * 3 / 10, @nest.size - 1)]
 }

@@ -39,6 +39,9 @@ pub type Rat {
 }
 
 pub fn Rat.new(edit burrow: Burrow, cell: Cell, family: Size, role: Role) -> Rat {
+  proved require burrow.earth.is_open(cell)
+  claim never panics
+
   id = burrow.earth.bodies.size
   if not burrow.earth.add_animal(cell) { panic("an animal begins in a nest, which is open") }
   Rat { id, family, role, facing: vec2(if id % 2 == 0 { 1 } else { -1 }, 0) }

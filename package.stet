@@ -9,4 +9,8 @@ limits site
   only site/src/colony/colony may use site/src/colony/burrow.Burrow.new
   only site/src/world may use site/src/colony/colony.Colony.new
 
+  // The burrow's methods make their callers prove that a tunnel is disused.
+  only site/src/colony/burrow may use site/src/rules/earth.Earth.pack
+  only site/src/colony/burrow may use site/src/rules/earth.Earth.wash
+
 ui site/

@@ -73,6 +73,39 @@ pub fn Burrow.gnaw(edit self, digger: Size, face: Cell, amount: F32) -> Bool {
   @earth.dig(digger, face)
 }
 
+// ## Filling in
+
+// How long a tunnel has to go unused before it's packed. A way through is kept for longer.
+const dead_end_seconds = 30.0
+const passage_seconds = 100.0
+
+pub fn Burrow.is_disused(self, cell: Cell) -> Bool {
+  claim if result { @time - @sites[cell].last_used >= 30.0 }
+
+  idle = @time - @sites[cell].last_used
+  if @earth.homes[cell] { return false }
+  idle >= passage_seconds
+    or (idle >= dead_end_seconds and (not @earth.is_open(cell) or @open_neighbors(cell).size < 2))
+}
+
+// Packs a scoop into a cell from `mouth`, and returns whether it went in.
+pub fn Burrow.pack(edit self, packer: Size, cell: Cell, mouth: Cell) -> Bool {
+  proved require @is_disused(cell)
+
+  if not @earth.pack(packer, cell) { return false }
+  @mark_face(cell, mouth, @point(cell))
+  true
+}
+
+// Washes a scoop from a pile into a cell through `mouth`, and returns whether it went in.
+pub fn Burrow.wash(edit self, column: Column, cell: Cell, mouth: Cell) -> Bool {
+  proved require @is_disused(cell)
+
+  if not @earth.wash(column, cell) { return false }
+  @mark_face(cell, mouth, @point(cell))
+  true
+}
+
 // ## Founding
 
 pub const nest_radii = vec2(3.6, 1.25)

@@ -160,8 +160,9 @@ fn kick_out(id: RatId, hole: Cell, edit colony: Colony) {
 }
 
 fn pack(id: RatId, cell: Cell, stand: Cell, edit colony: Colony) {
-  if not colony.burrow.earth.pack(id, cell) { return }
-  colony.burrow.mark_face(cell, stand, colony.burrow.point(cell))
+  proved require colony.burrow.is_disused(cell)
+
+  if not colony.burrow.pack(id, cell, stand) { return }
   colony.rats[id].begin(:kicking, 0.6)
   colony.note(:packed, colony.burrow.point(cell))
 }

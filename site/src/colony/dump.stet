@@ -14,16 +14,6 @@ pub fn Dump.stand(self) -> Cell {
   }
 }
 
-// How long a tunnel has to go unused before it's packed. A way through is kept for longer.
-const dead_end_seconds = 30.0
-const passage_seconds = 100.0
-
-fn is_disused(cell: Cell, burrow: Burrow) -> Bool {
-  idle = burrow.time - burrow.sites[cell].last_used
-  if burrow.earth.homes[cell] or idle < dead_end_seconds { return false }
-  idle >= passage_seconds or not burrow.earth.is_open(cell) or burrow.open_neighbors(cell).size < 2
-}
-
 // The dumps within walking distance. Only the survey's far ends may be packed, so that nothing is
 // ever cut off behind a plug.
 pub fn on_offer(survey: Survey, burrow: Burrow) -> List<Dump> {
@@ -32,13 +22,16 @@ pub fn on_offer(survey: Survey, burrow: Burrow) -> List<Dump> {
   }
 
   claim every dump in result { survey.cells.has(dump.stand()) }
+  claim every dump in result {
+    if dump is :backfill(cell, _) { burrow.is_disused(cell) }
+  }
 
   var dumps = List<Dump>()
   for cell in survey.cells {
     if hex.row_of(cell) == 0 { dumps.push(:hole(cell)) }
     if half_filled_beside(cell, burrow) is some(nook) {
-      if is_disused(nook, burrow) { dumps.push(:backfill(nook, cell)) }
-    } else if survey.way_into_end(cell) is some(stand) and is_disused(cell, burrow) {
+      if burrow.is_disused(nook) { dumps.push(:backfill(nook, cell)) }
+    } else if survey.way_into_end(cell) is some(stand) and burrow.is_disused(cell) {
       if not burrow.earth.is_occupied(cell) { dumps.push(:backfill(cell, stand)) }
     }
   }

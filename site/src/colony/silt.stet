@@ -25,7 +25,6 @@ pub fn step(shower: Shower, edit colony: Colony, seconds: F32) {
     .filter(it => it is :backfill(cell, _) and (land.center_of(cell).x - shower.x).abs() < seep)
   nearest = disused.min_by(it => land.distance(land.center_of(it.stand()), surface)) else return
   :backfill(cell, mouth) = nearest else return
-  if not colony.burrow.earth.wash(column, cell) { return }
-  colony.burrow.mark_face(cell, mouth, colony.burrow.point(cell))
+  if not colony.burrow.wash(column, cell, mouth) { return }
   colony.note(:silted, colony.burrow.point(cell))
 }

@@ -8,11 +8,12 @@ import ./line { Line }
 
 // `point` is where the tunnel runs through a cell. A cell that's partly full was worked on from
 // `mouth`, and `gnawed` goes from 0 to 1 as its next scoop is loosened. A chain claims the tunnel
-// that it means to pack.
+// that it means to pack, and `routes` counts the chains that are hauling through a cell.
 pub data Site {
   point: Vec2,
   last_used: F64 = 0.0,
   claimed_until: F64 = 0.0,
+  routes: Int = 0,
   mouth: Cell? = none,
   last_worked: F64 = 0.0,
   gnawed: F32 = 0,
@@ -80,10 +81,12 @@ const dead_end_seconds = 30.0
 const passage_seconds = 100.0
 
 pub fn Burrow.is_disused(self, cell: Cell) -> Bool {
-  claim if result { @time - @sites[cell].last_used >= 30.0 }
+  claim if result {
+    @time - @sites[cell].last_used >= 30.0 and @sites[cell].routes == 0
+  }
 
   idle = @time - @sites[cell].last_used
-  if @earth.homes[cell] { return false }
+  if @earth.homes[cell] or @sites[cell].routes != 0 { return false }
   idle >= passage_seconds
     or (idle >= dead_end_seconds and (not @earth.is_open(cell) or @open_neighbors(cell).size < 2))
 }

@@ -26,23 +26,29 @@ pub type Chain {
   last_free: F64 = 0.0,
 }
 
-pub fn Chain.new(tip: Cell, colony: Colony) -> Chain {
+pub fn Chain.new(tip: Cell, edit colony: Colony) -> Chain {
   require colony.burrow.earth.is_open(tip)
 
   survey = paths.survey(colony.burrow.earth, tip)
   best = dump.choose(survey, colony.burrow, none)
-  Chain { route: survey.path_to(best.stand()), dump: best }
+  route = survey.path_to(best.stand())
+  for cell in route { colony.burrow.sites[cell].routes += 1 }
+  Chain { route, dump: best }
 }
 
 // Finds the best way to be rid of spoil from `tip`, and calls for more hands if it's a long one.
-// A tip stays open because its chain treads it at every step.
+// A tip stays open because it's on its chain's route.
 pub fn Chain.plan(edit self, tip: Cell, edit colony: Colony) {
   require colony.burrow.earth.is_open(tip)
 
   colony.burrow.tread(tip)
   survey = paths.survey(colony.burrow.earth, tip)
+
+  // It may back up along its own route as it fills a tunnel, but never along another chain's.
+  for cell in @route { colony.burrow.sites[cell].routes -= 1 }
   @dump = dump.choose(survey, colony.burrow, @dump)
   @route = survey.path_to(@dump.stand())
+  for cell in @route { colony.burrow.sites[cell].routes += 1 }
 
   wanted = (@route.size / cells_per_hand + 1).clamp(1, most_hands)
   if @hands.size + @recruits.size < wanted and colony.hire(survey, :hauling) is some(id) {

@@ -1,5 +1,6 @@
 import ../rules/hex { cell_at }
 import ./fixtures { one_family, open_row }
+import ./paths { Survey }
 
 const tip = cell_at(44, 6)
 
@@ -9,7 +10,7 @@ fn formed_chain(edit colony: Colony) -> (Chain, RatId) {
   digger = colony.hire(paths.survey(colony.burrow.earth, tip), :digging) else panic("all are idle")
   colony.rats[digger].go_to(tip, colony.burrow)
 
-  var chain = Chain.new(tip, colony)
+  var chain = Chain.new(tip, edit colony)
   for _ in 0..300 {
     chain.plan(tip, edit colony)
     chain.step(digger, edit colony)
@@ -54,6 +55,30 @@ test "a short haul lets the spare hands go" {
   expect colony.rats.count(rat => rat.role == :hauling) == 3
 }
 
+test "a chain's way to its dump isn't offered to anyone else, until it goes another way" {
+  // A loop that has long been idle, with a dead end off its far side.
+  var colony = one_family()
+  for (row, from, to) in [(6, 20, 70), (7, 60, 60), (7, 70, 70), (8, 60, 74)] {
+    open_row(edit colony, row, from, to)
+  }
+
+  colony.burrow.time = 200.0
+  from_nest = paths.survey(colony.burrow.earth, cell_at(20, 6))
+  plug = cell_at(70, 8)
+  expect offers(plug, from_nest, colony)
+
+  var chain = Chain.new(cell_at(69, 8), edit colony)
+  expect chain.route.has(plug) and chain.dump is :backfill(_, _)
+  expect not offers(plug, from_nest, colony)
+
+  chain.plan(cell_at(20, 6), edit colony)
+  expect offers(plug, from_nest, colony)
+}
+
+fn offers(cell: Cell, survey: Survey, colony: Colony) -> Bool {
+  dump.on_offer(survey, colony.burrow).any(it => it is :backfill(offer, _) and offer == cell)
+}
+
 // ## Jams
 
 // A hand that's `steps` back from the digger.
@@ -92,7 +117,7 @@ fn seconds_to_pass_scoop(hands: [Hand], has_vent: Bool) -> F64 {
     if place.is_full { take_scoop(ids[k], edit colony) }
   }
 
-  var chain = Chain { ..Chain.new(end, colony), hands: ids[1..] }
+  var chain = Chain { ..Chain.new(end, edit colony), hands: ids[1..] }
   start = colony.burrow.time
   while colony.has_scoop(ids[0]) and colony.burrow.time < start + 200.0 {
     chain.step(ids[0], edit colony)

@@ -56,7 +56,7 @@ pub fn Crew.new(family: Size, edit colony: Colony) -> Crew? {
   digger = try colony.hire(paths.survey(colony.burrow.earth, nest), :digging)
   next_thump = colony.burrow.time + colony.rng.float() * thump_seconds
   ear = Ear { at: colony.rats[digger].position(colony.burrow), time: colony.burrow.time }
-  Crew { family, digger, chain: Chain.new(nest, colony), next_thump, ear }
+  Crew { family, digger, chain: Chain.new(nest, edit colony), next_thump, ear }
 }
 
 pub fn Crew.position(self, colony: Colony) -> Vec2 { colony.rats[@digger].position(colony.burrow) }

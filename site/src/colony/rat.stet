@@ -87,8 +87,7 @@ pub fn Rat.go_to(edit self, goal: Cell, burrow: Burrow, is_backing: Bool = false
 pub fn Rat.begin(edit self, act: Act, seconds: F32) { (@act, @act_left) = (act, seconds) }
 
 pub fn Rat.step(edit self, edit burrow: Burrow, seconds: F32) {
-  // A tunnel that's only visited to be filled in is still disused.
-  if @role != :hauling { burrow.tread(@body(burrow).cell) }
+  @tread(edit burrow)
   if @role == :pup {
     @age += seconds
     if @age >= childhood { @role = :resting }
@@ -97,6 +96,11 @@ pub fn Rat.step(edit self, edit burrow: Burrow, seconds: F32) {
   @act_left = max(@act_left - seconds, 0)
   if @act_left == 0 { @act = :nothing }
   @walk(edit burrow, seconds)
+}
+
+// A tunnel that's only visited to be filled in is still disused, so haulers leave no mark.
+fn Rat.tread(self, edit burrow: Burrow) {
+  if @role != :hauling { burrow.tread(@body(burrow).cell) }
 }
 
 fn Rat.walk(edit self, edit burrow: Burrow, seconds: F32) {
@@ -128,6 +132,8 @@ fn Rat.begin_stride(edit self, edit burrow: Burrow) -> Bool {
     return false
   }
 
+  // It may have left this cell, or been hired to haul, before its next step.
+  @tread(edit burrow)
   way = (burrow.point(next) - burrow.point(body.cell)).normalize_or_zero()
   @facing = if @is_backing { -way } else { way }
   true

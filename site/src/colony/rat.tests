@@ -38,3 +38,15 @@ test "a rat stops short of a plug that wasn't there when it set off" {
   rat.walk(edit burrow, 10)
   expect rat.is_at(cell_at(19, 4), burrow) and rat.is_still(burrow)
 }
+
+test "a cell is in use from the moment that a rat sets foot in it, unless the rat is hauling" {
+  var burrow = corridor()
+  var rat = Rat.new(edit burrow, cell_at(10, 4), 0, :resting)
+  burrow.time = 50.0
+  rat.go_to(cell_at(30, 4), burrow)
+  rat.step(edit burrow, 0.05)
+  rat.role = :hauling
+  rat.step(edit burrow, 1)
+  expect burrow.sites[cell_at(11, 4)].last_used == 50.0
+  expect burrow.sites[cell_at(12, 4)].last_used == 0.0
+}

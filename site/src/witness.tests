@@ -1,0 +1,99 @@
+// Watches a running world from outside, one step at a time. It keeps its own clocks and has its own
+// limits, so it doesn't share a mistake with the marks that the animals go by.
+import random
+import shading { vec2 }
+import ./colony/crew { Crew }
+import ./desert/dice
+import ./desert/land
+import ./rules/earth { Earth }
+import ./rules/hex { Cell }
+import ./world { World }
+
+// `last_used` says when each cell was last seen in use.
+type Witness { world: World, last_used: List<F64> = List.filled(hex.cell_count, 0.0) }
+
+fn Witness.step(edit self, seconds: F32) {
+  (earth, crews) = (copy @world.colony.burrow.earth, copy @world.crews)
+  @world.step(seconds)
+  for cell, fill in @world.colony.burrow.earth.fills {
+    if fill.packed > earth.fills[cell].packed { @expect_disused(cell, earth) }
+    if fill.native < earth.fills[cell].native { @expect_no_boulder(cell) }
+  }
+
+  @expect_open_routes()
+  @note_use(crews)
+}
+
+// The viewer buries, rains and taps at random, about so many times a minute.
+fn Witness.watch(edit self, time: Duration, steps_a_second: Int, deeds_a_minute: Int, seed: Int) {
+  var rng = random.new(seed)
+  for _ in 0..time.ms() * steps_a_second / 1000 {
+    @step(1 / F32(steps_a_second))
+    if rng.below(60 * steps_a_second) >= deeds_a_minute { continue }
+    at = vec2(dice.between(edit rng, 0, land.width), dice.between(edit rng, 0, land.depth))
+    match rng.below(4) {
+      0 => _ = @world.rain(at.x)
+      1 => @world.tap(at)
+      else => _ = @world.bury(at)
+    }
+  }
+}
+
+// ## Only a disused tunnel is packed
+
+// A cell is in use while anyone but a hauler is in it, it has food in its wall, a digger means to
+// work there, or it's on a chain's way to a volcano.
+fn Witness.note_use(edit self, earlier: [Crew]) {
+  colony = @world.colony
+  var cells = colony.rats.filter(rat => rat.role != :hauling).map(it => it.body(colony.burrow).cell)
+  for tuber in colony.harvest { cells.append(hex.neighbors(tuber.cell)) }
+  for k, was in earlier {
+    crew = @world.crews[k]
+    if crew.course is some(course) { cells.extend([course.tip, course.face]) }
+    if crew.chain.dump is :hole(_) and crew.chain.route == was.chain.route {
+      cells.extend(crew.chain.route)
+    }
+  }
+
+  for cell in cells { @last_used[cell] = @world.time() }
+}
+
+// The limits are thirty seconds, and a hundred for a way through, less a step or two.
+fn Witness.expect_disused(self, cell: Cell, was: Earth) {
+  now = @world.colony.burrow.earth
+  ways = hex.neighbors(cell).count(next => was.is_open(next) and now.is_open(next))
+  least = if was.is_open(cell) and ways >= 2 { 99.9 } else { 29.9 }
+  expect @world.time() - @last_used[cell] >= least
+}
+
+// Wherever a chain is hauling to, nobody fills in its way there.
+fn Witness.expect_open_routes(self) {
+  for crew in @world.crews {
+    expect crew.chain.route.all(cell => @world.colony.burrow.earth.is_open(cell))
+  }
+}
+
+fn Witness.expect_no_boulder(self, cell: Cell) {
+  at = @world.colony.burrow.point(cell)
+  expect @world.soil.boulders.all(boulder => boulder.distance_to(at) > 0)
+}
+
+// ## The runs
+
+// The page takes sixty steps a second, and skips ahead at twenty.
+test "for twenty minutes, left alone or meddled with, the animals keep their rules at every step" {
+  set_time_limit(240s)
+  (seed, steps_a_second, deeds_a_minute) =
+    each((2, 20, 0), (12, 20, 0), (1, 60, 0), (2, 60, 1), (3, 60, 20), (4, 20, 120))
+  var witness = Witness { world: World.new(seed) }
+  witness.watch(20m, steps_a_second, deeds_a_minute, seed)
+
+  colony = witness.world.colony
+  expect colony.count_of(:packed) > 100 and colony.count_of(:silted) > 20
+}
+
+test "in any desert, the animals keep their rules at every step" (seed: u16, deeds_a_minute: u8) {
+  set_time_limit(240s)
+  var witness = Witness { world: World.new(seed) }
+  witness.watch(4m, 20, deeds_a_minute, seed)
+}

@@ -3,17 +3,29 @@
 import random
 import shading { vec2 }
 import ./colony/crew { Crew }
+import ./colony/rat { RatId }
 import ./desert/dice
 import ./desert/land
 import ./rules/earth { Earth }
 import ./rules/hex { Cell }
 import ./world { World }
 
-// `last_used` says when each cell was last seen in use.
-type Witness { world: World, last_used: List<F64> = List.filled(hex.cell_count, 0.0) }
+// `last_used` says when each cell was last seen in use, and `last_free` when each crew's digger was
+// last seen without a scoop.
+type Witness {
+  world: World,
+  last_used: List<F64> = List.filled(hex.cell_count, 0.0),
+  last_free: Map<RatId, F64> = Map(),
+  passes: Int = 0,
+}
 
 fn Witness.step(edit self, seconds: F32) {
   (earth, crews) = (copy @world.colony.burrow.earth, copy @world.crews)
+  for crew in crews {
+    if not earth.bodies[crew.digger].has_scoop { @last_free[crew.digger] = @world.time() }
+  }
+
+  began = @world.time()
   @world.step(seconds)
   for cell, fill in @world.colony.burrow.earth.fills {
     if fill.packed > earth.fills[cell].packed { @expect_disused(cell, earth) }
@@ -22,6 +34,12 @@ fn Witness.step(edit self, seconds: F32) {
 
   @expect_open_routes()
   @note_use(crews)
+  @expect_scoops_in_chains()
+  for k, crew in crews {
+    hands = copy @world.crews[k].chain.hands
+    @expect_passes_in_turn(crew, hands, earth)
+    @expect_same_order(crew, hands, earth, began - @last_free[crew.digger])
+  }
 }
 
 // The viewer buries, rains and taps at random, about so many times a minute.
@@ -78,6 +96,48 @@ fn Witness.expect_no_boulder(self, cell: Cell) {
   expect @world.soil.boulders.all(boulder => boulder.distance_to(at) > 0)
 }
 
+// ## A scoop goes through every hand in turn
+
+fn Witness.expect_scoops_in_chains(self) {
+  for id, body in @world.colony.burrow.earth.bodies {
+    if not body.has_scoop { continue }
+    expect @world.crews.count(crew => crew.digger == id or crew.chain.hands.has(id)) == 1
+  }
+}
+
+// `crew` and `was` are from before the step, and `hands` from after it. A hand only gets a scoop
+// from the one in front, and only the last gets rid of one in any other way.
+fn Witness.expect_passes_in_turn(edit self, crew: Crew, hands: [RatId], was: Earth) {
+  now = @world.colony.burrow.earth
+  (old_line, line) = ([crew.digger] + crew.chain.hands, [crew.digger] + hands)
+  gave = old_line.filter(id => was.bodies[id].has_scoop and not now.bodies[id].has_scoop)
+  took = hands.filter(id => now.bodies[id].has_scoop and not was.bodies[id].has_scoop)
+  for k in 1..line.size {
+    (ahead, behind) = (line[k - 1], line[k])
+    if gave.has(ahead) { expect took.has(behind) }
+    if not took.has(behind) or gave.has(ahead) { continue }
+
+    // The one in front may have been let go as soon as it had handed its scoop on.
+    expect old_line[..old_line.find(behind) else old_line.size].any(
+      id => gave.has(id) and not line.has(id)
+    )
+  }
+
+  expect gave.size - took.size is 0 | 1 and not (hands.is_empty() and gave.has(crew.digger))
+  @passes += took.size
+}
+
+// Hands come and go, but those that stay keep their order until the digger has held a scoop for
+// fifteen seconds. Then the first that's free goes to the front, and nobody else moves.
+fn Witness.expect_same_order(self, crew: Crew, hands: [RatId], was: Earth, held: F64) {
+  before = crew.chain.hands.filter(id => hands.has(id))
+  after = hands.filter(id => before.has(id))
+  if after == before { return }
+  expect held >= 15.0
+  expect after[0] == before.first_where(id => not was.bodies[id].has_scoop)
+  expect after[1..] == before.filter(id => id != after[0])
+}
+
 // ## The runs
 
 // The page takes sixty steps a second, and skips ahead at twenty.
@@ -90,6 +150,7 @@ test "for twenty minutes, left alone or meddled with, the animals keep their rul
 
   colony = witness.world.colony
   expect colony.count_of(:packed) > 100 and colony.count_of(:silted) > 20
+  expect witness.passes > 3000
 }
 
 test "in any desert, the animals keep their rules at every step" (seed: u16, deeds_a_minute: u8) {

@@ -53,6 +53,8 @@ pub fn World.time(self) -> F64 { @colony.burrow.time }
 
 // Returns false if there's no room for a tuber there.
 pub fn World.bury(edit self, at: Vec2) -> Bool {
+  claim is_same_but_for_food(self, old self)
+
   @garden.plant(at, 12, @soil, @colony.burrow.earth)
 }
 
@@ -70,39 +72,92 @@ pub fn World.tap(edit self, at: Vec2) {
 // ## Time passing
 
 pub fn World.step(edit self, seconds: F32) {
-  @step_weather(seconds)
-  for family in 0..@colony.families.size { @muster_crew(family) }
-  for edit crew in @crews { crew.step(edit @colony, @soil, seconds) }
-  for id in 0..@colony.rats.size { forage.step(id, edit @colony, seconds) }
-  @colony.step(seconds)
+  step_blind(edit @colony, edit @crews, edit @soil, edit @weather, seconds)
   @garden.step(@soil, @colony.burrow.earth, seconds)
-  for tuber in @garden.buried.uncover(@colony.burrow.earth) { @announce(tuber) }
+  announce(@garden.buried.uncover(@colony.burrow.earth), edit @colony, edit @crews, @soil)
+}
+
+// All that happens without regard to the hidden tubers, which is why it isn't given the World.
+fn step_blind(
+  edit colony: Colony,
+  edit crews: List<Crew>,
+  edit soil: Soil,
+  edit weather: Rng,
+  seconds: F32,
+) {
+  proved require colony.is_housed()
+  claim colony.is_housed()
+
+  step_weather(edit colony, edit soil, edit weather, seconds)
+  for family in 0..colony.families.size { muster_crew(family, edit colony, edit crews) }
+  for edit crew in crews { crew.step(edit colony, soil, seconds) }
+  for id in 0..colony.rats.size { forage.step(id, edit colony, seconds) }
+  colony.step(seconds)
 }
 
 // For the first few minutes, all of the rain is the viewer's.
 const dry_season = 300.0
 const seconds_between_showers = 55.0
 
-fn World.step_weather(edit self, seconds: F32) {
-  if @time() > dry_season and @weather.chance(seconds / seconds_between_showers) {
-    _ = @soil.start_shower(dice.between(edit @weather, 0, land.width))
+fn step_weather(edit colony: Colony, edit soil: Soil, edit weather: Rng, seconds: F32) {
+  if colony.burrow.time > dry_season and weather.chance(seconds / seconds_between_showers) {
+    _ = soil.start_shower(dice.between(edit weather, 0, land.width))
   }
 
-  @soil.step(seconds)
-  for shower in @soil.showers { silt.step(shower, edit @colony, seconds) }
+  soil.step(seconds)
+  for shower in soil.showers { silt.step(shower, edit colony, seconds) }
 }
 
 // A family fields one crew for every seven members, once it has a few to spare.
-fn World.muster_crew(edit self, family: Size) {
-  if @crews.count(crew => crew.family == family) >= @colony.families[family].members / 7 { return }
-  if @colony.rats.count(rat => rat.family == family and rat.role == :resting) < 3 { return }
-  if Crew.new(family, edit @colony) is some(crew) { @crews.push(crew) }
+fn muster_crew(family: Size, edit colony: Colony, edit crews: List<Crew>) {
+  if crews.count(crew => crew.family == family) >= colony.families[family].members / 7 { return }
+  if colony.rats.count(rat => rat.family == family and rat.role == :resting) < 3 { return }
+  if Crew.new(family, edit colony) is some(crew) { crews.push(crew) }
 }
 
 // This is the only way that news of a tuber reaches the colony.
-fn World.announce(edit self, tuber: Tuber) {
-  @colony.discover(tuber)
-  at = land.center_of(tuber.cell)
-  finder = @crews.find_where(crew => land.distance(crew.position(@colony), at) < 3) else return
-  @crews[finder].strike(at, edit @colony, @soil)
+fn announce(found: [Tuber], edit colony: Colony, edit crews: List<Crew>, soil: Soil) {
+  for tuber in found {
+    colony.discover(tuber)
+    at = land.center_of(tuber.cell)
+    finder = crews.find_where(crew => land.distance(crew.position(colony), at) < 3) else continue
+    crews[finder].strike(at, edit colony, soil)
+  }
+}
+
+// ## Diggers never see buried food
+
+// Nothing calls these. Each is proved to return true for any world, and any other hidden tubers.
+
+spec fn is_same_but_for_food(a: World, b: World) -> Bool {
+  identical(World { ..a, garden: b.garden }, b)
+}
+
+// Swapping the hidden tubers for others changes nothing else in the next step, unless it changes
+// which ones the tunnels touch.
+pub fn steps_blind(world: World, other_food: Garden, seconds: F32) -> ProofOnly<Bool> {
+  claim result
+
+  var a = copy world, b = World { ..world, garden: other_food }
+  (touched_in_a, touched_in_b) = (touched_next(a, seconds), touched_next(b, seconds))
+  a.step(seconds)
+  b.step(seconds)
+  proof_only(touched_in_a != touched_in_b or is_same_but_for_food(a, b))
+}
+
+// The hidden tubers that will have a tunnel against them after the next step.
+fn touched_next(take world: World, seconds: F32) -> List<Tuber> {
+  step_blind(edit world.colony, edit world.crews, edit world.soil, edit world.weather, seconds)
+  world.garden.step(world.soil, world.colony.burrow.earth, seconds)
+  world.garden.buried.uncover(world.colony.burrow.earth)
+}
+
+// Nor does it change what a shower or a tap does.
+pub fn meddles_blind(world: World, other_food: Garden, at: Vec2, is_tap: Bool) -> ProofOnly<Bool> {
+  claim result
+
+  var a = copy world, b = World { ..world, garden: other_food }
+  if is_tap { a.tap(at) } else { _ = a.rain(at.x) }
+  if is_tap { b.tap(at) } else { _ = b.rain(at.x) }
+  proof_only(is_same_but_for_food(a, b))
 }

@@ -27,6 +27,40 @@ test "diggers can't sense buried food: with none at all, they dig the same until
   expect fed.time() > 3.0 and barren.colony.count_of(:found) == 0
 }
 
+// The twin's ground is bare, and each tuber appears in it only for the step in which it's found.
+test "long after the first find, diggers go as they would if each tuber appeared only when touched" {
+  set_time_limit(120s)
+  seed = each(1..=4)
+  var fed = World.new(seed), twin = World.new(seed), rng = random.new(seed)
+  for _ in 0..600 * 20 {
+    if rng.chance(0.02) and rng.choice(fed.crews) is some(crew) {
+      at = crew.position(fed.colony) + dice.any_direction(edit rng) * dice.between(edit rng, 1, 8)
+      match rng.below(8) {
+        0 => expect fed.rain(at.x) == twin.rain(at.x)
+        1 => {
+          fed.tap(at)
+          twin.tap(at)
+        }
+        else => _ = fed.bury(at)
+      }
+    }
+
+    hidden = copy fed.garden.buried.tubers
+    fed.step(0.05)
+    twin.garden.buried = Buried.new()
+    for tuber in hidden {
+      if not fed.garden.buried.tubers.has(tuber) { expect twin.garden.buried.add(tuber) }
+    }
+
+    twin.step(0.05)
+    expect fed.colony.burrow.earth.bodies == twin.colony.burrow.earth.bodies
+    expect fed.crews.map(crew => crew.course) == twin.crews.map(crew => crew.course)
+    expect fed.colony.harvest == twin.colony.harvest
+  }
+
+  expect fed.colony.count_of(:found) > 50 and fed.garden.buried.tubers.size > 20
+}
+
 // What the proofs leave to the animals' good sense.
 fn expect_sound(world: World) {
   (colony, earth) = (world.colony, world.colony.burrow.earth)

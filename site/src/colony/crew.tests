@@ -1,6 +1,7 @@
 import random
 import shading { vec2 }
 import ../desert/land
+import ../desert/rain { Shower }
 import ./fixtures { bare_soil, one_family }
 import ../rules/earth { carve }
 import ../rules/hex
@@ -145,6 +146,26 @@ fn scoops_dug_with(larder: F32) -> (Int, F32) {
 test "digging eats into the larder, and a hungry digger is slow" {
   ((fed, left), (hungry, _)) = (scoops_dug_with(10), scoops_dug_with(0))
   expect 5 < left < 8 and 0 < hungry < fed * 4 / 5
+}
+
+// How long a digger gnaws at one scoop, in a wall of its nest.
+fn seconds_to_gnaw(soil: Soil) -> F64 {
+  var colony = one_family()
+  var crew = new_crew(edit colony), seconds = 0.0
+  east = Course.from(hex.cell_at(23, 6), vec2(1, 0), :prospect, 9, colony.burrow, bare_soil)
+  crew.follow(east else panic("the way is clear"), edit colony)
+  while not colony.has_scoop(crew.digger) {
+    crew.step(edit colony, soil, 0.05)
+    if colony.rats[crew.digger].act == :gnawing { seconds += 0.05 }
+    colony.step(0.05)
+  }
+
+  seconds
+}
+
+test "soaked ground takes less than half as long to gnaw" {
+  soaked = Soil { ..bare_soil, showers: [Shower { x: 24, age: 25 }] }
+  expect seconds_to_gnaw(soaked) < seconds_to_gnaw(bare_soil) / 2.0
 }
 
 // Level tunnels in every `gap`th row, which fill the desert but for a strip to the east and one

@@ -85,6 +85,10 @@ pub fn Dump.is_claimed(self, burrow: Burrow) -> Bool {
 pub fn choose(survey: Survey, burrow: Burrow, in_use: Dump?) -> Dump {
   proved require survey.has_hole()
   claim never panics
+  claim on_offer(survey, burrow).has(result)
+  claim survey.steps_to(result.stand()) is some(steps) and every other in on_offer(survey, burrow) {
+    other.is_claimed(burrow) or steps <= max(survey.steps_to(other.stand()) else 0, 45)
+  }
 
   free =
     on_offer(survey, burrow).filter(it => it.carries_on_from(in_use) or not it.is_claimed(burrow))

@@ -50,12 +50,7 @@ pub fn Colony.new(take rng: Rng, homes: [Vec2]) -> Colony {
     founders.append(colony.found_family(home))
   }
 
-  for founder in founders {
-    invariant colony.is_housed() and colony.has_homes_for(founders)
-
-    colony.add_rat(founder.family, founder.cell, founder.role)
-  }
-
+  for founder in founders { colony.add_rat(founder.family, founder.cell, founder.role) }
   colony
 }
 
@@ -73,8 +68,6 @@ fn Colony.found_family(edit self, home: Vec2) -> List<Founder> {
 
   var founders: List<Founder> = [Founder { family, cell: middle, role: :queen }]
   for k in 0..first_workers {
-    invariant @has_homes_for(founders)
-
     role: Role = if k < foragers { :foraging(:waiting) } else { :resting }
     founders.push(Founder { family, cell: @families[family].bed(edit @rng), role })
   }

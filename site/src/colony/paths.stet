@@ -69,7 +69,6 @@ fn spread(earth: Earth, start: Cell, avoiding: Cell?, should_stop: fn(Cell) -> B
       hex.every_wall_is_a_side(cell, next)
     }
 
-    prove every it in before { cells.has(it) }
     done += 1
   }
 

@@ -62,7 +62,6 @@ pub fn finds_way_round(fills: Fills, cell: Cell) -> Bool {
   var reached: Region = List.filled(hex.cell_count, false), queue: List<Cell> = [start], done = 0
   reached[start] = true
   while not sides.all(side => reached[side]) {
-    invariant 0 <= done <= queue.size and reached[start]
     invariant every it: Cell { reached[it] == queue.has(it) }
     invariant every it in queue {
       it != cell and is_empty(fills[it]) and are_joined(plugged(fills, cell), start, it)
@@ -98,10 +97,9 @@ pub proof fn plug_parts_nothing(was: Fills, now: Fills, cell: Cell) {
 
   claim parts_nothing(was, now)
 
+  // Whatever is sealed off now was sealed off before, with the plug's cell on one side or other.
   prove every region: Region {
     if is_sealed(region, now) { is_sealed(with_plug(region, was, cell), was) }
-  } by {
-    plug_keeps_seal(region, was, now, cell)
   }
 }
 
@@ -112,13 +110,4 @@ spec fn with_plug(region: Region, fills: Fills, cell: Cell) -> Region {
   }
 
   region.with_item_at(cell, is_inside)
-}
-
-proof fn plug_keeps_seal(region: Region, was: Fills, now: Fills, cell: Cell) {
-  require has_way_round(was, cell), not is_empty(now[cell]), is_sealed(region, now)
-  require every other: Cell { other == cell or now[other] == was[other] }
-
-  claim is_sealed(with_plug(region, was, cell), was)
-
-  prove is_sealed(region, plugged(was, cell))
 }

@@ -17,22 +17,32 @@ Drag to look around, scroll or pinch to zoom, and press `?` for help.
 
 ### Proved
 
-The ground is a honeycomb of cells, with two scoops in each. Nothing outside `rules/earth.stet` can change where a scoop or an animal is, so the first three hold whatever the animals try.
+The ground is a honeycomb of cells, with two scoops in each. Only the methods in `rules/earth.stet` can move a scoop or an animal, so the first five hold whatever the animals try. package.stet stops other code from making fresh ground, though nothing would stop it from putting back an earlier copy.
 
 - **Every scoop dug is being carried, packed or piled.** The sum that `Earth.ledger` gives, which the page shows, always balances.
-- **No animal passes through solid earth.** Each is in a cell with no earth in it, or striding between two such cells that share a wall. So nothing is ever packed or washed on top of one.
-- **An animal only moves earth that's within its reach.** It's refused unless it digs or packs the cell beside it, passes a scoop over one open cell at most, or kicks one out from the top row. Rain and sliding slopes move earth too, as does the founding of the first nests, and those needn't be near an animal.
-- **A hidden tuber is given up only when a tunnel touches it** (`rules/tubers.stet`).
+- **No animal passes through solid earth.** Each is in a cell with no earth in it, or striding between two such cells that share a wall, and it gets about in no other way. So nothing is ever packed or washed on top of one.
+- **An animal only moves earth that's within its reach.** It's refused unless it digs or packs the cell beside it, passes a scoop over one open cell at most, or kicks one out from the top row. Each of those moves one scoop, and leaves every other cell, pile and animal as it was. Rain and sliding slopes move earth too, and needn't be near an animal. So does the founding of the first nests, which is refused once there's an animal.
+- **A nest is never packed,** and nor is its first shaft. So a pup always has an open bed to be born in.
+- **No tunnel is cut off.** Each is joined to a first shaft, and by that to the surface. Two places that have been joined stay joined for as long as both are open. That each shaft joins its own nest when they're founded is only tested.
+- **A hidden tuber is given up just when a tunnel touches it** (`rules/tubers.stet`).
+- **Diggers never see buried food** (`world.stet`). Take any world, and swap its hidden tubers for any others. The next step does just the same to every animal and to the ground, unless it uncovers different tubers, and so does a shower or a tap. Burying changes nothing but the hidden tubers. The proof doesn't cover the making of a world, where the colony is founded before any tuber is sown.
+- **A tunnel is only filled in if it's marked as disused:** it has no mark of use from the last thirty seconds, and no chain's route is marked through it. Making those marks is only tested.
+- **A chain that plans from an open cell always finds a dump.** It doesn't pick one more than 45 steps away if a nearer one is on offer and unclaimed. Counting the steps, and finding tunnels to offer, are only tested.
 
 Which cells share a wall is a definition that those claims rest on. That it matches the picture is only tested.
 
+### Checked as it runs
+
+Either of these would stop the world with a panic: a chain that plans from a solid cell, or a first nest that doesn't fit in the desert in one piece.
+
 ### Only tested
 
-- **Diggers never see buried food.** The code in `colony/` isn't given the hidden tubers. A test digs one world with its tubers and one with none, and every animal moves alike until the first is touched.
+`witness.tests` checks the first three after every step, by clocks of its own. It watches six runs of twenty minutes, left alone or with burying, rain and taps, and four minutes of many random deserts.
+
+- **A tunnel is packed only once it's disused.** For thirty seconds, or a hundred if it's a way through, nobody but a hauler has been in it, no digger has meant to work there, it has had no uneaten tuber in its wall, and it hasn't been on the way to a volcano. Nor is any chain's route ever filled in.
+- **A scoop goes through every hand of its chain in turn.** Hands join and leave, but the others keep their order until the digger has held a scoop for 15 seconds. Then only the first free hand moves, to the front.
+- No tunnel goes through a boulder.
 - Headings answer to past finds, to the hardness of the soil and to thumps. A digger also knows the colony's own tunnels, and avoids ground that has been dug already.
-- A scoop goes through every hand of its chain in turn, unless the chain is jammed.
-- A tunnel is packed only once it's disused, and a nest never is.
-- No tunnel is cut off from a nest, and none goes through a boulder. Those are checked over twenty minutes of three deserts, and under random meddling.
 - **Every digger takes a scoop at least once a minute,** or within a minute of the last tap. That's checked in eight deserts that are left alone, over twenty minutes of burying and rain in eight more, under random thumps and taps, and in crowded burrows. It needs some earth to be left: tunnels with food in their walls aren't packed, so burying two tubers a second for three quarters of an hour gets the desert all but dug out, and diggers then wait longer.
 - All three burrows join within twenty minutes in each of thirty deserts, and within two minutes in at least half of them.
 - Each animal is drawn inside a tunnel that's drawn. The page's tests look in the picture for each kind of thing, and read its figures.
@@ -45,6 +55,7 @@ Nothing about the shaders is proved, and they've only been run on Chromium's sof
 - A tuber counts as found once any tunnel touches it, even one that you bury beside an empty tunnel.
 - Once a sound, a find or another crew's digging has turned a digger from its course, it looks for work close by, and no sound or find turns it again until it has taken a scoop. It keeps the loudest sound in mind, and answers that after the scoop. It branches at the latest find when its tunnel ends.
 - A digger that can find no room for a proper tunnel digs the nearest wall.
+- A hauler leaves no mark of use, since it may only be there to fill the tunnel in. So a tunnel can be packed just after a hand has run through it, unless it's on a chain's route.
 - A chain hauls no more than 45 steps unless there's no dump that near. Once its digger has held a scoop for 15 seconds, the first hand that's free squeezes to the front of the line.
 - Animals squeeze past each other, as real ones do. None dies: hunger slows a family's diggers and stops its pups, and a family stops growing at 24.
 - After five minutes it sometimes rains by itself. That wears the volcanoes down, and gives an old colony a reason to go on building them.
@@ -56,7 +67,7 @@ It's all in `site/src`. Start with `world.stet`.
 
 | Folder | What's in it |
 |-|-|
-| `rules/` | The proved part, in whole numbers: cells, scoops, bodies and hidden tubers |
+| `rules/` | Most of what's proved, in whole numbers: cells, scoops, bodies, which tunnels are joined, and hidden tubers |
 | `desert/` | Soil, rain, and where tubers grow |
 | `colony/` | What the animals do. `crew.stet` is a digger, and `chain.stet` the hands behind it |
 | `picture/` | The shaders, which `scene.stet` draws in order |

@@ -1,5 +1,6 @@
 import math { tau }
 import shading { direction }
+import ./colony/fixtures { bare_soil, one_family, open_row }
 import ./colony/paths
 import ./rules/hex
 import ./rules/tubers { Buried }
@@ -59,6 +60,23 @@ test "long after the first find, diggers go as they would if each tuber appeared
   }
 
   expect fed.colony.count_of(:found) > 50 and fed.garden.buried.tubers.size > 20
+}
+
+test "the digger at a tuber branches there, and one that's beyond a wall knows nothing of it" {
+  var colony = one_family(), crews = List<Crew>()
+  for (row, from, to) in [(6, 20, 34), (7, 20, 20), (8, 20, 20), (9, 20, 34)] {
+    open_row(edit colony, row, from, to)
+  }
+
+  for row in [9, 6] {
+    crew = Crew.new(0, edit colony) else panic("the family is idle")
+    colony.rats[crew.digger].go_to(hex.cell_at(34, row), colony.burrow)
+    crews.push(crew)
+  }
+
+  for _ in 0..200 { colony.step(0.05) }
+  announce([Tuber { cell: hex.cell_at(35, 6), bites: 5 }], edit colony, edit crews, bare_soil)
+  expect crews.map(crew => crew.course?.motive) == [none, :search]
 }
 
 // What the proofs leave to the animals' good sense.

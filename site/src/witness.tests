@@ -25,7 +25,7 @@ fn Witness.step(edit self, seconds: F32) {
     if not earth.bodies[crew.digger].has_scoop { @last_free[crew.digger] = @world.time() }
   }
 
-  began = @world.time()
+  (began, finds) = (@world.time(), @world.colony.count_of(:found))
   @world.step(seconds)
   for cell, fill in @world.colony.burrow.earth.fills {
     if fill.packed > earth.fills[cell].packed { @expect_disused(cell, earth) }
@@ -35,7 +35,10 @@ fn Witness.step(edit self, seconds: F32) {
   @expect_open_routes()
   @note_use(crews)
   @expect_scoops_in_chains()
+  harvest = @world.colony.harvest
+  found = harvest[harvest.size - (@world.colony.count_of(:found) - finds)..].map(it => it.cell)
   for k, crew in crews {
+    @expect_finds_by_touch(crew, @world.crews[k], found, earth)
     hands = copy @world.crews[k].chain.hands
     @expect_passes_in_turn(crew, hands, earth)
     @expect_same_order(crew, hands, earth, began - @last_free[crew.digger])
@@ -136,6 +139,24 @@ fn Witness.expect_same_order(self, crew: Crew, hands: [RatId], was: Earth, held:
   expect held >= 15.0
   expect after[0] == before.first_where(id => not was.bodies[id].has_scoop)
   expect after[1..] == before.filter(id => id != after[0])
+}
+
+// ## A digger only knows of food that it has come to
+
+// `found` has the cells of the tubers that were uncovered in this step. A digger learns of one only
+// if it's a step at most from that tuber's wall, and always if it has just dug its way there.
+fn Witness.expect_finds_by_touch(self, before: Crew, after: Crew, found: [Cell], was: Earth) {
+  now = @world.colony.burrow.earth
+  place = now.bodies[after.digger].cell
+  around = hex.neighbors(place).filter(cell => now.is_open(cell)) + [place]
+  felt = found.filter(tuber => around.any(cell => hex.touches(cell, tuber)))
+  has_struck = around.any(cell => {
+    cell == before.course?.face and not was.is_open(cell) and felt.any(it => hex.touches(cell, it))
+  })
+
+  if has_struck or after.last_find != before.last_find {
+    expect felt.any(tuber => land.center_of(tuber) == after.last_find)
+  }
 }
 
 // ## The runs

@@ -41,7 +41,7 @@ pub type Crew {
   pub readonly digger: RatId,
   pub readonly chain: Chain,
   pub readonly course: Course? = none,
-  last_find: Vec2 = Vec2.zero(),
+  pub readonly last_find: Vec2 = Vec2.zero(),
   branches_left: Int = 0,
   next_thump: F64,
   ear: Ear,

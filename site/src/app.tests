@@ -8,19 +8,23 @@ import ./page/looking {
   open_world, shows_along, skip,
 }
 import ./rules/earth { Ledger }
-import ./rules/hex
+import ./rules/hex { Cell }
 import ./world { World }
 
 with test_tabs
 
-// The places in the tunnels that have no animal or tuber near them.
+// The places in the tunnels that have no animal or tuber near them, and no straw.
 fn empty_tunnels(world: World) -> List<Vec2> {
   burrow = world.colony.burrow
   land.cells_near(vec2(42, 16), 50)
-    .filter(cell => burrow.earth.is_open(cell))
+    .filter(cell => burrow.earth.is_open(cell) and not is_nest_floor(cell, world))
     .map(cell => burrow.point(cell))
     .filter(at => world.colony.rats.all(rat => land.distance(rat.position(burrow), at) > 2.4))
     .filter(at => world.colony.harvest.all(it => land.distance(land.center_of(it.cell), at) > 2))
+}
+
+fn is_nest_floor(cell: Cell, world: World) -> Bool {
+  world.colony.families.any(it => it.nest.has(cell) and land.center_of(cell).y > it.center.y)
 }
 
 test "the cutaway shows sky, soil, boulders, shafts and volcanoes" {

@@ -119,9 +119,7 @@ fn muster_crew(family: Size, edit colony: Colony, edit crews: List<Crew>) {
 fn announce(found: [Tuber], edit colony: Colony, edit crews: List<Crew>, soil: Soil) {
   for tuber in found {
     colony.discover(tuber)
-    at = land.center_of(tuber.cell)
-    finder = crews.find_where(crew => land.distance(crew.position(colony), at) < 3) else continue
-    crews[finder].strike(at, edit colony, soil)
+    for edit crew in crews { crew.feel_for(tuber.cell, edit colony, soil) }
   }
 }
 

@@ -3,6 +3,7 @@ import shading { Vec2 }
 import ../desert/dice
 import ../desert/land
 import ../desert/soil { Soil }
+import ../rules/hex { Cell }
 import ./chain { Chain }
 import ./colony { Colony }
 import ./course { Course, Motive }
@@ -172,8 +173,15 @@ fn Crew.survey(self, colony: Colony) -> Survey {
   paths.survey(colony.burrow.earth, colony.burrow.earth.bodies[@digger].cell)
 }
 
+// A tuber has been uncovered. The digger only knows of it if it's within reach, by an open tunnel.
+pub fn Crew.feel_for(edit self, tuber: Cell, edit colony: Colony, soil: Soil) {
+  if colony.burrow.earth.is_in_reach(colony.burrow.earth.bodies[@digger].cell, tuber) {
+    @strike(land.center_of(tuber), edit colony, soil)
+  }
+}
+
 // The digger has broken into a tuber. It remembers where, and looks for more close by.
-pub fn Crew.strike(edit self, find: Vec2, edit colony: Colony, soil: Soil) {
+fn Crew.strike(edit self, find: Vec2, edit colony: Colony, soil: Soil) {
   colony.families[@family].remember(find)
   (@last_find, @branches_left) = (find, branches_per_find)
   if @has_turned { return }

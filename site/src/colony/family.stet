@@ -47,7 +47,9 @@ pub fn Family.afford_pup(edit self, now: F64) -> Bool {
 // Food is heaped in a corner of the floor.
 pub fn Family.pantry(self) -> Cell { @nest[@nest.size - 2] }
 
+// Two of its diggers may come on the same tuber.
 pub fn Family.remember(edit self, find: Vec2) {
+  if @finds.has(find) { return }
   if @finds.size == finds_remembered { _ = @finds.remove(0) }
   @finds.push(find)
 }

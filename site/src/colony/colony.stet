@@ -90,12 +90,7 @@ pub fn Colony.step(edit self, seconds: F32) {
   @events.retain(event => @burrow.time - event.time < events.memory)
   @burrow.earth.slump()
   for family in 0..@families.size { @breed(family) }
-
-  // The way to a tuber isn't disused while there's any of it left.
-  for tuber in @harvest {
-    for cell in hex.neighbors(tuber.cell) + [tuber.cell] { @burrow.tread(cell) }
-  }
-
+  for tuber in @harvest { keep_way_to(tuber, edit @burrow) }
   for id in 0..@rats.size {
     if @rats[id].role is :resting | :pup { @huddle(id, seconds) }
     @rats[id].step(edit @burrow, seconds)
@@ -129,7 +124,13 @@ pub fn Colony.count_of(self, what: What) -> Int { @counts.get(what) else 0 }
 
 pub fn Colony.discover(edit self, tuber: Tuber) {
   @harvest.push(tuber)
+  keep_way_to(tuber, edit @burrow)
   @note(:found, land.center_of(tuber.cell))
+}
+
+// The way to a tuber isn't disused while there's any of it left.
+fn keep_way_to(tuber: Tuber, edit burrow: Burrow) {
+  for cell in hex.neighbors(tuber.cell) + [tuber.cell] { burrow.tread(cell) }
 }
 
 // The nearest animal to a place, if any is close.

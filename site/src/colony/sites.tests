@@ -55,3 +55,9 @@ test "a course bends toward wet ground" {
   wet = Course.from(tip, vec2(0, 1), :prospect, 9, burrow, soaked_at(40))
   expect dry?.line.heading == vec2(0, 1) and (wet?.line.heading.x else 0) > 0.3
 }
+
+test "a prospector can't feel a stranger's tunnels through solid earth" {
+  var colony = one_family()
+  for row in 2..14 { fixtures.open_row(edit colony, row, 27, 38) }
+  expect eastward(colony) == eastward(one_family())
+}

@@ -134,6 +134,47 @@ test "two diggers in separate burrows hear each other, and their tunnels meet" {
     and paths.between(colony.burrow.earth, west, east) is not none
 }
 
+// A level tunnel of twelve cells that somebody else has dug, and may have filled in again.
+data Strange { column: u8, row: u8, is_packed: Bool } where column <= 40 and row <= 20
+
+fn add_strange(edit colony: Colony, column: Int, row: Int, is_packed: Bool) -> List<Cell> {
+  cells = List.filled_by(12, k => hex.cell_at(column + k, row))
+  for cell in cells { carve(edit colony.burrow.earth, cell, 70) }
+  if is_packed {
+    for cell in cells {
+      for _ in 0..2 { _ = colony.burrow.earth.wash(70, cell) }
+    }
+  }
+
+  cells
+}
+
+// The twin has the same tunnel in a far corner, so that there's as much spoil on the surface.
+test "until it comes up against a stranger's tunnel, a crew digs as it would without it" (
+  seed: u16,
+  strange: Strange,
+  has_find: Bool,
+) {
+  set_time_limit(120s)
+  var colony = one_family(seed), twin = one_family(seed)
+  cells = add_strange(edit colony, strange.column, strange.row, strange.is_packed)
+  _ = add_strange(edit twin, 72, 37, strange.is_packed)
+  walls = cells.flat_map(cell => hex.neighbors(cell))
+  if walls.any(cell => twin.burrow.earth.is_open(cell)) { return }
+
+  var crew = new_crew(edit colony), twin_crew = new_crew(edit twin)
+  if has_find {
+    crew.strike(vec2(24, 6), edit colony, bare_soil)
+    twin_crew.strike(vec2(24, 6), edit twin, bare_soil)
+  }
+
+  while twin.burrow.time < 120.0 and not walls.any(cell => twin.burrow.earth.is_open(cell)) {
+    expect crew.course == twin_crew.course
+    work(edit crew, edit colony, 1)
+    work(edit twin_crew, edit twin, 1)
+  }
+}
+
 fn scoops_dug_with(larder: F32) -> (Int, F32) {
   var colony = one_family()
   var crew = new_crew(edit colony)

@@ -35,15 +35,6 @@ pub fn Burrow.open_neighbors(self, cell: Cell) -> List<Cell> {
   hex.neighbors(cell).filter(next => @earth.is_open(next))
 }
 
-pub fn Burrow.open_cells_near(self, at: Vec2, radius: F32) -> Int {
-  land.cells_near(at, radius).count(cell => @earth.is_open(cell))
-}
-
-// The cells near a place that have ever been dug, even if they've been packed since.
-pub fn Burrow.known_cells_near(self, at: Vec2, radius: F32) -> Int {
-  land.cells_near(at, radius).count(cell => @earth.fills[cell].native == 0)
-}
-
 // ## Digging
 
 pub fn Burrow.mark_face(edit self, face: Cell, mouth: Cell, point: Vec2) {

@@ -5,6 +5,7 @@ import ../desert/land
 import ../desert/soil { Soil }
 import ../rules/hex { Cell }
 import ./chain { Chain }
+import ./chart { Chart }
 import ./colony { Colony }
 import ./course { Course, Motive }
 import ./hearing { Ear, Sound }
@@ -89,6 +90,7 @@ fn Crew.gnaw(edit self, course: Course, edit colony: Colony, soil: Soil, seconds
   if not colony.burrow.earth.is_open(course.face) { return }
 
   colony.burrow.tread(course.face)
+  colony.families[@family].diggings.add(course.face)
   if not broke_through(course, edit colony) {
     if course.continued(colony.burrow, soil) is some(next) { return @follow(next, edit colony) }
     if course.has_arrived(colony.burrow) { colony.note(:fooled, colony.burrow.point(course.face)) }
@@ -206,21 +208,24 @@ fn Crew.think_again(edit self, edit colony: Colony, soil: Soil) {
 }
 
 fn Crew.next_course(edit self, edit colony: Colony, soil: Soil) -> Course? {
+  var survey = @survey(colony)
+  chart = Chart.new(survey, colony.families)
+
   // It may have crossed the desert once already since its last scoop.
-  survey = if @has_turned { @survey(colony).within(short_walk) } else { @survey(colony) }
+  if @has_turned { survey = survey.within(short_walk) }
   if @branches_left > 0 {
     @branches_left -= 1
-    if sites.search(@last_find, survey, colony.burrow, soil, edit colony.rng) is some(it) {
+    if sites.search(@last_find, survey, chart, colony.burrow, soil, edit colony.rng) is some(it) {
       return it
     }
   }
 
   if @chain.route.size > long_haul {
-    if sites.vent(survey, colony.burrow, soil, edit colony.rng) is some(it) { return it }
+    if sites.vent(survey, chart, colony.burrow, soil, edit colony.rng) is some(it) { return it }
   }
 
   family = colony.families[@family]
-  sites.prospect(survey, colony.burrow, soil, family, edit colony.rng)
+  sites.prospect(survey, chart, colony.burrow, soil, family, edit colony.rng)
 }
 
 fn Crew.follow(edit self, course: Course, edit colony: Colony) {

@@ -29,6 +29,7 @@ test "a crew drives a straight tunnel through empty sand" {
   tip = crew.course?.tip else panic("it's still digging")
   dug = colony.burrow.point(tip) - land.center_of(start)
   expect dug.x > 12 and (dug.y + dug.x * 0.1).abs() < 0.05
+  expect colony.families[0].diggings.has(tip)
 }
 
 test "a crew that's far from any hole digs a new one" {
@@ -83,7 +84,8 @@ test "a tap, or a thump whose maker has gone, draws a digger to an empty place" 
   colony.note(each(:tapped, :thumped), tap)
   work(edit crew, edit colony, 60)
 
-  expect colony.count_of(:fooled) == 1 and colony.burrow.open_cells_near(tap, 2) > 0
+  expect colony.count_of(:fooled) == 1
+  expect land.cells_near(tap, 2).any(cell => colony.burrow.earth.is_open(cell))
 }
 
 fn is_answering(crew: Crew, sound: Vec2) -> Bool {

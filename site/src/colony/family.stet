@@ -14,12 +14,13 @@ const pup_cost: F32 = 5
 const larder_for_pups: F32 = 12
 const seconds_between_pups = 25.0
 
-// `larder` is in bites.
+// `diggings` has every cell that its diggers have opened, and `larder` is in bites.
 pub data Family {
   nest: List<Cell>,
   center: Vec2,
   members: Int = 0,
   finds: List<Vec2> = [],
+  diggings: Set<Cell> = Set(),
   larder: F32 = 8,
   last_birth: F64 = 0.0,
 }

@@ -6,6 +6,7 @@ import ../desert/land
 import ../desert/soil { Soil }
 import ../rules/hex { Cell }
 import ./burrow { Burrow }
+import ./chart { Chart }
 import ./course { Course }
 import ./family { Family }
 import ./guess
@@ -18,9 +19,10 @@ const longest_drive = 34
 // A family would rather not dig more than this far to either side of its nest.
 const home_range: F32 = 14
 
-// A long straight tunnel into ground that the colony doesn't know.
+// A long straight tunnel into ground that the digger doesn't know.
 pub fn prospect(
   survey: Survey,
+  chart: Chart,
   burrow: Burrow,
   soil: Soil,
   family: Family,
@@ -34,12 +36,12 @@ pub fn prospect(
     heading = (dice.any_direction(edit rng) * vec2(1, 0.6)).normalize_or_zero()
     course = Course.from(tip, heading, :prospect, longest_drive, burrow, soil) else continue
     promise = guess.promise(course.line, soil, family.finds) else continue
-    room = room_along(course.line, burrow, soil)
+    room = room_along(course.line, chart, soil)
     if room < 3 { continue }
 
     walk = F32(survey.steps_to(tip) else 0)
     ahead = course.line.at(7)
-    known = F32(burrow.open_cells_near(ahead, 4) + burrow.known_cells_near(ahead, 5))
+    known = F32(chart.open_cells_near(ahead, 4) + chart.dug_cells_near(ahead, 5))
     astray = max((ahead.x - family.center.x).abs() - home_range, 0)
     options.push((course, promise + F32(room) * 0.2 - known * 0.08 - walk * 0.02 - astray * 0.2))
   }
@@ -63,15 +65,22 @@ pub fn nearest_wall(survey: Survey, burrow: Burrow, soil: Soil) -> Course? {
 const branch_cells = 6
 
 // A short branch from the tunnels around a find, in case it was one of a patch.
-pub fn search(find: Vec2, survey: Survey, burrow: Burrow, soil: Soil, edit rng: Rng) -> Course? {
+pub fn search(
+  find: Vec2,
+  survey: Survey,
+  chart: Chart,
+  burrow: Burrow,
+  soil: Soil,
+  edit rng: Rng,
+) -> Course? {
   nearby = survey.cells.filter(cell => land.distance(burrow.point(cell), find) < 3.5)
   var options = List<(Course, F32)>()
   for _ in 0..ideas / 2 {
     (tip, heading) = (try rng.choice(nearby), dice.any_direction(edit rng))
     course = Course.from(tip, heading, :search, branch_cells, burrow, soil) else continue
     promise = guess.promise(course.line, soil, [find]) else continue
-    if room_along(course.line, burrow, soil) < 3 { continue }
-    options.push((course, promise - F32(burrow.open_cells_near(course.line.at(3.5), 3)) * 0.4))
+    if room_along(course.line, chart, soil) < 3 { continue }
+    options.push((course, promise - F32(chart.open_cells_near(course.line.at(3.5), 3)) * 0.4))
   }
 
   (try options.max_by(option => option.1)).0
@@ -95,30 +104,28 @@ pub fn answer(target: Vec2, survey: Survey, burrow: Burrow, soil: Soil) -> Cours
 }
 
 // A slanting shaft up from the tunnels close by, well away from the other holes.
-pub fn vent(survey: Survey, burrow: Burrow, soil: Soil, edit rng: Rng) -> Course? {
+pub fn vent(survey: Survey, chart: Chart, burrow: Burrow, soil: Soil, edit rng: Rng) -> Course? {
   nearby = survey.cells.filter(cell => (survey.steps_to(cell) else 0) <= 12)
   for tip in nearby.sorted_by(cell => hex.row_of(cell)) {
     heading = direction(dice.between(edit rng, -2.05, -1.1))
     course = Course.from(tip, heading, :vent, 24, burrow, soil) else continue
     length = course.line.origin.y / max(-course.line.heading.y, 0.1)
-    if length < 16 and is_clear_for_hole(course.line.at(length).x, burrow) { return course }
+    if length < 16 and is_clear_for_hole(course.line.at(length).x, chart) { return course }
   }
 
   none
 }
 
-fn is_clear_for_hole(x: F32, burrow: Burrow) -> Bool {
-  3 < x < land.width - 3 and burrow.open_cells_near(vec2(x, -9), 11.5) == 0
+fn is_clear_for_hole(x: F32, chart: Chart) -> Bool {
+  3 < x < land.width - 3 and chart.open_cells_near(vec2(x, -9), 11.5) == 0
 }
 
-// How many cells could be dug along a line before it met something, up to a dozen or so.
-fn room_along(line: Line, burrow: Burrow, soil: Soil) -> Int {
+// How many cells could be dug along a line before it met something known, up to a dozen or so.
+fn room_along(line: Line, chart: Chart, soil: Soil) -> Int {
   for distance in 2..14 {
     at = line.at(F32(distance) + 0.4)
     cell = land.cell_near(at) else return distance - 2
-    if guess.is_barred(soil, at) or not burrow.open_neighbors(cell).is_empty() {
-      return distance - 2
-    }
+    if guess.is_barred(soil, at) or chart.is_beside_tunnel(cell) { return distance - 2 }
   }
 
   12

@@ -10,9 +10,11 @@ import ./paths
 fn eastward(colony: Colony, soil: Soil = bare_soil) -> Int {
   family = colony.families[0]
   survey = paths.survey(colony.burrow.earth, family.pantry())
+  chart = Chart.new(survey, colony.families)
   var rng = random.new(1), count = 0
   for _ in 0..40 {
-    course = prospect(survey, colony.burrow, soil, family, edit rng) else panic("there's room")
+    course =
+      prospect(survey, chart, colony.burrow, soil, family, edit rng) else panic("there's room")
     if course.line.heading.x > 0 { count += 1 }
   }
 
@@ -33,10 +35,11 @@ test "a prospector heads for the side where the ground is soft" {
   expect eastward(one_family(), soaked_at(13)) <= 5
 }
 
-// A family with a dozen columns beside its nest that have been dug out and filled in again.
+// A family with a dozen columns beside its nest that it has dug out and filled in again.
 fn worked_out(from: Int) -> Colony {
   var colony = one_family()
   cells = List.filled_by(12 * 12, k => cell_at(from + k % 12, 2 + k / 12))
+  colony.families[0].diggings = Set.of(cells)
   for cell in cells { carve(edit colony.burrow.earth, cell, 70) }
   for cell in cells {
     expect colony.burrow.earth.wash(70, cell) and colony.burrow.earth.wash(70, cell)

@@ -1,3 +1,4 @@
+import ../rules/earth { Ledger }
 import ../rules/hex { cell_at }
 import ./fixtures { one_family, open_row }
 import ./paths { Survey }
@@ -77,6 +78,41 @@ test "a chain's way to its dump isn't offered to anyone else, until it goes anot
 
 fn offers(cell: Cell, survey: Survey, colony: Colony) -> Bool {
   dump.on_offer(survey, colony.burrow).any(it => it is :backfill(offer, _) and offer == cell)
+}
+
+// ## Filling in
+
+// A digger stands `from_end` steps short of a dead end, 55 steps from the nest, and takes a scoop
+// whenever it can. This says where its first `scoops` went.
+fn ledger_after(scoops: Int, from_end: Int) -> Ledger {
+  var colony = one_family()
+  open_row(edit colony, 6, 20, 75)
+  place = cell_at(75 - from_end, 6)
+  digger =
+    colony.hire(paths.survey(colony.burrow.earth, place), :digging) else panic("all are idle")
+  colony.rats[digger].go_to(place, colony.burrow)
+  for _ in 0..50 * 20 { colony.step(0.05) }
+
+  var chain = Chain.new(place, edit colony), taken = 0
+  piled = colony.burrow.earth.ledger().piled
+  while colony.burrow.time < 200.0 {
+    if taken < scoops and not colony.has_scoop(digger) {
+      take_scoop(digger, edit colony)
+      taken += 1
+    }
+
+    // The walls that it's digging at are in use.
+    for wall in hex.neighbors(place) { colony.burrow.tread(wall) }
+    chain.step(digger, edit colony)
+    colony.step(0.05)
+  }
+
+  ledger = colony.burrow.earth.ledger()
+  Ledger { ..ledger, piled: ledger.piled - piled }
+}
+
+test "a chain that has filled the last cell of a dead end goes on to the one before" {
+  expect ledger_after(4, 5) is Ledger { carried: 0, packed: 4, piled: 0, .. }
 }
 
 // ## Jams

@@ -111,8 +111,12 @@ fn ledger_after(scoops: Int, from_end: Int) -> Ledger {
   Ledger { ..ledger, piled: ledger.piled - piled }
 }
 
-test "a chain that has filled the last cell of a dead end goes on to the one before" {
-  expect ledger_after(4, 5) is Ledger { carried: 0, packed: 4, piled: 0, .. }
+test "a chain that has begun on a dead end fills it, cell after cell, as far as its digger" {
+  set_time_limit(120s)
+  (from_end, scoops) = (each(2..=12), each(1..=8))
+  packed = min(scoops, 2 * (from_end - 1))
+  ledger = ledger_after(scoops, from_end)
+  expect (ledger.carried, ledger.packed, ledger.piled) == (0, packed, scoops - packed)
 }
 
 // ## Jams

@@ -15,7 +15,7 @@ pub fn Dump.stand(self) -> Cell {
 }
 
 // The dumps within walking distance. Only the survey's far ends may be packed, so that nothing is
-// ever cut off behind a plug.
+// ever cut off behind a plug. One may have a hand in it, which backs out before it packs.
 pub fn on_offer(survey: Survey, burrow: Burrow) -> List<Dump> {
   claim every cell in survey.cells {
     if hex.row_of(cell) == 0 { result.has(:hole(cell)) }
@@ -32,7 +32,7 @@ pub fn on_offer(survey: Survey, burrow: Burrow) -> List<Dump> {
     if half_filled_beside(cell, burrow) is some(nook) {
       if burrow.is_disused(nook) { dumps.push(:backfill(nook, cell)) }
     } else if survey.way_into_end(cell) is some(stand) and burrow.is_disused(cell) {
-      if not burrow.earth.is_occupied(cell) { dumps.push(:backfill(cell, stand)) }
+      dumps.push(:backfill(cell, stand))
     }
   }
 

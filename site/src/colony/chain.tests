@@ -119,6 +119,24 @@ test "a chain that has begun on a dead end fills it, cell after cell, as far as 
   expect (ledger.carried, ledger.packed, ledger.piled) == (0, packed, scoops - packed)
 }
 
+test "a tunnel that a hand has just run through isn't disused" {
+  var colony = one_family()
+  open_row(edit colony, 6, 20, 75)
+  colony.burrow.time = 200.0
+  (place, halfway) = (cell_at(70, 6), cell_at(45, 6))
+  digger =
+    colony.hire(paths.survey(colony.burrow.earth, place), :digging) else panic("all are idle")
+  var chain = Chain.new(place, edit colony)
+  expect colony.burrow.is_disused(halfway) and not chain.route.has(halfway)
+
+  while chain.hands.is_empty() {
+    chain.step(digger, edit colony)
+    colony.step(0.05)
+  }
+
+  expect not colony.burrow.is_disused(halfway)
+}
+
 // ## Jams
 
 // A hand that's `steps` back from the digger.

@@ -11,11 +11,13 @@ import ./rules/hex { Cell }
 import ./world { World }
 
 // `last_used` says when each cell was last seen in use, and `last_free` when each crew's digger was
-// last seen without a scoop.
+// last seen without a scoop. `visits` says when a digger's hands were last in each cell of the
+// tunnel that they're filling.
 type Witness {
   world: World,
   last_used: List<F64> = List.filled(hex.cell_count, 0.0),
   last_free: Map<RatId, F64> = Map(),
+  visits: Map<(RatId, Cell), F64> = Map(),
   passes: Int = 0,
 }
 
@@ -34,6 +36,7 @@ fn Witness.step(edit self, seconds: F32) {
 
   @expect_open_routes()
   @note_use(crews)
+  @note_hands()
   @expect_scoops_in_chains()
   harvest = @world.colony.harvest
   found = harvest[harvest.size - (@world.colony.count_of(:found) - finds)..].map(it => it.cell)
@@ -77,6 +80,26 @@ fn Witness.note_use(edit self, earlier: [Crew]) {
   }
 
   for cell in cells { @last_used[cell] = @world.time() }
+}
+
+// A hauler uses a cell too. Only its own chain may fill that cell sooner, by backing up along its
+// way to a plug, so its visit counts as soon as the chain goes another way.
+fn Witness.note_hands(edit self) {
+  var filling = Set<(RatId, Cell)>()
+  for crew in @world.crews {
+    for id in crew.chain.hands + crew.chain.recruits {
+      @visits[(crew.digger, @world.colony.burrow.earth.bodies[id].cell)] = @world.time()
+    }
+
+    :backfill(plug, _) = crew.chain.dump else continue
+    for cell in crew.chain.route + [plug] { filling.add((crew.digger, cell)) }
+  }
+
+  for visit, time in @visits {
+    if not filling.has(visit) { @last_used[visit.1] = max(@last_used[visit.1], time) }
+  }
+
+  @visits.retain((visit, _) => filling.has(visit))
 }
 
 // The limits are thirty seconds, and a hundred for a way through, less a step or two.

@@ -45,10 +45,17 @@ pub fn Chain.plan(edit self, tip: Cell, edit colony: Colony) {
   survey = paths.survey(colony.burrow.earth, tip)
 
   // It may back up along its own route as it fills a tunnel, but never along another chain's.
+  was_filling = @filling()
   for cell in @route { colony.burrow.sites[cell].routes -= 1 }
   @dump = dump.choose(survey, colony.burrow, @dump)
   @route = survey.path_to(@dump.stand())
   for cell in @route { colony.burrow.sites[cell].routes += 1 }
+
+  // Its hands have been using whatever it leaves unfilled.
+  filling = @filling()
+  for cell in was_filling {
+    if not filling.has(cell) { colony.burrow.tread(cell) }
+  }
 
   wanted = (@route.size / cells_per_hand + 1).clamp(1, most_hands)
   if @hands.size + @recruits.size < wanted and colony.hire(survey, :hauling) is some(id) {
@@ -84,14 +91,24 @@ pub fn Chain.step(edit self, digger: RatId, edit colony: Colony) {
   if @hands.last() is some(id) and colony.has_scoop(id) { @unload(id, edit colony) }
 }
 
-// Stops other chains from packing what this one needs.
+// The cells that it may fill in as it backs up, which are the plug and the way there.
+fn Chain.filling(self) -> List<Cell> {
+  if @dump is :backfill(plug, _) { @route + [plug] } else { [] }
+}
+
+// Stops other chains from packing what this one needs. A hand marks its cell as used, as any animal
+// does, unless it's only there to fill that tunnel in.
 fn Chain.keep_route(self, edit burrow: Burrow) {
   burrow.tread(@route[0])
-  match @dump {
-    :hole(_) => for cell in @route { burrow.tread(cell) }
-    :backfill(cell, _) => {
-      for claimed in @route + [cell] { burrow.sites[claimed].claimed_until = burrow.time + 1.0 }
-    }
+  if @dump is :hole(_) {
+    for cell in @route { burrow.tread(cell) }
+  }
+
+  filling = @filling()
+  for cell in filling { burrow.sites[cell].claimed_until = burrow.time + 1.0 }
+  for id in @hands + @recruits {
+    cell = burrow.earth.bodies[id].cell
+    if not filling.has(cell) { burrow.tread(cell) }
   }
 }
 

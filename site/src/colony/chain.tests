@@ -56,7 +56,7 @@ test "a short haul lets the spare hands go" {
   expect colony.rats.count(rat => rat.role == :hauling) == 3
 }
 
-test "a chain's way to its dump isn't offered to anyone else, until it goes another way" {
+test "a chain's way to its dump isn't offered to anyone else, until long after it has left" {
   // A loop that has long been idle, with a dead end off its far side.
   var colony = one_family()
   for (row, from, to) in [(6, 20, 70), (7, 60, 60), (7, 70, 70), (8, 60, 74)] {
@@ -73,6 +73,9 @@ test "a chain's way to its dump isn't offered to anyone else, until it goes anot
   expect not offers(plug, from_nest, colony)
 
   chain.plan(cell_at(20, 6), edit colony)
+  colony.burrow.time = 299.0
+  expect not offers(plug, from_nest, colony)
+  colony.burrow.time = 300.0
   expect offers(plug, from_nest, colony)
 }
 

@@ -98,7 +98,7 @@ pub fn Rat.step(edit self, edit burrow: Burrow, seconds: F32) {
   @walk(edit burrow, seconds)
 }
 
-// A tunnel that's only visited to be filled in is still disused, so haulers leave no mark.
+// A hauler's marks are left to its chain, which knows what tunnel it's filling in.
 fn Rat.tread(self, edit burrow: Burrow) {
   if @role != :hauling { burrow.tread(@body(burrow).cell) }
 }

@@ -1,9 +1,16 @@
 import math { tau }
 import shading { direction }
+import ./colony/events { What }
 import ./colony/fixtures { bare_soil, one_family, open_row }
 import ./colony/paths
 import ./rules/hex
 import ./rules/tubers { Buried }
+
+// Makes something happen by magic, `seconds` from now, as only a test can.
+pub fn stage(edit world: World, what: What, seconds: F64) {
+  world.colony.burrow.time += seconds
+  world.colony.note(what, vec2(42, 10))
+}
 
 test "three families begin in burrows that aren't joined" (seed: u16) {
   world = World.new(seed)

@@ -1,13 +1,15 @@
 // The figures and the news that the page shows.
-import ../colony/events { What }
+import ../colony/colony { Colony }
+import ../colony/events { Event, What }
 import ../rules/earth { Ledger }
 import ../world { World }
 
-// `news_time` is when the news happened.
+// `joins` counts the meetings of separate burrows, and `news_time` is when the news happened.
 pub data Report {
   ledger: Ledger = Ledger {},
   rats: Int = 0,
   tubers: Int = 0,
+  joins: Int = 0,
   meetings: Int = 0,
   fooled: Int = 0,
   larder: Int = 0,
@@ -28,19 +30,25 @@ table headline(what: What) -> Str? {
 // A headline stays up at least this long, unless two burrows meet.
 const reading_seconds = 6.0
 
-pub fn Report.of(world: World) -> Report { Report { news_time: world.time() }.updated(world) }
+pub fn Report.of(world: World) -> Report {
+  Report { joins: world.colony.count_of(:joined), news_time: world.time() }.updated(world)
+}
+
+fn Report.fresh_news(self, colony: Colony) -> Event? {
+  if colony.count_of(:joined) > @joins { return colony.events.last_where(it => it.what == :joined) }
+  colony.events.last_where(
+    it => it.time > @news_time + reading_seconds and headline(it.what) is not none
+  )
+}
 
 pub fn Report.updated(self, world: World) -> Report {
   colony = world.colony
-  event = colony.events.last_where(it => {
-    is_due = it.time > @news_time + (if it.what == :joined { 0.0 } else { reading_seconds })
-    is_due and headline(it.what) is not none
-  })
-
+  event = @fresh_news(colony)
   Report {
     ledger: colony.burrow.earth.ledger(),
     rats: colony.rats.size,
     tubers: colony.count_of(:found),
+    joins: colony.count_of(:joined),
     meetings: colony.count_of(:joined) + colony.count_of(:met),
     fooled: colony.count_of(:fooled),
     larder: colony.families.sum(family => family.bites()),

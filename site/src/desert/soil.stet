@@ -81,6 +81,10 @@ const most_showers = 12
 
 // Returns false if it's raining there already.
 pub fn Soil.start_shower(edit self, near: F32) -> Bool {
+  // New rain never dries what's wet already.
+  claim @showers.size == old @showers.size + (if result { 1 } else { 0 })
+  claim every k, shower in old @showers { identical(@showers[k], shower) }
+
   x = near.clamp(rain.half_width, land.width - rain.half_width)
   if @showers.any(shower => shower.is_falling() and (shower.x - x).abs() < 4) { return false }
   if @showers.size == most_showers { _ = @showers.remove(0) }

@@ -77,9 +77,8 @@ pub fn Soil.wetness_at(self, at: Vec2) -> F32 {
   wettest
 }
 
-const most_showers = 12
-
-// Returns false if it's raining there already.
+// Returns false if it's raining there already. That leaves room for 19 showers to fall at once, and
+// for about 160 to be drying.
 pub fn Soil.start_shower(edit self, near: F32) -> Bool {
   // New rain never dries what's wet already.
   claim @showers.size == old @showers.size + (if result { 1 } else { 0 })
@@ -87,7 +86,6 @@ pub fn Soil.start_shower(edit self, near: F32) -> Bool {
 
   x = near.clamp(rain.half_width, land.width - rain.half_width)
   if @showers.any(shower => shower.is_falling() and (shower.x - x).abs() < 4) { return false }
-  if @showers.size == most_showers { _ = @showers.remove(0) }
   @showers.push(Shower { x })
   true
 }

@@ -8,13 +8,14 @@ import ../desert/rain { Shower, falling_seconds, half_width }
 import ./paint { Look, over }
 
 const cloud_base: F32 = -7.6
+const cloud_seconds = falling_seconds + 2.5
 const sunlit = srgb(0xd9dfe8)
 const heavy = srgb(0x55617c)
 const drops = srgb(0xdff1ff)
 
 pub fn draw(edit pass: RenderPass, showers: [Shower], look: Look) {
   pass.draw_quads(
-    gpu.Buffer.of(showers),
+    gpu.Buffer.of(showers.filter(shower => shower.age < cloud_seconds)),
     :premultiplied,
     shower => quad(shower),
     (pixel, shower) => color_at(shower, pixel.position_2d(), look),
@@ -26,8 +27,7 @@ fn quad(shower: Shower) -> Quad {
 }
 
 fn color_at(shower: Shower, at: Vec2, look: Look) -> Rgba {
-  presence =
-    smoothstep(0, 0.5, shower.age) * smoothstep(falling_seconds + 2.5, falling_seconds, shower.age)
+  presence = smoothstep(0, 0.5, shower.age) * smoothstep(cloud_seconds, falling_seconds, shower.age)
   light = look.daylight * 0.8 + 0.16
   x = at.x - shower.x
 

@@ -90,7 +90,7 @@ pub fn draw_map(edit frame: Frame, burrow: Burrow, mounds: Mounds, showers: [Sho
     pass.draw_quads(
       gpu.Buffer.of(showers),
       :max,
-      shower => Quad.rectangle(vec2(shower.x, 11), vec2(rain.half_width * 2 + 4, area.size.y), 0),
+      shower => Quad.rectangle(vec2(shower.x, 11), vec2(rain.reach * 2, area.size.y), 0),
       (pixel, shower) => rgba(0, 0, shower.wetness_at(pixel.position_2d()), 0),
     )
     pass.draw_quads(

@@ -155,6 +155,14 @@ test "taps can lead a digger to a tuber that it would have missed" {
   expect not is_buried(at, led) and is_buried(at, left_alone)
 }
 
+test "a tuber can't be buried on top of one that has been found" {
+  var world = World.new(1)
+  wall = world.colony.families[0].center + vec2(0, 1.8)
+  expect world.bury(wall)
+  world.step(0.05)
+  expect world.colony.harvest.size == 1 and not world.bury(wall)
+}
+
 fn is_buried(at: Vec2, world: World) -> Bool {
   world.garden.buried.tubers.any(tuber => tuber.cell == land.cell_near(at))
 }

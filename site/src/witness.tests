@@ -1,7 +1,7 @@
 // Watches a running world from outside, one step at a time. It keeps its own clocks and has its own
 // limits, so it doesn't share a mistake with the marks that the animals go by.
 import random
-import shading { vec2 }
+import shading { Vec2, vec2 }
 import ./colony/crew { Crew }
 import ./colony/rat { RatId }
 import ./desert/dice
@@ -58,7 +58,7 @@ fn Witness.watch(edit self, time: Duration, steps_a_second: Int, deeds_a_minute:
     match rng.below(4) {
       0 => _ = @world.rain(at.x)
       1 => @world.tap(at)
-      else => _ = @world.bury(at)
+      else => if @world.bury(at) { @expect_room_for(at) }
     }
   }
 }
@@ -180,6 +180,14 @@ fn Witness.expect_finds_by_touch(self, before: Crew, after: Crew, found: [Cell],
   if has_struck or after.last_find != before.last_find {
     expect felt.any(tuber => land.center_of(tuber) == after.last_find)
   }
+}
+
+// ## A tuber is only buried in free soil
+
+fn Witness.expect_room_for(self, at: Vec2) {
+  place = land.center_of(land.cell_near(at) else panic("it was buried there"))
+  tubers = @world.garden.buried.tubers + @world.colony.harvest
+  expect tubers.count(tuber => land.distance(land.center_of(tuber.cell), place) < 1.5) == 1
 }
 
 // ## The runs

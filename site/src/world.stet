@@ -11,6 +11,7 @@ import ./desert/dice
 import ./desert/garden { Garden }
 import ./desert/land
 import ./desert/soil { Soil }
+import ./rules/hex
 import ./rules/tubers { Tuber }
 
 pub type World {
@@ -55,6 +56,8 @@ pub fn World.time(self) -> F64 { @colony.burrow.time }
 pub fn World.bury(edit self, at: Vec2) -> Bool {
   claim is_same_but_for_food(self, old self)
 
+  cell = land.cell_near(at) else return false
+  if @colony.harvest.any(found => hex.touches(found.cell, cell)) { return false }
   @garden.plant(at, 12, @soil, @colony.burrow.earth)
 }
 

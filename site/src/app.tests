@@ -170,6 +170,28 @@ test "a click buries a tuber, unless it's in the sky" {
   expect tab.is_visible(refusal)
 }
 
+test "once the desert is full of tubers, a click in free soil says so" {
+  set_time_limit(240s)
+  tab = open_world()
+  tab.click("Pause")
+  var twin = World.under_way(1)
+  for k in 0..27 * 12 {
+    at = land.center_of(hex.cell_at(2 + k % 27 * 3, 4 + k / 27 * 2))
+    if twin.bury(at) { click_at(tab, at) }
+  }
+
+  (full, crowded) = (
+    "The desert is full of tubers. Lead the diggers to some first.",
+    "A tuber needs some free soil, below the crust.",
+  )
+
+  wait(50ms)
+  expect twin.garden.buried.tubers.size == 120 and not tab.is_visible(full)
+  click_at(tab, vec2(5, 29))
+  wait(50ms)
+  expect tab.is_visible(full) and not tab.is_visible(crowded)
+}
+
 test "rain brings a cloud, and darkens the soil under it and nowhere else" {
   set_time_limit(120s)
   (tab, under, aside) = (open_world(), vec2(33, 1), vec2(22, 1))

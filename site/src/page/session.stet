@@ -121,7 +121,9 @@ fn keep_watch(id: RatId, world: World, seconds: F64) {
 fn obey(order: Order, edit world: World, edit scene: Scene) {
   match order {
     :use_tool(:bury, at) => {
-      if not world.bury(at) {
+      if world.garden.buried.is_full() {
+        toasts.show("The desert is full of tubers. Lead the diggers to some first.")
+      } else if not world.bury(at) {
         toasts.show("A tuber needs some free soil, below the crust.")
       }
     }

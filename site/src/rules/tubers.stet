@@ -13,6 +13,8 @@ pub type Buried { pub readonly tubers: List<Tuber> = [] } where tubers.size <= m
 
 pub fn Buried.new() -> Buried { Buried {} }
 
+pub fn Buried.is_full(self) -> Bool { @tubers.size == most_buried }
+
 // Whether there's a tunnel in a cell, or on the other side of one of its walls.
 fn is_exposed(cell: Cell, earth: Earth) -> Bool {
   claim result == any open in 0..hex.cell_count { earth.is_open(open) and hex.touches(cell, open) }
@@ -26,7 +28,7 @@ pub fn Buried.add(edit self, tuber: Tuber) -> Bool {
   claim result == (old @tubers.size < most_buried and not is_crowded)
   claim @tubers == if result { old @tubers + [tuber] } else { old @tubers }
 
-  if @tubers.size == most_buried { return false }
+  if @is_full() { return false }
   if @tubers.any(other => hex.touches(other.cell, tuber.cell)) { return false }
   @tubers.push(tuber)
   true

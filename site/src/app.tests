@@ -257,6 +257,29 @@ test "watching an animal names it and brings it to the middle, until the view is
   expect is_pink(tab.color_at(css("canvas"), 520.0, 200.0))
 }
 
+test "a viewer who's watching an animal can zoom back out" {
+  set_time_limit(240s)
+  (width, height) = (3840, 2160)
+  tab = open_blank_tab()
+  tab.add_gpu()
+  tab.set_gpu_drawing(false)
+  tab.resize(width, height)
+  tab.visit("/")
+  tab.click("Pause")
+  tab.click("Watch")
+  wait(50ms)
+
+  // The middle nest is near the middle of any window.
+  tab.point_at(css("canvas"), F64(width) / 2.0, F64(height) / 2.0)
+  tab.pointer_down()
+  tab.pointer_up()
+  wait(1s)
+  expect tab.count(css(".portrait")) == 1 and not tab.is_disabled("Zoom out")
+  tab.click("Show all")
+  wait(200ms)
+  expect tab.count(css(".portrait")) == 1 and tab.is_disabled("Zoom out")
+}
+
 test "the figures are the world's own, and the scoops add up" {
   set_time_limit(120s)
   tab = open_blank_tab()

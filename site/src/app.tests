@@ -3,6 +3,7 @@
 import shading { Vec2, vec2 }
 import test_tabs { BrowserTab, TestColor, css, open_blank_tab, open_tab, wait }
 import ./desert/land
+import ./page/lens { Lens }
 import ./page/looking {
   click_at, color_at, is_cream, is_dark, is_gray, is_ochre, is_petal, is_pink, is_purple, is_sky,
   open_world, shows_along, skip,
@@ -257,9 +258,9 @@ test "watching an animal names it and brings it to the middle, until the view is
   expect is_pink(tab.color_at(css("canvas"), 520.0, 200.0))
 }
 
-test "a viewer who's watching an animal can zoom back out" {
+test "a viewer who's watching an animal can zoom back out, in a window of any size" {
   set_time_limit(240s)
-  (width, height) = (3840, 2160)
+  (width, height) = each((840, 500), (1920, 1080), (2160, 3840), (3840, 2160), (5120, 2880))
   tab = open_blank_tab()
   tab.add_gpu()
   tab.set_gpu_drawing(false)
@@ -269,8 +270,9 @@ test "a viewer who's watching an animal can zoom back out" {
   tab.click("Watch")
   wait(50ms)
 
-  // The middle nest is near the middle of any window.
-  tab.point_at(css("canvas"), F64(width) / 2.0, F64(height) / 2.0)
+  camera = Lens.new(F64(width), F64(height)).camera()
+  nest = (World.new(1).colony.families[1].center - camera.top_left) / camera.size
+  tab.point_at(css("canvas"), F64(nest.x) * F64(width), F64(nest.y) * F64(height))
   tab.pointer_down()
   tab.pointer_up()
   wait(1s)

@@ -313,6 +313,28 @@ test "the keys choose a tool, set the pace and open the help" {
   expect tab.is_visible("Tap the ground")
 }
 
+test "with only the keyboard, a viewer can make it rain at the edge of the desert" {
+  set_time_limit(240s)
+  tab = open_blank_tab()
+  tab.add_gpu()
+  tab.set_gpu_drawing(false)
+  tab.resize(1920, 1080)
+  tab.visit("/")
+  wait(50ms)
+  for key in ["p", "tab", "2"] { tab.press(key) }
+  for _ in 0..8 { tab.press("+") }
+  for _ in 0..25 { tab.press("left") }
+  tab.press("enter")
+  wait(50ms)
+  expect not tab.is_visible("It's raining there already.")
+
+  tab.point_at(css("canvas"), 5.0, 540.0)
+  tab.pointer_down()
+  tab.pointer_up()
+  wait(50ms)
+  expect tab.is_visible("It's raining there already.")
+}
+
 test "a new desert has its boulders in other places" {
   set_time_limit(120s)
   (tab, world) = (open_world(), World.under_way(1))

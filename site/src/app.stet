@@ -48,8 +48,8 @@ view Cutaway() {
     on.wheel.prevent={session.move_view(gestures.wheel(event, always_zooms: true))}
     on.keydown={
       (width, height) = (session.lens.width, session.lens.height)
-      if event.key == "Enter" { session.use_tool(width / 2.0, height / 2.0) }
-      if gestures.key(event, width, height) is some(motion) { session.move_view(motion) }
+      if event.key == "Enter" { session.use_tool_at_aim() }
+      if gestures.key(event, width, height) is some(motion) { session.steer_view(motion) }
     }
   ></canvas>
 }

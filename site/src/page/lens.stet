@@ -50,6 +50,12 @@ pub fn Lens.zoom_by(edit self, scale: F64) {
 
 pub fn Lens.center(self) -> Vec2 { @point_under(@width / 2.0, @height / 2.0) }
 
+// The place where a tool is used from the keyboard.
+pub fn Lens.aim(self) -> Vec2 { @center() }
+
+// Does what a key asks for.
+pub fn Lens.steer(edit self, motion: Motion) { @move(motion) }
+
 pub fn Lens.center_on(edit self, at: Vec2) {
   @place.x = @width / 2.0 - F64(at.x) * @place.scale
   @place.y = @height / 2.0 - F64(at.y) * @place.scale

@@ -1,3 +1,5 @@
+import ../rules/hex { Cell }
+
 test "a wide window shows all of the ground, and isn't stretched" {
   camera = Lens.new(2000.0, 1000.0).camera()
   expect camera.top_left == vec2(-8, -12.5) and camera.size == vec2(100, 50)
@@ -28,3 +30,29 @@ test "no drag or zoom loses the world" (moves: List<(i16, i16, u8)>) {
       and far.y < 37.51
   }
 }
+
+data WindowSize { width: u16, height: u16 } where 300 <= width <= 5120 and 300 <= height <= 2880
+
+// An arrow key moves by a tenth of the window.
+test "in any window, the arrow keys bring the aim within half a press of any cell, and in view" (
+  size: WindowSize,
+  cell: Cell,
+  zoom: u8,
+) {
+  (width, height, target) = (F64(size.width), F64(size.height), land.center_of(cell))
+  var lens = Lens.new(width, height)
+  lens.steer(Motion { x: width / 2.0, y: height / 2.0, scale: 1.0 + F64(zoom) / 16.0 })
+  press = lens.camera().size / 10
+  for _ in 0..200 {
+    off = (target - lens.aim()) / press
+    (dx, dy) = (presses(off.x) * width / 10.0, presses(off.y) * height / 10.0)
+    lens.steer(Motion { x: width / 2.0, y: height / 2.0, dx: -dx, dy: -dy })
+  }
+
+  off = (target - lens.aim()) / press
+  expect off.x.abs() < 0.51 and off.y.abs() < 0.51
+  seen = (lens.aim() - lens.camera().top_left) / lens.camera().size
+  expect 0 < seen.x < 1 and 0 < seen.y < 1
+}
+
+fn presses(off: F32) -> F64 { F64(off.round().clamp(-1, 1)) }

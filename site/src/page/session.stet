@@ -46,12 +46,19 @@ pub fn set_pace(chosen: Pace) { @pace = chosen }
 // x and y are in pixels.
 pub fn use_tool(x: F64, y: F64) { @orders.push(:use_tool(@tool, @lens.point_under(x, y))) }
 
+pub fn use_tool_at_aim() { @orders.push(:use_tool(@tool, @lens.aim())) }
+
 pub fn start_over() { @orders.push(:start_over(Random.below(1_000_000))) }
 
 // Dragging the view lets go of the animal that it was following, but zooming doesn't.
 pub fn move_view(motion: Motion) {
   if motion.scale == 1.0 { stop_watching() }
   @lens.move(motion)
+}
+
+pub fn steer_view(motion: Motion) {
+  if motion.scale == 1.0 { stop_watching() }
+  @lens.steer(motion)
 }
 
 pub fn zoom_by(scale: F64) { @lens.zoom_by(scale) }

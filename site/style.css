@@ -7,6 +7,10 @@ html, body { margin: 0; height: 100%; overflow: hidden; background: #2a140c; }
 
 canvas { position: fixed; inset: 0; width: 100%; height: 100%; touch-action: none; cursor: crosshair; }
 
+/* The keyboard's aim, which is only shown to someone who's using it. */
+.aim { display: none; position: fixed; width: 22px; height: 22px; translate: -50% -50%; border: 2px solid white; border-radius: 50%; box-shadow: 0 0 0 2px #2a140c; pointer-events: none; }
+canvas:focus-visible + .aim { display: block; }
+
 .panel { padding: 6px; border-radius: 14px; color: #fbeedd; background: rgb(36 18 11 / 0.82); }
 .no-gpu { position: fixed; margin: 1rem; padding: 1rem; }
 

@@ -31,8 +31,8 @@ view Page() {
   </main>
 }
 
-// A click uses the tool, and a drag moves the view. With the keyboard, Enter uses the tool in the
-// middle of the window.
+// A click uses the tool, and a drag moves the view. With the keyboard, the arrows move a mark, and
+// Enter uses the tool there.
 view Cutaway() {
   var pointers = gestures.Pointers.new()
 
@@ -52,4 +52,5 @@ view Cutaway() {
       if gestures.key(event, width, height) is some(motion) { session.steer_view(motion) }
     }
   ></canvas>
+  <div class="aim" style.left="{session.lens.aim_x}px" style.top="{session.lens.aim_y}px"></div>
 }

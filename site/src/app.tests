@@ -325,6 +325,7 @@ test "with only the keyboard, a viewer can make it rain at the edge of the deser
   for _ in 0..8 { tab.press("+") }
   for _ in 0..25 { tab.press("left") }
   tab.press("enter")
+  expect tab.is_visible(css(".aim")) and tab.bounding_box(css(".aim")).x < 30.0
   wait(50ms)
   expect not tab.is_visible("It's raining there already.")
 

@@ -12,11 +12,25 @@ const bottom = 37.5
 const least_narrow_scale = 13.0
 const closest_scale = 96.0
 
-// `width` and `height` are the window's, in pixels.
-pub type Lens { pub readonly width: F64, pub readonly height: F64, place: Placement }
+// `width` and `height` are the window's, in pixels, and the keyboard aims at the pixel `aim_x`,
+// `aim_y`.
+pub type Lens {
+  pub readonly width: F64,
+  pub readonly height: F64,
+  pub readonly aim_x: F64,
+  pub readonly aim_y: F64,
+  place: Placement,
+}
 
 pub fn Lens.new(width: F64, height: F64) -> Lens {
-  var lens = Lens { width: max(width, 1.0), height: max(height, 1.0), place: Placement {} }
+  var lens = Lens {
+    width: max(width, 1.0),
+    height: max(height, 1.0),
+    aim_x: width / 2.0,
+    aim_y: height / 2.0,
+    place: Placement {},
+  }
+
   lens.place.scale = lens.widest_scale()
   lens.center_on(vec2(land.width / 2, 0))
   lens
@@ -51,10 +65,18 @@ pub fn Lens.zoom_by(edit self, scale: F64) {
 pub fn Lens.center(self) -> Vec2 { @point_under(@width / 2.0, @height / 2.0) }
 
 // The place where a tool is used from the keyboard.
-pub fn Lens.aim(self) -> Vec2 { @center() }
+pub fn Lens.aim(self) -> Vec2 { @point_under(@aim_x, @aim_y) }
 
-// Does what a key asks for.
-pub fn Lens.steer(edit self, motion: Motion) { @move(motion) }
+// Does what a key asks for. The view follows the aim as far as it can, and then the aim goes on
+// alone, up to the edge of the soil.
+pub fn Lens.steer(edit self, motion: Motion) {
+  wanted = @point_under(@aim_x - motion.dx, @aim_y - motion.dy)
+  at = vec2(wanted.x.clamp(0.3, land.width - 0.3), wanted.y.clamp(0.5, land.depth - 0.5))
+  @zoom_by(motion.scale)
+  @center_on(at)
+  @aim_x = @place.x + F64(at.x) * @place.scale
+  @aim_y = @place.y + F64(at.y) * @place.scale
+}
 
 pub fn Lens.center_on(edit self, at: Vec2) {
   @place.x = @width / 2.0 - F64(at.x) * @place.scale

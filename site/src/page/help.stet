@@ -45,7 +45,9 @@ pub view Help() {
       <li><b class="search">"Yellow"</b>" is a short branch near a find."</li>
       <li><b class="answer">"Blue"</b>" leads to a thump, which may be one of yours."</li>
     </ul>
-    <p>"With no mouse, Tab to the picture. The arrows aim, + and - zoom, and Enter uses the tool."</p>
+    <p>
+      "With no mouse, Tab to the picture. The arrows aim, + and - zoom, and Enter uses the tool."
+    </p>
     <shortcuts.Sheet commands={commands}/>
     <footer><button class="primary" on.click={@is_open = false}>"Close"</button></footer>
   </dialog.Dialog>

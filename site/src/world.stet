@@ -24,7 +24,10 @@ pub type World {
   // Each family's nest stays open, so there's always a bed for a pup.
   claim @colony.is_housed()
 
-pub fn World.new(seed: Int) -> World {
+pub fn World.new(seed: Int) -> World { World.sown(seed, random.stream(seed, 2)) }
+
+// `food` decides where the wild tubers grow, and nothing else.
+fn World.sown(seed: Int, take food: Rng) -> World {
   var rng = random.stream(seed, 0)
   homes = List.filled_by(3, k => {
     x = land.width * (0.18 + 0.32 * F32(k)) + dice.between(edit rng, -2, 2)
@@ -32,7 +35,7 @@ pub fn World.new(seed: Int) -> World {
   })
 
   (soil, colony) = (Soil.new(edit rng, homes), Colony.new(random.stream(seed, 1), homes))
-  garden = Garden.new(random.stream(seed, 2), soil, colony.burrow.earth)
+  garden = Garden.new(food, soil, colony.burrow.earth)
   World { soil, garden, colony, weather: rng }
 }
 

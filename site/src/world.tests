@@ -21,6 +21,20 @@ test "three families begin in burrows that aren't joined" (seed: u16) {
   expect paths.between(earth, nests[1], nests[2]) is none
 }
 
+test "wherever the wild tubers are sown, a colony is founded and sets out in the same way" (
+  seed: u16,
+  food: u16,
+) {
+  var world = World.new(seed), twin = World.sown(seed, random.stream(food, 3))
+  expect world.garden.buried.tubers != twin.garden.buried.tubers and world.soil == twin.soil
+  world.step(0.05)
+  twin.step(0.05)
+  expect world.colony.burrow.earth.fills == twin.colony.burrow.earth.fills
+  expect world.colony.burrow.earth.bodies == twin.colony.burrow.earth.bodies
+  expect world.colony.families == twin.colony.families
+  expect world.crews.map(crew => crew.course) == twin.crews.map(crew => crew.course)
+}
+
 test "diggers can't sense buried food: with none at all, they dig the same until they touch some" {
   seed = each(1..=4)
   var fed = World.new(seed), barren = World.new(seed)

@@ -71,8 +71,7 @@ fn Chain.release_one(edit self, edit colony: Colony) {
 }
 
 pub fn Chain.step(edit self, digger: RatId, edit colony: Colony) {
-  is_blocked = not @route.all(cell => colony.burrow.earth.is_open(cell))
-  if is_blocked or @hands.size + @recruits.size == 0 { @plan(@route[0], edit colony) }
+  if @hands.size + @recruits.size == 0 { @plan(@route[0], edit colony) }
   @keep_route(edit colony.burrow)
   @muster(edit colony)
   @clear_jam(digger, colony)

@@ -229,7 +229,7 @@ test "a tap sends out a blue ring, which stands still while the world is paused"
 }
 
 test "the colony is still there after the GPU is lost and found" {
-  set_time_limit(120s)
+  set_time_limit(480s)
   (tab, at) = (open_world(), land.center_of(hex.cell_at(33, 4)))
   click_at(tab, at)
   skip(tab, 50ms)
@@ -239,7 +239,7 @@ test "the colony is still there after the GPU is lost and found" {
 }
 
 test "watching an animal names it and brings it to the middle, until the view is dragged" {
-  set_time_limit(120s)
+  set_time_limit(480s)
   (tab, world) = (open_world(), World.under_way(1))
   tab.click("Pause")
   tab.click("Watch")

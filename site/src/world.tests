@@ -135,6 +135,16 @@ test "for twenty minutes, no tunnel is cut off from a nest and no crew gets stuc
   expect ledger.packed > 300 and 600 < ledger.piled < 1800
 }
 
+test "an old colony fills in enough tunnels to leave room for wild tubers, and goes on finding them" {
+  set_time_limit(240s)
+  var world = World.new(each(1, 2))
+  world.run(40 * 60)
+  found = world.colony.count_of(:found)
+  world.run(20 * 60)
+  expect world.colony.burrow.earth.fills.count(fill => fill.native + fill.packed == 0) < 900
+  expect world.colony.count_of(:found) - found >= 30
+}
+
 type Deed = bury | rain | tap
 data Meddling { deed: Deed, x: u8, y: u8, pause: u8 }
 

@@ -102,11 +102,11 @@ fn Witness.note_hands(edit self) {
   @visits.retain((visit, _) => filling.has(visit))
 }
 
-// The limits are thirty seconds, and a hundred for a way through, less a step or two.
+// The limits are thirty seconds, and forty-five for a way through, less a step or two.
 fn Witness.expect_disused(self, cell: Cell, was: Earth) {
   now = @world.colony.burrow.earth
   ways = hex.neighbors(cell).count(next => was.is_open(next) and now.is_open(next))
-  least = if was.is_open(cell) and ways >= 2 { 99.9 } else { 29.9 }
+  least = if was.is_open(cell) and ways >= 2 { 44.9 } else { 29.9 }
   expect @world.time() - @last_used[cell] >= least
 }
 

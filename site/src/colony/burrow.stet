@@ -67,9 +67,10 @@ pub fn Burrow.gnaw(edit self, digger: Size, face: Cell, amount: F32) -> Bool {
 
 // ## Filling in
 
-// How long a tunnel has to go unused before it's packed. A way through is kept for longer.
+// How long a tunnel has to go unused before it's packed. A way through is kept for longer, but
+// if that's much longer, the tunnels spread until wild tubers have no room to grow.
 const dead_end_seconds = 30.0
-const passage_seconds = 100.0
+const passage_seconds = 45.0
 
 pub fn Burrow.is_disused(self, cell: Cell) -> Bool {
   claim if result {

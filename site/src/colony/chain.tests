@@ -73,9 +73,9 @@ test "a chain's way to its dump isn't offered to anyone else, until long after i
   expect not offers(plug, from_nest, colony)
 
   chain.plan(cell_at(20, 6), edit colony)
-  colony.burrow.time = 299.0
+  colony.burrow.time = 244.0
   expect not offers(plug, from_nest, colony)
-  colony.burrow.time = 300.0
+  colony.burrow.time = 245.0
   expect offers(plug, from_nest, colony)
 }
 

@@ -38,7 +38,7 @@ test "a crew that's far from any hole digs a new one" {
   var crew = new_crew(edit colony)
   last_cells = Course.from(hex.cell_at(60, 6), vec2(1, 0), :prospect, 2, colony.burrow, bare_soil)
   crew.follow(last_cells else panic("the way is clear"), edit colony)
-  work(edit crew, edit colony, 100)
+  work(edit crew, edit colony, 110)
   expect colony.burrow.earth.fills[45..70].count(fill => fill.native == 0) == 1
 }
 

@@ -7,11 +7,18 @@ Three families of blind mole rats dig under a desert, in a cutaway that's drawn 
 - **Tap** near a digger. It takes that for a relative's thump, so you can lead it to food, or nowhere.
 - **Watch** one animal, and read what it's doing.
 
-Drag to look around, scroll or pinch to zoom, and press `?` for help.
+Drag to look around, scroll or pinch to zoom, and press `?` for help. With no mouse, Tab to the picture: the arrows aim, `+` and `-` zoom, and Enter uses the tool.
 
     stet run      # serves it at http://127.0.0.1:8080
     stet prove    # proves the claims
     stet test     # runs the tests, some of them in Chromium
+
+## Questions for the owner
+
+- **Should a digger go by the tunnels that it knows?** The spec names finds, hardness and vibrations. A digger also steers away from the tunnels that it can walk to, and from what their families have dug before. Without that, it would dig the same ground over again.
+- **Should a tuber that you bury against an empty tunnel be found at once?** It is, and foragers set off for it, though no digger learns of it unless one is within reach. It could instead stay hidden until an animal comes by.
+- **Should there be a limit on uneaten food?** Tunnels with food in their walls aren't packed. So burying two tubers a second for about an hour gets the desert all but dug out, and diggers then wait minutes between scoops. Food could rot, or burying could be refused.
+- **Should mud have to run down a hole?** Rain takes spoil from a volcano straight to the nearest disused tunnel, even one that's deep down with solid earth above it.
 
 ## Its rules
 
@@ -25,7 +32,8 @@ The ground is a honeycomb of cells, with two scoops in each. Only the methods in
 - **A nest is never packed,** and nor is its first shaft. So a pup always has an open bed to be born in.
 - **No tunnel is cut off.** Each is joined to a first shaft, and by that to the surface. Two places that have been joined stay joined for as long as both are open. That each shaft joins its own nest when they're founded is only tested.
 - **A hidden tuber is given up just when a tunnel touches it** (`rules/tubers.stet`).
-- **Diggers never see buried food** (`world.stet`). Take any world, and swap its hidden tubers for any others. The next step does just the same to every animal and to the ground, unless it uncovers different tubers, and so does a shower or a tap. Burying changes nothing but the hidden tubers. The proof doesn't cover the making of a world, where the colony is founded before any tuber is sown.
+- **Diggers never see buried food** (`world.stet`). Take any world, and swap its hidden tubers for any others. The next step does just the same to every animal and to the ground, unless it uncovers different tubers, and so does a shower or a tap. Burying changes nothing but the hidden tubers. Which diggers learn of an uncovered tuber is only tested, and so is the making of a world.
+- **Starting a shower keeps every earlier one** (`desert/soil.stet`).
 - **A tunnel is only filled in if it's marked as disused:** it has no mark of use from the last thirty seconds, and no chain's route is marked through it. Making those marks is only tested.
 - **A chain that plans from an open cell always finds a dump.** It doesn't pick one more than 45 steps away if a nearer one is on offer and unclaimed. Counting the steps, and finding tunnels to offer, are only tested.
 
@@ -37,14 +45,16 @@ Either of these would stop the world with a panic: a chain that plans from a sol
 
 ### Only tested
 
-`witness.tests` checks the first three after every step, by clocks of its own. It watches six runs of twenty minutes, left alone or with burying, rain and taps, and four minutes of many random deserts.
+`witness.tests` checks the first four after every step, by clocks of its own. It watches six runs of twenty minutes, left alone or with burying, rain and taps, and four minutes of many random deserts.
 
-- **A tunnel is packed only once it's disused.** For thirty seconds, or a hundred if it's a way through, nobody but a hauler has been in it, no digger has meant to work there, it has had no uneaten tuber in its wall, and it hasn't been on the way to a volcano. Nor is any chain's route ever filled in.
+- **A tunnel is packed only once it's disused.** For thirty seconds, or 45 if it's a way through, nobody has been in it, no digger has meant to work there, it has had no uneaten tuber in its wall, and it hasn't been on the way to a volcano. The one exception is that a chain backs up along its own way as it fills a tunnel, right behind its own hands. Nor is any chain's route ever filled in.
 - **A scoop goes through every hand of its chain in turn.** Hands join and leave, but the others keep their order until the digger has held a scoop for 15 seconds. Then only the first free hand moves, to the front.
+- **A digger learns of a tuber only if it's within reach,** by an open tunnel, and always if it has just dug its way there.
 - No tunnel goes through a boulder.
-- Headings answer to past finds, to the hardness of the soil and to thumps. A digger also knows the colony's own tunnels, and avoids ground that has been dug already.
-- **Every digger takes a scoop at least once a minute,** or within a minute of the last tap. That's checked in eight deserts that are left alone, over twenty minutes of burying and rain in eight more, under random thumps and taps, and in crowded burrows. It needs some earth to be left: tunnels with food in their walls aren't packed, so burying two tubers a second for three quarters of an hour gets the desert all but dug out, and diggers then wait longer.
-- All three burrows join within twenty minutes in each of thirty deserts, and within two minutes in at least half of them.
+- Headings answer to past finds, to the hardness of the soil and to thumps. A digger also avoids the diggings that it knows of. A stranger's tunnel doesn't sway it until it comes up against it.
+- **Every digger takes a scoop at least once a minute,** or within a minute of the last tap. That's checked in eight deserts that are left alone, over twenty minutes of burying and rain in eight more, under random thumps and taps, and in crowded burrows. It needs some earth to be left.
+- All three burrows join within twenty minutes in each of thirty deserts, and within two minutes in at least half of those thirty.
+- After an hour left alone, two deserts still have room for wild tubers, and their colonies go on finding them.
 - Each animal is drawn inside a tunnel that's drawn. The page's tests look in the picture for each kind of thing, and read its figures.
 
 Nothing about the shaders is proved, and they've only been run on Chromium's software GPU.
@@ -52,10 +62,9 @@ Nothing about the shaders is proved, and they've only been run on Chromium's sof
 ## What was decided
 
 - The colony begins as three related families in separate burrows, so that there's something to meet. Once two burrows join, they share idle workers and tubers.
-- A tuber counts as found once any tunnel touches it, even one that you bury beside an empty tunnel.
+- A tuber counts as found once any tunnel touches it. You can't bury one on or beside another, whether that's hidden or found, and the desert holds 120 hidden ones at most.
 - Once a sound, a find or another crew's digging has turned a digger from its course, it looks for work close by, and no sound or find turns it again until it has taken a scoop. It keeps the loudest sound in mind, and answers that after the scoop. It branches at the latest find when its tunnel ends.
 - A digger that can find no room for a proper tunnel digs the nearest wall.
-- A hauler leaves no mark of use, since it may only be there to fill the tunnel in. So a tunnel can be packed just after a hand has run through it, unless it's on a chain's route.
 - A chain hauls no more than 45 steps unless there's no dump that near. Once its digger has held a scoop for 15 seconds, the first hand that's free squeezes to the front of the line.
 - Animals squeeze past each other, as real ones do. None dies: hunger slows a family's diggers and stops its pups, and a family stops growing at 24.
 - After five minutes it sometimes rains by itself. That wears the volcanoes down, and gives an old colony a reason to go on building them.

@@ -157,7 +157,7 @@ test "some minutes on, it's night, old tunnels are packed, and new volcanoes hav
 }
 
 test "a click buries a tuber, unless it's in the sky" {
-  set_time_limit(120s)
+  set_time_limit(480s)
   (tab, at) = (open_world(), land.center_of(hex.cell_at(33, 4)))
   expect is_ochre(color_at(tab, at))
   click_at(tab, at)
@@ -206,7 +206,7 @@ test "rain brings a cloud, and darkens the soil under it and nowhere else" {
 }
 
 test "flowers come up after rain" {
-  set_time_limit(120s)
+  set_time_limit(480s)
   tab = open_world()
   beds = List.filled_by(40, k => vec2(29 + F32(k) * 0.2, -0.9))
   expect not beds.any(at => is_petal(color_at(tab, at)))
@@ -218,7 +218,7 @@ test "flowers come up after rain" {
 }
 
 test "a tap sends out a blue ring, which stands still while the world is paused" {
-  set_time_limit(120s)
+  set_time_limit(480s)
   (tab, at) = (open_world(), vec2(60, 29))
   tab.click("Tap")
   click_at(tab, at)

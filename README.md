@@ -17,7 +17,7 @@ Drag to look around, scroll or pinch to zoom, and press `?` for help. With no mo
 
 - **Should a digger go by the tunnels that it knows?** The spec names finds, hardness and vibrations. A digger also steers away from the tunnels that it can walk to, and from what their families have dug before. Without that, it would dig the same ground over again.
 - **Should a tuber that you bury against an empty tunnel be found at once?** It is, and foragers set off for it, though no digger learns of it unless one is within reach. It could instead stay hidden until an animal comes by.
-- **Should there be a limit on uneaten food?** Tunnels with food in their walls aren't packed. So burying two tubers a second for about an hour gets the desert all but dug out, and diggers then wait minutes between scoops. Food could rot, or burying could be refused.
+- **Should there be a limit on uneaten food?** Tunnels with food in their walls aren't packed. So burying two tubers a second for an hour and a half gets the desert all but dug out, and diggers then wait longer and longer between scoops. Food could rot, or burying could be refused.
 - **Should mud have to run down a hole?** Rain takes spoil from a volcano straight to the nearest disused tunnel, even one that's deep down with solid earth above it.
 
 ## Its rules

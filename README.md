@@ -13,12 +13,12 @@ Drag to look around, scroll or pinch to zoom, and press `?` for help. With no mo
     stet prove    # proves the claims
     stet test     # runs the tests, some of them in Chromium
 
-## Questions for the owner
+## The hard season
 
-- **Should a digger go by the tunnels that it knows?** The spec names finds, hardness and vibrations. A digger also steers away from the tunnels that it can walk to, and from what their families have dug before. Without that, it would dig the same ground over again.
-- **Should a tuber that you bury against an empty tunnel be found at once?** It is, and foragers set off for it, though no digger learns of it unless one is within reach. It could instead stay hidden until an animal comes by.
-- **Should there be a limit on uneaten food?** Tunnels with food in their walls aren't packed. So burying two tubers a second for an hour and a half gets the desert all but dug out, and diggers then wait longer and longer between scoops. Food could rot, or burying could be refused.
-- **Should mud have to run down a hole?** Rain takes spoil from a volcano straight to the nearest disused tunnel, even one that's deep down with solid earth above it.
+- **Seasons.** A year is five minutes of the desert's time, counted from its founding: three of green season, then two of drought. In a drought no shower starts by itself, no wild tuber comes up, and dry, undug soil takes twice as long to dig. Soaked soil and packed spoil are as quick as ever, and your tools still work.
+- **Eating.** Every member of a family eats a bite a year from its larder, on top of what digging costs. A larder never goes below nothing.
+- **Sharing.** A forager whose larder is empty, and who can walk to no found tuber, walks to another family's larder that holds more than ten bites, and carries one home. It takes none if there are ten or fewer when it gets there.
+- **Leaving.** For every twenty unbroken seconds of drought that a larder is empty, one worker of that family sets out for good. It's never the queen or a pup, and a family keeps ten members and a working crew. The worker gets rid of its scoop as a chain would, walks to a hole and climbs out. It's a member until it sets out, and is here until it climbs out. A family that has shrunk can grow back to 24.
 
 ## Its rules
 
@@ -47,7 +47,7 @@ Either of these would stop the world with a panic: a chain that plans from a sol
 
 `witness.tests` checks the first four after every step, by clocks of its own. It watches six runs of twenty minutes, left alone or with burying, rain and taps, and four minutes of many random deserts.
 
-- **A tunnel is packed only once it's disused.** For thirty seconds, or 45 if it's a way through, nobody has been in it, no digger has meant to work there, it has had no uneaten tuber in its wall, and it hasn't been on the way to a volcano. The one exception is that a chain backs up along its own way as it fills a tunnel, right behind its own hands. Nor is any chain's route ever filled in.
+- **A tunnel is packed only once it's disused.** For thirty seconds, or a hundred if it's a way through, nobody has been in it, no digger has meant to work there, it has had no uneaten tuber in its wall, and it hasn't been on the way to a volcano. A hauler that only passes keeps a way through open for 45. The one exception is that a chain backs up along its own way as it fills a tunnel, right behind its own hands. Nor is any chain's route ever filled in.
 - **A scoop goes through every hand of its chain in turn.** Hands join and leave, but the others keep their order until the digger has held a scoop for 15 seconds. Then only the first free hand moves, to the front.
 - **A digger learns of a tuber only if it's within reach,** by an open tunnel, and always if it has just dug its way there.
 - No tunnel goes through a boulder.
@@ -62,12 +62,15 @@ Nothing about the shaders is proved, and they've only been run on Chromium's sof
 ## What was decided
 
 - The colony begins as three related families in separate burrows, so that there's something to meet. Once two burrows join, they share idle workers and tubers.
-- A tuber counts as found once any tunnel touches it. You can't bury one on or beside another, whether that's hidden or found, and the desert holds 120 hidden ones at most.
+- A digger may go by the tunnels that it knows. It steers away from those that it can walk to, and from what their families have dug before.
+- A tuber counts as found as soon as any tunnel touches it, even an empty one. You can't bury one on or beside another, whether that's hidden or found, and the desert holds 120 hidden ones at most.
+- Uneaten food has no limit. Tunnels with food in their walls aren't packed, so burying two tubers a second for an hour and a half gets the desert all but dug out, and diggers then wait longer and longer between scoops.
+- Mud seeps through soil. Rain takes spoil from a volcano straight to the nearest disused tunnel, however deep.
 - Once a sound, a find or another crew's digging has turned a digger from its course, it looks for work close by, and no sound or find turns it again until it has taken a scoop. It keeps the loudest sound in mind, and answers that after the scoop. It branches at the latest find when its tunnel ends.
 - A digger that can find no room for a proper tunnel digs the nearest wall.
 - A chain hauls no more than 45 steps unless there's no dump that near. Once its digger has held a scoop for 15 seconds, the first hand that's free squeezes to the front of the line.
-- Animals squeeze past each other, as real ones do. None dies: hunger slows a family's diggers and stops its pups, and a family stops growing at 24.
-- After five minutes it sometimes rains by itself. That wears the volcanoes down, and gives an old colony a reason to go on building them.
+- Animals squeeze past each other, as real ones do. None dies: hunger slows a family's diggers, stops its pups and drives its workers away.
+- From the second year on, it sometimes rains by itself in the green season. That wears the volcanoes down, and gives an old colony a reason to go on building them.
 - Each visit opens on the same desert, forty seconds in. **New desert** makes a random one.
 
 ## The code

@@ -10,12 +10,13 @@ import ./rules/earth { Earth }
 import ./rules/hex { Cell }
 import ./world { World }
 
-// `last_used` says when each cell was last seen in use, and `last_free` when each crew's digger was
-// last seen without a scoop. `visits` says when a digger's hands were last in each cell of the
-// tunnel that they're filling.
+// `last_used` says when each cell was last seen in use, `last_hauled` when a hauler was last seen
+// passing, and `last_free` when each crew's digger was last seen without a scoop. `visits` says
+// when a digger's hands were last in each cell of the tunnel that they're filling.
 type Witness {
   world: World,
   last_used: List<F64> = List.filled(hex.cell_count, 0.0),
+  last_hauled: List<F64> = List.filled(hex.cell_count, 0.0),
   last_free: Map<RatId, F64> = Map(),
   visits: Map<(RatId, Cell), F64> = Map(),
   passes: Int = 0,
@@ -96,18 +97,25 @@ fn Witness.note_hands(edit self) {
   }
 
   for visit, time in @visits {
-    if not filling.has(visit) { @last_used[visit.1] = max(@last_used[visit.1], time) }
+    if not filling.has(visit) { @last_hauled[visit.1] = max(@last_hauled[visit.1], time) }
   }
 
   @visits.retain((visit, _) => filling.has(visit))
 }
 
-// The limits are thirty seconds, and forty-five for a way through, less a step or two.
+// The limit is thirty seconds. For a way through it's a hundred, or forty-five after a hauler. Each
+// is less a step or two.
 fn Witness.expect_disused(self, cell: Cell, was: Earth) {
   now = @world.colony.burrow.earth
   ways = hex.neighbors(cell).count(next => was.is_open(next) and now.is_open(next))
-  least = if was.is_open(cell) and ways >= 2 { 44.9 } else { 29.9 }
-  expect @world.time() - @last_used[cell] >= least
+  (after_use, after_hauler) = if was.is_open(cell) and ways >= 2 {
+    (99.9, 44.9)
+  } else {
+    (29.9, 29.9)
+  }
+
+  expect @world.time() - @last_used[cell] >= after_use
+  expect @world.time() - @last_hauled[cell] >= after_hauler
 }
 
 // Wherever a chain is hauling to, nobody fills in its way there.

@@ -8,10 +8,12 @@ import ./line { Line }
 
 // `point` is where the tunnel runs through a cell. A cell that's partly full was worked on from
 // `mouth`, and `gnawed` goes from 0 to 1 as its next scoop is loosened. A chain claims the tunnel
-// that it means to pack, and `routes` counts the chains that are hauling through a cell.
+// that it means to pack, and `routes` counts the chains that are hauling through a cell. A hauler's
+// passing is marked in `last_hauled`, and any other use in `last_used`.
 pub data Site {
   point: Vec2,
   last_used: F64 = 0.0,
+  last_hauled: F64 = 0.0,
   claimed_until: F64 = 0.0,
   routes: Int = 0,
   mouth: Cell? = none,
@@ -30,6 +32,8 @@ pub fn Burrow.new() -> Burrow {
 pub fn Burrow.point(self, cell: Cell) -> Vec2 { @sites[cell].point }
 
 pub fn Burrow.tread(edit self, cell: Cell) { @sites[cell].last_used = @time }
+
+pub fn Burrow.haul_through(edit self, cell: Cell) { @sites[cell].last_hauled = @time }
 
 pub fn Burrow.open_neighbors(self, cell: Cell) -> List<Cell> {
   hex.neighbors(cell).filter(next => @earth.is_open(next))
@@ -67,20 +71,42 @@ pub fn Burrow.gnaw(edit self, digger: Size, face: Cell, amount: F32) -> Bool {
 
 // ## Filling in
 
-// How long a tunnel has to go unused before it's packed. A way through is kept for longer, but
-// if that's much longer, the tunnels spread until wild tubers have no room to grow.
+// How long a tunnel has to go unused before it's packed. A way through is kept for longer. Haulers
+// run everywhere, so if they kept it for as long as the rest, the tunnels would spread until wild
+// tubers had no room to grow.
 const dead_end_seconds = 30.0
-const passage_seconds = 45.0
+const passage_seconds = 100.0
+const hauled_passage_seconds = 45.0
 
 pub fn Burrow.is_disused(self, cell: Cell) -> Bool {
+  spec site = @sites[cell]
   claim if result {
-    @time - @sites[cell].last_used >= 30.0 and @sites[cell].routes == 0
+    @time - site.last_used >= 30.0 and @time - site.last_hauled >= 30.0 and site.routes == 0
   }
 
-  idle = @time - @sites[cell].last_used
+  claim if result and @is_way_through(cell) {
+    @time - site.last_used >= 100.0 and @time - site.last_hauled >= 45.0
+  }
+
+  (unused, unhauled) = (@time - @sites[cell].last_used, @time - @sites[cell].last_hauled)
   if @earth.homes[cell] or @sites[cell].routes != 0 { return false }
-  idle >= passage_seconds
-    or (idle >= dead_end_seconds and (not @earth.is_open(cell) or @open_neighbors(cell).size < 2))
+  if unused >= passage_seconds and unhauled >= hauled_passage_seconds { return true }
+  unused >= dead_end_seconds
+    and unhauled >= dead_end_seconds
+    and (not @earth.is_open(cell) or @open_neighbors(cell).size < 2)
+}
+
+// It's open, and so are two of the cells beside it.
+spec fn Burrow.is_way_through(self, cell: Cell) -> Bool {
+  @earth.is_open(cell) and any a: Cell {
+    any b: Cell {
+      a != b
+        and hex.share_wall(cell, a)
+        and hex.share_wall(cell, b)
+        and @earth.is_open(a)
+        and @earth.is_open(b)
+    }
+  }
 }
 
 // Packs a scoop into a cell from `mouth`, and returns whether it went in.

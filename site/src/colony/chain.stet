@@ -54,7 +54,7 @@ pub fn Chain.plan(edit self, tip: Cell, edit colony: Colony) {
   // Its hands have been using whatever it leaves unfilled.
   filling = @filling()
   for cell in was_filling {
-    if not filling.has(cell) { colony.burrow.tread(cell) }
+    if not filling.has(cell) { colony.burrow.haul_through(cell) }
   }
 
   wanted = (@route.size / cells_per_hand + 1).clamp(1, most_hands)
@@ -95,8 +95,8 @@ fn Chain.filling(self) -> List<Cell> {
   if @dump is :backfill(plug, _) { @route + [plug] } else { [] }
 }
 
-// Stops other chains from packing what this one needs. A hand marks its cell as used, as any animal
-// does, unless it's only there to fill that tunnel in.
+// Stops other chains from packing what this one needs. A hand marks its passing, unless it's only
+// there to fill that tunnel in.
 fn Chain.keep_route(self, edit burrow: Burrow) {
   burrow.tread(@route[0])
   if @dump is :hole(_) {
@@ -107,7 +107,7 @@ fn Chain.keep_route(self, edit burrow: Burrow) {
   for cell in filling { burrow.sites[cell].claimed_until = burrow.time + 1.0 }
   for id in @hands + @recruits {
     cell = burrow.earth.bodies[id].cell
-    if not filling.has(cell) { burrow.tread(cell) }
+    if not filling.has(cell) { burrow.haul_through(cell) }
   }
 }
 

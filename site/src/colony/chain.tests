@@ -140,6 +140,33 @@ test "a tunnel that a hand has just run through isn't disused" {
   expect not colony.burrow.is_disused(halfway)
 }
 
+// A forager walks a way through at 400 seconds, and at 490 a hand may run through it to its chain.
+test "a way through stays open for 100 seconds after a forager, and for 45 after a hauler" {
+  (has_hauler, kept_for) = each((false, 100.0), (true, 135.0))
+  var colony = one_family()
+  open_row(edit colony, 6, 20, 75)
+  (forager, way) = (1, cell_at(45, 6))
+  colony.rats[forager].go_to(way, colony.burrow)
+  while not colony.rats[forager].is_at(way, colony.burrow) { colony.step(0.05) }
+  colony.burrow.time = 400.0
+  colony.rats[forager].go_to(cell_at(20, 6), colony.burrow)
+  colony.rats[forager].step(edit colony.burrow, 20)
+
+  if has_hauler {
+    colony.burrow.time = 490.0
+    var chain = Chain.new(cell_at(70, 6), edit colony)
+    while chain.hands.is_empty() {
+      chain.step(0, edit colony)
+      colony.rats[(chain.hands + chain.recruits)[0]].step(edit colony.burrow, 0.05)
+    }
+  }
+
+  colony.burrow.time = 400.0 + kept_for - 0.01
+  expect not colony.burrow.is_disused(way)
+  colony.burrow.time = 400.0 + kept_for
+  expect colony.burrow.is_disused(way)
+}
+
 // ## Jams
 
 // A hand that's `steps` back from the digger.

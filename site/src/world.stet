@@ -12,6 +12,7 @@ import ./desert/garden { Garden }
 import ./desert/land
 import ./desert/soil { Soil }
 import ./rules/hex
+import ./rules/season
 import ./rules/tubers { Tuber }
 
 pub type World {
@@ -79,7 +80,7 @@ pub fn World.tap(edit self, at: Vec2) {
 
 pub fn World.step(edit self, seconds: F32) {
   step_blind(edit @colony, edit @crews, edit @soil, edit @weather, seconds)
-  @garden.step(@soil, @colony.burrow.earth, seconds)
+  @garden.step(@soil, @colony.burrow.earth, @time(), seconds)
   announce(@garden.buried.uncover(@colony.burrow.earth), edit @colony, edit @crews, @soil)
 }
 
@@ -101,12 +102,13 @@ fn step_blind(
   colony.step(seconds)
 }
 
-// For the first few minutes, all of the rain is the viewer's.
-const dry_season = 300.0
+// In the first year, and in every drought, all of the rain is the viewer's.
+fn may_rain(time: F64) -> Bool { season.year_at(time) > 1 and season.at(time) == :green }
+
 const seconds_between_showers = 55.0
 
 fn step_weather(edit colony: Colony, edit soil: Soil, edit weather: Rng, seconds: F32) {
-  if colony.burrow.time > dry_season and weather.chance(seconds / seconds_between_showers) {
+  if may_rain(colony.burrow.time) and weather.chance(seconds / seconds_between_showers) {
     _ = soil.start_shower(dice.between(edit weather, 0, land.width))
   }
 
@@ -152,7 +154,7 @@ pub fn steps_blind(world: World, other_food: Garden, seconds: F32) -> ProofOnly<
 // The hidden tubers that will have a tunnel against them after the next step.
 fn touched_next(take world: World, seconds: F32) -> List<Tuber> {
   step_blind(edit world.colony, edit world.crews, edit world.soil, edit world.weather, seconds)
-  world.garden.step(world.soil, world.colony.burrow.earth, seconds)
+  world.garden.step(world.soil, world.colony.burrow.earth, world.time(), seconds)
   world.garden.buried.uncover(world.colony.burrow.earth)
 }
 

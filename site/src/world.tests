@@ -333,3 +333,41 @@ test "all three burrows join within twenty minutes, and in half of the deserts w
 
   expect times.count(time => time <= 120.0) >= 15
 }
+
+// ## Seasons
+
+fn wild_tubers_ever(world: World) -> Int {
+  world.garden.buried.tubers.size + world.colony.count_of(:found)
+}
+
+test "in twenty deserts, no shower starts and no wild tuber comes up in a drought" {
+  set_time_limit(240s)
+  var showers = 0, sproutings = 0
+  for seed in 1..=20 {
+    var world = World.new(seed)
+    while world.time() < 660.0 {
+      (began, tubers) = (world.time(), wild_tubers_ever(world))
+      world.step(0.05)
+      if world.soil.showers.any(shower => shower.age < 0.06) {
+        expect 300.0 <= began < 480.0 or began >= 600.0
+        showers += 1
+      }
+
+      if wild_tubers_ever(world) > tubers {
+        expect not (180.0 <= world.time() < 300.0 or 480.0 <= world.time() < 600.0)
+        sproutings += 1
+      }
+    }
+  }
+
+  expect showers > 40 and sproutings > 40
+}
+
+test "the viewer can still bury, rain and tap in a drought" {
+  var world = World.new(1)
+  world.run(200)
+  expect world.bury(vec2(14, 30)) and world.rain(14)
+  world.tap(vec2(14, 30))
+  world.run(10)
+  expect world.soil.wetness_at(vec2(14, 3)) == 1 and world.colony.count_of(:tapped) == 1
+}

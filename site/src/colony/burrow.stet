@@ -4,6 +4,7 @@ import ../desert/land
 import ../desert/soil { Soil }
 import ../rules/earth { Earth }
 import ../rules/hex { Cell, Column }
+import ../rules/season
 import ./line { Line }
 
 // `point` is where the tunnel runs through a cell. A cell that's partly full was worked on from
@@ -55,10 +56,10 @@ pub fn Burrow.nook_in(self, cell: Cell) -> (Vec2, Vec2)? {
   (@point(mouth), @point(cell).mix(@point(mouth), left))
 }
 
-// Spoil that was packed back in is looser than the earth that it replaced.
+// Spoil that was packed back in is looser than the earth that it replaced, in any season.
 pub fn Burrow.effort_at(self, cell: Cell, soil: Soil) -> F32 {
-  hardness = soil.hardness_at(@point(cell))
-  if @earth.fills[cell].packed > 0 { min(hardness, 0.7) } else { hardness }
+  if @earth.fills[cell].packed > 0 { return min(soil.hardness_at(@point(cell)), 0.7) }
+  soil.hardness_at(@point(cell), baked_by: season.at(@time))
 }
 
 // Loosens part of a scoop, and returns whether the digger now has all of it.

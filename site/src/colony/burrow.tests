@@ -1,3 +1,5 @@
+import ../desert/rain { Shower }
+import ./fixtures { bare_soil }
 import ./paths
 
 test "a nest is joined to the surface, and its earth is piled by the hole" {
@@ -24,4 +26,19 @@ test "a nest can be founded at any depth and lean, and all of it is one home" (
   expect nest.size == 19 and nest.all(cell => reached.has(cell))
   expect reached.any(cell => hex.row_of(cell) == 0)
   for cell, is_home in burrow.earth.homes { expect is_home == reached.has(cell) }
+}
+
+test "a drought doubles the effort of any dry, undug cell, and never that of packed spoil" (
+  cell: Cell,
+  shower_age: u8,
+) {
+  var green = Burrow.new(), drought = Burrow.new()
+  (green.time, drought.time) = (100.0, 200.0)
+  expect drought.effort_at(cell, bare_soil) == green.effort_at(cell, bare_soil) * 2
+
+  damp = Soil { ..bare_soil, showers: [Shower { x: green.point(cell).x, age: F32(shower_age) }] }
+  earth.carve(edit green.earth, cell, 0)
+  expect green.earth.wash(0, cell)
+  drought.earth = green.earth
+  expect drought.effort_at(cell, damp) == green.effort_at(cell, damp)
 }

@@ -223,8 +223,9 @@ fn take_scoop(id: RatId, edit colony: Colony) {
   panic("there's a wall within reach")
 }
 
-// That leaves a digger time to gnaw the hardest soil, on an empty stomach, within the minute.
-const longest_wait = 50.0
+// That leaves a digger time to gnaw the hardest soil, on an empty stomach and in a drought, within
+// the minute.
+const longest_wait = 42.0
 
 test "a full chain doesn't keep its digger waiting while it hauls to a far hole" {
   full = Hand { steps: 1, is_full: true }

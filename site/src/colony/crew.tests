@@ -191,9 +191,10 @@ test "digging eats into the larder, and a hungry digger is slow" {
   expect 5 < left < 8 and 0 < hungry < fed * 4 / 5
 }
 
-// How long a digger gnaws at one scoop, in a wall of its nest.
-fn seconds_to_gnaw(soil: Soil) -> F64 {
+// How long a fed digger gnaws at one scoop, in a wall of its nest.
+fn seconds_to_gnaw(soil: Soil, time: F64 = 0.0) -> F64 {
   var colony = one_family()
+  colony.burrow.time = time
   var crew = new_crew(edit colony), seconds = 0.0
   east = Course.from(hex.cell_at(23, 6), vec2(1, 0), :prospect, 9, colony.burrow, bare_soil)
   crew.follow(east else panic("the way is clear"), edit colony)
@@ -209,6 +210,17 @@ fn seconds_to_gnaw(soil: Soil) -> F64 {
 test "soaked ground takes less than half as long to gnaw" {
   soaked = Soil { ..bare_soil, showers: [Shower { x: 24, age: 25 }] }
   expect seconds_to_gnaw(soaked) < seconds_to_gnaw(bare_soil) / 2.0
+}
+
+test "in a drought, dry soil takes twice as long to gnaw, and soaked soil no longer" {
+  (green, drought) =
+    (seconds_to_gnaw(bare_soil, time: 100.0), seconds_to_gnaw(bare_soil, time: 200.0))
+
+  // It's loose sand, and the step that ends the scoop isn't counted.
+  expect 1.049 < green < 1.101 and 2.149 < drought < 2.201
+
+  soaked = Soil { ..bare_soil, showers: [Shower { x: 24, age: 25 }] }
+  expect seconds_to_gnaw(soaked, time: 200.0) == seconds_to_gnaw(soaked, time: 100.0)
 }
 
 // Level tunnels in every `gap`th row, which fill the desert but for a strip to the east and one

@@ -3,13 +3,14 @@ import random { Rng }
 import shading { Vec2, vec2 }
 import ../rules/earth { Earth }
 import ../rules/hex { Cell }
+import ../rules/season
 import ../rules/tubers { Bites, Buried, Tuber }
 import ./dice
 import ./land
 import ./soil { Soil }
 
 const wild_tubers = 36
-const seconds_between_patches = 15.0
+const seconds_between_patches = 9.0
 
 // It has random numbers of its own, so that what grows can't sway the colony's choices.
 pub type Garden { pub buried: Buried = Buried.new(), rng: Rng }
@@ -20,8 +21,11 @@ pub fn Garden.new(take rng: Rng, soil: Soil, earth: Earth) -> Garden {
   garden
 }
 
-// New patches come up as the old ones are found.
-pub fn Garden.step(edit self, soil: Soil, earth: Earth, seconds: F32) {
+// New patches come up as the old ones are found, but not in a drought.
+pub fn Garden.step(edit self, soil: Soil, earth: Earth, now: F64, seconds: F32) {
+  claim if season.at(now) == :drought { identical(self, old self) }
+
+  if season.at(now) == :drought { return }
   if @rng.chance(seconds / seconds_between_patches) and @buried.tubers.size < wild_tubers {
     @sow_patch(soil, earth)
   }

@@ -1,6 +1,7 @@
 // How hard the ground is. The shaders color it by these same formulas, so what looks hard is.
 import random { Rng }
 import shading { Vec2, direction, mix, noise, smoothstep, vec2 }
+import ../rules/season { Season }
 import ./dice
 import ./land
 import ./rain { Shower }
@@ -65,10 +66,10 @@ pub fn Soil.is_rock(self, at: Vec2) -> Bool {
   @boulders.any(boulder => boulder.distance_to(at) < 0.6)
 }
 
-// Soaked hardpan is softer than dry sand.
-pub fn Soil.hardness_at(self, at: Vec2) -> F32 {
+// Soaked hardpan is softer than dry sand. A drought bakes only what's dry.
+pub fn Soil.hardness_at(self, at: Vec2, baked_by: Season = :green) -> F32 {
   dry = @layers.hardness_at(at)
-  mix(dry, 0.3 + dry * 0.1, @wetness_at(at))
+  mix(if baked_by == :drought { dry * 2 } else { dry }, 0.3 + dry * 0.1, @wetness_at(at))
 }
 
 pub fn Soil.wetness_at(self, at: Vec2) -> F32 {

@@ -89,6 +89,7 @@ pub fn Colony.step(edit self, seconds: F32) {
   @burrow.time += seconds
   @events.retain(event => @burrow.time - event.time < events.memory)
   @burrow.earth.slump()
+  for edit family in @families { family.feed_members(seconds) }
   for family in 0..@families.size { @breed(family) }
   for tuber in @harvest { keep_way_to(tuber, edit @burrow) }
   for id in 0..@rats.size {

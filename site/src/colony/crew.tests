@@ -177,7 +177,7 @@ test "until it comes up against a stranger's tunnel, a crew digs as it would wit
   }
 }
 
-fn scoops_dug_with(larder: F32) -> (Int, F32) {
+fn scoops_dug_with(larder: F64) -> (Int, F64) {
   var colony = one_family()
   var crew = new_crew(edit colony)
   colony.families[0].larder = larder
@@ -187,8 +187,10 @@ fn scoops_dug_with(larder: F32) -> (Int, F32) {
 }
 
 test "digging eats into the larder, and a hungry digger is slow" {
-  ((fed, left), (hungry, _)) = (scoops_dug_with(10), scoops_dug_with(0))
-  expect 5 < left < 8 and 0 < hungry < fed * 4 / 5
+  ((fed, left), (hungry, _)) = (scoops_dug_with(10.0), scoops_dug_with(0.0))
+
+  // The family eats three bites in that minute, whether it digs or not.
+  expect 5.0 < left + 3.0 < 8.0 and 0 < hungry < fed * 4 / 5
 }
 
 // How long a fed digger gnaws at one scoop, in a wall of its nest.

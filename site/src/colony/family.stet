@@ -2,16 +2,17 @@
 import random { Rng }
 import shading { Vec2 }
 import ../rules/hex { Cell }
+import ../rules/season
 
 // How many of its latest finds a family remembers.
 const finds_remembered = 6
 
 // One bite of tuber pays for this many seconds of gnawing, so hard soil is dear as well as slow.
-const seconds_per_bite: F32 = 11
+const seconds_per_bite = 11.0
 
 const most_members = 24
-const pup_cost: F32 = 5
-const larder_for_pups: F32 = 12
+const pup_cost = 5.0
+const larder_for_pups = 12.0
 const seconds_between_pups = 25.0
 
 // `diggings` has every cell that its diggers have opened, and `larder` is in bites.
@@ -21,18 +22,29 @@ pub data Family {
   members: Int = 0,
   finds: List<Vec2> = [],
   diggings: Set<Cell> = Set(),
-  larder: F32 = 8,
+  larder: F64 = 8.0,
   last_birth: F64 = 0.0,
 }
 
 // The bites in the larder, counting one that has been started.
 pub fn Family.bites(self) -> Int { @larder.ceil().to_int_clamped() }
 
-pub fn Family.is_hungry(self) -> Bool { @larder <= 0 }
+pub fn Family.is_hungry(self) -> Bool { @larder <= 0.0 }
+
+fn Family.eat(edit self, bites: F64) {
+  claim if old @larder >= 0.0 and 0.0 <= bites <= 1e9 { 0.0 <= @larder <= old @larder }
+
+  @larder = max(@larder - bites, 0.0)
+}
+
+// Each member eats a bite a year.
+pub fn Family.feed_members(edit self, seconds: F32) {
+  @eat(F64(@members) * F64(seconds) / season.year_seconds)
+}
 
 // Pays for some gnawing, and returns how much of a well-fed digger's work gets done.
 pub fn Family.feed_digger(edit self, seconds: F32) -> F32 {
-  @larder = max(@larder - seconds / seconds_per_bite, 0)
+  @eat(F64(seconds) / seconds_per_bite)
   if @is_hungry() { 0.55 } else { 1 }
 }
 

@@ -51,7 +51,7 @@ fn bring_home(id: RatId, edit colony: Colony) {
     return rat.go_to(family.pantry(), colony.burrow)
   }
 
-  family.larder += 1
+  family.larder += 1.0
   rat.begin(:nibbling, 0.5)
   rat.role = :foraging(:waiting)
 }

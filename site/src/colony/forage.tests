@@ -12,10 +12,12 @@ fn forage_for(edit colony: Colony, seconds: Int) {
 test "three foragers share a tuber, and every bite reaches the larder once" {
   var colony = one_family()
   open_row(edit colony, 6, 20, 35)
-  colony.families[0].larder = 0
+  colony.families[0].larder = 4.0
   colony.discover(Tuber { cell: cell_at(36, 6), bites: 7 })
   forage_for(edit colony, 60)
-  expect colony.harvest.is_empty() and colony.families[0].larder == 7
+
+  // Fifteen animals eat three bites in that minute.
+  expect colony.harvest.is_empty() and (colony.families[0].larder - 8.0).abs() < 0.0001
 }
 
 test "a tuber in a burrow that they can't walk to is left alone" {

@@ -1,6 +1,6 @@
 // The desert's calendar. A time is in seconds since its founding.
 
-const year_seconds = 300.0
+pub const year_seconds = 300.0
 const green_seconds = 180.0
 
 pub type Season = green | drought

@@ -10,6 +10,9 @@ const finds_remembered = 6
 // One bite of tuber pays for this many seconds of gnawing, so hard soil is dear as well as slow.
 const seconds_per_bite = 11.0
 
+// A family only shares from a larder that holds more bites than this.
+const larder_for_sharing = 10.0
+
 const most_members = 24
 const pup_cost = 5.0
 const larder_for_pups = 12.0
@@ -46,6 +49,18 @@ pub fn Family.feed_members(edit self, seconds: F32) {
 pub fn Family.feed_digger(edit self, seconds: F32) -> F32 {
   @eat(F64(seconds) / seconds_per_bite)
   if @is_hungry() { 0.55 } else { 1 }
+}
+
+pub fn Family.can_share(self) -> Bool { @larder > larder_for_sharing }
+
+// Gives a bite to a relative, if there's one to spare.
+pub fn Family.share(edit self) -> Bool {
+  claim result == (old @larder > 10.0)
+  claim if result { @larder == old @larder - 1.0 } else { identical(self, old self) }
+
+  if not @can_share() { return false }
+  @larder -= 1.0
+  true
 }
 
 // Pays for a pup, if there's food to spare and room for one.

@@ -1,8 +1,9 @@
-// Foragers carry the tubers that have been found to their family's larder, a bite at a time.
+// Foragers carry the tubers that have been found to their family's larder, a bite at a time. When
+// there are none and it's empty, they fetch from their relatives' larders.
 import ../desert/land
 import ../rules/hex { Cell }
 import ./colony { Colony }
-import ./paths
+import ./paths { Survey }
 import ./rat { RatId }
 
 pub fn step(id: RatId, edit colony: Colony, seconds: F32) {
@@ -10,12 +11,13 @@ pub fn step(id: RatId, edit colony: Colony, seconds: F32) {
   match colony.rats[id].role {
     :foraging(:waiting) => if colony.rng.chance(seconds) { set_out(id, edit colony) }
     :foraging(:fetching(tuber)) => take_bite(id, tuber, edit colony)
-    :foraging(:bringing) => bring_home(id, edit colony)
+    :foraging(:visiting(family)) => visit(id, family, edit colony)
+    :foraging(:bringing | :returning) => bring_home(id, edit colony)
     else => {}
   }
 }
 
-// It goes to the nearest tuber that it can walk to, or else home.
+// It goes to the nearest tuber that it can walk to, or else to relatives, or else home.
 fn set_out(id: RatId, edit colony: Colony) {
   survey = paths.survey(colony.burrow.earth, colony.burrow.earth.bodies[id].cell)
   for cell in survey.cells {
@@ -24,7 +26,39 @@ fn set_out(id: RatId, edit colony: Colony) {
     return colony.rats[id].go_to(cell, colony.burrow)
   }
 
+  if colony.families[colony.rats[id].family].is_hungry()
+      and nearest_sharer(survey, colony) is some(family) {
+    colony.rats[id].role = :foraging(:visiting(family))
+    return
+  }
+
   colony.huddle(id, 1)
+}
+
+fn nearest_sharer(survey: Survey, colony: Colony) -> Size? {
+  var walks = List<(Size, Int)>()
+  for k, family in colony.families {
+    if family.can_share() {
+      walks.push((k, survey.steps_to(family.pantry()) else continue))
+    }
+  }
+
+  (try walks.min_by(walk => walk.1)).0
+}
+
+// Nests that have been joined stay joined, so it gets there in the end. By then the relatives may
+// have nothing to spare.
+fn visit(id: RatId, relatives: Size, edit colony: Colony) {
+  edit rat = colony.rats[id]
+  edit family = colony.families[relatives]
+  if not rat.is_at(family.pantry(), colony.burrow) {
+    return rat.go_to(family.pantry(), colony.burrow)
+  }
+
+  rat.role = :foraging(:waiting)
+  if not family.share() { return }
+  rat.begin(:nibbling, 1.2)
+  rat.role = :foraging(:returning)
 }
 
 // Someone else may have had the last bite, or the way may have been packed.

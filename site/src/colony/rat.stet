@@ -11,7 +11,9 @@ import ./paths
 pub type RatId = Size
 
 pub type Role = queen | pup | resting | digging | hauling | foraging(Errand)
-pub type Errand = waiting | fetching(Cell) | bringing
+
+// A forager is `visiting` another family to fetch a bite, and then `returning` with it.
+pub type Errand = waiting | fetching(Cell) | bringing | visiting(family: Size) | returning
 
 // Something brief that it does on the spot.
 pub type Act = nothing | gnawing | kicking | gathering | thumping | listening | nibbling
@@ -54,6 +56,8 @@ pub fn Rat.size(self) -> F32 {
     else => 1
   }
 }
+
+pub fn Rat.has_bite(self) -> Bool { @role is :foraging(:bringing | :returning) }
 
 pub fn Rat.body(self, burrow: Burrow) -> Body { burrow.earth.bodies[@id] }
 

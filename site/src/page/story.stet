@@ -43,6 +43,9 @@ fn doing(id: RatId, world: World) -> Text {
     :foraging(:waiting) => "A forager, waiting for news of a tuber."
     :foraging(:fetching(_)) => "Off to fetch a bite of tuber."
     :foraging(:bringing) => "Taking a bite of tuber to the larder."
+    :foraging(:visiting(family)) =>
+      "Off to fetch a bite from relatives in the {families[family]} nest."
+    :foraging(:returning) => "Bringing a bite home from relatives."
   }
 }
 

@@ -111,7 +111,7 @@ fn Scene.loose_things(self, colony: Colony, time: F32) -> List<Speck> {
   for rat in colony.rats {
     (at, puppet) = (rat.position(colony.burrow), @puppets[rat.id])
     if colony.has_scoop(rat.id) { found.push(specks.scoop(at + puppet.load)) }
-    if rat.role == :foraging(:bringing) { found.push(specks.morsel(at + puppet.nose * 1.3)) }
+    if rat.has_bite() { found.push(specks.morsel(at + puppet.nose * 1.3)) }
     if rat.act == :gnawing {
       specks.add_crumbs(edit found, at + puppet.nose, rat.facing, time)
     }

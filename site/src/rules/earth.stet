@@ -13,8 +13,10 @@ pub data Fill { native: Scoops, packed: Scoops } where native + packed <= scoops
 
 pub type Fills = List<Fill> where it.size == hex.cell_count
 
-// An animal in mid-stride is in two cells, `from` and `cell`. At rest they're the same.
-pub data Body { cell: Cell, from: Cell, has_scoop: Bool }
+// An animal in mid-stride is in two cells, `from` and `cell`. At rest they're the same. One that
+// `has_left` is in no cell, and `cell` is the hole that it left by. It keeps its place in the list,
+// so that every other animal keeps its number.
+pub data Body { cell: Cell, from: Cell, has_scoop: Bool, has_left: Bool = false }
 
 // `homes` says which cells are part of a nest or of its first shaft.
 pub type Earth {
@@ -27,8 +29,19 @@ pub type Earth {
   claim @fills.sum(missing) == @bodies.sum(carried) + @fills.sum(packed) + @piles.sum()
   // No animal is ever in solid earth, and no stride jumps over any.
   claim every body in @bodies {
-    is_empty(@fills[body.cell]) and is_empty(@fills[body.from]) and touches(body.from, body.cell)
+    touches(body.from, body.cell)
+      and (body.has_left or (is_empty(@fills[body.cell]) and is_empty(@fills[body.from])))
   }
+  // An animal only leaves from a hole in the surface, carrying nothing, and then does nothing more.
+  claim every body in @bodies {
+    if body.has_left { is_free_to_leave(body) }
+  }
+  claim every method {
+    every i, body in old @bodies {
+      if body.has_left { @bodies.get(i) == body }
+    }
+  }
+  claim every method except [climb_out] { @bodies.count(has_left) == (old @bodies).count(has_left) }
   // A home is never packed, and never stops being one.
   claim every cell: Cell {
     if @homes[cell] { is_empty(@fills[cell]) }
@@ -69,6 +82,12 @@ spec fn strode(was: Body, now: Body) -> Bool {
   now.from == was.cell or (now.from == was.from and now.cell == was.cell)
 }
 
+spec fn is_free_to_leave(body: Body) -> Bool {
+  hex.row_of(body.cell) == 0 and body.from == body.cell and not body.has_scoop
+}
+
+fn has_left(body: Body) -> Bool { body.has_left }
+
 fn missing(fill: Fill) -> Int { scoops_per_cell - fill.native }
 
 fn packed(fill: Fill) -> Int { fill.packed }
@@ -94,7 +113,7 @@ pub fn Earth.scoops_in(self, cell: Cell) -> Scoops { @fills[cell].native + @fill
 pub fn Earth.is_open(self, cell: Cell) -> Bool { is_empty(@fills[cell]) }
 
 pub fn Earth.is_occupied(self, cell: Cell) -> Bool {
-  @bodies.any(body => body.cell == cell or body.from == cell)
+  @bodies.any(body => not body.has_left and (body.cell == cell or body.from == cell))
 }
 
 // `dug` counts the scoops that have ever left their first place, each of them once.
@@ -111,6 +130,16 @@ pub fn Earth.ledger(self) -> Ledger {
     packed: @fills.sum(packed),
     piled: @piles.sum(),
   }
+}
+
+pub data Census { here: Int = 0, left: Int = 0 }
+
+// Every animal that there has ever been is either here or has left.
+pub fn Earth.census(self) -> Census {
+  claim result.here + result.left == @bodies.size
+  claim result.left == @bodies.count(body => body.has_left)
+
+  Census { here: @bodies.count(body => not body.has_left), left: @bodies.count(has_left) }
 }
 
 // ## Founding a burrow
@@ -159,7 +188,11 @@ pub fn Earth.add_animal(edit self, cell: Cell) -> Bool {
 pub fn Earth.stride(edit self, animal: Size, to: Cell) -> Bool {
   require animal < @bodies.size
   spec body = old @bodies[animal]
-  claim result == (body.from == body.cell and share_wall(body.cell, to) and old @is_open(to))
+  claim result
+    == (not body.has_left
+      and body.from == body.cell
+      and share_wall(body.cell, to)
+      and old @is_open(to))
   claim if result {
     @bodies == (old @bodies).with_item_at(animal, Body { ..body, cell: to })
   } else {
@@ -168,6 +201,7 @@ pub fn Earth.stride(edit self, animal: Size, to: Cell) -> Bool {
 
   claim @fills == old @fills and @piles == old @piles
 
+  if @bodies[animal].has_left { return false }
   (from, cell) = (@bodies[animal].from, @bodies[animal].cell)
   if from != cell or not share_wall(cell, to) or not @is_open(to) { return false }
   @bodies[animal].cell = to
@@ -184,7 +218,29 @@ pub fn Earth.arrive(edit self, animal: Size) {
   @bodies[animal].from = @bodies[animal].cell
 }
 
+// Takes an animal out of the hole that it's standing in, for good.
+pub fn Earth.climb_out(edit self, animal: Size) -> Bool {
+  require animal < @bodies.size
+  spec body = old @bodies[animal]
+  claim result == (not body.has_left and is_free_to_leave(body))
+  claim if result {
+    @bodies == (old @bodies).with_item_at(animal, Body { ..body, has_left: true })
+  } else {
+    identical(self, old self)
+  }
+
+  claim @fills == old @fills and @piles == old @piles
+
+  leaver = @bodies[animal]
+  if leaver.has_left or leaver.has_scoop { return false }
+  if leaver.from != leaver.cell or hex.row_of(leaver.cell) != 0 { return false }
+  @bodies[animal].has_left = true
+  true
+}
+
 // ## Moving earth
+
+fn Body.can_take_scoop(self) -> Bool { not @has_scoop and not @has_left }
 
 // The same animals in the same places, but one of them has taken a scoop or given one up.
 spec fn with_scoop(bodies: [Body], animal: Size, has_scoop: Bool) -> [Body] {
@@ -215,7 +271,11 @@ pub fn Earth.dig(edit self, animal: Size, face: Cell) -> Bool {
   require animal < @bodies.size
   spec body = old @bodies[animal]
   spec spoil = min(old @fills[face].packed, 1)
-  claim result == (not body.has_scoop and share_wall(body.cell, face) and not old @is_open(face))
+  claim result
+    == (not body.has_scoop
+      and not body.has_left
+      and share_wall(body.cell, face)
+      and not old @is_open(face))
   claim if result {
     @bodies == with_scoop(old @bodies, animal, true)
       and is_one_cell_changed(old @fills, @fills, face, -spoil, spoil - 1)
@@ -225,7 +285,10 @@ pub fn Earth.dig(edit self, animal: Size, face: Cell) -> Bool {
   }
 
   digger = @bodies[animal]
-  if digger.has_scoop or not share_wall(digger.cell, face) or @is_open(face) { return false }
+  if not digger.can_take_scoop() or not share_wall(digger.cell, face) or @is_open(face) {
+    return false
+  }
+
   if @fills[face].packed > 0 { @fills[face].packed -= 1 } else { @fills[face].native -= 1 }
   @bodies[animal].has_scoop = true
   true
@@ -248,7 +311,10 @@ pub fn Earth.pass(edit self, giver: Size, taker: Size) -> Bool {
   spec giving = old @bodies[giver]
   spec taking = old @bodies[taker]
   claim result
-    == (giving.has_scoop and not taking.has_scoop and old @is_in_reach(giving.cell, taking.cell))
+    == (giving.has_scoop
+      and not taking.has_scoop
+      and not taking.has_left
+      and old @is_in_reach(giving.cell, taking.cell))
   claim if result {
     @bodies == with_scoop(with_scoop(old @bodies, giver, false), taker, true)
       and @fills == old @fills
@@ -257,7 +323,7 @@ pub fn Earth.pass(edit self, giver: Size, taker: Size) -> Bool {
     identical(self, old self)
   }
 
-  if not @bodies[giver].has_scoop or @bodies[taker].has_scoop { return false }
+  if not @bodies[giver].has_scoop or not @bodies[taker].can_take_scoop() { return false }
   if not @is_in_reach(@bodies[giver].cell, @bodies[taker].cell) { return false }
   @bodies[giver].has_scoop = false
   @bodies[taker].has_scoop = true

@@ -101,3 +101,25 @@ test "the only way to somewhere can't be filled in, but a dead end or one side o
   expect earth.pack(0, cell_at(12, 0))
   expect not earth.wash(12, cell_at(12, 2))
 }
+
+test "an animal only leaves when it's standing in a hole with empty paws" {
+  var earth = tunnel_with([14, 12, 11])
+  carve(edit earth, cell_at(12, 1), 12)
+  expect earth.dig(0, cell_at(15, 0)) and not earth.climb_out(0)
+  expect earth.stride(1, cell_at(12, 1))
+  earth.arrive(1)
+  expect not earth.climb_out(1)
+  expect earth.stride(1, cell_at(12, 0)) and not earth.climb_out(1)
+  expect earth.census() == Census { here: 3, left: 0 }
+
+  earth.arrive(1)
+  expect earth.climb_out(1) and earth.census() == Census { here: 2, left: 1 }
+}
+
+test "an animal that has left does nothing more, and is in nobody's way" {
+  var earth = tunnel_with([14, 13])
+  expect earth.dig(1, cell_at(13, 1)) and not earth.has_room(cell_at(14, 0))
+  expect earth.climb_out(0) and not earth.climb_out(0)
+  expect not earth.stride(0, cell_at(13, 0)) and not earth.dig(0, cell_at(15, 0))
+  expect not earth.pass(1, 0) and earth.pack(1, cell_at(14, 0))
+}

@@ -13,4 +13,8 @@ limits site
   only site/src/colony/burrow may use site/src/rules/earth.Earth.pack
   only site/src/colony/burrow may use site/src/rules/earth.Earth.wash
 
+  // Only a worker that has set out climbs out, and only that way does a family shrink.
+  only site/src/colony/leaving may use site/src/rules/earth.Earth.climb_out
+  only site/src/colony/colony may use site/src/colony/family.Family.shrink
+
 ui site/

@@ -41,12 +41,18 @@ fn Witness.step(edit self, seconds: F32) {
   @expect_scoops_in_chains()
   harvest = @world.colony.harvest
   found = harvest[harvest.size - (@world.colony.count_of(:found) - finds)..].map(it => it.cell)
-  for k, crew in crews {
-    @expect_finds_by_touch(crew, @world.crews[k], found, earth)
-    hands = copy @world.crews[k].chain.hands
+  for crew in crews {
+    after = copy @crew_of(crew.digger) else continue
+    @expect_finds_by_touch(crew, after, found, earth)
+    hands = copy after.chain.hands
     @expect_passes_in_turn(crew, hands, earth)
     @expect_same_order(crew, hands, earth, began - @last_free[crew.digger])
   }
+}
+
+// It's none if the crew has broken up.
+fn Witness.crew_of(self, digger: RatId) -> Crew? {
+  @world.crews.first_where(it => it.digger == digger)
 }
 
 // The viewer buries, rains and taps at random, about so many times a minute.
@@ -70,10 +76,12 @@ fn Witness.watch(edit self, time: Duration, steps_a_second: Int, deeds_a_minute:
 // work there, or it's on a chain's way to a volcano.
 fn Witness.note_use(edit self, earlier: [Crew]) {
   colony = @world.colony
-  var cells = colony.rats.filter(rat => rat.role != :hauling).map(it => it.body(colony.burrow).cell)
+  var cells = colony.rats
+    .filter(rat => rat.role is not :hauling | :gone(_))
+    .map(it => it.body(colony.burrow).cell)
   for tuber in colony.harvest { cells.append(hex.neighbors(tuber.cell)) }
-  for k, was in earlier {
-    crew = @world.crews[k]
+  for was in earlier {
+    crew = @crew_of(was.digger) else continue
     if crew.course is some(course) { cells.extend([course.tip, course.face]) }
     if crew.chain.dump is :hole(_) and crew.chain.route == was.chain.route {
       cells.extend(crew.chain.route)

@@ -4,8 +4,10 @@ import random { Rng }
 import shading { Vec2, vec2 }
 import ./colony/colony { Colony }
 import ./colony/crew { Crew }
+import ./colony/family { crews_for }
 import ./colony/forage
 import ./colony/guess
+import ./colony/leaving
 import ./colony/silt
 import ./desert/dice
 import ./desert/garden { Garden }
@@ -96,9 +98,18 @@ fn step_blind(
   claim colony.is_housed()
 
   step_weather(edit colony, edit soil, edit weather, seconds)
-  for family in 0..colony.families.size { muster_crew(family, edit colony, edit crews) }
+  for family in 0..colony.families.size {
+    leaving.send_away(family, edit colony, crews)
+    muster_crew(family, edit colony, edit crews)
+  }
+
   for edit crew in crews { crew.step(edit colony, soil, seconds) }
-  for id in 0..colony.rats.size { forage.step(id, edit colony, seconds) }
+  crews.retain(crew => not crew.has_broken_up)
+  for id in 0..colony.rats.size {
+    forage.step(id, edit colony, seconds)
+    leaving.step(id, edit colony)
+  }
+
   colony.step(seconds)
 }
 
@@ -116,9 +127,12 @@ fn step_weather(edit colony: Colony, edit soil: Soil, edit weather: Rng, seconds
   for shower in soil.showers { silt.step(shower, edit colony, seconds) }
 }
 
-// A family fields one crew for every seven members, once it has a few to spare.
+// A family that's short of a crew forms one, once it has a few workers to spare.
 fn muster_crew(family: Size, edit colony: Colony, edit crews: List<Crew>) {
-  if crews.count(crew => crew.family == family) >= colony.families[family].members / 7 { return }
+  if crews.count(crew => crew.family == family) >= crews_for(colony.families[family].members) {
+    return
+  }
+
   if colony.rats.count(rat => rat.family == family and rat.role == :resting) < 3 { return }
   if Crew.new(family, edit colony) is some(crew) { crews.push(crew) }
 }

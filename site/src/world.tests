@@ -3,6 +3,7 @@ import shading { direction }
 import ./colony/events { What }
 import ./colony/fixtures { bare_soil, one_family, open_row }
 import ./colony/paths
+import ./colony/rat { RatId }
 import ./rules/hex
 import ./rules/tubers { Buried }
 
@@ -10,6 +11,21 @@ import ./rules/tubers { Buried }
 pub fn stage(edit world: World, what: What, seconds: F64) {
   world.colony.burrow.time += seconds
   world.colony.note(what, vec2(42, 10))
+}
+
+pub fn stock(edit world: World, family: Size, bites: F64) {
+  world.colony.families[family].larder = bites
+}
+
+// A worker sets out for good, as if its family had been starving.
+pub fn send_off(edit world: World, id: RatId) {
+  stock(edit world, world.colony.rats[id].family, 0.0)
+  world.colony.part_with(id)
+}
+
+pub fn step_without_food(edit world: World) {
+  world.garden.buried = Buried.new()
+  world.step(0.05)
 }
 
 test "three families begin in burrows that aren't joined" (seed: u16) {
@@ -116,19 +132,17 @@ test "for twenty minutes, no tunnel is cut off from a nest and no crew gets stuc
   set_time_limit(120s)
   var world = World.new(each(1..=3))
   for _ in 0..20 {
-    var has_dug = List.filled(world.crews.size, false)
+    var yet_to_dig = world.crews.map(crew => crew.digger)
     for _ in 0..12 {
       for _ in 0..100 {
         world.step(0.05)
-        for k, edit flag in has_dug {
-          if world.colony.rats[world.crews[k].digger].act == :gathering { flag = true }
-        }
+        yet_to_dig.retain(id => world.colony.rats[id].act != :gathering)
       }
 
       expect_sound(world)
     }
 
-    expect has_dug.all(it => it)
+    expect yet_to_dig.all(id => not world.colony.rats[id].is_member())
   }
 
   ledger = world.colony.burrow.earth.ledger()
@@ -194,8 +208,8 @@ fn is_buried(at: Vec2, world: World) -> Bool {
 // ## Every digger keeps digging
 
 // A world that fails the test if a digger goes a minute without taking a scoop. `deadlines` says
-// when each crew's minute is up.
-type Vigil { world: World, deadlines: List<F64> = [] }
+// when each digger's minute is up. One that has set out for good is a digger no longer.
+type Vigil { world: World, deadlines: Map<RatId, F64> = Map() }
 
 // The world as the page opens it, watched from its founding.
 fn Vigil.new(seed: Int) -> Vigil {
@@ -205,16 +219,16 @@ fn Vigil.new(seed: Int) -> Vigil {
 }
 
 fn Vigil.step(edit self, seconds: F32) {
-  had_scoop = @world.crews.map(crew => @world.colony.has_scoop(crew.digger))
+  holders = @world.crews.map(crew => crew.digger).filter(id => @world.colony.has_scoop(id))
   @world.step(seconds)
-  for k, crew in @world.crews {
-    if k == @deadlines.size {
-      @deadlines.push(@world.time() + 60.0)
-    } else if @world.colony.has_scoop(crew.digger) and not had_scoop[k] {
-      @deadlines[k] = @world.time() + 60.0
+  for crew in @world.crews {
+    id = crew.digger
+    if not @world.colony.rats[id].is_member() { continue }
+    if not @deadlines.has(id) or (@world.colony.has_scoop(id) and not holders.has(id)) {
+      @deadlines[id] = @world.time() + 60.0
     }
 
-    expect @world.time() < @deadlines[k]
+    expect @world.time() < @deadlines[id]
   }
 }
 
@@ -226,7 +240,7 @@ fn Vigil.wait(edit self, time: Duration) {
 // A tap gives every digger a fresh minute.
 fn Vigil.tap(edit self, at: Vec2) {
   @world.tap(at)
-  @deadlines.fill(@world.time() + 60.0)
+  @deadlines.clear()
 }
 
 fn Vigil.digger_at(self, crew: Int) -> Vec2 { @world.crews[crew].position(@world.colony) }
@@ -304,9 +318,11 @@ test "through twenty minutes of burying and rain, every digger takes a scoop eac
   seed = each(1..=8)
   var vigil = Vigil.new(seed), rng = random.new(seed)
   for _ in 0..5 {
-    crew = rng.below(vigil.world.crews.size)
+    pick = rng.below(vigil.world.crews.size)
     for _ in 0..4 * 60 * 4 {
-      _ = vigil.world.bury(vigil.digger_at(crew) + dice.any_direction(edit rng))
+      _ = vigil.world.bury(
+        vigil.digger_at(pick % vigil.world.crews.size) + dice.any_direction(edit rng)
+      )
       if rng.chance(0.003) { _ = vigil.world.rain(dice.between(edit rng, 0, land.width)) }
       vigil.wait(250ms)
     }

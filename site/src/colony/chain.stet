@@ -67,10 +67,28 @@ pub fn Chain.plan(edit self, tip: Cell, edit colony: Colony) {
 
 fn Chain.release_one(edit self, edit colony: Colony) {
   k = @hands.find_last_where(id => not colony.has_scoop(id)) else return
-  colony.rats[@hands.remove(k)].role = :resting
+  release(@hands.remove(k), edit colony)
+}
+
+fn release(id: RatId, edit colony: Colony) {
+  if colony.rats[id].is_member() { colony.rats[id].role = :resting }
+}
+
+// Whether this is the one hand that it has, apart from any that are leaving.
+pub fn Chain.depends_on(self, id: RatId, colony: Colony) -> Bool {
+  (@hands + @recruits).filter(hand => colony.rats[hand].is_member()) == [id]
+}
+
+// Lets everyone go, and gives up the route.
+pub fn Chain.disband(edit self, edit colony: Colony) {
+  for id in replace(edit @hands, []) + replace(edit @recruits, []) { release(id, edit colony) }
+  for cell in @filling() { colony.burrow.haul_through(cell) }
+  for cell in replace(edit @route, []) { colony.burrow.sites[cell].routes -= 1 }
 }
 
 pub fn Chain.step(edit self, digger: RatId, edit colony: Colony) {
+  @hands.retain(id => colony.rats[id].is_member() or colony.has_scoop(id))
+  @recruits.retain(id => colony.rats[id].is_member())
   if @hands.size + @recruits.size == 0 { @plan(@route[0], edit colony) }
   @keep_route(edit colony.burrow)
   @muster(edit colony)

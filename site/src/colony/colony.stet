@@ -14,10 +14,12 @@ import ./rat { Rat, RatId, Role }
 const first_workers = 14
 const foragers = 3
 
-// `harvest` has the tubers that have been found, and not yet eaten.
+// `harvest` has the tubers that have been found, and not yet eaten. `rats` has every animal that
+// there has ever been, and `leavers` those that have set out for good, in order.
 pub type Colony {
   pub burrow: Burrow,
   pub rats: List<Rat> = [],
+  pub readonly leavers: List<RatId> = [],
   pub families: List<Family> = [],
   pub harvest: List<Tuber> = [],
   counts: Map<What, Int> = Map(),
@@ -89,7 +91,7 @@ pub fn Colony.step(edit self, seconds: F32) {
   @burrow.time += seconds
   @events.retain(event => @burrow.time - event.time < events.memory)
   @burrow.earth.slump()
-  for edit family in @families { family.feed_members(seconds) }
+  for edit family in @families { family.feed_members(@burrow.time, seconds) }
   for family in 0..@families.size { @breed(family) }
   for tuber in @harvest { keep_way_to(tuber, edit @burrow) }
   for id in 0..@rats.size {
@@ -105,6 +107,20 @@ fn Colony.breed(edit self, family: Size) {
   bed = @families[family].bed(edit @rng)
   @add_rat(family, bed, :pup)
   @note(:born, @burrow.point(bed))
+}
+
+// A worker sets out for good, and is a member of its family no longer.
+pub fn Colony.part_with(edit self, id: RatId) {
+  proved require @rats.get(id) is some(rat)
+    and rat.role is :digging | :resting | :hauling
+    and @families.get(rat.family) is some(family)
+    and family.members > 10
+    and family.larder <= 0.0
+
+  @families[@rats[id].family].shrink()
+  @rats[id].role = :leaving
+  @rats[id].halt()
+  @leavers.push(id)
 }
 
 // An animal with nothing to do goes home, and now and then shifts to another place in the heap.
@@ -136,7 +152,8 @@ fn keep_way_to(tuber: Tuber, edit burrow: Burrow) {
 
 // The nearest animal to a place, if any is close.
 pub fn Colony.rat_near(self, at: Vec2) -> RatId? {
-  nearest = try @rats.min_by(rat => land.distance(rat.position(@burrow), at))
+  nearest =
+    try @rats.filter(rat => rat.is_here()).min_by(rat => land.distance(rat.position(@burrow), at))
   if land.distance(nearest.position(@burrow), at) < 4 { nearest.id } else { none }
 }
 
@@ -148,10 +165,10 @@ pub fn Colony.is_ready(self, id: RatId) -> Bool {
 }
 
 // Gives a job to the idle animal that's nearest to where a survey began. Once two burrows have met,
-// that may be a cousin.
-pub fn Colony.hire(edit self, survey: Survey, role: Role) -> RatId? {
+// that may be a cousin, unless it has to be of one family.
+pub fn Colony.hire(edit self, survey: Survey, role: Role, of_family: Size? = none) -> RatId? {
   idle = @rats.filter_map(rat => {
-    if rat.role != :resting { return none }
+    if rat.role != :resting or rat.family != (of_family else rat.family) { return none }
     (rat.id, try survey.steps_to(rat.body(@burrow).cell))
   })
 

@@ -38,12 +38,14 @@ const branches_per_find = 3
 // `course` is none while the digger can't think where to dig. A digger `has_turned` if it has been
 // drawn from its course since its last scoop. Nothing draws it away again until it has taken
 // another, or it might never dig at all. `unanswered` is the loudest sound that has had to wait.
+// A crew `has_broken_up` once its digger has set out for good, and its last scoop is dumped.
 pub type Crew {
   pub readonly family: Size,
   pub readonly digger: RatId,
   pub readonly chain: Chain,
   pub readonly course: Course? = none,
   pub readonly last_find: Vec2 = Vec2.zero(),
+  pub readonly has_broken_up: Bool = false,
   branches_left: Int = 0,
   next_thump: F64,
   ear: Ear,
@@ -52,10 +54,10 @@ pub type Crew {
   seconds_wondering: F32 = 0,
 }
 
-// Forms a crew in a family's nest, if there's anyone idle to lead it.
+// Forms a crew in a family's nest, if one of that family is idle to lead it.
 pub fn Crew.new(family: Size, edit colony: Colony) -> Crew? {
   nest = colony.families[family].pantry()
-  digger = try colony.hire(paths.survey(colony.burrow.earth, nest), :digging)
+  digger = try colony.hire(paths.survey(colony.burrow.earth, nest), :digging, of_family: family)
   next_thump = colony.burrow.time + colony.rng.float() * thump_seconds
   ear = Ear { at: colony.rats[digger].position(colony.burrow), time: colony.burrow.time }
   Crew { family, digger, chain: Chain.new(nest, edit colony), next_thump, ear }
@@ -65,6 +67,7 @@ pub fn Crew.position(self, colony: Colony) -> Vec2 { colony.rats[@digger].positi
 
 pub fn Crew.step(edit self, edit colony: Colony, soil: Soil, seconds: F32) {
   @chain.step(@digger, edit colony)
+  if not colony.rats[@digger].is_member() { return @wind_up(edit colony) }
   @listen(edit colony, soil)
   course = @course else return @wonder(edit colony, soil, seconds)
   colony.burrow.tread(course.face)
@@ -76,6 +79,17 @@ pub fn Crew.step(edit self, edit colony: Colony, soil: Soil, seconds: F32) {
   if colony.has_scoop(@digger) or colony.rats[@digger].act is not :nothing | :gnawing { return }
   if colony.burrow.time >= @next_thump { return @thump(edit colony) }
   @gnaw(course, edit colony, soil, seconds)
+}
+
+fn Crew.wind_up(edit self, edit colony: Colony) {
+  @course = none
+  if colony.has_scoop(@digger) {
+    return colony.rats[@digger].go_to(@chain.route[0], colony.burrow)
+  }
+
+  if @chain.hands.any(id => colony.has_scoop(id)) { return }
+  @chain.disband(edit colony)
+  @has_broken_up = true
 }
 
 // ## Digging
@@ -177,6 +191,7 @@ fn Crew.survey(self, colony: Colony) -> Survey {
 
 // A tuber has been uncovered. The digger only knows of it if it's within reach, by an open tunnel.
 pub fn Crew.feel_for(edit self, tuber: Cell, edit colony: Colony, soil: Soil) {
+  if not colony.rats[@digger].is_member() { return }
   if colony.burrow.earth.is_in_reach(colony.burrow.earth.bodies[@digger].cell, tuber) {
     @strike(land.center_of(tuber), edit colony, soil)
   }

@@ -13,12 +13,17 @@ const seconds_per_bite = 11.0
 // A family only shares from a larder that holds more bites than this.
 const larder_for_sharing = 10.0
 
+// A worker leaves for every so many unbroken seconds of drought that the larder is empty.
+const seconds_to_leave = 20.0
+
+const fewest_members = 10
 const most_members = 24
 const pup_cost = 5.0
 const larder_for_pups = 12.0
 const seconds_between_pups = 25.0
 
-// `diggings` has every cell that its diggers have opened, and `larder` is in bites.
+// `diggings` has every cell that its diggers have opened, and `larder` is in bites. `hungry_since`
+// is when the larder last had food in it, or a worker was last due to leave.
 pub data Family {
   nest: List<Cell>,
   center: Vec2,
@@ -27,7 +32,11 @@ pub data Family {
   diggings: Set<Cell> = Set(),
   larder: F64 = 8.0,
   last_birth: F64 = 0.0,
+  hungry_since: F64 = 0.0,
 }
+
+// A family fields one crew for every seven members.
+pub fn crews_for(members: Int) -> Int { members / 7 }
 
 // The bites in the larder, counting one that has been started.
 pub fn Family.bites(self) -> Int { @larder.ceil().to_int_clamped() }
@@ -41,7 +50,8 @@ fn Family.eat(edit self, bites: F64) {
 }
 
 // Each member eats a bite a year.
-pub fn Family.feed_members(edit self, seconds: F32) {
+pub fn Family.feed_members(edit self, now: F64, seconds: F32) {
+  if not @is_hungry() { @hungry_since = now }
   @eat(F64(@members) * F64(seconds) / season.year_seconds)
 }
 
@@ -70,6 +80,20 @@ pub fn Family.afford_pup(edit self, now: F64) -> Bool {
   @larder -= pup_cost
   @last_birth = now
   true
+}
+
+fn Family.next_departure(self) -> F64 { season.after_drought(@hungry_since, seconds_to_leave) }
+
+pub fn Family.is_due_to_shrink(self, now: F64) -> Bool {
+  claim if result { @members > 10 and @larder <= 0.0 }
+
+  @is_hungry() and @members > fewest_members and now >= @next_departure()
+}
+
+pub fn Family.shrink(edit self) {
+  proved require @members > 10
+
+  (@members, @hungry_since) = (@members - 1, @next_departure())
 }
 
 // Food is heaped in a corner of the floor.

@@ -10,7 +10,16 @@ import ./paths
 // Its place in the colony's list of rats, and in the Earth's list of bodies.
 pub type RatId = Size
 
-pub type Role = queen | pup | resting | digging | hauling | foraging(Errand)
+// A worker is `leaving` from when it sets out, and `gone` from when it climbs out.
+pub type Role =
+  | queen
+  | pup
+  | resting
+  | digging
+  | hauling
+  | foraging(Errand)
+  | leaving
+  | gone(since: F64)
 
 // A forager is `visiting` another family to fetch a bite, and then `returning` with it.
 pub type Errand = waiting | fetching(Cell) | bringing | visiting(family: Size) | returning
@@ -57,6 +66,10 @@ pub fn Rat.size(self) -> F32 {
   }
 }
 
+pub fn Rat.is_here(self) -> Bool { @role is not :gone(_) }
+
+pub fn Rat.is_member(self) -> Bool { @role is not :leaving | :gone(_) }
+
 pub fn Rat.has_bite(self) -> Bool { @role is :foraging(:bringing | :returning) }
 
 pub fn Rat.body(self, burrow: Burrow) -> Body { burrow.earth.bodies[@id] }
@@ -87,10 +100,14 @@ pub fn Rat.go_to(edit self, goal: Cell, burrow: Burrow, is_backing: Bool = false
   @path = way[1..].reversed()
 }
 
+// It finishes its stride, and goes no farther.
+pub fn Rat.halt(edit self) { @path.clear() }
+
 // It won't set off anywhere until the act is over.
 pub fn Rat.begin(edit self, act: Act, seconds: F32) { (@act, @act_left) = (act, seconds) }
 
 pub fn Rat.step(edit self, edit burrow: Burrow, seconds: F32) {
+  if not @is_here() { return }
   @tread(edit burrow)
   if @role == :pup {
     @age += seconds

@@ -9,7 +9,10 @@ import ./dice
 import ./land
 import ./soil { Soil }
 
+// A desert begins with `wild_tubers`, and more come up until `most_wild` are hidden. That's well
+// above, so that food builds up around a colony that has shrunk, and it can recover.
 const wild_tubers = 36
+const most_wild = 60
 const seconds_between_patches = 9.0
 
 // It has random numbers of its own, so that what grows can't sway the colony's choices.
@@ -21,12 +24,12 @@ pub fn Garden.new(take rng: Rng, soil: Soil, earth: Earth) -> Garden {
   garden
 }
 
-// New patches come up as the old ones are found, but not in a drought.
+// New patches come up, but not in a drought.
 pub fn Garden.step(edit self, soil: Soil, earth: Earth, now: F64, seconds: F32) {
   claim if season.at(now) == :drought { identical(self, old self) }
 
   if season.at(now) == :drought { return }
-  if @rng.chance(seconds / seconds_between_patches) and @buried.tubers.size < wild_tubers {
+  if @rng.chance(seconds / seconds_between_patches) and @buried.tubers.size < most_wild {
     @sow_patch(soil, earth)
   }
 }
@@ -48,7 +51,7 @@ fn Garden.sow(edit self, at: Vec2, soil: Soil, earth: Earth) {
   if not (2 < at.x < land.width - 2) { return }
   if land.cells_near(at, 1.7).any(cell => earth.is_open(cell)) { return }
   if @buried.tubers.any(tuber => land.distance(land.center_of(tuber.cell), at) < 2.4) { return }
-  _ = @plant(at, @rng.between(4, 9), soil, earth)
+  _ = @plant(at, @rng.between(6, 10), soil, earth)
 }
 
 // Returns false unless there's soil there, deep enough for a tunnel to reach.

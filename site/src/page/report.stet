@@ -46,7 +46,7 @@ pub fn Report.updated(self, world: World) -> Report {
   event = @fresh_news(colony)
   Report {
     ledger: colony.burrow.earth.ledger(),
-    rats: colony.rats.size,
+    rats: colony.burrow.earth.census().here,
     tubers: colony.count_of(:found),
     joins: colony.count_of(:joined),
     meetings: colony.count_of(:joined) + colony.count_of(:met),

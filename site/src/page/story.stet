@@ -27,11 +27,9 @@ pub fn portrait(id: RatId, world: World) -> Portrait {
 }
 
 fn doing(id: RatId, world: World) -> Text {
-  if world.crews.first_where(crew => crew.digger == id) is some(crew) {
-    return digging(crew, world)
-  }
-
   for crew in world.crews {
+    if not world.colony.rats[id].is_member() { break }
+    if crew.digger == id { return digging(crew, world) }
     if crew.chain.hands.find(id) is some(place) { return hauling(place, crew) }
   }
 
@@ -46,6 +44,9 @@ fn doing(id: RatId, world: World) -> Text {
     :foraging(:visiting(family)) =>
       "Off to fetch a bite from relatives in the {families[family]} nest."
     :foraging(:returning) => "Bringing a bite home from relatives."
+    :leaving if world.colony.has_scoop(id) => "Leaving for good, once it's rid of its scoop."
+    :leaving => "Leaving for good, by the nearest hole."
+    :gone(_) => "Gone for good."
   }
 }
 

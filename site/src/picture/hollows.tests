@@ -10,6 +10,7 @@ test "every animal is drawn inside a tunnel that's drawn, from its nose to its r
     burrow = world.colony.burrow
     open = hollows_of(burrow, Mounds.new()).filter(hollow => not hollow.is_packed)
     for rat in world.colony.rats {
+      if not rat.is_here() { continue }
       puppet = Puppet.of(rat, burrow)
       for joint in [Vec2.zero(), puppet.nose, puppet.waist, puppet.rump] {
         at = rat.position(burrow) + joint

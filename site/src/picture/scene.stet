@@ -47,7 +47,7 @@ pub fn Scene.follow(edit self, world: World, seconds: F32) {
 
   for rat in world.colony.rats {
     if rat.id == @puppets.size { @puppets.push(Puppet.of(rat, world.colony.burrow)) }
-    @puppets[rat.id].follow(rat, world.colony.burrow, seconds)
+    if rat.is_here() { @puppets[rat.id].follow(rat, world.colony.burrow, seconds) }
   }
 }
 
@@ -94,7 +94,10 @@ fn Scene.bulbs(self, world: World) -> List<Bulb> {
 
 // The queens come last, so that they lie on top of the heap.
 fn Scene.figures(self, colony: Colony) -> List<Figure> {
-  colony.rats.map(rat => Figure.of(rat, @puppets[rat.id], colony.burrow)).sorted_by(it => it.size)
+  colony.rats
+    .filter(rat => rat.is_here())
+    .map(rat => Figure.of(rat, @puppets[rat.id], colony.burrow))
+    .sorted_by(it => it.size)
 }
 
 fn larders(colony: Colony) -> List<Speck> {

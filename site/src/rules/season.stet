@@ -22,3 +22,12 @@ pub fn start_of(time: F64) -> F64 {
 pub fn end_of(time: F64) -> F64 {
   start_of_year(time) + (if at(time) == :green { green_seconds } else { year_seconds })
 }
+
+// The first time by which there will have been so many unbroken seconds of drought since `time`.
+pub fn after_drought(time: F64, seconds: F64) -> F64 {
+  require seconds <= year_seconds - green_seconds
+
+  year = start_of_year(time)
+  end = max(time, year + green_seconds) + seconds
+  if end <= year + year_seconds { end } else { year + year_seconds + green_seconds + seconds }
+}

@@ -3,7 +3,7 @@
 import random
 import shading { Vec2, vec2 }
 import ./colony/crew { Crew }
-import ./colony/rat { RatId }
+import ./colony/rat { RatId, Role }
 import ./desert/dice
 import ./desert/land
 import ./rules/earth { Earth }
@@ -20,6 +20,8 @@ type Witness {
   last_free: Map<RatId, F64> = Map(),
   visits: Map<(RatId, Cell), F64> = Map(),
   passes: Int = 0,
+  famines: List<Famine> = List.filled(3, Famine {}),
+  set_out: Map<RatId, F64> = Map(),
 }
 
 fn Witness.step(edit self, seconds: F32) {
@@ -29,7 +31,11 @@ fn Witness.step(edit self, seconds: F32) {
   }
 
   (began, finds) = (@world.time(), @world.colony.count_of(:found))
+  roles = @world.colony.rats.map(rat => rat.role)
   @world.step(seconds)
+  @expect_everyone_counted()
+  @expect_proper_leaving(roles, earth)
+  @expect_leavers_on_time()
   for cell, fill in @world.colony.burrow.earth.fills {
     if fill.packed > earth.fills[cell].packed { @expect_disused(cell, earth) }
     if fill.native < earth.fills[cell].native { @expect_no_boulder(cell) }
@@ -198,6 +204,66 @@ fn Witness.expect_finds_by_touch(self, before: Crew, after: Crew, found: [Cell],
   }
 }
 
+// ## Nobody just vanishes
+
+fn Witness.expect_everyone_counted(self) {
+  colony = @world.colony
+  census = colony.burrow.earth.census()
+  expect 45 + colony.count_of(:born) == census.here + census.left
+  expect colony.rats.all(rat => (rat.role is :gone(_)) == rat.body(colony.burrow).has_left)
+  for k, family in colony.families {
+    members = colony.rats.count(rat => rat.family == k and rat.role is not :leaving | :gone(_))
+    expect family.members == members and 10 <= members <= 24 and family.larder >= 0.0
+    expect @world.crews.any(crew => crew.family == k and colony.rats[crew.digger].role == :digging)
+  }
+
+  for crew in @world.crews { expect crew.chain.hands.size + crew.chain.recruits.size > 0 }
+}
+
+// `roles` and `was` are from before the step. Only a worker with no food in its mouth sets out. It
+// never turns back or takes a scoop, and it's out of an open hole within a minute.
+fn Witness.expect_proper_leaving(edit self, roles: [Role], was: Earth) {
+  for id, role in roles {
+    rat = @world.colony.rats[id]
+    if role is :gone(_) { expect rat.role == role }
+    if role == :leaving { expect rat.role is :leaving | :gone(_) }
+    if role is :gone(_) or rat.role is not :leaving | :gone(_) { continue }
+
+    if role != :leaving {
+      expect role is :resting | :hauling | :digging
+      @set_out[id] = @world.time()
+      @famines[rat.family].leavers += 1
+    }
+
+    expect @world.time() - @set_out[id] < 60.0
+    expect was.bodies[id].has_scoop or not @world.colony.has_scoop(id)
+    if rat.role is :gone(_) {
+      hole = was.bodies[id].cell
+      expect hole < hex.columns and was.is_open(hole) and not @world.colony.has_scoop(id)
+    }
+  }
+}
+
+// A larder has been empty `since` then, and so many have set out in that time, in this drought.
+data Famine { since: F64 = 0.0, leavers: Int = 0 }
+
+// One for every twenty seconds, give or take a step or two, and none once there are ten left.
+fn Witness.expect_leavers_on_time(edit self) {
+  now = @world.time()
+
+  // The latest drought to have begun.
+  start = ((now - 180.0) / 300.0).floor() * 300.0 + 180.0
+  for k, edit famine in @famines {
+    family = @world.colony.families[k]
+    if now - start < 1.0 { famine.leavers = 0 }
+    from = max(famine.since, start)
+    expect F64(famine.leavers) * 20.0 <= max(min(now + 0.11, start + 120.0) - from, 0.0)
+    expect F64(famine.leavers + 1) * 20.0 > min(now - 0.11, start + 120.0) - from
+      or family.members == 10
+    if family.larder > 0.0 { famine = Famine { since: now } }
+  }
+}
+
 // ## A tuber is only buried in free soil
 
 fn Witness.expect_room_for(self, at: Vec2) {
@@ -219,6 +285,14 @@ test "for twenty minutes, left alone or meddled with, the animals keep their rul
   colony = witness.world.colony
   expect colony.count_of(:packed) > 100 and colony.count_of(:silted) > 20
   expect witness.passes > 3000
+}
+
+test "through six droughts, left alone, the animals keep their rules as they leave" {
+  set_time_limit(240s)
+  seed = each(5..=8)
+  var witness = Witness { world: World.new(seed) }
+  witness.watch(30m, 20, 0, seed)
+  expect witness.set_out.size > 0
 }
 
 test "in any desert, the animals keep their rules at every step" (seed: u16, deeds_a_minute: u8) {

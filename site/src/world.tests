@@ -4,6 +4,7 @@ import ./colony/events { What }
 import ./colony/fixtures { bare_soil, one_family, open_row }
 import ./colony/paths
 import ./colony/rat { RatId }
+import ./rules/earth { Census }
 import ./rules/hex
 import ./rules/tubers { Buried }
 
@@ -377,6 +378,44 @@ test "in twenty deserts, no shower starts and no wild tuber comes up in a drough
   }
 
   expect showers > 40 and sproutings > 40
+}
+
+// Thirty minutes end with the sixth drought.
+test "of twenty deserts left alone, fifteen lose five animals, and fifteen end with 45" {
+  set_time_limit(480s)
+  var ends = List<Census>()
+  for seed in 1..=20 {
+    var vigil = Vigil.new(seed)
+    while vigil.world.time() < 1800.0 { vigil.step(0.05) }
+    ends.push(vigil.world.colony.burrow.earth.census())
+  }
+
+  expect ends.count(end => end.left >= 5) >= 15
+  expect ends.count(end => end.here >= 45) >= 15
+}
+
+// It goes in the nearest free soil that has a tunnel against it.
+fn bury_by_tunnel(edit world: World, near: Vec2) {
+  walls = land.cells_near(near, 14)
+    .filter(cell => not world.colony.burrow.open_neighbors(cell).is_empty())
+    .sorted_by(cell => land.distance(land.center_of(cell), near))
+  for wall in walls {
+    if world.bury(land.center_of(wall)) { return }
+  }
+}
+
+test "with a tuber by each nest every thirty seconds, nobody leaves any of twenty deserts" {
+  set_time_limit(480s)
+  var vigil = Vigil.new(each(1..=20))
+  for _ in 0..60 {
+    for nest in vigil.world.colony.families.map(family => family.center) {
+      bury_by_tunnel(edit vigil.world, nest)
+    }
+
+    for _ in 0..30 * 20 { vigil.step(0.05) }
+  }
+
+  expect vigil.world.colony.leavers.is_empty()
 }
 
 test "the viewer can still bury, rain and tap in a drought" {

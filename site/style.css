@@ -29,14 +29,22 @@ canvas:focus-visible + .aim { display: block; }
 .portrait p { margin: 0; }
 .portrait small { display: inline; font-weight: normal; color: #d9b894; }
 
-.heading { position: fixed; inset: 12px 12px auto 18px; display: flex; flex-wrap: wrap; justify-content: space-between; align-items: start; gap: 6px 16px; pointer-events: none; }
-.heading hgroup { text-shadow: 0 1px 2px rgb(10 30 60), 0 0 5px rgb(10 30 60 / 0.7), 0 0 16px rgb(10 30 60 / 0.6); }
-.heading h1 { margin: 0; font: 600 1.7rem/1.2 Georgia, "Times New Roman", serif; color: white; }
-.heading .news { margin: 0; color: white; }
+.heading { position: fixed; inset: 12px 12px auto; display: flex; justify-content: space-between; align-items: start; gap: 6px 8px; pointer-events: none; }
+.heading hgroup { flex: 1 0 12rem; max-width: 28rem; padding: 6px 14px 8px; }
+.heading h1 { margin: 0; font: 600 clamp(1.15rem, 2.1vw, 1.7rem)/1.2 Georgia, "Times New Roman", serif; color: white; }
+.heading .news { margin: 0; line-height: 1.3; color: white; }
 
-.figures { padding: 8px 14px; font-variant-numeric: tabular-nums; background: rgb(36 18 11 / 0.72); }
-.figures .sum { margin: 0; font-size: 13px; }
-.figures dl { display: flex; justify-content: space-between; gap: 14px; margin: 4px 0 0; }
+.figures { display: flex; flex-wrap: wrap; gap: 4px 16px; padding: 8px 14px; font-variant-numeric: tabular-nums; }
+.figures > div { flex: auto; }
+.date { margin: 0; font-size: 13px; }
+.date .green { color: #b4e07c; }
+.date .drought { color: #ffb070; }
+.families { display: flex; gap: 2px; margin: 0 -4px; padding: 0; list-style: none; font-size: 11px; line-height: 1.25; }
+.families li { flex: 1 0 90px; display: grid; margin: 0; padding: 1px 4px; border-radius: 6px; white-space: nowrap; }
+.families b::first-letter { text-transform: uppercase; }
+.families .hungry { color: white; background: #a8281c; }
+.figures .sum { margin: 0; font-size: 12px; }
+.figures dl { display: flex; justify-content: space-between; gap: 8px; margin: 4px 0 0; }
 .figures dl div { display: flex; flex-direction: column-reverse; line-height: 1.2; }
 .figures dd { margin: 0; font-weight: 600; }
 .figures dt { font-size: 11px; color: #d9b894; }
@@ -49,10 +57,23 @@ canvas:focus-visible + .aim { display: block; }
 .help .search { color: #ffe45c; }
 .help .answer { color: #7fe8ff; }
 
+/* A small window has little sky, and the panels have to keep clear of what happens on the surface. */
+@media (max-width: 900px), (max-height: 480px) {
+  .heading { inset: 6px 8px auto; gap: 4px 8px; }
+  .heading hgroup { display: block; padding: 4px 10px; font-size: 13px; line-height: 1.2; }
+  .heading h1 { display: inline; margin-right: 0.5em; font-size: 14px; }
+  .heading .news { display: inline; font-size: inherit; line-height: inherit; }
+  .figures { flex: 0 0 22rem; gap: 1px; padding: 4px 10px; line-height: 1.2; }
+  .figures > div { width: 100%; }
+  .families { line-height: 1.15; }
+  .figures .sum { font-size: 11px; }
+  .shares { height: 3px; margin-top: 1px; }
+  .figures dl { margin-top: 2px; font-size: 12px; }
+}
+
 @media (max-width: 640px) {
-  .heading { inset: 8px 12px auto; }
-  .heading h1 { font-size: 1.3rem; }
-  .figures { width: 100%; padding: 6px 10px; }
-  .figures .sum { font-size: 12px; }
-  .figures dl { display: none; }
+  .heading { flex-direction: column; align-items: stretch; }
+  .heading hgroup, .figures { flex: none; max-width: none; }
+  .figures dl div { flex-direction: row-reverse; align-items: baseline; gap: 3px; }
+  .figures dl div:nth-child(n + 4) { display: none; }
 }

@@ -6,7 +6,7 @@ import ./desert/land
 import ./page/lens { Lens }
 import ./page/looking {
   click_at, color_at, is_cream, is_dark, is_gray, is_ochre, is_petal, is_pink, is_purple, is_sky,
-  open_world, shows_along, skip,
+  open_undrawn, open_world, shows_along, skip,
 }
 import ./rules/earth { Ledger }
 import ./rules/hex { Cell }
@@ -295,10 +295,51 @@ test "the figures are the world's own, and the scoops add up" {
   Ledger { dug, carried, packed, piled } = colony.burrow.earth.ledger()
   expect tab.texts(css(".sum"))
     == ["{dug} scoops dug = {carried} carried + {packed} packed + {piled} piled"]
-  expect tab.texts(css("dt")) == ["mole rats", "tubers", "meetings", "fooled", "in store"]
-  counts = [colony.rats.size, colony.count_of(:found), 0, 0, colony.families.sum(it => it.bites())]
+  expect tab.texts(css("dt")) == ["mole rats", "born", "have left", "tubers", "meetings", "fooled"]
+  counts = [colony.rats.size, colony.rats.size - 45, 0, colony.count_of(:found), 0, 0]
   expect tab.texts(css("dd")) == counts.map(count => "{count}")
   expect tab.is_visible("Three blind families dig for food, and listen for each other.")
+}
+
+test "the page opens with 2:20 of green season left, Pause stops that, and New desert resets it" {
+  set_time_limit(120s)
+  tab = open_undrawn()
+  wait(50ms)
+  expect tab.texts(css(".date")) == ["Year 1, green season, 2:20 left"]
+  wait(11s)
+  tab.click("Pause")
+  expect tab.texts(css(".date")) == ["Year 1, green season, 2:09 left"]
+  wait(5s)
+  expect tab.texts(css(".date")) == ["Year 1, green season, 2:09 left"]
+  tab.click("New desert")
+  wait(50ms)
+  expect tab.texts(css(".date")) == ["Year 1, green season, 2:20 left"]
+}
+
+test "a window of any size shows the date, the families, and who has come and gone" {
+  set_time_limit(240s)
+  (width, height) = each((320, 568), (390, 800), (667, 375), (910, 600), (1920, 1080))
+  tab = open_undrawn(width, height)
+  tab.press("p")
+  wait(100ms)
+
+  families = World.under_way(1).colony.families
+  expect tab.texts(css(".families b")) == ["Western", "Middle", "Eastern"]
+  expect tab.texts(css(".families span"))
+    == families.flat_map(it => ["{it.members} members", "{it.bites()} bites in store"])
+
+  parts = [
+    css(".news"),
+    css(".date"),
+    css(".families li:first-child"),
+    css(".families li:last-child"),
+  ]
+  for part in parts[..]
+      + [css("dt", text: "mole rats"), css("dt", text: "born"), css("dt", text: "have left")] {
+    box = tab.bounding_box(part)
+    expect tab.is_visible(part) and box.x >= 0.0 and box.x + box.width <= F64(width)
+    expect box.y + box.height < F64(height) / 3.0
+  }
 }
 
 test "the keys choose a tool, set the pace and open the help" {

@@ -1,26 +1,61 @@
 // The title, the news and the figures along the top of the window.
-import ./report { Report }
+import ../rules/season { Season }
+import ./report { Calendar, Household, Report }
+import ./story
 
 pub view Heading(report: Report) {
   <header class="heading">
-    <hgroup>
+    <hgroup class="panel">
       <h1>"Tunnels That Meet"</h1>
       <p class="news">{report.news}</p>
     </hgroup>
     <section class="panel figures" aria-label="The colony">
-      <Scoops report={report}/>
-      <dl>
-        <Figure label="mole rats" count={report.rats}/>
-        <Figure label="tubers" count={report.tubers}/>
-        <Figure label="meetings" count={report.meetings}/>
-        <Figure label="fooled" count={report.fooled}/>
-        <Figure
-          label={if report.is_hungry { "hungry!" } else { "in store" }}
-          count={report.larder}
-        />
-      </dl>
+      <div>
+        <Date calendar={report.calendar}/>
+        <ul class="families">
+          for k, household in report.households key k {
+            <Family name={story.families[k]} household={household}/>
+          }
+        </ul>
+      </div>
+      <div>
+        <Scoops report={report}/>
+        <dl>
+          <Figure label="mole rats" count={report.census.here}/>
+          <Figure label="born" count={report.born}/>
+          <Figure label="have left" count={report.census.left}/>
+          <Figure label="tubers" count={report.tubers}/>
+          <Figure label="meetings" count={report.meetings}/>
+          <Figure label="fooled" count={report.fooled}/>
+        </dl>
+      </div>
     </section>
   </header>
+}
+
+table season_name(season: Season) -> Str {
+  :green   => "green season"
+  :drought => "drought"
+}
+
+view Date(calendar: Calendar) {
+  live left = calendar.seconds_left
+
+  <p class="date">
+    "Year {calendar.year}, "
+    <b class={calendar.season.name}>{season_name(calendar.season)}</b>
+    ", {@left / 60}:{(@left % 60).zero_pad(2)} left"
+  </p>
+}
+
+view Family(name: Str, household: Household) {
+  <li class.hungry={household.is_hungry}>
+    <b>
+      {name} if household.is_hungry { ": hungry" }
+    </b>
+    <span>"{household.members} members"</span>
+    <span>"{household.bites.with_noun("bite", "bites")} in store"</span>
+  </li>
 }
 
 view Scoops(report: Report) {

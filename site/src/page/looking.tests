@@ -12,6 +12,16 @@ pub fn open_world() -> BrowserTab {
   tab
 }
 
+// The page at a size, for tests that only read its words.
+pub fn open_undrawn(width: Int = 840, height: Int = 500) -> BrowserTab {
+  tab = open_blank_tab()
+  tab.add_gpu()
+  tab.set_gpu_drawing(false)
+  tab.resize(width, height)
+  tab.visit("/")
+  tab
+}
+
 pub fn color_at(tab: BrowserTab, at: Vec2) -> TestColor {
   tab.color_at(css("canvas"), F64(at.x) * 10.0, F64(at.y) * 10.0 + 125.0)
 }

@@ -1,4 +1,4 @@
-import ../world { stage }
+import ../world { stage, stock }
 
 test "the first meeting of two burrows is in the news at once" {
   var world = World.under_way(1)
@@ -40,4 +40,22 @@ test "whatever else happens, a frame in which two burrows meet says so" (
 
     has_met = false
   }
+}
+
+test "the calendar counts each season down" {
+  (time, year, now, left) = each(
+    (40.0, 1, Season.green, 140),
+    (179.5, 1, Season.green, 1),
+    (180.0, 1, Season.drought, 120),
+    (300.0, 2, Season.green, 180),
+  )
+
+  expect Calendar.at(time) == Calendar { year, season: now, seconds_left: left }
+}
+
+test "only a family with nothing at all in store is hungry" {
+  var world = World.new(1)
+  for family, bites in [0.0, 0.2, 18.0] { stock(edit world, family, bites) }
+  households = Report.of(world).households
+  expect households.map(it => (it.bites, it.is_hungry)) == [(0, true), (1, false), (18, false)]
 }

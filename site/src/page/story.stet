@@ -14,7 +14,7 @@ const name_list = """
 
 const names: List<Text> = name_list.replace("\n", " ").split(' ').list().map(name => "{name}")
 
-const families: [Str; 3] = ["western", "middle", "eastern"]
+pub const families: [Str; 3] = ["western", "middle", "eastern"]
 
 // The stride keeps littermates from having names that are next to each other in the alphabet.
 fn name_of(id: RatId) -> Text { names[id * 29 % names.size] }

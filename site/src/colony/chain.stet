@@ -70,7 +70,10 @@ fn Chain.release_one(edit self, edit colony: Colony) {
   release(@hands.remove(k), edit colony)
 }
 
+// It's no hauler now, so it marks its cell as anyone does. It may be hired again before its next
+// step.
 fn release(id: RatId, edit colony: Colony) {
+  colony.burrow.tread(colony.burrow.earth.bodies[id].cell)
   if colony.rats[id].is_member() { colony.rats[id].role = :resting }
 }
 

@@ -56,6 +56,15 @@ test "a short haul lets the spare hands go" {
   expect colony.rats.count(rat => rat.role == :hauling) == 3
 }
 
+test "a hand that's let go has used its cell, even if it's hired again before its next step" {
+  var colony = one_family()
+  var chain = formed_chain(edit colony).0
+  last = colony.burrow.earth.bodies[chain.hands[4]].cell
+  colony.burrow.time = 500.0
+  for _ in 0..10 { chain.plan(cell_at(20, 6), edit colony) }
+  expect colony.burrow.sites[last].last_used == 500.0
+}
+
 test "a chain's way to its dump isn't offered to anyone else, until long after it has left" {
   // A loop that has long been idle, with a dead end off its far side.
   var colony = one_family()

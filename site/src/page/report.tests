@@ -1,4 +1,4 @@
-import ../world { stage, stock }
+import ../world { send_off, stage, step_without_food, stock }
 
 test "the first meeting of two burrows is in the news at once" {
   var world = World.under_way(1)
@@ -58,4 +58,45 @@ test "only a family with nothing at all in store is hungry" {
   for family, bites in [0.0, 0.2, 18.0] { stock(edit world, family, bites) }
   households = Report.of(world).households
   expect households.map(it => (it.bites, it.is_hungry)) == [(0, true), (1, false), (18, false)]
+}
+
+const drought_news = "A drought has begun. The soil bakes hard, and nothing grows."
+const green_news = "The drought is over, and a new year begins green."
+
+test "the news tells of each new season at once, and of every leaver, for six seconds each" {
+  set_time_limit(120s)
+  var world = World.new(each(1..=3)), seconds_shown = Map<Text, F64>(), changes = List<Text>()
+  var report = Report.of(world)
+  while world.time() < 340.0 {
+    began = world.time()
+    step_without_food(edit world)
+    report = report.updated(world)
+    seconds_shown.get_or_insert(report.news, 0.0) += 0.05
+    if began < 180.0 <= world.time() or began < 300.0 <= world.time() { changes.push(report.news) }
+  }
+
+  // With no food at all, three workers set out at a time.
+  expect changes == [drought_news, green_news] and world.colony.leavers.size == 15
+  for news in changes + world.colony.leavers.map(id => story.departure(id, world)) {
+    expect (seconds_shown.get(news) else 0.0) >= 5.99
+  }
+}
+
+test "a new season and a leaver are still told of when two burrows meet in the same frame" {
+  var world = World.new(1), told = List<Text>()
+  var report = Report.of(world)
+  send_off(edit world, 14)
+  stage(edit world, :joined, 180.0)
+  for _ in 0..4 {
+    report = report.updated(world)
+    told.push(report.news)
+    stage(edit world, :found, 6.5)
+  }
+
+  expect told == [
+    "Two burrows have met, and are now one.",
+    drought_news,
+    "Hunger has driven Quartz to leave the western nest for good.",
+    "A tuber! There may be more close by.",
+  ]
 }

@@ -17,7 +17,15 @@ const names: List<Text> = name_list.replace("\n", " ").split(' ').list().map(nam
 pub const families: [Str; 3] = ["western", "middle", "eastern"]
 
 // The stride keeps littermates from having names that are next to each other in the alphabet.
-fn name_of(id: RatId) -> Text { names[id * 29 % names.size] }
+// Once the names run out they come round again, with a number.
+fn name_of(id: RatId) -> Text {
+  name = names[id * 29 % names.size]
+  if id < names.size { name } else { "{name} {id / names.size + 1}" }
+}
+
+pub fn departure(id: RatId, world: World) -> Text {
+  "Hunger has driven {name_of(id)} to leave the {families[world.colony.rats[id].family]} nest for good."
+}
 
 pub data Portrait { name: Text, family: Text, doing: Text }
 

@@ -1,5 +1,8 @@
+import ../world { send_off, step_without_food, stock }
+
 test "every animal that there can be has a name of its own" {
-  expect Set.of(List.filled_by(72, id => name_of(id))).size == 72
+  expect Set.of(List.filled_by(1000, id => name_of(id))).size == 1000
+  expect (name_of(15), name_of(87)) == ("Button", "Button 2")
 }
 
 test "a portrait gives an animal's nest and its place in the chain" {
@@ -10,4 +13,27 @@ test "a portrait gives an animal's nest and its place in the chain" {
   hands = world.crews[0].chain.hands
   expect doing(hands[0], world) == "Passing earth back, as hand 1 of {hands.size}."
   expect doing(hands[hands.size - 1], world).starts_with("Last in the chain")
+}
+
+test "a portrait says when an animal is leaving, even while it's still in its chain" {
+  var world = World.under_way(1)
+  id = world.crews[0].chain.hands[0]
+  while not world.colony.has_scoop(id) { world.step(0.05) }
+  send_off(edit world, id)
+  expect doing(id, world) == "Leaving for good, once it's rid of its scoop."
+  while world.colony.has_scoop(id) { world.step(0.05) }
+  expect doing(id, world) == "Leaving for good, by the nearest hole."
+}
+
+test "a portrait says when a forager is fetching from relatives, there and back" {
+  set_time_limit(120s)
+  var world = World.new(1), doings = Set<Text>()
+  while world.time() < 300.0 {
+    for family, bites in [0.0, 11.0, 5.0] { stock(edit world, family, bites) }
+    step_without_food(edit world)
+    doings.add(doing(1, world))
+  }
+
+  expect doings.has("Off to fetch a bite from relatives in the middle nest.")
+  expect doings.has("Bringing a bite home from relatives.")
 }

@@ -1,13 +1,14 @@
 // These open the page on a GPU, and look for things in the picture. The same seed always gives the
 // same world, so a second World says where each thing should be.
 import shading { Vec2, vec2 }
-import test_tabs { BrowserTab, TestColor, css, open_blank_tab, open_tab, wait }
+import test_tabs { BrowserTab, becomes_true, TestColor, css, open_blank_tab, open_tab, wait }
 import ./desert/land
 import ./page/lens { Lens }
 import ./page/looking {
   click_at, color_at, is_cream, is_dark, is_gray, is_ochre, is_petal, is_pink, is_purple, is_sky,
   open_undrawn, open_world, shows_along, skip,
 }
+import ./page/story
 import ./rules/earth { Ledger }
 import ./rules/hex { Cell }
 import ./world { World }
@@ -256,6 +257,61 @@ test "watching an animal names it and brings it to the middle, until the view is
   skip(tab, 100ms)
   expect tab.count(css(".portrait")) == 0
   expect is_pink(tab.color_at(css("canvas"), 520.0, 200.0))
+}
+
+fn step_until(edit world: World, is_time: fn(World) -> Bool) {
+  while not is_time(world) { world.step(F32(1.0 / 60.0)) }
+}
+
+// Runs the page ahead at its fastest, to within a third of a second of a time, and pauses it.
+fn hurry(tab: BrowserTab, from: F64, to: F64) {
+  tab.click("Fast")
+  tab.set_frame_rate(16)
+  wait(Duration.from_ms(((to - from) * 250.0).to_int_clamped()))
+  tab.click("Pause")
+  tab.set_frame_rate(60)
+}
+
+test "a leaver is counted and seen as it goes, and a watch ends only if it was on that animal" {
+  set_time_limit(480s)
+  is_watched = each(true, false)
+  var world = World.under_way(1)
+  step_until(edit world, it => it.colony.leavers.size == 1)
+  (leaver, set_out) = (world.colony.leavers[0], world.time())
+  step_until(edit world, it => not it.colony.rats[leaver].is_here())
+  here = world.colony.burrow.earth.census().here
+  hole = world.colony.rats[leaver].position(world.colony.burrow)
+
+  // The other is the youngest, who comes after the leaver in the colony's list.
+  start = World.under_way(1)
+  watched = if is_watched { leaver } else { start.colony.rats.size - 1 }
+  tab = open_undrawn()
+  for label in ["Pause", "Watch"] { tab.click(label) }
+  wait(50ms)
+  click_at(tab, start.colony.rats[watched].position(start.colony.burrow))
+  wait(2s)
+  portrait = story.portrait(watched, start)
+  expect tab.texts(css(".portrait h2")) == ["{portrait.name} {portrait.family}"]
+
+  hurry(tab, 40.0, set_out - 1.0)
+  expect tab.texts(css("dd"))[..3] == ["{here + 1}", "{here + 1 - 45}", "0"]
+  expect tab.has_text(css(".date"), "Year 1, drought")
+  expect tab.texts(css(".families .hungry b")).has("Eastern: hungry")
+  tab.click("Play")
+  expect becomes_true(20s, () => tab.texts(css("dd"))[2] == "1")
+  expect tab.texts(css("dd"))[0] == "{here}"
+  expect tab.count(css(".portrait")) == (if is_watched { 0 } else { 1 })
+  expect becomes_true(7s, () => tab.is_visible(story.departure(leaver, world)))
+  if not is_watched {
+    expect tab.texts(css(".portrait h2")) == ["{portrait.name} {portrait.family}"]
+    return
+  }
+
+  tab.click("Show all")
+  skip(tab, 5s)
+  expect List
+    .filled_by(160, k => vec2(hole.x - F32(k % 40) - 3, -0.45 - F32(k / 40) * 0.6))
+    .any(at => is_pink(color_at(tab, at)))
 }
 
 test "a viewer who's watching an animal can zoom back out, in a window of any size" {

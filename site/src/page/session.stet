@@ -118,6 +118,7 @@ const watching_zoom = 2.5
 
 // The view glides in on an animal, and after that the viewer may zoom as they like.
 fn keep_watch(id: RatId, world: World, seconds: F64) {
+  if not world.colony.rats[id].is_here() { return stop_watching() }
   if @is_closing_in { @lens.zoom_by(1.0 + seconds * 2.0) }
   if @lens.zoom() >= watching_zoom or not @lens.can_zoom_in() { @is_closing_in = false }
   at = world.colony.rats[id].position(world.colony.burrow)

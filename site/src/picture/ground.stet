@@ -33,12 +33,13 @@ pub fn draw(edit pass: RenderPass, layers: Layers, map: Texture, spoil_heaps: Mo
 
 // The ground at a place, premultiplied. It's clear in the sky.
 fn color_at(at: Vec2, layers: Layers, map: Texture, heights: gpu.Buffer<F32>, look: Look) -> Rgba {
-  mound = mounds.height_at(heights, at.x)
+  mound = mounds.height_at(heights.items(), at.x)
   if at.y < -mound - 0.5 { return transparent }
 
   rough = (noise(at * 2.3) - 0.5) * 0.13 + (noise(at * 7) - 0.5) * 0.06
   walls = walls_at(map, at)
-  slope = mounds.height_at(heights, at.x + 0.4) - mounds.height_at(heights, at.x - 0.4)
+  slope =
+    mounds.height_at(heights.items(), at.x + 0.4) - mounds.height_at(heights.items(), at.x - 0.4)
   var color =
     heap_color(at, mound, slope).mix(soil_color(at, layers, look), look.cover(rough - at.y))
   scar = look.cover(walls.packed + rough) * (0.22 + walls.freshness * 0.78)

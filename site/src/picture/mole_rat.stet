@@ -17,7 +17,8 @@ const ivory = srgb(0xfffbe8)
 
 // `along` runs from the middle to the nose, and `bend` is how far the waist is from that line.
 // `gait` is the angle that the legs have reached in their cycle. `kick` flings the hind legs
-// back, and `bite` opens the jaws.
+// back, and `bite` opens the jaws. It's only drawn inside a tunnel, unless it's `outdoors`, which
+// falls from 1 as it fades from sight.
 pub data Figure {
   middle: Vec2,
   along: Vec2,
@@ -28,6 +29,7 @@ pub data Figure {
   kick: F32,
   bite: F32,
   quirk: F32,
+  outdoors: F32 = 0,
 }
 
 pub fn Figure.of(rat: Rat, puppet: Puppet, burrow: Burrow) -> Figure {
@@ -62,7 +64,8 @@ pub fn draw(edit pass: RenderPass, figures: [Figure], map: Texture, look: Look) 
     figure => figure.quad(),
     (pixel, figure) => {
       at = pixel.position_2d()
-      figure.color_at(at, look) * openness_at(map, at)
+      figure.color_at(at, look)
+        * (if figure.outdoors > 0 { figure.outdoors } else { openness_at(map, at) })
     },
   )
 }

@@ -1,5 +1,4 @@
 // The outline of the spoil on the surface.
-import gpu
 import shading { exp, floor, fract, mix }
 import ../desert/land
 import ../rules/earth { Earth }
@@ -27,8 +26,8 @@ fn pile_height(earth: Earth, column: Column) -> F32 {
 
 pub fn Mounds.height_near(self, x: F32) -> F32 { @heights[land.column_near(x)] }
 
-// For shaders, a smooth curve through the columns' heights.
-pub fn height_at(heights: gpu.Buffer<F32>, x: F32) -> F32 {
+// A smooth curve through the columns' heights.
+pub fn height_at(heights: [F32], x: F32) -> F32 {
   column = floor(x + 0.25).to_int_clamped(-99, hex.columns + 99)
   t = fract(x + 0.25)
   here = height_of(heights, column)
@@ -37,7 +36,7 @@ pub fn height_at(heights: gpu.Buffer<F32>, x: F32) -> F32 {
 }
 
 // Past the edge of the world, a pile slopes away.
-fn height_of(heights: gpu.Buffer<F32>, column: Int) -> F32 {
+fn height_of(heights: [F32], column: Int) -> F32 {
   inside = column.clamp(0, hex.columns - 1)
-  max(heights.items()[inside] - F32((column - inside).abs()) * 0.6, 0)
+  max(heights[inside] - F32((column - inside).abs()) * 0.6, 0)
 }

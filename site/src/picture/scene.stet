@@ -11,6 +11,7 @@ import ./clouds
 import ./food { Bulb }
 import ./ground
 import ./hollows
+import ./leavers
 import ./mole_rat { Figure }
 import ./mounds { Mounds }
 import ./nests
@@ -94,10 +95,12 @@ fn Scene.bulbs(self, world: World) -> List<Bulb> {
 
 // The queens come last, so that they lie on top of the heap.
 fn Scene.figures(self, colony: Colony) -> List<Figure> {
-  colony.rats
-    .filter(rat => rat.is_here())
-    .map(rat => Figure.of(rat, @puppets[rat.id], colony.burrow))
-    .sorted_by(it => it.size)
+  figures = colony.rats.filter_map(rat => {
+    if not rat.is_here() { return leavers.figure(rat, colony.burrow, @mounds) }
+    Figure.of(rat, @puppets[rat.id], colony.burrow)
+  })
+
+  figures.sorted_by(it => it.size)
 }
 
 fn larders(colony: Colony) -> List<Speck> {

@@ -74,6 +74,7 @@ canvas:focus-visible + .aim { display: block; }
 @media (max-width: 640px) {
   .heading { flex-direction: column; align-items: stretch; }
   .heading hgroup, .figures { flex: none; max-width: none; }
+  .heading hgroup { min-height: 41px; }
   .figures dl div { flex-direction: row-reverse; align-items: baseline; gap: 3px; }
   .figures dl div:nth-child(n + 4) { display: none; }
 }

@@ -9,6 +9,7 @@ import ./page/looking {
   open_undrawn, open_world, shows_along, skip,
 }
 import ./page/story
+import ./picture/mounds { Mounds, height_at }
 import ./rules/earth { Ledger }
 import ./rules/hex { Cell }
 import ./world { World }
@@ -51,11 +52,7 @@ test "the cutaway shows sky, soil, boulders, shafts and volcanoes" {
 
 test "quiver trees stand against the sky" {
   set_time_limit(120s)
-  tab = open_world()
-  crowns = List.filled_by(8, k => -3.4 - F32(k) * 0.2)
-  expect crowns.any(
-    y => shows_along(tab, vec2(36, y), vec2(40, y), it => it.g > it.r and it.b < 110)
-  )
+  expect shows_leaves(open_world())
 }
 
 test "each queen lies in her nest, on a bed of straw" {
@@ -129,12 +126,15 @@ test "some minutes on, it's night, old tunnels are packed, and new volcanoes hav
   tab = open_world()
   tab.click("Fast")
   tab.set_frame_rate(16)
-  wait(40s)
+  wait(35s)
   tab.set_frame_rate(60)
   skip(tab, 100ms)
   night = color_at(tab, vec2(30, -11))
   expect night.r < 70 and night.r < night.b < 130
 
+  tab.set_frame_rate(16)
+  wait(5s)
+  tab.set_frame_rate(60)
   skip(tab, 7s)
   var world = World.under_way(1)
   for _ in 0..188 * 60 { world.step(F32(1.0 / 60.0)) }
@@ -309,9 +309,48 @@ test "a leaver is counted and seen as it goes, and a watch ends only if it was o
 
   tab.click("Show all")
   skip(tab, 5s)
-  expect List
-    .filled_by(160, k => vec2(hole.x - F32(k % 40) - 3, -0.45 - F32(k / 40) * 0.6))
-    .any(at => is_pink(color_at(tab, at)))
+
+  // It runs west, and is pinker than the dunes behind it.
+  var mounds = Mounds.new()
+  mounds.follow(world.colony.burrow.earth, 60)
+  trail = List
+    .filled_by(60, k => hole.x - 3 - F32(k) / 2)
+    .map(x => vec2(x, -height_at(mounds.heights, x) - 0.45))
+  expect trail.any(at => is_skin(color_at(tab, at)))
+  skip(tab, 9s)
+  expect not trail.any(at => is_skin(color_at(tab, at)))
+}
+
+fn is_skin(color: TestColor) -> Bool { is_pink(color) and color.g - color.b < 25 }
+
+// How many of sixty places along the crust are in a crack. There's no shaft among them.
+fn cracks_seen(tab: BrowserTab) -> Int {
+  List.filled_by(60, k => color_at(tab, vec2(24 + F32(k) * 0.1, 0.4))).count(color => color.r < 130)
+}
+
+fn shows_leaves(tab: BrowserTab) -> Bool {
+  List
+    .filled_by(8, k => -3.4 - F32(k) * 0.2)
+    .any(y => shows_along(tab, vec2(36, y), vec2(40, y), it => it.g > it.r and it.b < 110))
+}
+
+test "a drought bleaches the sky, withers the trees and cracks the crust, until the green season" {
+  set_time_limit(480s)
+  (tab, sky) = (open_world(), vec2(60, -11))
+  expect is_sky(color_at(tab, sky)) and shows_leaves(tab) and cracks_seen(tab) == 0
+
+  hurry(tab, 40.0, 296.5)
+  skip(tab, 17ms)
+  bleached = color_at(tab, sky)
+  expect tab.texts(css(".date")) == ["Year 1, drought, 0:04 left"]
+  expect bleached.r > bleached.b > 170 and not shows_leaves(tab) and cracks_seen(tab) >= 3
+
+  hurry(tab, 296.5, 303.0)
+  expect tab.is_visible("The drought is over, and a new year begins green.")
+  hurry(tab, 303.0, 318.0)
+  skip(tab, 17ms)
+  expect tab.has_text(css(".date"), "Year 2, green season")
+  expect is_sky(color_at(tab, sky)) and shows_leaves(tab) and cracks_seen(tab) == 0
 }
 
 test "a viewer who's watching an animal can zoom back out, in a window of any size" {

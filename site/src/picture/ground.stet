@@ -12,6 +12,7 @@ import ./mounds { Mounds }
 import ./paint { Look, square_random, to_ellipse }
 
 const crust = srgb(0xe0a95e)
+const baked = srgb(0xf2dcb0)
 const sand = srgb(0xd6913f)
 const loam = srgb(0xc27433)
 const clay = srgb(0xa4552c)
@@ -40,8 +41,9 @@ fn color_at(at: Vec2, layers: Layers, map: Texture, heights: gpu.Buffer<F32>, lo
   walls = walls_at(map, at)
   slope =
     mounds.height_at(heights.items(), at.x + 0.4) - mounds.height_at(heights.items(), at.x - 0.4)
-  var color =
-    heap_color(at, mound, slope).mix(soil_color(at, layers, look), look.cover(rough - at.y))
+  soil =
+    parched(soil_color(at, layers, look), at, look.drought * (1 - saturate(walls.wetness)), look)
+  var color = heap_color(at, mound, slope).mix(soil, look.cover(rough - at.y))
   scar = look.cover(walls.packed + rough) * (0.22 + walls.freshness * 0.78)
   color = color.mix(backfill.mix(color, 0.55) * crumbs(at) * 0.66, scar)
 
@@ -83,6 +85,21 @@ fn with_pebbles(soil: Rgb, at: Vec2, look: Look) -> Rgb {
   radii = vec2(1.35, 0.9) * (size - 0.62) * 0.36
   distance = to_ellipse(local.rotate(direction(place.x * 2 - 1)), radii)
   soil.mix(soil * (0.6 + place.y * 0.75 - local.y * 2.2) + 0.015, look.cover(distance))
+}
+
+// A drought bleaches the crust, and cracks work their way down through it, splitting it into
+// plates.
+fn parched(soil: Rgb, at: Vec2, drought: F32, look: Look) -> Rgb {
+  if drought <= 0 or at.y > 4.5 { return soil }
+  across = at.x / 1.9 + (noise(at * vec2(0.7, 1.9)) - 0.5) * 0.55
+  depth = (2 + square_random(vec2(across, 0), 7) * 2.2) * drought
+  fissure = abs(fract(across) - 0.5) * 1.9 - (depth - at.y) * 0.055
+  seam =
+    abs(at.y - 0.7 - square_random(vec2(across + 0.5, 0), 8) * 1.1 - noise(at * 1.6) * 0.4) - 0.04
+  cracks = max(look.cover(max(fissure, at.y - depth)), look.cover(seam) * drought * drought)
+  soil
+    .mix(baked, smoothstep(4.5, 1.5, at.y) * drought * 0.75)
+    .mix(tunnel, cracks * min(drought * 4, 0.9))
 }
 
 // Wet earth has a clear edge, and beads of water creep down through it.

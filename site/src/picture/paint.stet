@@ -2,8 +2,9 @@
 import shading { Rgb, Rgba, Vec2, floor, random, rgb, saturate, smoothstep }
 
 // What every shader needs to know of the moment. `pixel` is the width of one, in the world's units.
-// `daylight` is the color of the light above ground.
-pub data Look { time: F32, pixel: F32, daylight: Rgb }
+// `daylight` is the color of the light above ground, and `drought` goes from 0 to 1 as the land
+// dries out.
+pub data Look { time: F32, pixel: F32, daylight: Rgb, drought: F32 }
 
 // How much of a pixel a shape covers, given the distance to its edge, which is negative inside.
 pub fn Look.cover(self, distance: F32) -> F32 { saturate(0.5 - distance / @pixel) }

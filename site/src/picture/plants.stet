@@ -1,4 +1,5 @@
-// What grows on the surface. It's only scenery, but the flowers open wherever it has rained.
+// What grows on the surface. It's only scenery, but the flowers open wherever it has rained, and
+// the rest withers in a drought.
 import gpu
 import graphics { RenderPass }
 import shading {
@@ -11,7 +12,9 @@ import ./paint { Look, along_stroke, over, to_stroke }
 
 const bark = srgb(0xc9a368)
 const leaves = srgb(0x5f8258)
-const dry_grass = srgb(0x9a8438)
+const dead_leaves = srgb(0x8a5a2c)
+const dead_grass = srgb(0x7a5628)
+const green_grass = srgb(0x74923a)
 const fresh_grass = srgb(0x5da03c)
 const orange = srgb(0xff7a1c)
 const magenta = srgb(0xf060c0)
@@ -63,16 +66,25 @@ fn Plant.color_at(self, at: Vec2, look: Look) -> Rgba {
   upright = (at - @root) / vec2(@height, -@height)
   gust = sin(look.time * 1.3 + @root.x * 0.4) * 0.09 / @height
   p = upright - vec2(upright.y * upright.y * gust, 0)
+  wilt = look.drought * (1 - @bloom)
   small = Look { ..look, pixel: look.pixel / @height }
   match @kind {
-    :quiver_tree => @tree_color(p, small)
-    :grass => over(transparent, dry_grass.mix(fresh_grass, @bloom), small.cover(@to_blades(p)))
+    :quiver_tree => @tree_color(p, wilt, small)
+    :grass => {
+      color = green_grass.mix(fresh_grass, @bloom).mix(dead_grass, wilt)
+      over(transparent, color, small.cover(@to_blades(drooping(p, wilt))))
+    }
     :flower => @flower_color(p, small)
   }
 }
 
+// Blades sink, and bend over at their tips.
+fn drooping(p: Vec2, wilt: F32) -> Vec2 {
+  vec2(p.x * (1 - wilt * 0.25), p.y * (1 + wilt * 0.7) + p.x * p.x * wilt * 1.6)
+}
+
 // A quiver tree's trunk forks three times over, and each twig ends in a rosette.
-fn Plant.tree_color(self, p: Vec2, look: Look) -> Rgba {
+fn Plant.tree_color(self, p: Vec2, wilt: F32, look: Look) -> Rgba {
   fork = vec2(0, 0.42)
   var wood = to_stroke(p, Vec2.zero(), fork) - mix(0.07, 0.04, along_stroke(p, Vec2.zero(), fork))
   var local = p - fork, length: F32 = 0.22, spread = 0.6 + @quirk * 0.15
@@ -84,9 +96,10 @@ fn Plant.tree_color(self, p: Vec2, look: Look) -> Rgba {
   }
 
   spikes = abs(sin(local.x.atan2(local.y + 0.0001) * 4.5))
-  rosette = local.length() - (0.085 - spikes * 0.05) * smoothstep(-0.06, 0.02, local.y)
+  rosette =
+    local.length() - (0.085 - spikes * 0.05) * (1 - wilt * 0.45) * smoothstep(-0.06, 0.02, local.y)
   trunk = over(transparent, bark * (0.75 - p.x * 0.6 - abs(p.x) * 0.4), look.cover(wood))
-  over(trunk, leaves * (0.6 + local.length() * 8), look.cover(rosette))
+  over(trunk, leaves.mix(dead_leaves, wilt) * (0.6 + local.length() * 8), look.cover(rosette))
 }
 
 fn Plant.to_blades(self, p: Vec2) -> F32 {

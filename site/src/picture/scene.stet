@@ -64,7 +64,13 @@ pub fn Scene.draw(
 
   // An F32 would lose the fractions of a second in a long visit, so the shaders' clock wraps.
   time = F32(world.time() - (world.time() / 7200.0).floor() * 7200.0)
-  look = Look { time, pixel: camera.size.y / F32(frame.height), daylight: sky.daylight() }
+  look = Look {
+    time,
+    pixel: camera.size.y / F32(frame.height),
+    daylight: sky.daylight(),
+    drought: sky.drought,
+  }
+
   map = hollows.draw_map(edit frame, colony.burrow, @mounds, soil.showers)
 
   frame.render_to_screen(black, (edit pass) => {

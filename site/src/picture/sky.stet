@@ -3,6 +3,7 @@ import graphics { RenderPass }
 import math { tau }
 import shading { Rgb, Vec2, abs, cos, exp, fract, noise, rgb, sin, smoothstep, srgb, vec2 }
 import ../desert/land
+import ../rules/season
 import ./paint { Look, square_random }
 
 pub const day_seconds = 240.0
@@ -13,16 +14,37 @@ const dusk_top = srgb(0x4a4f8c)
 const dusk_low = srgb(0xff9d52)
 const night_top = srgb(0x0a1030)
 const night_low = srgb(0x2b3562)
+const dust_by_night = srgb(0x86735f)
+const dust_at_dusk = srgb(0xe8b98a)
+const dust_at_noon = srgb(0xf6ecd2)
 const mesa_color = srgb(0xb98a94)
 const hill_color = srgb(0xe9b07a)
 
-// `sun` is how high it stands, from -1 to 1, and `sun_x` is where.
-pub data Sky { sun: F32, sun_x: F32 }
+// `sun` is how high it stands, from -1 to 1, and `sun_x` is where. A `drought` of 1 bleaches it.
+pub data Sky { sun: F32, sun_x: F32, drought: F32 }
 
 // The viewer arrives in the morning, and the nights are shorter than the days.
 pub fn Sky.at(time: F64) -> Sky {
   angle = fract(F32(time / day_seconds) - 0.09) * tau
-  Sky { sun: sin(angle) * 0.74 + 0.26, sun_x: land.width * (0.5 - cos(angle) * 0.42) }
+  Sky {
+    sun: sin(angle) * 0.74 + 0.26,
+    sun_x: land.width * (0.5 - cos(angle) * 0.42),
+    drought: drought_at(time),
+  }
+}
+
+// A season takes this many seconds to show in full.
+const turning_seconds: F32 = 16
+
+fn drought_at(time: F64) -> F32 {
+  turned = smoothstep(0, turning_seconds, F32(time - season.start_of(time)))
+  if season.at(time) == :drought {
+    turned
+  } else if season.year_at(time) > 1 {
+    1 - turned
+  } else {
+    0
+  }
 }
 
 fn Sky.by_hour(self, night: Rgb, dusk: Rgb, noon: Rgb) -> Rgb {
@@ -30,7 +52,8 @@ fn Sky.by_hour(self, night: Rgb, dusk: Rgb, noon: Rgb) -> Rgb {
 }
 
 pub fn Sky.daylight(self) -> Rgb {
-  @by_hour(rgb(0.13, 0.16, 0.32), rgb(0.8, 0.5, 0.4), rgb(1.05, 1, 0.95))
+  night = rgb(0.13, 0.16, 0.32).mix(rgb(0.3, 0.28, 0.3), @drought)
+  @by_hour(night, rgb(0.8, 0.5, 0.4), rgb(1.05, 1, 0.95))
 }
 
 pub fn Sky.draw(self, edit pass: RenderPass, look: Look) {
@@ -43,15 +66,20 @@ pub fn Sky.draw(self, edit pass: RenderPass, look: Look) {
 }
 
 fn Sky.color_at(self, at: Vec2, look: Look) -> Rgb {
-  low = @by_hour(night_low, dusk_low, noon_low)
-  var color = @by_hour(night_top, dusk_top, noon_top).mix(low, exp(min(at.y + 1, 0) * 0.26))
-  color += stars(at, look) * smoothstep(-0.05, -0.3, @sun)
+  dust = @by_hour(dust_by_night, dust_at_dusk, dust_at_noon)
+  low = @by_hour(night_low, dusk_low, noon_low).mix(dust, @drought)
+  top = @by_hour(night_top, dusk_top, noon_top).mix(dust * 0.85, @drought * 0.85)
+  var color = top.mix(low, exp(min(at.y + 1, 0) * 0.26))
+  color += stars(at, look) * (smoothstep(-0.05, -0.3, @sun) * (1 - @drought * 0.7))
   color = @with_sun_and_moon(color, at, look)
 
   drift = vec2(at.x * 0.05 + look.time * 0.006, at.y * 0.55)
   wisps = noise(drift) * 0.65 + noise(drift * 3.1) * 0.35
   cloud_color = @by_hour(night_low * 1.4, rgb(1, 0.45, 0.3), rgb(1, 0.98, 0.94))
-  color = color.mix(cloud_color, smoothstep(0.56, 0.85, wisps) * smoothstep(-3, -7, at.y) * 0.6)
+  color = color.mix(
+    cloud_color,
+    smoothstep(0.56, 0.85, wisps) * smoothstep(-3, -7, at.y) * 0.6 * (1 - @drought),
+  )
 
   hills = hill_color * look.daylight
   mesa = (mesa_color * look.daylight * (0.9 + noise(at * vec2(0.1, 2.2)) * 0.2)).mix(low, 0.3)

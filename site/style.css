@@ -54,6 +54,7 @@ canvas:focus-visible + .aim { display: block; }
 .packed { color: #cfa58c; }
 .piled { color: #ff9d52; }
 
+.help h2 { outline: none; }
 .help .search { color: #ffe45c; }
 .help .answer { color: #7fe8ff; }
 

@@ -447,6 +447,10 @@ test "the keys choose a tool, set the pace and open the help" {
   expect not tab.is_visible("Tap the ground")
   tab.press("?")
   expect tab.is_visible("Tap the ground")
+  expect tab.bounding_box(css(".help h2")).y > 0.0
+  for rule in ["two of drought", "a bite a year", "fetch from relatives", "a worker leaves"] {
+    expect tab.has_text(css(".help"), rule)
+  }
 }
 
 test "with only the keyboard, a viewer can make it rain at the edge of the desert" {

@@ -33,11 +33,27 @@ pub fn press(key: KeyEvent) {
 pub view Help() {
   if not @is_open { return }
   <dialog.Dialog class="help" aria-label="How it works" on.close={@is_open = false}>
-    <h2>"How it works"</h2>
+    // With the focus on Close, it would open scrolled to its end.
+    <h2 tabindex="-1" autofocus>"How it works"</h2>
     <p>
       "You can see the tubers, but the mole rats can't. A digger has only the feel of the soil, "
       "its family's past finds, and the thumps of its relatives. Pale hardpan is slow to dig, and "
       "every bite of it has to be paid for with food."
+    </p>
+    <p>
+      "A year is three minutes of green season, and then two of drought. In a drought no rain falls "
+      "but yours, no wild tuber comes up, and dry soil takes twice as long to dig. Soaked soil is as "
+      "quick as ever."
+    </p>
+    <p>
+      "Every animal eats a bite a year from its family's store. A family with none is hungry, and is "
+      "marked in red. If its foragers can reach no tuber, they fetch from relatives who have more "
+      "than ten bites, once their burrows have met."
+    </p>
+    <p>
+      "For every twenty seconds on end that a family goes hungry in a drought, a worker leaves for "
+      "good, until ten remain. Bury tubers by their tunnels to keep them, and with food to spare "
+      "they'll grow back to 24. The figures count those here, those born and those who have left."
     </p>
     <p>"The dots in front of a digger show what it has in mind."</p>
     <ul>

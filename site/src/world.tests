@@ -283,8 +283,7 @@ data Bother { deed: Deed?, hour: u8, distance: u8, quarters: u8 }
 
 fn Bother.offset(self) -> Vec2 { direction(F32(@hour) * tau / 12) * F32(@distance) }
 
-fn keep_bothering(seed: Int, bothers: [Bother]) {
-  var vigil = Vigil.new(seed)
+fn keep_bothering(take vigil: Vigil, bothers: [Bother]) {
   for quarter in 0..90 * 4 {
     for k, bother in bothers {
       if (quarter + k) % Int(bother.quarters) != 0 { continue }
@@ -306,12 +305,26 @@ test "whatever goes on around a digger, it takes a scoop each minute" (
   bothers: List<Bother>,
 ) {
   set_time_limit(240s)
-  keep_bothering(seed, bothers)
+  keep_bothering(Vigil.new(seed), bothers)
+}
+
+test "whatever goes on around a digger in a drought, as its family starves, it takes a scoop each minute" (
+  seed: u16,
+  bothers: List<Bother>,
+) {
+  set_time_limit(480s)
+  var vigil = Vigil.new(seed)
+  while vigil.world.time() < 190.0 {
+    vigil.world.garden.buried = Buried.new()
+    vigil.step(0.05)
+  }
+
+  keep_bothering(vigil, bothers)
 }
 
 test "a digger between a near thumper and a far one keeps digging" {
   near = Bother { deed: none, hour: 0, distance: 1, quarters: 1 }
-  keep_bothering(0, [near, Bother { ..near, distance: 6 }])
+  keep_bothering(Vigil.new(0), [near, Bother { ..near, distance: 6 }])
 }
 
 test "through twenty minutes of burying and rain, every digger takes a scoop each minute" {

@@ -230,8 +230,9 @@ test "in a drought, dry soil takes twice as long to gnaw, and soaked soil no lon
 data Warren { gap: Int, spare_columns: Int, spare_rows: Int }
   where 2 <= gap <= 4 and 0 <= spare_columns <= 8 and 0 <= spare_rows <= 8
 
-fn expect_scoop_each_minute_in(warren: Warren) {
+fn expect_scoop_each_minute_in(warren: Warren, start: F64) {
   var colony = one_family()
+  colony.burrow.time = start
   east = hex.columns - 1 - warren.spare_columns
   for row in 2..hex.rows - warren.spare_rows {
     (from, to) = if (row - 2) % warren.gap == 0 { (0, east) } else { (20, 20) }
@@ -239,8 +240,8 @@ fn expect_scoop_each_minute_in(warren: Warren) {
   }
 
   for edit site in colony.burrow.sites { site.last_used = 1000.0 }
-  var crew = new_crew(edit colony), last_scoop = 0.0
-  while colony.burrow.time < 90.0 {
+  var crew = new_crew(edit colony), last_scoop = start
+  while colony.burrow.time < start + 90.0 {
     had_scoop = colony.has_scoop(crew.digger)
     crew.step(edit colony, bare_soil, 0.05)
     colony.step(0.05)
@@ -251,10 +252,10 @@ fn expect_scoop_each_minute_in(warren: Warren) {
 
 test "a digger finds something to dig in a desert that's riddled with tunnels" {
   set_time_limit(120s)
-  expect_scoop_each_minute_in(Warren { gap: 3, spare_columns: 0, spare_rows: 2 })
+  expect_scoop_each_minute_in(Warren { gap: 3, spare_columns: 0, spare_rows: 2 }, each(0.0, 200.0))
 }
 
 test "however much has been dug already, a digger takes a scoop each minute" (warren: Warren) {
   set_time_limit(120s)
-  expect_scoop_each_minute_in(warren)
+  expect_scoop_each_minute_in(warren, each(0.0, 200.0))
 }

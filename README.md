@@ -1,6 +1,6 @@
 # Tunnels That Meet
 
-Three families of blind mole rats dig under a desert, in a cutaway that's drawn by WebGPU. Diggers drive straight tunnels, branch where they strike a tuber, and dig toward one another's thumps until their burrows join. Each scoop goes back along a chain of workers, and is kicked out of a little volcano or packed into a disused tunnel. Digging is paid for with food, and a family that has some to spare raises pups.
+Three families of blind mole rats dig under a desert, in a cutaway that's drawn by WebGPU. Diggers drive straight tunnels, branch where they strike a tuber, and dig toward one another's thumps until their burrows join. Each scoop goes back along a chain of workers, and is kicked out of a little volcano or packed into a disused tunnel. Digging is paid for with food, and a family that has some to spare raises pups. Every year ends in a drought, which drives workers away from a family that has none.
 
 - **Bury** a tuber. You can see it, and they can't.
 - **Rain** on the ground. Wet soil is quick to dig, so tunnels bend toward it. Rain also washes the volcanoes into disused tunnels, and brings up flowers.
@@ -19,41 +19,49 @@ Drag to look around, scroll or pinch to zoom, and press `?` for help. With no mo
 - **Eating.** Every member of a family eats a bite a year from its larder, on top of what digging costs. A larder never goes below nothing.
 - **Sharing.** A forager whose larder is empty, and who can walk to no found tuber, walks to another family's larder that holds more than ten bites, and carries one home. It takes none if there are ten or fewer when it gets there.
 - **Leaving.** For every twenty unbroken seconds of drought that a larder is empty, one worker of that family sets out for good. It's never the queen or a pup, and a family keeps ten members and a working crew. The worker gets rid of its scoop as a chain would, walks to a hole and climbs out. It's a member until it sets out, and is here until it climbs out. A family that has shrunk can grow back to 24.
+- **Balance.** A wild tuber holds 6 to 10 bites (it was 4 to 9), and one of yours holds 12. In the green season a patch comes up about every 9 seconds (it was 15), until 60 tubers are hidden (it was 36). Digging still costs a bite for every 11 seconds of gnawing. Of the twenty deserts that the test leaves alone for thirty minutes, 19 lose five or more animals, and 18 end with 45 or more. Of two hundred, 174 and 188 did, and the median desert lost 11 and ended with 59.
 
 ## Its rules
 
 ### Proved
 
-The ground is a honeycomb of cells, with two scoops in each. Only the methods in `rules/earth.stet` can move a scoop or an animal, so the first five hold whatever the animals try. package.stet stops other code from making fresh ground, though nothing would stop it from putting back an earlier copy.
+The ground is a honeycomb of cells, with two scoops in each. Only the methods in `rules/earth.stet` can move a scoop or an animal, so the first six hold whatever the animals try. package.stet stops other code from making fresh ground, though nothing would stop it from putting back an earlier copy.
 
 - **Every scoop dug is being carried, packed or piled.** The sum that `Earth.ledger` gives, which the page shows, always balances.
-- **No animal passes through solid earth.** Each is in a cell with no earth in it, or striding between two such cells that share a wall, and it gets about in no other way. So nothing is ever packed or washed on top of one.
+- **No animal passes through solid earth.** Until it has left, each is in a cell with no earth in it, or striding between two such cells that share a wall, and it gets about in no other way. So nothing is ever packed or washed on top of one.
+- **Nobody just vanishes.** Every animal that has ever been put in the ground is either here or has left, as `Earth.census` counts them for the page. One only leaves from a standstill in a hole at the surface, with no scoop, and then does nothing more. That those put in are the founders and the pups that the page counts, and that a leaver has no bite in its mouth, is only tested.
 - **An animal only moves earth that's within its reach.** It's refused unless it digs or packs the cell beside it, passes a scoop over one open cell at most, or kicks one out from the top row. Each of those moves one scoop, and leaves every other cell, pile and animal as it was. Rain and sliding slopes move earth too, and needn't be near an animal. So does the founding of the first nests, which is refused once there's an animal.
 - **A nest is never packed,** and nor is its first shaft. So a pup always has an open bed to be born in.
 - **No tunnel is cut off.** Each is joined to a first shaft, and by that to the surface. Two places that have been joined stay joined for as long as both are open. That each shaft joins its own nest when they're founded is only tested.
 - **A hidden tuber is given up just when a tunnel touches it** (`rules/tubers.stet`).
 - **Diggers never see buried food** (`world.stet`). Take any world, and swap its hidden tubers for any others. The next step does just the same to every animal and to the ground, unless it uncovers different tubers, and so does a shower or a tap. Burying changes nothing but the hidden tubers. Which diggers learn of an uncovered tuber is only tested, and so is the making of a world.
 - **Starting a shower keeps every earlier one** (`desert/soil.stet`).
-- **A tunnel is only filled in if it's marked as disused:** it has no mark of use from the last thirty seconds, and no chain's route is marked through it. Making those marks is only tested.
+- **A tunnel is only filled in if it's marked as disused:** it has no mark from the last thirty seconds, a way through has no hauler's mark from the last 45 and no other from the last hundred, and no chain's route is marked through it. Making those marks is only tested.
+- **No wild tuber comes up in a drought** (`desert/garden.stet`). The calendar is only tested.
+- **The worker that hunger sends away is never a queen, a pup or a forager,** and its family has an empty larder and more than ten members (`Colony.part_with`). That one is sent whenever it's due, and that members are counted rightly, is only tested.
+- **A larder gives a bite to a relative just when it holds more than ten** (`Family.share`). The forager's walk is only tested.
 - **A chain that plans from an open cell always finds a dump.** It doesn't pick one more than 45 steps away if a nearer one is on offer and unclaimed. Counting the steps, and finding tunnels to offer, are only tested.
 
 Which cells share a wall is a definition that those claims rest on. That it matches the picture is only tested.
 
 ### Checked as it runs
 
-Either of these would stop the world with a panic: a chain that plans from a solid cell, or a first nest that doesn't fit in the desert in one piece.
+Any of these would stop the world with a panic: a chain that plans from a solid cell, a leaver that can find no hole, or a first nest that doesn't fit in the desert in one piece.
 
 ### Only tested
 
-`witness.tests` checks the first four after every step, by clocks of its own. It watches six runs of twenty minutes, left alone or with burying, rain and taps, and four minutes of many random deserts.
+`witness.tests` checks the first six after every step, by clocks of its own. It watches six runs of twenty minutes, left alone or with burying, rain and taps, four of thirty minutes, and four minutes of many random deserts.
 
 - **A tunnel is packed only once it's disused.** For thirty seconds, or a hundred if it's a way through, nobody has been in it, no digger has meant to work there, it has had no uneaten tuber in its wall, and it hasn't been on the way to a volcano. A hauler that only passes keeps a way through open for 45. The one exception is that a chain backs up along its own way as it fills a tunnel, right behind its own hands. Nor is any chain's route ever filled in.
 - **A scoop goes through every hand of its chain in turn.** Hands join and leave, but the others keep their order until the digger has held a scoop for 15 seconds. Then only the first free hand moves, to the front.
 - **A digger learns of a tuber only if it's within reach,** by an open tunnel, and always if it has just dug its way there.
+- **The founders plus those born equal those here plus those who have left.** A family has from 10 to 24 members, a crew with a hand in it, and never less than nothing in its larder.
+- **A worker sets out for every twenty seconds of drought with an empty larder,** and at no other time. It never turns back or takes another scoop, and is out of a hole within a minute.
 - No tunnel goes through a boulder.
 - Headings answer to past finds, to the hardness of the soil and to thumps. A digger also avoids the diggings that it knows of. A stranger's tunnel doesn't sway it until it comes up against it.
-- **Every digger takes a scoop at least once a minute,** or within a minute of the last tap. That's checked in eight deserts that are left alone, over twenty minutes of burying and rain in eight more, under random thumps and taps, and in crowded burrows. It needs some earth to be left.
+- **Every digger takes a scoop at least once a minute,** or within a minute of the last tap. That's checked in 28 deserts that are left alone, in 28 with burying or rain, and in both seasons under random thumps and taps and in crowded burrows. A digger that has set out for good owes none. It needs some earth to be left.
 - All three burrows join within twenty minutes in each of thirty deserts, and within two minutes in at least half of those thirty.
+- In twenty deserts, no shower starts by itself in a drought. The balance is as above, and with a tuber buried by each nest every thirty seconds, nobody leaves any of them in thirty minutes.
 - After an hour left alone, two deserts still have room for wild tubers, and their colonies go on finding them.
 - Each animal is drawn inside a tunnel that's drawn. The page's tests look in the picture for each kind of thing, and read its figures.
 
@@ -64,12 +72,17 @@ Nothing about the shaders is proved, and they've only been run on Chromium's sof
 - The colony begins as three related families in separate burrows, so that there's something to meet. Once two burrows join, they share idle workers and tubers.
 - A digger may go by the tunnels that it knows. It steers away from those that it can walk to, and from what their families have dug before.
 - A tuber counts as found as soon as any tunnel touches it, even an empty one. You can't bury one on or beside another, whether that's hidden or found, and the desert holds 120 hidden ones at most.
-- Uneaten food has no limit. Tunnels with food in their walls aren't packed, so burying two tubers a second for an hour and a half gets the desert all but dug out, and diggers then wait longer and longer between scoops.
+- Uneaten food has no limit. Tunnels with food in their walls aren't packed, so burying without pause for long enough gets the desert all but dug out, and diggers then wait longer and longer between scoops.
 - Mud seeps through soil. Rain takes spoil from a volcano straight to the nearest disused tunnel, however deep.
 - Once a sound, a find or another crew's digging has turned a digger from its course, it looks for work close by, and no sound or find turns it again until it has taken a scoop. It keeps the loudest sound in mind, and answers that after the scoop. It branches at the latest find when its tunnel ends.
 - A digger that can find no room for a proper tunnel digs the nearest wall.
 - A chain hauls no more than 45 steps unless there's no dump that near. Once its digger has held a scoop for 15 seconds, the first hand that's free squeezes to the front of the line.
 - Animals squeeze past each other, as real ones do. None dies: hunger slows a family's diggers, stops its pups and drives its workers away.
+- A family fields one crew for every seven members, led by one of its own. If a worker's going will leave it with a crew too many, the one who goes is a digger, and that crew breaks up once its last scoop is dumped. Otherwise it's an idle worker, or else a hand, but never a chain's only one: the family would wait until it could spare somebody. Foragers never go, since nobody would take their place.
+- A drought's last twenty seconds count, so a worker may set out just as the green season begins. Seconds don't carry over from one drought to the next.
+- A drought slows a digger but doesn't change its headings, which go by the green season's hardness.
+- The news tells of a leaver when it sets out. A new season or a meeting of burrows breaks in at once, and none of those three is ever crowded out.
+- There are 72 names. After that they come round again with a number, as in Button 2.
 - From the second year on, it sometimes rains by itself in the green season. That wears the volcanoes down, and gives an old colony a reason to go on building them.
 - Each visit opens on the same desert, forty seconds in. **New desert** makes a random one.
 
@@ -79,10 +92,10 @@ It's all in `site/src`. Start with `world.stet`.
 
 | Folder | What's in it |
 |-|-|
-| `rules/` | Most of what's proved, in whole numbers: cells, scoops, bodies, which tunnels are joined, and hidden tubers |
+| `rules/` | Most of what's proved, in whole numbers: cells, scoops, bodies, which tunnels are joined, and hidden tubers. The calendar is here too |
 | `desert/` | Soil, rain, and where tubers grow |
 | `colony/` | What the animals do. `crew.stet` is a digger, and `chain.stet` the hands behind it |
 | `picture/` | The shaders, which `scene.stet` draws in order |
 | `page/` | The frame loop, the controls and the text |
 
-The page uses Stet's look, icons, dialog, toasts, tooltips and shortcuts, with extra/gestures and extra/zoomable's buttons. It leaves out the `Zoomable` frame, which zooms markup: this canvas is drawn afresh at each zoom, and has to follow an animal.
+The page uses Stet's look, icons, dialog, toasts, tooltips and shortcuts, with extra/gestures and extra/zoomable's buttons. It leaves out the `Zoomable` frame, which zooms markup: this canvas is drawn afresh at each zoom, and has to follow an animal. It also leaves out extra/data_table: the three families are a row of small cards, west to east as their nests lie, with nothing to sort or filter and little sky to spare.

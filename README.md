@@ -5,7 +5,7 @@ Three families of blind mole rats dig under a desert, in a cutaway that's drawn 
 - **Bury** a tuber. You can see it, and they can't.
 - **Rain** on the ground. Wet soil is quick to dig, so tunnels bend toward it. Rain also washes the volcanoes into disused tunnels, and brings up flowers.
 - **Tap** near a digger. It takes that for a relative's thump, so you can lead it to food, or nowhere.
-- **Watch** one animal, and read what it's doing.
+- **Watch** one animal, and read what it's doing. Its card can **send** a worker to live with relatives.
 
 Drag to look around, scroll or pinch to zoom, and press `?` for help. With no mouse, Tab to the picture: the arrows aim, `+` and `-` zoom, and Enter uses the tool.
 
@@ -20,6 +20,13 @@ Drag to look around, scroll or pinch to zoom, and press `?` for help. With no mo
 - **Sharing.** A forager whose larder is empty, and who can walk to no found tuber, walks to another family's larder that holds more than ten bites, and carries one home. It takes none if there are ten or fewer when it gets there.
 - **Leaving.** For every twenty unbroken seconds of drought that a larder is empty, one worker of that family sets out for good. It's never the queen or a pup, and a family keeps ten members and a working crew. The worker gets rid of its scoop as a chain would, walks to a hole and climbs out. It's a member until it sets out, and is here until it climbs out. A family that has shrunk can grow back to 24.
 - **Balance.** A wild tuber holds 6 to 10 bites (it was 4 to 9), and one of yours holds 12. In the green season a patch comes up about every 9 seconds (it was 15), until 60 tubers are hidden (it was 36). Digging still costs a bite for every 11 seconds of gnawing. Of the twenty deserts that the test leaves alone for thirty minutes, 19 lose five or more animals, and 18 end with 45 or more. Of two hundred, 174 and 188 did, and the median desert lost 11 and ended with 59.
+
+## Moving a worker
+
+- **Who can go.** The card of the animal that you watch has a button for each of the other two nests. You can send a worker that's off duty, in a chain or running to join one, but not a queen, a pup, a forager, a digger, a leaver or one that's still on its way. A move that's refused changes nothing, and the page says why.
+- **Older rules come first.** A move is also refused if it would leave a family with fewer than 10 members or more than 24, if no tunnel leads to that nest yet, or if it would take a chain's only hand when nobody can take its place.
+- **The move.** The worker is a member of its new family at once, and eats from that larder. It hands on any scoop as a chain would, and walks to its new nest within two minutes. On the way no crew hires it, and hunger doesn't drive it away. Once there it's off duty. It keeps its name, and the news tells of it.
+- **What stays.** A move is neither a birth nor a leaving. It takes no food along, and restarts neither family's twenty seconds of hunger. The old family keeps its crews, and the new one may gain a crew as it would by a birth. A desert in which you send nobody runs just as it did before there were moves.
 
 ## Its rules
 

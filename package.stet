@@ -13,8 +13,9 @@ limits site
   only site/src/colony/burrow may use site/src/rules/earth.Earth.pack
   only site/src/colony/burrow may use site/src/rules/earth.Earth.wash
 
-  // Only a worker that has set out climbs out, and only that way does a family shrink.
+  // Only a worker that has set out climbs out, and only that way or by a move does a family shrink.
   only site/src/colony/leaving may use site/src/rules/earth.Earth.climb_out
   only site/src/colony/colony may use site/src/colony/family.Family.shrink
+  only site/src/colony/colony may use site/src/colony/rat.Rat.move_to
 
 ui site/

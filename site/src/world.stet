@@ -8,6 +8,8 @@ import ./colony/family { crews_for }
 import ./colony/forage
 import ./colony/guess
 import ./colony/leaving
+import ./colony/moving { Refusal }
+import ./colony/rat { RatId }
 import ./colony/silt
 import ./desert/dice
 import ./desert/garden { Garden }
@@ -78,6 +80,9 @@ pub fn World.tap(edit self, at: Vec2) {
   )
 }
 
+// Sends a worker to live with another family, or else says why it can't go.
+pub fn World.send(edit self, id: RatId, to: Size) -> Refusal? { moving.send(id, to, edit @colony) }
+
 // ## Time passing
 
 pub fn World.step(edit self, seconds: F32) {
@@ -108,6 +113,7 @@ fn step_blind(
   for id in 0..colony.rats.size {
     forage.step(id, edit colony, seconds)
     leaving.step(id, edit colony)
+    moving.step(id, edit colony)
   }
 
   colony.step(seconds)

@@ -1,9 +1,10 @@
 import math { tau }
 import shading { direction }
+import ./colony/colony { adopt }
 import ./colony/events { What }
 import ./colony/fixtures { bare_soil, one_family, open_row }
+import ./colony/leaving { thin_out }
 import ./colony/paths
-import ./colony/rat { RatId }
 import ./rules/earth { Census }
 import ./rules/hex
 import ./rules/tubers { Buried }
@@ -27,6 +28,25 @@ pub fn send_off(edit world: World, id: RatId) {
 pub fn step_without_food(edit world: World) {
   world.garden.buried = Buried.new()
   world.step(0.05)
+}
+
+// Every family has enough to stay, and too little for a pup.
+pub fn step_fed(edit world: World) {
+  for family in 0..3 { stock(edit world, family, 8.0) }
+  world.step(0.05)
+}
+
+// The desert that the page opens on, eleven minutes in, with families of these sizes.
+pub fn opening_desert(sizes: [Int]) -> World {
+  var world = World.new(1)
+  world.run(600)
+  for family, size in sizes {
+    while world.colony.families[family].members < size { adopt(edit world.colony, family) }
+    while world.colony.families[family].members > size { thin_out(edit world, family) }
+  }
+
+  for _ in 0..60 * 20 { step_fed(edit world) }
+  world
 }
 
 test "three families begin in burrows that aren't joined" (seed: u16) {

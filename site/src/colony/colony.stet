@@ -123,6 +123,13 @@ pub fn Colony.part_with(edit self, id: RatId) {
   @leavers.push(id)
 }
 
+// A worker is a member of another family from now on, and has yet to walk to its nest.
+pub fn Colony.rehome(edit self, id: RatId, to: Size) {
+  @families[@rats[id].family].members -= 1
+  @families[to].members += 1
+  @rats[id].move_to(to)
+}
+
 // An animal with nothing to do goes home, and now and then shifts to another place in the heap.
 pub fn Colony.huddle(edit self, id: RatId, seconds: F32) {
   if not @rats[id].is_still(@burrow) { return }

@@ -73,10 +73,14 @@ pub fn Family.share(edit self) -> Bool {
   true
 }
 
+pub fn Family.has_room(self) -> Bool { @members < most_members }
+
+pub fn Family.can_shrink(self) -> Bool { @members > fewest_members }
+
 // Pays for a pup, if there's food to spare and room for one.
 pub fn Family.afford_pup(edit self, now: F64) -> Bool {
   is_due = now - @last_birth >= seconds_between_pups
-  if not is_due or @larder < larder_for_pups or @members >= most_members { return false }
+  if not is_due or @larder < larder_for_pups or not @has_room() { return false }
   @larder -= pup_cost
   @last_birth = now
   true
@@ -87,7 +91,7 @@ fn Family.next_departure(self) -> F64 { season.after_drought(@hungry_since, seco
 pub fn Family.is_due_to_shrink(self, now: F64) -> Bool {
   claim if result { @members > 10 and @larder <= 0.0 }
 
-  @is_hungry() and @members > fewest_members and now >= @next_departure()
+  @is_hungry() and @can_shrink() and now >= @next_departure()
 }
 
 pub fn Family.shrink(edit self) {

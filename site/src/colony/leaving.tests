@@ -1,6 +1,14 @@
 import ../world { World, send_off, step_without_food, stock }
 import ./rat { Role }
 
+// The worker that hunger would choose sets out for good.
+pub fn thin_out(edit world: World, family: Size) {
+  send_off(
+    edit world,
+    worker_to_spare(family, world.colony, world.crews) else panic("one is spare"),
+  )
+}
+
 // The western family has nothing from 170 seconds on, and the others have too little to share.
 fn step_starving(edit world: World) {
   for family in 0..3 {

@@ -10,7 +10,8 @@ import ./paths
 // Its place in the colony's list of rats, and in the Earth's list of bodies.
 pub type RatId = Size
 
-// A worker is `leaving` from when it sets out, and `gone` from when it climbs out.
+// A worker is `moving` from when it's sent to another nest until it gets there. It's `leaving` from
+// when it sets out for good, and `gone` from when it climbs out.
 pub type Role =
   | queen
   | pup
@@ -18,6 +19,7 @@ pub type Role =
   | digging
   | hauling
   | foraging(Errand)
+  | moving
   | leaving
   | gone(since: F64)
 
@@ -102,6 +104,11 @@ pub fn Rat.go_to(edit self, goal: Cell, burrow: Burrow, is_backing: Bool = false
 
 // It finishes its stride, and goes no farther.
 pub fn Rat.halt(edit self) { @path.clear() }
+
+pub fn Rat.move_to(edit self, family: Size) {
+  (@family, @role) = (family, :moving)
+  @halt()
+}
 
 // It won't set off anywhere until the act is over.
 pub fn Rat.begin(edit self, act: Act, seconds: F32) { (@act, @act_left) = (act, seconds) }

@@ -52,6 +52,7 @@ fn doing(id: RatId, world: World) -> Text {
     :foraging(:visiting(family)) =>
       "Off to fetch a bite from relatives in the {families[family]} nest."
     :foraging(:returning) => "Bringing a bite home from relatives."
+    :moving => "Moving to the {families[world.colony.rats[id].family]} nest."
     :leaving if world.colony.has_scoop(id) => "Leaving for good, once it's rid of its scoop."
     :leaving => "Leaving for good, by the nearest hole."
     :gone(_) => "Gone for good."

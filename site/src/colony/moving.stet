@@ -1,0 +1,58 @@
+// The viewer can send a worker to live with its relatives.
+import ./colony { Colony }
+import ./paths
+import ./rat { RatId, Role }
+
+// Why an animal can't be sent.
+pub type Refusal =
+  | queen
+  | pup
+  | forager
+  | digger
+  | leaver
+  | on_its_way
+  | own_nest
+  | too_few
+  | too_many
+  | no_tunnel
+  | needed
+
+table refusal_for(role: Role) -> Refusal? {
+  :resting             => none
+  :hauling             => :needed
+  :queen               => :queen
+  :pup                 => :pup
+  :foraging(_)         => :forager
+  :digging             => :digger
+  :leaving or :gone(_) => :leaver
+  :moving              => :on_its_way
+}
+
+// Returns none if it has been sent.
+pub fn send(id: RatId, to: Size, edit colony: Colony) -> Refusal? {
+  from = colony.rats[id].family
+  if refusal_for(colony.rats[id].role) is some(why) { return why }
+  if to == from { return :own_nest }
+  if not colony.families[from].can_shrink() { return :too_few }
+  if not colony.families[to].has_room() { return :too_many }
+  if not has_way(id, to, colony) { return :no_tunnel }
+  colony.rehome(id, to)
+  none
+}
+
+// Places that are joined stay joined, so a way that's there now is there for the whole walk.
+fn has_way(id: RatId, to: Size, colony: Colony) -> Bool {
+  earth = colony.burrow.earth
+  paths.between(earth, earth.bodies[id].cell, colony.families[to].pantry()) is not none
+}
+
+// A mover makes for a bed in its new nest, and is off duty once it's there.
+pub fn step(id: RatId, edit colony: Colony) {
+  if colony.rats[id].role != :moving or not colony.is_ready(id) { return }
+  family = colony.families[colony.rats[id].family]
+  if family.nest.has(colony.burrow.earth.bodies[id].cell) {
+    colony.rats[id].role = :resting
+  } else {
+    colony.rats[id].go_to(family.bed(edit colony.rng), colony.burrow)
+  }
+}

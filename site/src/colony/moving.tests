@@ -1,0 +1,154 @@
+import ../world { World, opening_desert, send_off, step_fed, stock }
+import ./rat { Rat }
+
+fn members(world: World) -> List<Int> { world.colony.families.map(family => family.members) }
+
+// Time passes until some animal is as wanted.
+fn wait_for(edit world: World, is_wanted: fn(Rat) -> Bool) -> RatId {
+  deadline = world.time() + 120.0
+  loop {
+    if world.colony.rats.find_where(is_wanted) is some(id) { return id }
+    expect world.time() < deadline
+    step_fed(edit world)
+  }
+}
+
+fn off_duty(family: Size, edit world: World) -> RatId {
+  wait_for(edit world, rat => rat.family == family and rat.role == :resting)
+}
+
+// It's in no crew on the way, and ends up off duty in its family's nest within two minutes.
+fn expect_arrival(id: RatId, edit world: World, sent_at: F64) {
+  while world.colony.rats[id].role == :moving {
+    step_fed(edit world)
+    expect world.time() - sent_at < 120.0 and not world.colony.has_scoop(id)
+    expect not world.crews.any(it => (it.chain.hands + it.chain.recruits + [it.digger]).has(id))
+  }
+
+  rat = world.colony.rats[id]
+  expect rat.role == :resting
+  expect world.colony.families[rat.family].nest.has(rat.body(world.colony.burrow).cell)
+}
+
+fn expect_refused(id: RatId, to: Size, edit world: World, why: Refusal) {
+  before = copy world
+  expect world.send(id, to) == why
+  expect world.colony.rats == before.colony.rats and world.colony.families == before.colony.families
+  expect world.colony.burrow == before.colony.burrow and world.crews == before.crews
+}
+
+test "an off-duty worker changes family at once, walks to its new nest, and works again" {
+  set_time_limit(120s)
+  var world = opening_desert([20, 17, 14])
+  id = off_duty(0, edit world)
+  (census, born) = (world.colony.burrow.earth.census(), world.colony.count_of(:born))
+  expect world.send(id, 1) is none
+  expect members(world) == [19, 18, 14] and world.colony.rats[id].family == 1
+
+  expect_arrival(id, edit world, world.time())
+  expect world.colony.burrow.earth.census() == census and world.colony.count_of(:born) == born
+  _ = wait_for(edit world, rat => rat.id == id and rat.role == :hauling)
+}
+
+test "a mover takes no food along, and eats from its new larder at once" {
+  set_time_limit(120s)
+  var world = opening_desert([20, 17, 14])
+  id = off_duty(0, edit world)
+  for family in [0, 2] { stock(edit world, family, 10.0) }
+  expect world.send(id, 2) is none
+
+  // Nobody digs or forages.
+  var colony = copy world.colony
+  for _ in 0..60 * 20 {
+    step(id, edit colony)
+    colony.step(0.05)
+  }
+
+  expect (colony.families[0].larder - 6.2).abs() < 0.0001
+  expect (colony.families[2].larder - 7.0).abs() < 0.0001
+}
+
+test "a queen, a pup, a forager, a digger, a leaver and a mover are refused, and nothing changes" {
+  set_time_limit(120s)
+  var world = opening_desert([20, 17, 14])
+  stock(edit world, 0, 20.0)
+  while not world.colony.rats.any(rat => rat.role == :pup) { world.step(0.05) }
+  pup = wait_for(edit world, rat => rat.role == :pup)
+  for (id, why) in [
+    (0, Refusal.queen),
+    (pup, Refusal.pup),
+    (1, Refusal.forager),
+    (world.crews[0].digger, Refusal.digger),
+  ] {
+    expect_refused(id, (world.colony.rats[id].family + 1) % 3, edit world, why)
+  }
+
+  mover = off_duty(0, edit world)
+  expect_refused(mover, 0, edit world, :own_nest)
+  expect world.send(mover, 2) is none
+  world.run(1)
+  for to in [0, 1] { expect_refused(mover, to, edit world, :on_its_way) }
+
+  leaver = off_duty(0, edit world)
+  send_off(edit world, leaver)
+  expect_refused(leaver, 1, edit world, :leaver)
+  _ = wait_for(edit world, rat => rat.id == leaver and not rat.is_here())
+  expect_refused(leaver, 1, edit world, :leaver)
+}
+
+test "a move can take a family down to ten or up to 24, and no further" {
+  set_time_limit(120s)
+  var world = opening_desert([11, 23, 17])
+  expect world.send(off_duty(0, edit world), 1) is none
+  expect members(world) == [10, 24, 17]
+  expect_refused(off_duty(0, edit world), 2, edit world, :too_few)
+  expect_refused(off_duty(2, edit world), 1, edit world, :too_many)
+}
+
+test "nobody is sent to a nest that no tunnel leads to" {
+  var world = World.new(1)
+  expect_refused(14, each(1, 2), edit world, :no_tunnel)
+}
+
+fn crews_of(family: Size, world: World) -> Int { world.crews.count(crew => crew.family == family) }
+
+fn idle_in(family: Size, world: World) -> Int {
+  world.colony.rats.count(rat => rat.family == family and rat.role == :resting)
+}
+
+test "the old family keeps its crews, and the new one gains one as soon as it has three idle" {
+  set_time_limit(120s)
+  var world = opening_desert([21, 20, 13])
+  while crews_of(0, world) < 3 { step_fed(edit world) }
+  id = off_duty(0, edit world)
+  expect crews_of(2, world) == 1
+  expect world.send(id, 2) is none
+
+  while idle_in(2, world) < 3 {
+    expect crews_of(2, world) == 1 and world.time() < 1500.0
+    step_fed(edit world)
+  }
+
+  step_fed(edit world)
+  expect crews_of(2, world) == 2
+  for _ in 0..60 * 20 { step_fed(edit world) }
+  expect crews_of(0, world) == 3 and members(world) == [20, 20, 14]
+}
+
+// The figures are from the program as it was before there were moves.
+test "a desert in which nobody is sent runs as it always has" {
+  set_time_limit(120s)
+  (seed, figures) = each(
+    (1, (2267, 930, 66, 6, 102221)),
+    (2, (2025, 864, 58, 2, 100400)),
+    (3, (2115, 913, 60, 8, 73374)),
+    (4, (2486, 992, 58, 14, 86437)),
+  )
+
+  var world = World.new(seed)
+  world.run(20 * 60)
+  earth = world.colony.burrow.earth
+  (ledger, census) = (earth.ledger(), earth.census())
+  places = earth.bodies.sum(body => Int(body.cell))
+  expect (ledger.dug, ledger.packed, census.here, census.left, places) == figures
+}

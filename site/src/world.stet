@@ -81,7 +81,9 @@ pub fn World.tap(edit self, at: Vec2) {
 }
 
 // Sends a worker to live with another family, or else says why it can't go.
-pub fn World.send(edit self, id: RatId, to: Size) -> Refusal? { moving.send(id, to, edit @colony) }
+pub fn World.send(edit self, id: RatId, to: Size) -> Refusal? {
+  moving.send(id, to, edit @colony, edit @crews)
+}
 
 // ## Time passing
 

@@ -363,6 +363,26 @@ test "through twenty minutes of burying and rain, every digger takes a scoop eac
   }
 }
 
+// Every so many steps, the viewer tries to send away each hand and recruit of one digger.
+fn keep_poaching(take vigil: Vigil, pick: Size, steps: Int) {
+  for k in 0..4 * 60 * 20 {
+    vigil.step(0.05)
+    if k % steps != 0 { continue }
+    chain = copy vigil.world.crews[pick % vigil.world.crews.size].chain
+    for id in chain.hands + chain.recruits {
+      for to in 0..3 { _ = vigil.world.send(id, to) }
+    }
+  }
+}
+
+test "a digger takes a scoop each minute, however often its hands are sent away" {
+  set_time_limit(240s)
+  (seed, steps) = (each(1..=6), each(1, 60, 200))
+  var vigil = Vigil.new(seed)
+  while vigil.world.time() < 600.0 { vigil.step(0.05) }
+  keep_poaching(vigil, seed, steps)
+}
+
 fn are_all_joined(world: World) -> Bool {
   survey = paths.survey(world.colony.burrow.earth, world.colony.families[0].nest[0])
   world.colony.families.all(family => survey.steps_to(family.nest[0]) is not none)

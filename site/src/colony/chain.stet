@@ -60,7 +60,7 @@ pub fn Chain.plan(edit self, tip: Cell, edit colony: Colony) {
   wanted = (@route.size / cells_per_hand + 1).clamp(1, most_hands)
   if @hands.size + @recruits.size < wanted and colony.hire(survey, :hauling) is some(id) {
     @recruits.push(id)
-  } else if @hands.size > wanted + 1 {
+  } else if @hands.count(id => colony.rats[id].role != :moving) > wanted + 1 {
     @release_one(edit colony)
   }
 }
@@ -74,12 +74,21 @@ fn Chain.release_one(edit self, edit colony: Colony) {
 // step.
 fn release(id: RatId, edit colony: Colony) {
   colony.burrow.tread(colony.burrow.earth.bodies[id].cell)
-  if colony.rats[id].is_member() { colony.rats[id].role = :resting }
+  if colony.rats[id].role == :hauling { colony.rats[id].role = :resting }
 }
 
-// Whether this is the one hand that it has, apart from any that are leaving.
+// Whether this is the one hand that it has, apart from any that are leaving or moving.
 pub fn Chain.depends_on(self, id: RatId, colony: Colony) -> Bool {
-  (@hands + @recruits).filter(hand => colony.rats[hand].is_member()) == [id]
+  (@hands + @recruits).filter(hand => colony.rats[hand].role == :hauling) == [id]
+}
+
+// Hires an idle worker to take over from its only hand. Returns false if there's none to be had,
+// or if the digger has waited too long already. Else each could be sent away before it got there.
+pub fn Chain.find_relief(edit self, edit colony: Colony) -> Bool {
+  if colony.burrow.time - @last_free >= jam_seconds { return false }
+  survey = paths.survey(colony.burrow.earth, @route[0])
+  @recruits.push(colony.hire(survey, :hauling) else return false)
+  true
 }
 
 // Lets everyone go, and gives up the route.
@@ -90,8 +99,8 @@ pub fn Chain.disband(edit self, edit colony: Colony) {
 }
 
 pub fn Chain.step(edit self, digger: RatId, edit colony: Colony) {
-  @hands.retain(id => colony.rats[id].is_member() or colony.has_scoop(id))
-  @recruits.retain(id => colony.rats[id].is_member())
+  @hands.retain(id => colony.rats[id].role == :hauling or colony.has_scoop(id))
+  @recruits.retain(id => colony.rats[id].role == :hauling)
   if @hands.size + @recruits.size == 0 { @plan(@route[0], edit colony) }
   @keep_route(edit colony.burrow)
   @muster(edit colony)

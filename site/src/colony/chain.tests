@@ -56,6 +56,19 @@ test "a short haul lets the spare hands go" {
   expect colony.rats.count(rat => rat.role == :hauling) == 3
 }
 
+test "a short haul doesn't let its last hand go in favor of those that are moving away" {
+  var colony = one_family()
+  var chain = formed_chain(edit colony).0
+  for id in chain.hands[1..] {
+    colony.rats[id].role = :moving
+    take_scoop(id, edit colony)
+  }
+
+  stayer = chain.hands[0]
+  chain.plan(cell_at(20, 6), edit colony)
+  expect chain.hands.has(stayer) and colony.rats[stayer].role == :hauling
+}
+
 test "a hand that's let go has used its cell, even if it's hired again before its next step" {
   var colony = one_family()
   var chain = formed_chain(edit colony).0

@@ -81,6 +81,8 @@ pub fn Crew.step(edit self, edit colony: Colony, soil: Soil, seconds: F32) {
   @gnaw(course, edit colony, soil, seconds)
 }
 
+pub fn Crew.find_relief(edit self, edit colony: Colony) -> Bool { @chain.find_relief(edit colony) }
+
 fn Crew.wind_up(edit self, edit colony: Colony) {
   @course = none
   if colony.has_scoop(@digger) {

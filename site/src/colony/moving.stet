@@ -1,5 +1,6 @@
 // The viewer can send a worker to live with its relatives.
 import ./colony { Colony }
+import ./crew { Crew }
 import ./paths
 import ./rat { RatId, Role }
 
@@ -18,8 +19,7 @@ pub type Refusal =
   | needed
 
 table refusal_for(role: Role) -> Refusal? {
-  :resting             => none
-  :hauling             => :needed
+  :resting or :hauling => none
   :queen               => :queen
   :pup                 => :pup
   :foraging(_)         => :forager
@@ -29,13 +29,17 @@ table refusal_for(role: Role) -> Refusal? {
 }
 
 // Returns none if it has been sent.
-pub fn send(id: RatId, to: Size, edit colony: Colony) -> Refusal? {
+pub fn send(id: RatId, to: Size, edit colony: Colony, edit crews: List<Crew>) -> Refusal? {
   from = colony.rats[id].family
   if refusal_for(colony.rats[id].role) is some(why) { return why }
   if to == from { return :own_nest }
   if not colony.families[from].can_shrink() { return :too_few }
   if not colony.families[to].has_room() { return :too_many }
   if not has_way(id, to, colony) { return :no_tunnel }
+  if crews.find_where(crew => crew.chain.depends_on(id, colony)) is some(k) {
+    if not crews[k].find_relief(edit colony) { return :needed }
+  }
+
   colony.rehome(id, to)
   none
 }
@@ -46,9 +50,10 @@ fn has_way(id: RatId, to: Size, colony: Colony) -> Bool {
   paths.between(earth, earth.bodies[id].cell, colony.families[to].pantry()) is not none
 }
 
-// A mover makes for a bed in its new nest, and is off duty once it's there.
+// A mover stays with its chain until it's rid of its scoop. Then it makes for a bed in its new
+// nest, and is off duty once it's there.
 pub fn step(id: RatId, edit colony: Colony) {
-  if colony.rats[id].role != :moving or not colony.is_ready(id) { return }
+  if colony.rats[id].role != :moving or colony.has_scoop(id) or not colony.is_ready(id) { return }
   family = colony.families[colony.rats[id].family]
   if family.nest.has(colony.burrow.earth.bodies[id].cell) {
     colony.rats[id].role = :resting

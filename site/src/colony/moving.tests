@@ -135,6 +135,90 @@ test "the old family keeps its crews, and the new one gains one as soon as it ha
   expect crews_of(0, world) == 3 and members(world) == [20, 20, 14]
 }
 
+// ## Hands
+
+fn wait_for_crew(edit world: World, is_wanted: fn(Crew, Colony) -> Bool) -> Crew {
+  loop {
+    if world.crews.first_where(crew => is_wanted(crew, world.colony)) is some(crew) { return crew }
+    expect world.time() < 1500.0
+    step_fed(edit world)
+  }
+}
+
+fn line_behind(digger: RatId, world: World) -> List<RatId> {
+  crew = world.crews.first_where(it => it.digger == digger) else panic("it's still a digger")
+  crew.chain.hands + crew.chain.recruits
+}
+
+test "the second of four hands passes its scoop to the third and goes, and the rest carry on" {
+  set_time_limit(120s)
+  var world = opening_desert([20, 17, 14])
+  crew = wait_for_crew(edit world, (it, colony) => {
+    [_, second, _, _] = it.chain.hands else return false
+    colony.rats[second].family == 1 and colony.has_scoop(second)
+  })
+
+  (hands, sent_at) = (crew.chain.hands, world.time())
+  expect world.send(hands[1], 0) is none
+  while world.colony.has_scoop(hands[1]) {
+    expect line_behind(crew.digger, world)[..4] == hands and world.time() < sent_at + 60.0
+    step_fed(edit world)
+  }
+
+  expect world.colony.has_scoop(hands[2])
+  step_fed(edit world)
+  expect line_behind(crew.digger, world)[..3] == [hands[0], hands[2], hands[3]]
+
+  var digging_on = copy world
+  for has_scoop in [false, true] {
+    while digging_on.colony.has_scoop(crew.digger) != has_scoop {
+      step_fed(edit digging_on)
+      expect digging_on.time() < sent_at + 60.0
+    }
+  }
+
+  expect_arrival(hands[1], edit world, sent_at)
+}
+
+test "a worker that's running to join a chain turns for its new nest" {
+  set_time_limit(120s)
+  var world = opening_desert([20, 17, 14])
+  crew = wait_for_crew(edit world, (it, _) => not it.chain.recruits.is_empty())
+  id = crew.chain.recruits[0]
+  expect world.send(id, (world.colony.rats[id].family + 1) % 3) is none
+  expect_arrival(id, edit world, world.time())
+}
+
+// All but one of a chain's hands are sent away, at a time when so many in the desert are off duty.
+fn down_to_one_hand(edit world: World, idle: Int) -> (RatId, RatId) {
+  crew = wait_for_crew(edit world, (it, colony) => {
+    colony.rats.count(rat => rat.role == :resting) == idle and not colony.has_scoop(it.digger)
+  })
+
+  line = line_behind(crew.digger, world)
+  for id in line[1..] {
+    expect world.send(id, (world.colony.rats[id].family + 1) % 3) is none
+  }
+
+  (crew.digger, line[0])
+}
+
+test "a chain's only hand can't go while nobody is off duty" {
+  set_time_limit(120s)
+  var world = opening_desert([17, 17, 14])
+  (_, hand) = down_to_one_hand(edit world, 0)
+  expect_refused(hand, (world.colony.rats[hand].family + 1) % 3, edit world, :needed)
+}
+
+test "a chain's only hand can go if an idle worker takes its place" {
+  set_time_limit(120s)
+  var world = opening_desert([17, 17, 14])
+  (digger, hand) = down_to_one_hand(edit world, 1)
+  idle = wait_for(edit world, rat => rat.role == :resting)
+  expect world.send(hand, (world.colony.rats[hand].family + 1) % 3) is none
+  expect line_behind(digger, world).filter(id => world.colony.rats[id].role == :hauling) == [idle]
+}
+
 // The figures are from the program as it was before there were moves.
 test "a desert in which nobody is sent runs as it always has" {
   set_time_limit(120s)

@@ -52,6 +52,9 @@ fn Family.eat(edit self, bites: F64) {
 // Each member eats a bite a year.
 pub fn Family.feed_members(edit self, now: F64, seconds: F32) {
   if not @is_hungry() { @hungry_since = now }
+
+  // A family that's too small to lose a worker misses its turn, and doesn't owe one if it grows.
+  if not @can_shrink() and now >= @next_departure() { @hungry_since = @next_departure() }
   @eat(F64(@members) * F64(seconds) / season.year_seconds)
 }
 

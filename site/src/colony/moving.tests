@@ -1,4 +1,5 @@
-import ../world { World, opening_desert, send_off, step_fed, stock }
+import ../world { World, opening_desert, send_off, step_fed, step_without_food, stock }
+import ./leaving
 import ./rat { Rat }
 
 fn members(world: World) -> List<Int> { world.colony.families.map(family => family.members) }
@@ -217,6 +218,82 @@ test "a chain's only hand can go if an idle worker takes its place" {
   idle = wait_for(edit world, rat => rat.role == :resting)
   expect world.send(hand, (world.colony.rats[hand].family + 1) % 3) is none
   expect line_behind(digger, world).filter(id => world.colony.rats[id].role == :hauling) == [idle]
+}
+
+// ## Hunger
+
+// The western larder is empty from 770 seconds on, and the others have too little to share. Returns
+// the whole seconds at which workers set out for good, up to `end`.
+fn starve_west(edit world: World, end: F64) -> List<Int> {
+  var times = List<Int>()
+  while world.time() < end {
+    (now, leavers) = (world.time(), world.colony.leavers.size)
+    for family in 0..3 {
+      stock(edit world, family, if family == 0 and now >= 770.0 { 0.0 } else { 8.0 })
+    }
+
+    step_without_food(edit world)
+    for _ in leavers..world.colony.leavers.size { times.push(now.floor().to_int_clamped()) }
+  }
+
+  times
+}
+
+// Some worker of one family is sent to another.
+fn send_one(from: Size, to: Size, edit world: World) -> RatId {
+  for id in 0..world.colony.rats.size {
+    if world.colony.rats[id].family == from and world.send(id, to) is none { return id }
+  }
+
+  panic("the family has a worker to spare")
+}
+
+test "sending a worker away doesn't put off a hungry family's next leaver" {
+  set_time_limit(120s)
+  var world = opening_desert([15, 17, 14])
+  expect starve_west(edit world, 790.0).is_empty()
+  mover = send_one(0, 1, edit world)
+  expect starve_west(edit world, 801.0) == [800] and members(world) == [13, 18, 14]
+  expect world.colony.rats[mover].is_member()
+}
+
+test "nor does taking one in, and the leaver isn't the one that's on its way" {
+  set_time_limit(120s)
+  var world = opening_desert([15, 17, 14])
+  expect starve_west(edit world, 799.0).is_empty()
+  mover = send_one(2, 0, edit world)
+  expect starve_west(edit world, 801.0) == [800] and members(world) == [15, 17, 13]
+  expect world.colony.rats[mover].role == :moving
+}
+
+// The drought runs from 780 to 900, and the next begins at 1080.
+test "a starving family of ten owes no leavers, and with an eleventh it loses one at its next turn" {
+  set_time_limit(120s)
+  (sent_at, turn) = each((790.0, 800), (845.0, 860), (930.0, 1100))
+  var world = opening_desert([10, 17, 14])
+  expect starve_west(edit world, sent_at).is_empty()
+  _ = send_one(1, 0, edit world)
+  expect starve_west(edit world, 1130.0) == [turn]
+}
+
+test "a family whose spare workers are all on their way waits for one to arrive" {
+  set_time_limit(120s)
+  var world = opening_desert([11, 17, 14])
+  expect starve_west(edit world, 799.0).is_empty()
+  var colony = copy world.colony
+  for edit rat in colony.rats {
+    if rat.family == 0 and rat.role is :resting | :hauling { rat.role = :moving }
+  }
+
+  colony.burrow.time = 805.0
+  leavers = copy colony.leavers
+  leaving.send_away(0, edit colony, world.crews)
+  expect colony.leavers == leavers
+
+  first = colony.rats.find_where(rat => rat.role == :moving) else panic("there are six")
+  colony.rats[first].role = :resting
+  leaving.send_away(0, edit colony, world.crews)
+  expect colony.leavers == leavers + [first]
 }
 
 // The figures are from the program as it was before there were moves.

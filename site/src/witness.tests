@@ -3,6 +3,7 @@
 import random
 import shading { Vec2, vec2 }
 import ./colony/crew { Crew }
+import ./colony/paths
 import ./colony/rat { RatId, Role }
 import ./desert/dice
 import ./desert/land
@@ -12,7 +13,8 @@ import ./world { World }
 
 // `last_used` says when each cell was last seen in use, `last_hauled` when a hauler was last seen
 // passing, and `last_free` when each crew's digger was last seen without a scoop. `visits` says
-// when a digger's hands were last in each cell of the tunnel that they're filling.
+// when a digger's hands were last in each cell of the tunnel that they're filling. `sent` says
+// when each animal was last sent to another nest.
 type Witness {
   world: World,
   last_used: List<F64> = List.filled(hex.cell_count, 0.0),
@@ -22,6 +24,7 @@ type Witness {
   passes: Int = 0,
   famines: List<Famine> = List.filled(3, Famine {}),
   set_out: Map<RatId, F64> = Map(),
+  sent: Map<RatId, F64> = Map(),
 }
 
 fn Witness.step(edit self, seconds: F32) {
@@ -35,7 +38,8 @@ fn Witness.step(edit self, seconds: F32) {
   @world.step(seconds)
   @expect_everyone_counted()
   @expect_proper_leaving(roles, earth)
-  @expect_leavers_on_time()
+  @expect_leavers_on_time(roles, crews)
+  @expect_proper_moving(roles, earth, @world.colony.count_of(:found) > finds)
   for cell, fill in @world.colony.burrow.earth.fills {
     if fill.packed > earth.fills[cell].packed { @expect_disused(cell, earth) }
     if fill.native < earth.fills[cell].native { @expect_no_boulder(cell) }
@@ -61,11 +65,23 @@ fn Witness.crew_of(self, digger: RatId) -> Crew? {
   @world.crews.first_where(it => it.digger == digger)
 }
 
-// The viewer buries, rains and taps at random, about so many times a minute.
-fn Witness.watch(edit self, time: Duration, steps_a_second: Int, deeds_a_minute: Int, seed: Int) {
-  var rng = random.new(seed)
+// The viewer buries, rains and taps at random, about so many times a minute, and tries about so
+// many moves.
+fn Witness.watch(
+  edit self,
+  time: Duration,
+  steps_a_second: Int,
+  deeds_a_minute: Int,
+  seed: Int,
+  moves_a_minute: Int = 0,
+) {
+  var rng = random.new(seed), picks = random.stream(seed, 1)
   for _ in 0..time.ms() * steps_a_second / 1000 {
     @step(1 / F32(steps_a_second))
+    if picks.below(60 * steps_a_second) < moves_a_minute {
+      @send(picks.below(@world.colony.rats.size), picks.below(3))
+    }
+
     if rng.below(60 * steps_a_second) >= deeds_a_minute { continue }
     at = vec2(dice.between(edit rng, 0, land.width), dice.between(edit rng, 0, land.depth))
     match rng.below(4) {
@@ -244,23 +260,91 @@ fn Witness.expect_proper_leaving(edit self, roles: [Role], was: Earth) {
   }
 }
 
-// A larder has been empty `since` then, and so many have set out in that time, in this drought.
-data Famine { since: F64 = 0.0, leavers: Int = 0 }
+// A larder has been empty `since` then, and so many have set out in that time, in this drought. So
+// many more turns were `missed` while the family was down to ten, and one more may have been.
+data Famine { since: F64 = 0.0, leavers: Int = 0, missed: Int = 0, maybe_missed: Int = 0 }
 
-// One for every twenty seconds, give or take a step or two, and none once there are ten left.
-fn Witness.expect_leavers_on_time(edit self) {
+fn turns_in(seconds: F64) -> Int { (max(seconds, 0.0) / 20.0).floor().to_int_clamped() }
+
+// One for every twenty seconds, give or take a step or two, and none while there are ten left.
+// `roles` and `crews` are from before the step.
+fn Witness.expect_leavers_on_time(edit self, roles: [Role], crews: [Crew]) {
   now = @world.time()
 
   // The latest drought to have begun.
   start = ((now - 180.0) / 300.0).floor() * 300.0 + 180.0
-  for k, edit famine in @famines {
-    family = @world.colony.families[k]
-    if now - start < 1.0 { famine.leavers = 0 }
+  for k, family in @world.colony.families {
+    var famine = @famines[k]
+    if now - start < 1.0 { famine = Famine { since: famine.since } }
     from = max(famine.since, start)
-    expect F64(famine.leavers) * 20.0 <= max(min(now + 0.11, start + 120.0) - from, 0.0)
-    expect F64(famine.leavers + 1) * 20.0 > min(now - 0.11, start + 120.0) - from
-      or family.members == 10
-    if family.larder > 0.0 { famine = Famine { since: now } }
+    most = turns_in(min(now + 0.11, start + 120.0) - from)
+    fewest = turns_in(min(now - 0.11, start + 120.0) - from)
+    expect famine.leavers + famine.missed <= most
+    if family.members == 10 {
+      (famine.missed, famine.maybe_missed) =
+        (max(fewest - famine.leavers, 0), most - famine.leavers)
+    }
+
+    expect famine.leavers + famine.maybe_missed >= fewest or @is_held_up(k, roles, crews)
+    @famines[k] = if family.larder > 0.0 { Famine { since: now } } else { famine }
+  }
+}
+
+// Moves can leave a family with nobody to spare: none idle, no crew too many, and no hand but a
+// chain's only one. Then it catches up, by one leaver a step.
+fn Witness.is_held_up(self, family: Size, roles: [Role], crews: [Crew]) -> Bool {
+  if @sent.is_empty() { return false }
+  ids = @world.colony.rats[..roles.size].filter(rat => rat.family == family).map(rat => rat.id)
+  if ids.any(id => @set_out.get(id) == @world.time()) { return true }
+  ids.count(id => roles[id] == :digging) * 7 < @world.colony.families[family].members
+    and ids.all(id => roles[id] != :resting)
+    and ids.all(id => roles[id] != :hauling or is_only_hand(id, roles, crews))
+}
+
+fn is_only_hand(id: RatId, roles: [Role], crews: [Crew]) -> Bool {
+  crews.any(it => (it.chain.hands + it.chain.recruits).filter(k => roles[k] == :hauling) == [id])
+}
+
+// ## A worker that's sent gets there
+
+// A worker is always let go, unless that would break one of the other rules. Whether a chain's only
+// hand can go is left to the rule that every crew has one.
+fn Witness.send(edit self, id: RatId, to: Size) {
+  colony = copy @world.colony
+  (rat, roles) = (colony.rats[id], colony.rats.map(it => it.role))
+  survey = paths.survey(colony.burrow.earth, rat.body(colony.burrow).cell)
+  may_go = rat.role is :resting | :hauling
+    and to != rat.family
+    and colony.families[rat.family].members > 10
+    and colony.families[to].members < 24
+    and survey.cells.has(colony.families[to].nest[0])
+  is_needed = is_only_hand(id, roles, @world.crews)
+
+  is_sent = @world.send(id, to) is none
+  expect is_sent == may_go or (may_go and is_needed)
+  expect @world.colony.rats[id].family == (if is_sent { to } else { rat.family })
+  if is_sent { @sent[id] = @world.time() }
+  @expect_everyone_counted()
+}
+
+// `roles` and `was` are from before the step. A mover takes no scoop and no job, and doesn't leave.
+// Within two minutes it's off duty in its new nest. A find ends a step, so a crew that turns to one
+// may hire it there at once.
+fn Witness.expect_proper_moving(self, roles: [Role], was: Earth, has_find: Bool) {
+  colony = @world.colony
+  for id, role in roles {
+    rat = colony.rats[id]
+    if role != :moving {
+      expect rat.role != :moving
+      continue
+    }
+
+    expect @world.time() - @sent[id] < 120.0
+    expect was.bodies[id].has_scoop or not colony.has_scoop(id)
+    if rat.role == :moving { continue }
+    expect rat.role == :resting or (rat.role == :hauling and has_find)
+    expect not colony.has_scoop(id)
+    expect colony.families[rat.family].nest.has(rat.body(colony.burrow).cell)
   }
 }
 
@@ -299,4 +383,13 @@ test "in any desert, the animals keep their rules at every step" (seed: u16, dee
   set_time_limit(240s)
   var witness = Witness { world: World.new(seed) }
   witness.watch(4m, 20, deeds_a_minute, seed)
+}
+
+test "through four droughts, however many are sent to other nests, the animals keep their rules" {
+  set_time_limit(240s)
+  (seed, steps_a_second, deeds_a_minute, moves_a_minute) =
+    each((1, 60, 0, 10), (2, 20, 0, 60), (3, 20, 20, 200), (4, 20, 0, 1200))
+  var witness = Witness { world: World.new(seed) }
+  witness.watch(20m, steps_a_second, deeds_a_minute, seed, moves_a_minute: moves_a_minute)
+  expect witness.sent.size > 20
 }

@@ -14,12 +14,17 @@ import ./rat { Rat, RatId, Role }
 const first_workers = 14
 const foragers = 3
 
+// A worker was sent from one family to another.
+pub data Move { id: RatId, from: Size, to: Size }
+
 // `harvest` has the tubers that have been found, and not yet eaten. `rats` has every animal that
-// there has ever been, and `leavers` those that have set out for good, in order.
+// there has ever been, and `leavers` those that have set out for good, in order. `moves` are in
+// order too.
 pub type Colony {
   pub burrow: Burrow,
   pub rats: List<Rat> = [],
   pub readonly leavers: List<RatId> = [],
+  pub readonly moves: List<Move> = [],
   pub families: List<Family> = [],
   pub harvest: List<Tuber> = [],
   counts: Map<What, Int> = Map(),
@@ -125,9 +130,11 @@ pub fn Colony.part_with(edit self, id: RatId) {
 
 // A worker is a member of another family from now on, and has yet to walk to its nest.
 pub fn Colony.rehome(edit self, id: RatId, to: Size) {
-  @families[@rats[id].family].members -= 1
+  from = @rats[id].family
+  @families[from].members -= 1
   @families[to].members += 1
   @rats[id].move_to(to)
+  @moves.push(Move { id, from, to })
 }
 
 // An animal with nothing to do goes home, and now and then shifts to another place in the heap.

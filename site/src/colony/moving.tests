@@ -14,7 +14,7 @@ fn wait_for(edit world: World, is_wanted: fn(Rat) -> Bool) -> RatId {
   }
 }
 
-fn off_duty(family: Size, edit world: World) -> RatId {
+pub fn off_duty(family: Size, edit world: World) -> RatId {
   wait_for(edit world, rat => rat.family == family and rat.role == :resting)
 }
 

@@ -21,8 +21,8 @@ fn Household.of(family: Family) -> Household {
 }
 
 // `joins` counts the meetings of separate burrows, and `news_time` is when the news went up. A
-// meeting of burrows, a new season and a leaver `must_be_read`, so those are kept `waiting` for
-// their turn. Any other news is dropped if it comes at a busy time.
+// meeting of burrows, a new season, a leaver and a move `must_be_read`, so those are kept `waiting`
+// for their turn. Any other news is dropped if it comes at a busy time.
 pub data Report {
   ledger: Ledger = Ledger {},
   calendar: Calendar = Calendar.at(0.0),
@@ -30,6 +30,7 @@ pub data Report {
   census: Census = Census {},
   born: Int = 0,
   leavers: Size = 0,
+  moves: Size = 0,
   tubers: Int = 0,
   joins: Int = 0,
   meetings: Int = 0,
@@ -54,7 +55,8 @@ table season_headline(season: Season) -> Str {
   :drought => "A drought has begun. The soil bakes hard, and nothing grows."
 }
 
-// A headline stays up at least this long, unless two burrows meet or the season changes.
+// A headline stays up at least this long, unless two burrows meet, the season changes or a worker
+// is sent to another nest.
 const reading_seconds = 6.0
 
 pub fn Report.of(world: World) -> Report {
@@ -78,6 +80,7 @@ fn Report.read_figures(edit self, world: World) {
   @census = colony.burrow.earth.census()
   @born = colony.count_of(:born)
   @leavers = colony.leavers.size
+  @moves = colony.moves.size
   @tubers = colony.count_of(:found)
   @joins = colony.count_of(:joined)
   @meetings = colony.count_of(:joined) + colony.count_of(:met)
@@ -88,6 +91,7 @@ fn Report.read_figures(edit self, world: World) {
 fn Report.read_news(edit self, world: World) {
   (colony, now) = (world.colony, world.time())
   for id in colony.leavers[@leavers..] { @waiting.push(story.departure(id, world)) }
+  for move in colony.moves[@moves..] { @break_in(story.relocation(move), now) }
   if season.at(now) != @calendar.season { @break_in(season_headline(season.at(now)), now) }
   if colony.count_of(:joined) > @joins and headline(:joined) is some(text) { @break_in(text, now) }
   if now <= @news_time + reading_seconds { return }

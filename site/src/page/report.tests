@@ -1,4 +1,5 @@
-import ../world { send_off, stage, step_without_food, stock }
+import ../colony/moving { off_duty }
+import ../world { opening_desert, send_off, stage, step_without_food, stock }
 
 test "the first meeting of two burrows is in the news at once" {
   var world = World.under_way(1)
@@ -97,6 +98,47 @@ test "a new season and a leaver are still told of when two burrows meet in the s
     "Two burrows have met, and are now one.",
     drought_news,
     "Hunger has driven Quartz to leave the western nest for good.",
+    "A tuber! There may be more close by.",
+  ]
+}
+
+test "a move shows in the families and the news at once, and in none of the counts" {
+  set_time_limit(120s)
+  var world = opening_desert([20, 17, 14])
+  id = off_duty(0, edit world)
+  before = Report.of(world)
+  expect world.send(id, 1) is none
+
+  after = before.updated(world)
+  expect before.households.map(it => it.members) == [20, 17, 14]
+  expect after.households.map(it => it.members) == [19, 18, 14]
+  expect (after.census, after.born) == (before.census, before.born)
+  name = story.portrait(id, world).name
+  expect after.news == "{name} has been sent from the western nest to live in the middle nest."
+}
+
+test "moves crowd out neither a leaver nor each other, and each is told of once" {
+  set_time_limit(120s)
+  var world = opening_desert([20, 17, 14]), told = List<Text>()
+  var report = Report.of(world)
+  ids = world.crews[..3].map(crew => crew.chain.hands[0])
+  send_off(edit world, ids[0])
+  stage(edit world, :found, 6.5)
+  report = report.updated(world)
+  for id in ids[1..] {
+    expect world.send(id, (world.colony.rats[id].family + 1) % 3) is none
+  }
+
+  for _ in 0..4 {
+    report = report.updated(world)
+    told.push(report.news)
+    stage(edit world, :found, 6.5)
+  }
+
+  expect told == [
+    story.relocation(world.colony.moves[1]),
+    story.relocation(world.colony.moves[0]),
+    story.departure(ids[0], world),
     "A tuber! There may be more close by.",
   ]
 }

@@ -1,4 +1,5 @@
 // Puts what the animals are doing into words.
+import ../colony/colony { Move }
 import ../colony/course { Motive }
 import ../colony/crew { Crew }
 import ../colony/rat { RatId }
@@ -27,6 +28,10 @@ pub fn departure(id: RatId, world: World) -> Text {
   "Hunger has driven {name_of(id)} to leave the {families[world.colony.rats[id].family]} nest for good."
 }
 
+pub fn relocation(move: Move) -> Text {
+  "{name_of(move.id)} has been sent from the {families[move.from]} nest to live in the {families[move.to]} nest."
+}
+
 pub data Portrait { name: Text, family: Text, doing: Text }
 
 pub fn portrait(id: RatId, world: World) -> Portrait {
@@ -35,13 +40,14 @@ pub fn portrait(id: RatId, world: World) -> Portrait {
 }
 
 fn doing(id: RatId, world: World) -> Text {
+  rat = world.colony.rats[id]
   for crew in world.crews {
-    if not world.colony.rats[id].is_member() { break }
+    if rat.role is not :digging | :hauling { break }
     if crew.digger == id { return digging(crew, world) }
     if crew.chain.hands.find(id) is some(place) { return hauling(place, crew) }
   }
 
-  match world.colony.rats[id].role {
+  match rat.role {
     :queen => "The queen. She has a pup whenever the larder allows."
     :pup => "A pup, too young to dig."
     :resting => "Off duty."
@@ -52,7 +58,9 @@ fn doing(id: RatId, world: World) -> Text {
     :foraging(:visiting(family)) =>
       "Off to fetch a bite from relatives in the {families[family]} nest."
     :foraging(:returning) => "Bringing a bite home from relatives."
-    :moving => "Moving to the {families[world.colony.rats[id].family]} nest."
+    :moving if world.colony.has_scoop(id) =>
+      "Moving to the {families[rat.family]} nest, once it's rid of its scoop."
+    :moving => "Moving to the {families[rat.family]} nest."
     :leaving if world.colony.has_scoop(id) => "Leaving for good, once it's rid of its scoop."
     :leaving => "Leaving for good, by the nearest hole."
     :gone(_) => "Gone for good."

@@ -1,4 +1,4 @@
-import ../world { send_off, step_without_food, stock }
+import ../world { opening_desert, send_off, step_fed, step_without_food, stock }
 
 test "every animal that there can be has a name of its own" {
   expect Set.of(List.filled_by(1000, id => name_of(id))).size == 1000
@@ -36,4 +36,28 @@ test "a portrait says when a forager is fetching from relatives, there and back"
 
   expect doings.has("Off to fetch a bite from relatives in the middle nest.")
   expect doings.has("Bringing a bite home from relatives.")
+}
+
+test "a mover's portrait keeps its name, gives its new nest, and says it's moving until it's there" {
+  set_time_limit(120s)
+  var world = opening_desert([20, 17, 14])
+  id = world.colony.rats.find_where(rat => {
+    rat.family == 0 and rat.role == :hauling and world.colony.has_scoop(rat.id)
+  }) else panic("a western hand has a scoop")
+
+  name = portrait(id, world).name
+  expect world.send(id, 1) is none
+  var doings = Set<Text>()
+  while not doings.has("Off duty.") {
+    card = portrait(id, world)
+    expect (card.name, card.family) == (name, "of the middle nest") and world.time() < 780.0
+    doings.add(card.doing)
+    step_fed(edit world)
+  }
+
+  expect doings == Set.of([
+    "Moving to the middle nest, once it's rid of its scoop.",
+    "Moving to the middle nest.",
+    "Off duty.",
+  ])
 }

@@ -15,16 +15,20 @@ canvas:focus-visible + .aim { display: block; }
 .no-gpu { position: fixed; margin: 1rem; padding: 1rem; }
 
 /* Only the panels catch the pointer, so the ground can be clicked all round them. */
-.toolbar { position: fixed; inset: auto 8px 8px; display: grid; justify-items: center; gap: 4px; pointer-events: none; }
+.toolbar { position: fixed; inset: auto 8px 8px; display: grid; grid-template-columns: 100%; justify-items: center; gap: 4px; pointer-events: none; }
 .toolbar .panel { --gap: 6px; justify-content: center; pointer-events: auto; }
 .toolbar .segmented { background: rgb(0 0 0 / 0.3); }
 .toolbar [aria-pressed="true"] { color: #2a140c; background: #f0b868; }
 .hint { margin: 0; text-align: center; color: #fbeedd; text-shadow: 0 1px 3px #2a140c, 0 0 8px #2a140c; }
 
 .toasts { --toasts-inset: auto 1rem 6rem auto; }
+/* A refusal mustn't cover the buttons on an animal's card. */
+main:has(.portrait) .toasts { --toasts-inset: auto 1rem 17rem auto; }
 .zoom { position: fixed; right: 0; bottom: 0; }
 
-.portrait { width: min(26rem, 100%); padding-left: 14px; flex-wrap: nowrap; }
+.portrait { display: grid; grid-template-columns: 1fr auto; align-items: center; gap: 4px 6px; width: min(26rem, 100%); padding-left: 14px; }
+.portrait .send { grid-column: 1 / -1; display: flex; gap: 6px; margin-left: -8px; }
+.portrait .send button { flex: 1; height: auto; padding: 3px 6px; line-height: 1.15; white-space: normal; }
 .portrait h2 { margin: 0; font-size: 1rem; }
 .portrait p { margin: 0; }
 .portrait small { display: inline; font-weight: normal; color: #d9b894; }
@@ -78,4 +82,16 @@ canvas:focus-visible + .aim { display: block; }
   .heading hgroup { min-height: 41px; }
   .figures dl div { flex-direction: row-reverse; align-items: baseline; gap: 3px; }
   .figures dl div:nth-child(n + 4) { display: none; }
+}
+
+/* A card has to stay below the middle of a short window, where its animal is. */
+@media (max-height: 480px) and (min-width: 500px) {
+  .portrait { grid-template-columns: 1fr 15rem auto; align-items: end; width: min(40rem, 100%); font-size: 13px; line-height: 1.2; }
+  .portrait .send { grid-area: 1 / 2; margin: 0; }
+  main:has(.portrait) .toasts { --toasts-inset: 0.5rem auto auto 0.5rem; }
+}
+
+/* The narrowest phones have no room for the tools' icons. */
+@media (max-width: 360px) {
+  .toolbar [aria-label="Tool"] svg { display: none; }
 }

@@ -2,6 +2,7 @@
 // same world, so a second World says where each thing should be.
 import shading { Vec2, vec2 }
 import test_tabs { BrowserTab, becomes_true, TestColor, css, open_blank_tab, open_tab, wait }
+import ./colony/rat { RatId }
 import ./desert/land
 import ./page/lens { Lens }
 import ./page/looking {
@@ -322,6 +323,84 @@ test "a leaver is counted and seen as it goes, and a watch ends only if it was o
 }
 
 fn is_skin(color: TestColor) -> Bool { is_pink(color) and color.g - color.b < 25 }
+
+// The page is paused at its opening, and then watches an animal.
+fn watch(tab: BrowserTab, id: RatId) {
+  colony = World.under_way(1).colony
+  for label in ["Pause", "Watch"] { tab.click(label) }
+  wait(50ms)
+  click_at(tab, colony.rats[id].position(colony.burrow))
+  wait(50ms)
+}
+
+fn members_shown(tab: BrowserTab) -> List<Text> { tab.texts(css(".families b + span")) }
+
+test "a worker that's sent by keyboard on a paused phone changes family at once, and goes on Play" {
+  set_time_limit(480s)
+  tab = open_undrawn()
+  watch(tab, 11)
+  hurry(tab, 40.0, 670.0)
+  tab.resize(390, 800)
+  wait(100ms)
+  expect tab.texts(css(".portrait h2")) == ["Mirage of the western nest"]
+  expect tab.is_visible("Off duty.")
+  expect members_shown(tab) == ["17 members", "20 members", "14 members"]
+  expect tab.texts(css(".send button")) == ["Send to the middle nest", "Send to the eastern nest"]
+  counts = tab.texts(css("dd"))
+
+  tab.focus(css("canvas"))
+  for _ in 0..2 { tab.press("tab") }
+  expect tab.is_focused("Send to the middle nest")
+  tab.press("enter")
+  wait(34ms)
+  expect members_shown(tab) == ["16 members", "21 members", "14 members"]
+  expect tab.texts(css("dd")) == counts and tab.is_focused("Send to the western nest")
+  expect tab.texts(css(".portrait h2")) == ["Mirage of the middle nest"]
+  expect tab.is_visible("Mirage has been sent from the western nest to live in the middle nest.")
+
+  tab.set_frame_rate(16)
+  wait(30s)
+  tab.press("enter")
+  wait(100ms)
+  expect tab.is_visible("Mirage can't go: it's still on its way to its new nest.")
+  expect tab.is_visible("Moving to the middle nest.")
+
+  tab.click("Play")
+  expect becomes_true(30s, () => tab.is_visible("Off duty."))
+  expect tab.texts(css(".portrait h2")) == ["Mirage of the middle nest"]
+}
+
+fn is_uncovered(tab: BrowserTab, label: Str, width: Int) -> Bool {
+  (button, toast) = (tab.bounding_box(label), tab.bounding_box(css(".toasts")))
+  button.x >= 0.0 and button.x + button.width <= F64(width) and toast.y + toast.height <= button.y
+}
+
+test "in a window of any size, a click or a touch on either button says why a queen can't go" {
+  set_time_limit(480s)
+  (width, height, is_touch) = each(
+    (320, 568, true),
+    (390, 800, true),
+    (667, 375, true),
+    (700, 500, false),
+    (1920, 1080, false),
+  )
+
+  tab = open_undrawn(is_touch: is_touch)
+  watch(tab, 15)
+  tab.resize(width, height)
+  wait(50ms)
+  (members, refusal) = (members_shown(tab), "Button can't go: a queen stays with her nest.")
+  labels = ["Send to the western nest", "Send to the eastern nest"]
+  for label in labels {
+    expect becomes_true(6s, () => not tab.is_visible(refusal))
+    if is_touch { tab.tap(label) } else { tab.click(label) }
+    wait(500ms)
+    expect tab.is_visible(refusal) and members_shown(tab) == members
+    expect labels.all(it => is_uncovered(tab, it, width))
+  }
+
+  expect tab.bounding_box(css(".portrait")).y > F64(height) / 2.0 + 20.0
+}
 
 // How many of sixty places along the crust are in a crack. There's no shaft among them.
 fn cracks_seen(tab: BrowserTab) -> Int {

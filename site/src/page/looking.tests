@@ -13,8 +13,9 @@ pub fn open_world() -> BrowserTab {
 }
 
 // The page at a size, for tests that only read its words.
-pub fn open_undrawn(width: Int = 840, height: Int = 500) -> BrowserTab {
+pub fn open_undrawn(width: Int = 840, height: Int = 500, is_touch: Bool = false) -> BrowserTab {
   tab = open_blank_tab()
+  if is_touch { tab.add_touch_screen() }
   tab.add_gpu()
   tab.set_gpu_drawing(false)
   tab.resize(width, height)

@@ -23,7 +23,7 @@ pub table Pace | label: Str | factor: F64 {
   fast         | "Fast"     | 4.0
 }
 
-type Order = use_tool(Tool, Vec2) | start_over(seed: Int)
+type Order = use_tool(Tool, Vec2) | send(RatId, to: Size) | start_over(seed: Int)
 
 pub var has_gpu: Bool? = none
 pub var tool = Tool.bury
@@ -47,6 +47,8 @@ pub fn set_pace(chosen: Pace) { @pace = chosen }
 pub fn use_tool(x: F64, y: F64) { @orders.push(:use_tool(@tool, @lens.point_under(x, y))) }
 
 pub fn use_tool_at_aim() { @orders.push(:use_tool(@tool, @lens.aim())) }
+
+pub fn send(id: RatId, to: Size) { @orders.push(:send(id, to)) }
 
 pub fn start_over() { @orders.push(:start_over(Random.below(1_000_000))) }
 
@@ -140,6 +142,11 @@ fn obey(order: Order, edit world: World, edit scene: Scene) {
     :use_tool(:watch, at) => {
       stop_watching()
       (@watched, @is_closing_in) = (world.colony.rat_near(at), true)
+    }
+    :send(id, to) => {
+      // An order just before this one may have replaced the desert.
+      if @watched != id { return }
+      if world.send(id, to) is some(why) { toasts.show(story.refusal(id, to, why)) }
     }
     :start_over(seed) => {
       stop_watching()

@@ -2,6 +2,7 @@
 import ../colony/colony { Move }
 import ../colony/course { Motive }
 import ../colony/crew { Crew }
+import ../colony/moving { Refusal }
 import ../colony/rat { RatId }
 import ../world { World }
 
@@ -32,11 +33,36 @@ pub fn relocation(move: Move) -> Text {
   "{name_of(move.id)} has been sent from the {families[move.from]} nest to live in the {families[move.to]} nest."
 }
 
-pub data Portrait { name: Text, family: Text, doing: Text }
+table reason(why: Refusal, nest: Str) -> Text {
+  :queen      | _ => "a queen stays with her nest"
+  :pup        | _ => "a pup is too young"
+  :forager    | _ => "a forager has to feed its family"
+  :digger     | _ => "a digger has a crew to lead"
+  :leaver     | _ => "it's leaving for good"
+  :on_its_way | _ => "it's still on its way to its new nest"
+  :own_nest   | _ => "it lives in the {nest} nest already"
+  :too_few    | _ => "its family is down to ten members"
+  :too_many   | _ => "the {nest} nest is full, with 24 members"
+  :no_tunnel  | _ => "no tunnel leads to the {nest} nest yet"
+  :needed     | _ => "it's the only hand in its chain, and nobody can take over just now"
+}
+
+pub fn refusal(id: RatId, to: Size, why: Refusal) -> Text {
+  "{name_of(id)} can't go: {reason(why, families[to])}."
+}
+
+// `relatives` are the families other than its own.
+pub data Portrait { id: RatId, name: Text, family: Text, doing: Text, relatives: List<Size> }
 
 pub fn portrait(id: RatId, world: World) -> Portrait {
-  family = families[world.colony.rats[id].family]
-  Portrait { name: name_of(id), family: "of the {family} nest", doing: doing(id, world) }
+  own = world.colony.rats[id].family
+  Portrait {
+    id,
+    name: name_of(id),
+    family: "of the {families[own]} nest",
+    doing: doing(id, world),
+    relatives: List.filled_by(families.size, k => Size(k)).filter(k => k != own),
+  }
 }
 
 fn doing(id: RatId, world: World) -> Text {

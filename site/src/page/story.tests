@@ -61,3 +61,9 @@ test "a mover's portrait keeps its name, gives its new nest, and says it's movin
     "Off duty.",
   ])
 }
+
+test "each refusal has its own words, which name the animal and any nest that's in the way" {
+  expect Set.of(Refusal.all.map(why => refusal(15, 2, why))).size == Refusal.all.size
+  expect refusal(15, 2, :too_many) == "Button can't go: the eastern nest is full, with 24 members."
+  expect refusal(87, 0, :no_tunnel) == "Button 2 can't go: no tunnel leads to the western nest yet."
+}

@@ -61,13 +61,21 @@ pub view Toolbar() {
 }
 
 view Watching(portrait: Portrait) {
-  <aside class="panel portrait row">
+  <aside class="panel portrait">
     <div>
       <h2>{portrait.name} " " <small>{portrait.family}</small></h2>
       <p>{portrait.doing}</p>
     </div>
-    <button class="ghost icon end" aria-label="Stop watching" on.click={session.stop_watching()}>
+    <button class="ghost icon" aria-label="Stop watching" on.click={session.stop_watching()}>
       <Icon name={icons.x}/>
     </button>
+    <div class="send">
+      // A button keeps its place, and so the focus, when a move changes the nests on offer.
+      for k, to in portrait.relatives key k {
+        <button class="small" on.click={session.send(portrait.id, to)}>
+          "Send to the {story.families[to]} nest"
+        </button>
+      }
+    </div>
   </aside>
 }

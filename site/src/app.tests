@@ -530,6 +530,8 @@ test "the keys choose a tool, set the pace and open the help" {
   for rule in ["two of drought", "a bite a year", "fetch from relatives", "a worker leaves"] {
     expect tab.has_text(css(".help"), rule)
   }
+
+  expect tab.has_text(css(".help"), "send a worker to live with relatives")
 }
 
 test "with only the keyboard, a viewer can make it rain at the edge of the desert" {

@@ -55,6 +55,12 @@ pub view Help() {
       "good, until ten remain. Bury tubers by their tunnels to keep them, and with food to spare "
       "they'll grow back to 24. The figures count those here, those born and those who have left."
     </p>
+    <p>
+      "You can also send a worker to live with relatives. Watch one that's off duty or in a chain, "
+      "and choose a nest on its card. It eats from its new family's store at once, takes no food "
+      "along, and walks there once it has handed on any scoop. There has to be a tunnel to that "
+      "nest, a family has from 10 to 24 members, and a chain always keeps a hand."
+    </p>
     <p>"The dots in front of a digger show what it has in mind."</p>
     <ul>
       <li><b class="prospect">"White"</b>" is a straight drive, or a new shaft to the surface."</li>

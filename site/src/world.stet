@@ -4,7 +4,7 @@ import random { Rng }
 import shading { Vec2, vec2 }
 import ./colony/colony { Colony }
 import ./colony/crew { Crew }
-import ./colony/family { crews_for }
+import ./colony/family { Family, crews_for }
 import ./colony/forage
 import ./colony/guess
 import ./colony/leaving
@@ -82,6 +82,42 @@ pub fn World.tap(edit self, at: Vec2) {
 
 // Sends a worker to live with another family, or else says why it can't go.
 pub fn World.send(edit self, id: RatId, to: Size) -> Refusal? {
+  require id < @colony.rats.size, to < @colony.families.size
+  spec rat = old @colony.rats[id]
+  claim if result is not none { identical(self, old self) }
+  claim if result is none {
+    rat.role is :resting | :hauling
+      and @colony.rats[id].family == to
+      and @colony.rats[id].role == :moving
+      and @colony.families[rat.family].members >= 10
+      and @colony.families[to].members <= 24
+  }
+
+  claim if rat.role is :resting | :hauling and to != rat.family {
+    match result {
+      none | some(:no_tunnel | :needed) => true
+      some(:too_few) => @colony.families[rat.family].members <= 10
+      some(:too_many) => @colony.families[to].members >= 24
+      else => false
+    }
+  }
+
+  // One member changes family. Every larder and every count of hungry seconds is as it was.
+  claim @colony.families.size == old @colony.families.size
+  claim if result is none {
+    every k, was in old @colony.families {
+      gain = if k == to { 1 } else if k == rat.family { -1 } else { 0 }
+      @colony.families[k].members == was.members + gain
+        and identical(Family { ..@colony.families[k], members: was.members }, was)
+    }
+  }
+
+  // Nobody is made, lost or shifted, and there are as many crews as before.
+  claim identical(@colony.burrow, old @colony.burrow) and @colony.rats.size == old @colony.rats.size
+  claim @colony.leavers == old @colony.leavers
+  claim @colony.count_of(:born) == old @colony.count_of(:born)
+  claim @crews.size == old @crews.size
+
   moving.send(id, to, edit @colony, edit @crews)
 }
 
@@ -188,4 +224,13 @@ pub fn meddles_blind(world: World, other_food: Garden, at: Vec2, is_tap: Bool) -
   if is_tap { a.tap(at) } else { _ = a.rain(at.x) }
   if is_tap { b.tap(at) } else { _ = b.rain(at.x) }
   proof_only(is_same_but_for_food(a, b))
+}
+
+// Or what comes of sending a worker to another nest.
+pub fn sends_blind(world: World, other_food: Garden, id: RatId, to: Size) -> ProofOnly<Bool> {
+  claim result
+
+  var a = copy world, b = World { ..world, garden: other_food }
+  (in_a, in_b) = (a.send(id, to), b.send(id, to))
+  proof_only(in_a == in_b and is_same_but_for_food(a, b))
 }

@@ -130,6 +130,14 @@ pub fn Colony.part_with(edit self, id: RatId) {
 
 // A worker is a member of another family from now on, and has yet to walk to its nest.
 pub fn Colony.rehome(edit self, id: RatId, to: Size) {
+  proved require @rats.get(id) is some(rat)
+    and rat.role is :resting | :hauling
+    and rat.family != to
+    and @families.get(rat.family) is some(old_family)
+    and old_family.members > 10
+    and @families.get(to) is some(new_family)
+    and new_family.members < 24
+
   from = @rats[id].family
   @families[from].members -= 1
   @families[to].members += 1

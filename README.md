@@ -41,11 +41,13 @@ The ground is a honeycomb of cells, with two scoops in each. Only the methods in
 - **A nest is never packed,** and nor is its first shaft. So a pup always has an open bed to be born in.
 - **No tunnel is cut off.** Each is joined to a first shaft, and by that to the surface. Two places that have been joined stay joined for as long as both are open. That each shaft joins its own nest when they're founded is only tested.
 - **A hidden tuber is given up just when a tunnel touches it** (`rules/tubers.stet`).
-- **Diggers never see buried food** (`world.stet`). Take any world, and swap its hidden tubers for any others. The next step does just the same to every animal and to the ground, unless it uncovers different tubers, and so does a shower or a tap. Burying changes nothing but the hidden tubers. Which diggers learn of an uncovered tuber is only tested, and so is the making of a world.
+- **Diggers never see buried food** (`world.stet`). Take any world, and swap its hidden tubers for any others. The next step does just the same to every animal and to the ground, unless it uncovers different tubers, and so does a shower, a tap or a move. Burying changes nothing but the hidden tubers. Which diggers learn of an uncovered tuber is only tested, and so is the making of a world.
 - **Starting a shower keeps every earlier one** (`desert/soil.stet`).
 - **A tunnel is only filled in if it's marked as disused:** it has no mark from the last thirty seconds, a way through has no hauler's mark from the last 45 and no other from the last hundred, and no chain's route is marked through it. Making those marks is only tested.
 - **No wild tuber comes up in a drought** (`desert/garden.stet`). The calendar is only tested.
-- **The worker that hunger sends away is never a queen, a pup or a forager,** and its family has an empty larder and more than ten members (`Colony.part_with`). That one is sent whenever it's due, and that members are counted rightly, is only tested.
+- **The worker that hunger sends away is never a queen, a pup, a forager or one that's moving,** and its family has an empty larder and more than ten members (`Colony.part_with`). That one is sent whenever it's due, and that members are counted rightly, is only tested.
+- **A move makes nobody and loses nobody** (`World.send`). It takes one member from the old family and adds one to the new, never below 10 or above 24. It changes no larder and no count of hungry seconds, adds no birth or leaver, and leaves as many crews as there were. A refused move changes nothing at all.
+- **Only an idle worker or a hauler can be sent,** and one that's sent to another nest is refused only for a family's size, for want of a tunnel, or as a chain's only hand. That those last two are judged rightly is only tested, and so is all that follows the sending.
 - **A larder gives a bite to a relative just when it holds more than ten** (`Family.share`). The forager's walk is only tested.
 - **A chain that plans from an open cell always finds a dump.** It doesn't pick one more than 45 steps away if a nearer one is on offer and unclaimed. Counting the steps, and finding tunnels to offer, are only tested.
 
@@ -57,18 +59,20 @@ Any of these would stop the world with a panic: a chain that plans from a solid 
 
 ### Only tested
 
-`witness.tests` checks the first six after every step, by clocks of its own. It watches six runs of twenty minutes, left alone or with burying, rain and taps, four of thirty minutes, and four minutes of many random deserts.
+`witness.tests` checks the first seven after every step, by clocks of its own. It watches six runs of twenty minutes, left alone or with burying, rain and taps, four of thirty minutes, four of twenty with workers sent about at random, and four minutes of many random deserts.
 
 - **A tunnel is packed only once it's disused.** For thirty seconds, or a hundred if it's a way through, nobody has been in it, no digger has meant to work there, it has had no uneaten tuber in its wall, and it hasn't been on the way to a volcano. A hauler that only passes keeps a way through open for 45. The one exception is that a chain backs up along its own way as it fills a tunnel, right behind its own hands. Nor is any chain's route ever filled in.
 - **A scoop goes through every hand of its chain in turn.** Hands join and leave, but the others keep their order until the digger has held a scoop for 15 seconds. Then only the first free hand moves, to the front.
 - **A digger learns of a tuber only if it's within reach,** by an open tunnel, and always if it has just dug its way there.
 - **The founders plus those born equal those here plus those who have left.** A family has from 10 to 24 members, a crew with a hand in it, and never less than nothing in its larder.
-- **A worker sets out for every twenty seconds of drought with an empty larder,** and at no other time. It never turns back or takes another scoop, and is out of a hole within a minute.
+- **A worker sets out for every twenty seconds of drought with an empty larder,** and at no other time, except that it's late if moves have left its family with nobody to spare. It never turns back or takes another scoop, and is out of a hole within a minute.
+- **A worker that's sent is in its new nest within two minutes.** On the way it takes no scoop and no job.
 - No tunnel goes through a boulder.
 - Headings answer to past finds, to the hardness of the soil and to thumps. A digger also avoids the diggings that it knows of. A stranger's tunnel doesn't sway it until it comes up against it.
-- **Every digger takes a scoop at least once a minute,** or within a minute of the last tap. That's checked in 28 deserts that are left alone, in 28 with burying or rain, and in both seasons under random thumps and taps and in crowded burrows. A digger that has set out for good owes none. It needs some earth to be left.
+- **Every digger takes a scoop at least once a minute,** or within a minute of the last tap. That's checked in 28 deserts that are left alone, in 28 with burying or rain, in both seasons under random thumps and taps and in crowded burrows, and in six where a digger's hands are sent away again and again. A digger that has set out for good owes none. It needs some earth to be left.
 - All three burrows join within twenty minutes in each of thirty deserts, and within two minutes in at least half of those thirty.
 - In twenty deserts, no shower starts by itself in a drought. The balance is as above, and with a tuber buried by each nest every thirty seconds, nobody leaves any of them in thirty minutes.
+- Four deserts in which nobody is sent have the same figures after twenty minutes as they had before there were moves.
 - After an hour left alone, two deserts still have room for wild tubers, and their colonies go on finding them.
 - Each animal is drawn inside a tunnel that's drawn. The page's tests look in the picture for each kind of thing, and read its figures.
 
@@ -85,10 +89,13 @@ Nothing about the shaders is proved, and they've only been run on Chromium's sof
 - A digger that can find no room for a proper tunnel digs the nearest wall.
 - A chain hauls no more than 45 steps unless there's no dump that near. Once its digger has held a scoop for 15 seconds, the first hand that's free squeezes to the front of the line.
 - Animals squeeze past each other, as real ones do. None dies: hunger slows a family's diggers, stops its pups and drives its workers away.
-- A family fields one crew for every seven members, led by one of its own. If a worker's going will leave it with a crew too many, the one who goes is a digger, and that crew breaks up once its last scoop is dumped. Otherwise it's an idle worker, or else a hand, but never a chain's only one: the family would wait until it could spare somebody. Foragers never go, since nobody would take their place.
+- A family fields one crew for every seven members, led by one of its own, or more if it has kept them through moves. If a worker's going will leave it with a crew too many, the one who goes is a digger, and that crew breaks up once its last scoop is dumped. Otherwise it's an idle worker, or else a hand, but never a chain's only one: the family would wait until it could spare somebody. Foragers never go, since nobody would take their place.
+- A chain's only hand can be sent if an idle worker can take its place, and that one is hired at once. It can't once the digger has held a scoop for 15 seconds, or sending each relief away in turn would stop the digging.
+- Movers go by tunnel, and never over the surface. One has arrived when it stops in its new nest.
+- A starving family of ten misses its turns to lose a worker, and doesn't owe them. If you send it an eleventh, it loses one when the next twenty seconds are up, which may be the newcomer if that has arrived.
 - A drought's last twenty seconds count, so a worker may set out just as the green season begins. Seconds don't carry over from one drought to the next.
 - A drought slows a digger but doesn't change its headings, which go by the green season's hardness.
-- The news tells of a leaver when it sets out. A new season or a meeting of burrows breaks in at once, and none of those three is ever crowded out.
+- The news tells of a leaver when it sets out. A new season, a meeting of burrows or a move breaks in at once, and none of those four is ever crowded out.
 - There are 72 names. After that they come round again with a number, as in Button 2.
 - From the second year on, it sometimes rains by itself in the green season. That wears the volcanoes down, and gives an old colony a reason to go on building them.
 - Each visit opens on the same desert, forty seconds in. **New desert** makes a random one.

@@ -32,26 +32,30 @@ Drag to look around, scroll or pinch to zoom, and press `?` for help. With no mo
 
 ### Proved
 
-The ground is a honeycomb of cells, with two scoops in each. Only the methods in `rules/earth.stet` can move a scoop or an animal, so the first six hold whatever the animals try. package.stet stops other code from making fresh ground, though nothing would stop it from putting back an earlier copy.
+The ground is a honeycomb of cells, with two scoops in each. The first six rules are kept by the ground itself (`rules/earth.stet`), so they hold whatever the animals try.
 
-- **Every scoop dug is being carried, packed or piled.** The sum that `Earth.ledger` gives, which the page shows, always balances.
-- **No animal passes through solid earth.** Until it has left, each is in a cell with no earth in it, or striding between two such cells that share a wall, and it gets about in no other way. So nothing is ever packed or washed on top of one.
-- **Nobody just vanishes.** Every animal that has ever been put in the ground is either here or has left, as `Earth.census` counts them for the page. One only leaves from a standstill in a hole at the surface, with no scoop, and then does nothing more. That those put in are the founders and the pups that the page counts, and that a leaver has no bite in its mouth, is only tested.
-- **An animal only moves earth that's within its reach.** It's refused unless it digs or packs the cell beside it, passes a scoop over one open cell at most, or kicks one out from the top row. Each of those moves one scoop, and leaves every other cell, pile and animal as it was. Rain and sliding slopes move earth too, and needn't be near an animal. So does the founding of the first nests, which is refused once there's an animal.
+- **Every scoop dug is being carried, packed or piled.**
+- **No animal passes through solid earth.** It only gets about by stepping from one open cell to the next, and nothing is ever packed or washed on top of it.
+- **Nobody just vanishes.** Every animal that has ever been in the ground is either here or has left. One only leaves from a hole at the surface, with no scoop, and never comes back.
+- **An animal only moves earth that's within its reach,** a scoop at a time. It can dig or pack the cell beside it, pass a scoop over one open cell at most, or kick one out of a hole. Rain, sliding slopes and the founding of the first nests move earth with no animal near.
 - **A nest is never packed,** and nor is its first shaft. So a pup always has an open bed to be born in.
-- **No tunnel is cut off.** Each is joined to a first shaft, and by that to the surface. Two places that have been joined stay joined for as long as both are open. That each shaft joins its own nest when they're founded is only tested.
-- **A hidden tuber is given up just when a tunnel touches it** (`rules/tubers.stet`).
-- **Diggers never see buried food** (`world.stet`). Take any world, and swap its hidden tubers for any others. The next step does just the same to every animal and to the ground, unless it uncovers different tubers, and so does a shower, a tap or a move. Burying changes nothing but the hidden tubers. Which diggers learn of an uncovered tuber is only tested, and so is the making of a world.
+- **No tunnel is cut off.** Each leads to the surface by one of the first shafts. Two places that have been joined stay joined for as long as both are open. That each shaft leads to its own nest is only tested.
+- **A tuber is found just when a tunnel touches it** (`rules/tubers.stet`). The check for finds gives up every such tuber, and no other. That it's made at every step, and which diggers learn of a find, are only tested.
+- **Diggers never see buried food** (`world.stet`). Swap the hidden tubers for any others, and the animals and the ground do just the same until a tunnel touches different ones. That goes for your rain, taps and moves too, and burying a tuber changes nothing that they can sense. That a new desert is founded just as blindly is only tested.
 - **Starting a shower keeps every earlier one** (`desert/soil.stet`).
-- **A tunnel is only filled in if it's marked as disused:** it has no mark from the last thirty seconds, a way through has no hauler's mark from the last 45 and no other from the last hundred, and no chain's route is marked through it. Making those marks is only tested.
-- **No wild tuber comes up in a drought** (`desert/garden.stet`). The calendar is only tested.
-- **The worker that hunger sends away is never a queen, a pup, a forager or one that's moving,** and its family has an empty larder and more than ten members (`Colony.part_with`). That one is sent whenever it's due, and that members are counted rightly, is only tested.
-- **A move makes nobody and loses nobody** (`World.send`). It takes one member from the old family and adds one to the new, never below 10 or above 24. It changes no larder and no count of hungry seconds, adds no birth or leaver, and leaves as many crews as there were. A refused move changes nothing at all.
-- **Only an idle worker or a hauler can be sent,** and one that's sent to another nest is refused only for a family's size, for want of a tunnel, or as a chain's only hand. That those last two are judged rightly is only tested, and so is all that follows the sending.
-- **A larder gives a bite to a relative just when it holds more than ten** (`Family.share`). The forager's walk is only tested.
-- **A chain that plans from an open cell always finds a dump.** It doesn't pick one more than 45 steps away if a nearer one is on offer and unclaimed. Counting the steps, and finding tunnels to offer, are only tested.
+- **A tunnel is only filled in if its record shows it as disused** (`colony/burrow.stet`). That takes 30 seconds with no use, and no chain's route running through it. A way through, unlike a dead end, takes 100 seconds, or 45 after a hauler's passing. That every use is recorded is only tested.
+- **No wild tuber comes up in a drought** (`desert/garden.stet`).
+- **Hunger never drives away a queen, a pup, a forager or a worker that's moving** (`Colony.part_with`). It only takes from a family with an empty larder and more than ten members. That a worker goes every twenty seconds of drought, and at no other time, is only tested.
+- **A move makes nobody and loses nobody** (`World.send`). The worker changes family, so the old one counts one fewer and the new one counts one more, never below 10 or above 24. No larder or count of hungry seconds changes, and nor does the number of births, leavers or crews. A refused move changes nothing at all. The hand-over and the walk that follow are only tested.
+- **Only a worker that's off duty, in a chain or running to join one can be sent.** It's refused another nest only for a family's size, for want of a tunnel, or as a chain's only hand. Judging those last two is only tested, so it isn't proved that anyone gets to go.
+- **A larder gives a bite to a relative who asks just when it holds more than ten** (`Family.share`). That the forager asks, takes nothing if it's refused, and gets the bite home is only tested.
+- **A chain always finds somewhere to dump its earth** (`colony/dump.stet`), so long as it starts from an open cell. It doesn't pick a place more than 45 steps away if it knows of a nearer one that no chain has claimed. Finding those places, and counting the steps, are only tested.
 
-Which cells share a wall is a definition that those claims rest on. That it matches the picture is only tested.
+These rules share some gaps:
+
+- They're about the simulation. That the page draws it truly, shows its figures and does what you click is only tested.
+- They go by the calendar, and by the counts of members and of births. That those are right is only tested.
+- package.stet stops other code from making fresh ground, but not from putting back an earlier copy. No code does that.
 
 ### Checked as it runs
 

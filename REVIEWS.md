@@ -41,3 +41,41 @@ Times are seconds since the founding of the opening desert, which the page shows
 - Herding workers east, to the farthest nest, into a hungry family and round all three, until there were nine crews. In the 80 runs that I read, the longest trip was 32 seconds, no chain lacked a hand, and nobody left in a green season.
 - Burying by the diggers twice a second for an hour, in two deserts. No digger waited over 30 seconds, so I didn't reach the dug-out desert that README.md warns of.
 - On the page: the sums of scoops and of animals, through fourteen minutes with burying, rain and taps; New desert twice; random clicks and keys; the shortcuts after a card is closed; and a refusal in windows of ten sizes.
+
+## 2027-01-09, at 1ff7caa
+
+The code is as it was for the review above, so its three bugs stand. This one left moves alone, and looked at the view, the other tools, long runs and other deserts.
+
+### Bugs
+
+**1. On a phone, the animal that you're watching is hidden behind its own card when it's deep down.**
+
+- Input: with touch, watch Bramble as the page opens. It's the western digger that's heading down and to the right. With the window at 390 by 800, let it play until 138 ("Year 1, green season, 0:42 left").
+- Right answer: Bramble can be seen, since that's what Watch is for. The style sheet means the card to stay clear of its animal, and at 1366 by 650 it does.
+- Seen, in Chromium: Bramble lies wholly under the card's text, and only the top of its ring shows. The one animal in plain sight is the hand behind it. It's the same at 390 by 664 and at 844 by 390. Dragging the view would end the watch.
+- Bramble is that deep from 125 to 156. In the opening desert's first half hour, diggers spend about 4% of their time there.
+
+**2. Zooming can end a watch.**
+
+- Input: with touch, at 390 by 800, watch the middle queen and pinch to zoom in. Lift one finger, let the other slip by one pixel, and lift that 34 ms after the first.
+- Right answer: you're still watching her. The page offers "scroll or pinch to zoom", and session.stet says that dragging lets go of the animal "but zooming doesn't". Fingers seldom leave the glass together.
+- Seen, in Chromium: the card closes, and the view stops following. The watch survives the same pinch without the slip, and a plain touch that slips by three pixels.
+- A sideways scroll of one pixel, as a trackpad can send, ends it too.
+
+### For the owner to decide
+
+- **Is a dug-out desert acceptable, now that it's also slow?** This is the gap that README.md names and the last review didn't reach. Below the page, I buried in the opening desert twice a second, trying up to five random places each time, so that about 960 tubers were found in all. From 50 minutes on, diggers waited up to 279 seconds for a scoop. README.md doesn't say that five minutes of desert then took 95 to 220 seconds to work out, in a native build, against under half a second when it's left alone. That's too slow for Fast, and leaves little to spare for Play. I didn't run that on the page. One random click a second, for 150 minutes, never kept a digger waiting over 41 seconds.
+- **Should rain show while the page is paused?** A click with Rain draws nothing until you press Play. A second click says "It's raining there already", under a clear sky.
+
+### Tried, with nothing found
+
+The runs below the page took sixty steps a second, as the page does.
+
+- Founding all 1,000,000 deserts that New desert can choose. None panicked.
+- 528 other deserts left alone for half an hour, and two for 24 hours. All of their burrows joined, nobody set out more than a moment into a green season, and no colony dwindled for good. The longest wait for a scoop was 43 seconds, and the slowest leaver took 49, each against a minute.
+- An hour each of rain at the edge, and of random taps, in 14 deserts. Half an hour of rain everywhere, in one.
+- 240 taps in open soil, 3 to 10 cells from a digger. It turned toward 237. Of 340 that were close to a tunnel, it turned toward 36.
+- Burying 60 tubers along the bottom, which holds back the wild ones. Each of 20 colonies still ended bigger than when left alone.
+- Twenty minutes of burying twice a second, and then none. The desert recovered.
+- The news in 39 deserts left alone for half an hour. It never contradicted the season.
+- On the page: losing the GPU with the help and a card open, a hidden tab, windows from 1 by 1 to 3000 by 200, New desert during a watch, the help on a phone, and the picture in year 7.

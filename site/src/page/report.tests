@@ -142,3 +142,76 @@ test "moves crowd out neither a leaver nor each other, and each is told of once"
     "A tuber! There may be more close by.",
   ]
 }
+
+// The opening desert at a time, stepped as the page steps it.
+fn opening_at(time: F64) -> World {
+  var world = World.under_way(1)
+  while world.time() < time { world.step(F32(1.0 / 60.0)) }
+  world
+}
+
+// Sends the first worker that can go to the next nest, and returns that move's headline.
+fn send_someone(edit world: World) -> Text? {
+  for id in 0..world.colony.rats.size {
+    if world.send(id, (world.colony.rats[id].family + 1) % 3) is none {
+      return story.relocation(try world.colony.moves.last())
+    }
+  }
+
+  none
+}
+
+// What the news says in each frame up to a time.
+fn news_until(time: F64, edit world: World, edit report: Report) -> List<Text> {
+  var told = List<Text>()
+  while world.time() < time {
+    world.step(F32(1.0 / 60.0))
+    report = report.updated(world)
+    told.push(report.news)
+  }
+
+  told
+}
+
+test "after eleven moves in a drought, the news goes back over none, and keeps to the season" {
+  set_time_limit(120s)
+  var world = opening_at(779.0), moves = List<Text>()
+  var report = Report.of(world)
+  expect news_until(781.0, edit world, edit report).last() == drought_news
+  for k in 1..=11 {
+    moves.push(send_someone(edit world) else panic("somebody can go"))
+    told = news_until(781.0 + F64(k) * 5.0, edit world, edit report)
+    expect told.all(news => news == moves[k - 1])
+  }
+
+  rest = news_until(900.0, edit world, edit report)
+  next_year = news_until(1079.9, edit world, edit report)
+  expect rest.last() == green_news and not next_year.has(drought_news)
+  expect not (rest + next_year).any(news => news != moves[10] and moves.has(news))
+}
+
+test "a worker that sets out during ten moves is told of within 15 seconds of the last" {
+  set_time_limit(120s)
+  var world = opening_at(479.0)
+  var report = Report.of(world)
+  _ = news_until(481.0, edit world, edit report)
+  earlier = world.colony.leavers.size
+  for k in 0..10 {
+    _ = news_until(481.0 + F64(k) * 5.0, edit world, edit report)
+    expect send_someone(edit world) is not none
+  }
+
+  expect world.colony.leavers.size == earlier + 1
+  leaver = story.departure(world.colony.leavers[earlier], world)
+  expect news_until(526.0 + 15.0, edit world, edit report).has(leaver)
+}
+
+test "a single move is up for six seconds, and then the new season's headline comes back" {
+  set_time_limit(120s)
+  var world = opening_at(779.0)
+  var report = Report.of(world)
+  _ = news_until(781.0, edit world, edit report)
+  move = send_someone(edit world) else panic("somebody can go")
+  expect news_until(786.95, edit world, edit report).all(news => news == move)
+  expect news_until(787.1, edit world, edit report).last() == drought_news
+}

@@ -7,7 +7,7 @@ pub view Heading(report: Report) {
   <header class="heading">
     <hgroup class="panel">
       <h1>"Tunnels That Meet"</h1>
-      <p class="news">{report.news}</p>
+      <p class="news">{report.news()}</p>
     </hgroup>
     <section class="panel figures" aria-label="The colony">
       <div>

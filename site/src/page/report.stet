@@ -1,4 +1,5 @@
 // The figures and the news that the page shows.
+import ../colony/colony { Move }
 import ../colony/events { What }
 import ../colony/family { Family }
 import ../rules/earth { Census, Ledger }
@@ -20,6 +21,9 @@ fn Household.of(family: Family) -> Household {
   Household { members: family.members, bites: family.bites(), is_hungry: family.is_hungry() }
 }
 
+// A season's headline and a move's can go out of date. `place` is the move's in the colony's list.
+pub type Headline = new_season(Season) | move(place: Size, what: Move) | other(Text)
+
 // `joins` counts the meetings of separate burrows, and `news_time` is when the news went up. A
 // meeting of burrows, a new season, a leaver and a move `must_be_read`, so those are kept `waiting`
 // for their turn. Any other news is dropped if it comes at a busy time.
@@ -35,13 +39,35 @@ pub data Report {
   joins: Int = 0,
   meetings: Int = 0,
   fooled: Int = 0,
-  news: Text = "Three blind families dig for food, and listen for each other.",
+  headline: Headline = :other("Three blind families dig for food, and listen for each other."),
   news_time: F64 = 0.0,
   must_be_read: Bool = false,
-  waiting: List<Text> = [],
+  waiting: List<Headline> = [],
 }
 
-table headline(what: What) -> Str? {
+pub fn Report.news(self) -> Text {
+  match @headline {
+    :new_season(which) => season_headline(which)
+    :move(_, move) => story.relocation(move)
+    :other(text) => text
+  }
+}
+
+// No headline, up or waiting, is of the other season or of any move but the latest.
+spec fn is_up_to_date(report: Report) -> Bool {
+  is_current(report.headline, report.calendar.season, report.moves)
+    and every it in report.waiting { is_current(it, report.calendar.season, report.moves) }
+}
+
+spec fn is_current(headline: Headline, now: Season, moves: Int) -> Bool {
+  match headline {
+    :new_season(which) => which == now
+    :move(place, _) => place == moves - 1
+    :other(_) => true
+  }
+}
+
+table event_headline(what: What) -> Str? {
   :joined => "Two burrows have met, and are now one."
   :met    => "Two tunnels have met, and made a shortcut."
   :fooled => "A crew dug all the way to a thump, and found nobody."
@@ -60,12 +86,18 @@ table season_headline(season: Season) -> Str {
 const reading_seconds = 6.0
 
 pub fn Report.of(world: World) -> Report {
+  claim is_up_to_date(result)
+
   var report = Report { news_time: world.time() }
   report.read_figures(world)
   report
 }
 
 pub fn Report.updated(self, world: World) -> Report {
+  claim result.calendar.season == season.at(world.time())
+  claim result.moves == world.colony.moves.size
+  claim if is_up_to_date(self) { is_up_to_date(result) }
+
   var report = copy self
   report.read_news(world)
   report.read_figures(world)
@@ -90,25 +122,29 @@ fn Report.read_figures(edit self, world: World) {
 // It goes by what has changed since the figures were last read.
 fn Report.read_news(edit self, world: World) {
   (colony, now) = (world.colony, world.time())
-  for id in colony.leavers[@leavers..] { @waiting.push(story.departure(id, world)) }
-  for move in colony.moves[@moves..] { @break_in(story.relocation(move), now) }
-  if season.at(now) != @calendar.season { @break_in(season_headline(season.at(now)), now) }
-  if colony.count_of(:joined) > @joins and headline(:joined) is some(text) { @break_in(text, now) }
+  for id in colony.leavers[@leavers..] { @waiting.push(:other(story.departure(id, world))) }
+  for place in @moves..colony.moves.size { @break_in(:move(place, colony.moves[place]), now) }
+  if season.at(now) != @calendar.season { @break_in(:new_season(season.at(now)), now) }
+  if colony.count_of(:joined) > @joins and event_headline(:joined) is some(text) {
+    @break_in(:other(text), now)
+  }
+
   if now <= @news_time + reading_seconds { return }
 
   if not @waiting.is_empty() {
-    (@news, @news_time, @must_be_read) = (@waiting.remove(0), now, true)
+    (@headline, @news_time, @must_be_read) = (@waiting.remove(0), now, true)
     return
   }
 
   for event in reverse colony.events {
     if event.time <= @news_time + reading_seconds { return }
-    (@news, @news_time, @must_be_read) = (headline(event.what) else continue, event.time, false)
+    text = event_headline(event.what) else continue
+    (@headline, @news_time, @must_be_read) = (:other(text), event.time, false)
     return
   }
 }
 
-fn Report.break_in(edit self, text: Str, now: F64) {
-  if @must_be_read and now < @news_time + reading_seconds { @waiting.insert(0, @news) }
-  (@news, @news_time, @must_be_read) = (text, now, true)
+fn Report.break_in(edit self, take headline: Headline, now: F64) {
+  if @must_be_read and now < @news_time + reading_seconds { @waiting.insert(0, @headline) }
+  (@headline, @news_time, @must_be_read) = (headline, now, true)
 }

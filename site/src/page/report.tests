@@ -1,3 +1,4 @@
+import random
 import ../colony/moving { off_duty }
 import ../world { opening_desert, send_off, stage, step_without_food, stock }
 
@@ -5,12 +6,12 @@ test "the first meeting of two burrows is in the news at once" {
   var world = World.under_way(1)
   var report = Report.of(world)
   while world.colony.count_of(:joined) == 0 {
-    expect report.news != "Two burrows have met, and are now one."
+    expect report.news() != "Two burrows have met, and are now one."
     world.step(0.05)
     report = report.updated(world)
   }
 
-  expect report.news == "Two burrows have met, and are now one."
+  expect report.news() == "Two burrows have met, and are now one."
   expect report.meetings == world.colony.count_of(:met) + 1
 }
 
@@ -19,7 +20,7 @@ test "a meeting of two burrows isn't crowded out by a find in the same frame" {
   report = Report.of(world)
   stage(edit world, :joined, 10.0)
   stage(edit world, :found, 0.0)
-  expect report.updated(world).news == "Two burrows have met, and are now one."
+  expect report.updated(world).news() == "Two burrows have met, and are now one."
 }
 
 // Something happens, so many eighths of a second after the last thing, and then a frame may end.
@@ -36,7 +37,7 @@ test "whatever else happens, a frame in which two burrows meet says so" (
     if not happening.ends_frame { continue }
     report = report.updated(world)
     if has_met {
-      expect report.news == "Two burrows have met, and are now one."
+      expect report.news() == "Two burrows have met, and are now one."
     }
 
     has_met = false
@@ -72,8 +73,10 @@ test "the news tells of each new season at once, and of every leaver, for six se
     began = world.time()
     step_without_food(edit world)
     report = report.updated(world)
-    seconds_shown.get_or_insert(report.news, 0.0) += 0.05
-    if began < 180.0 <= world.time() or began < 300.0 <= world.time() { changes.push(report.news) }
+    seconds_shown.get_or_insert(report.news(), 0.0) += 0.05
+    if began < 180.0 <= world.time() or began < 300.0 <= world.time() {
+      changes.push(report.news())
+    }
   }
 
   // With no food at all, three workers set out at a time.
@@ -90,7 +93,7 @@ test "a new season and a leaver are still told of when two burrows meet in the s
   stage(edit world, :joined, 180.0)
   for _ in 0..4 {
     report = report.updated(world)
-    told.push(report.news)
+    told.push(report.news())
     stage(edit world, :found, 6.5)
   }
 
@@ -114,7 +117,7 @@ test "a move shows in the families and the news at once, and in none of the coun
   expect after.households.map(it => it.members) == [19, 18, 14]
   expect (after.census, after.born) == (before.census, before.born)
   name = story.portrait(id, world).name
-  expect after.news == "{name} has been sent from the western nest to live in the middle nest."
+  expect after.news() == "{name} has been sent from the western nest to live in the middle nest."
 }
 
 test "moves crowd out neither a leaver nor each other, and each is told of once" {
@@ -131,7 +134,7 @@ test "moves crowd out neither a leaver nor each other, and each is told of once"
 
   for _ in 0..4 {
     report = report.updated(world)
-    told.push(report.news)
+    told.push(report.news())
     stage(edit world, :found, 6.5)
   }
 
@@ -167,7 +170,7 @@ fn news_until(time: F64, edit world: World, edit report: Report) -> List<Text> {
   while world.time() < time {
     world.step(F32(1.0 / 60.0))
     report = report.updated(world)
-    told.push(report.news)
+    told.push(report.news())
   }
 
   told
@@ -214,4 +217,45 @@ test "a single move is up for six seconds, and then the new season's headline co
   move = send_someone(edit world) else panic("somebody can go")
   expect news_until(786.95, edit world, edit report).all(news => news == move)
   expect news_until(787.1, edit world, edit report).last() == drought_news
+}
+
+// The burrows have joined by then, so workers can be sent, and the season is about to turn.
+test "whatever happens, the news keeps to the date and the latest move, and names every leaver" {
+  set_time_limit(120s)
+  start = opening_at(179.0)
+  for seed in 0..100 { check_random_news(start, seed) }
+}
+
+// Sixty things happen, at a pace that depends on the seed, and then there's time to read of them.
+fn check_random_news(take world: World, seed: Int) {
+  var rng = random.new(seed), report = Report.of(world), moves = List<Text>(), told = Set<Text>()
+  for turn in 0..120 {
+    is_busy = turn < 60
+    stage(edit world, :kicked, if is_busy { rng.float() * F64(seed % 20) } else { 6.1 })
+    while is_busy and rng.chance(0.6) {
+      match rng.below(6) {
+        0 => drive_someone_away(edit world)
+        1 => stage(edit world, :joined, 0.0)
+        2 => stage(edit world, :found, 0.0)
+        else => if send_someone(edit world) is some(news) { moves.push(news) }
+      }
+    }
+
+    report = report.updated(world)
+    news = report.news()
+    told.add(news)
+    expect news != (if report.calendar.season == :green { drought_news } else { green_news })
+    expect not moves.has(news) or news == moves.last()
+  }
+
+  expect not moves.is_empty()
+  for id in world.colony.leavers { expect told.has(story.departure(id, world)) }
+}
+
+fn drive_someone_away(edit world: World) {
+  id = world.colony.rats.find_last_where(rat => {
+    rat.role is :resting | :hauling and world.colony.families[rat.family].can_shrink()
+  })
+
+  send_off(edit world, id else return)
 }

@@ -50,10 +50,11 @@ The ground is a honeycomb of cells, with two scoops in each. The first six rules
 - **Only a worker that's off duty, in a chain or running to join one can be sent.** It's refused another nest only for a family's size, for want of a tunnel, or as a chain's only hand. Judging those last two is only tested, so it isn't proved that anyone gets to go.
 - **A larder gives a bite to a relative who asks just when it holds more than ten** (`Family.share`). That the forager asks, takes nothing if it's refused, and gets the bite home is only tested.
 - **A chain always finds somewhere to dump its earth** (`colony/dump.stet`), so long as it starts from an open cell. It doesn't pick a place more than 45 steps away if it knows of a nearer one that no chain has claimed. Finding those places, and counting the steps, are only tested.
+- **The news never has a season's headline up in the other season, or tells of a move that a later one has overtaken** (`page/report.stet`). The headlines' words, and that each move, season and leaver gets told of, are only tested.
 
 These rules share some gaps:
 
-- They're about the simulation. That the page draws it truly, shows its figures and does what you click is only tested.
+- They're about the simulation, and the choice of a headline. That the page draws it truly, shows its figures and does what you click is only tested.
 - They go by the calendar, and by the counts of members and of births. That those are right is only tested.
 - package.stet stops other code from making fresh ground, but not from putting back an earlier copy. No code does that.
 
@@ -99,7 +100,7 @@ Nothing about the shaders is proved, and they've only been run on Chromium's sof
 - A starving family of ten misses its turns to lose a worker, and doesn't owe them. If you send it an eleventh, it loses one when the next twenty seconds are up, which may be the newcomer if that has arrived.
 - A drought's last twenty seconds count, so a worker may set out just as the green season begins. Seconds don't carry over from one drought to the next.
 - A drought slows a digger but doesn't change its headings, which go by the green season's hardness.
-- The news tells of a leaver when it sets out. A new season, a meeting of burrows or a move breaks in at once, and none of those four is ever crowded out.
+- The news tells of a leaver when it sets out. A new season, a meeting of burrows or a move breaks in at once. Any of those four that's cut short comes back, except that a later move replaces an earlier move's headline for good, and a new season the old season's.
 - There are 72 names. After that they come round again with a number, as in Button 2.
 - From the second year on, it sometimes rains by itself in the green season. That wears the volcanoes down, and gives an old colony a reason to go on building them.
 - Each visit opens on the same desert, forty seconds in. **New desert** makes a random one.

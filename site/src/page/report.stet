@@ -26,7 +26,8 @@ pub type Headline = new_season(Season) | move(place: Size, what: Move) | other(T
 
 // `joins` counts the meetings of separate burrows, and `news_time` is when the news went up. A
 // meeting of burrows, a new season, a leaver and a move `must_be_read`, so those are kept `waiting`
-// for their turn. Any other news is dropped if it comes at a busy time.
+// for their turn, unless a later season or move overtakes them. Any other news is dropped if it
+// comes at a busy time.
 pub data Report {
   ledger: Ledger = Ledger {},
   calendar: Calendar = Calendar.at(0.0),
@@ -55,8 +56,12 @@ pub fn Report.news(self) -> Text {
 
 // No headline, up or waiting, is of the other season or of any move but the latest.
 spec fn is_up_to_date(report: Report) -> Bool {
-  is_current(report.headline, report.calendar.season, report.moves)
-    and every it in report.waiting { is_current(it, report.calendar.season, report.moves) }
+  is_all_current(report, report.calendar.season, report.moves)
+}
+
+spec fn is_all_current(report: Report, now: Season, moves: Int) -> Bool {
+  is_current(report.headline, now, moves)
+    and every headline in report.waiting { is_current(headline, now, moves) }
 }
 
 spec fn is_current(headline: Headline, now: Season, moves: Int) -> Bool {
@@ -121,9 +126,25 @@ fn Report.read_figures(edit self, world: World) {
 
 // It goes by what has changed since the figures were last read.
 fn Report.read_news(edit self, world: World) {
+  require @moves <= world.colony.moves.size
+  spec was_up_to_date = is_up_to_date(old self)
+  claim if was_up_to_date {
+    is_all_current(self, season.at(world.time()), world.colony.moves.size)
+  }
+
   (colony, now) = (world.colony, world.time())
-  for id in colony.leavers[@leavers..] { @waiting.push(:other(story.departure(id, world))) }
-  for place in @moves..colony.moves.size { @break_in(:move(place, colony.moves[place]), now) }
+  for id in colony.leavers[@leavers..] {
+    invariant if was_up_to_date { is_up_to_date(self) }
+
+    @waiting.push(:other(story.departure(id, world)))
+  }
+
+  for place in @moves..colony.moves.size {
+    invariant if was_up_to_date { is_all_current(self, @calendar.season, place) }
+
+    @break_in(:move(place, colony.moves[place]), now)
+  }
+
   if season.at(now) != @calendar.season { @break_in(:new_season(season.at(now)), now) }
   if colony.count_of(:joined) > @joins and event_headline(:joined) is some(text) {
     @break_in(:other(text), now)
@@ -146,5 +167,10 @@ fn Report.read_news(edit self, world: World) {
 
 fn Report.break_in(edit self, take headline: Headline, now: F64) {
   if @must_be_read and now < @news_time + reading_seconds { @waiting.insert(0, @headline) }
+  @waiting.retain(earlier => not overtakes(headline, earlier))
   (@headline, @news_time, @must_be_read) = (headline, now, true)
+}
+
+fn overtakes(later: Headline, earlier: Headline) -> Bool {
+  (later, earlier) is (:new_season(_), :new_season(_)) | (:move(_, _), :move(_, _))
 }

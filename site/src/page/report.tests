@@ -120,7 +120,7 @@ test "a move shows in the families and the news at once, and in none of the coun
   expect after.news() == "{name} has been sent from the western nest to live in the middle nest."
 }
 
-test "moves crowd out neither a leaver nor each other, and each is told of once" {
+test "a move replaces the one before it, but doesn't crowd out a leaver" {
   set_time_limit(120s)
   var world = opening_desert([20, 17, 14]), told = List<Text>()
   var report = Report.of(world)
@@ -132,7 +132,7 @@ test "moves crowd out neither a leaver nor each other, and each is told of once"
     expect world.send(id, (world.colony.rats[id].family + 1) % 3) is none
   }
 
-  for _ in 0..4 {
+  for _ in 0..3 {
     report = report.updated(world)
     told.push(report.news())
     stage(edit world, :found, 6.5)
@@ -140,7 +140,6 @@ test "moves crowd out neither a leaver nor each other, and each is told of once"
 
   expect told == [
     story.relocation(world.colony.moves[1]),
-    story.relocation(world.colony.moves[0]),
     story.departure(ids[0], world),
     "A tuber! There may be more close by.",
   ]

@@ -260,6 +260,50 @@ test "watching an animal names it and brings it to the middle, until the view is
   expect is_pink(tab.color_at(css("canvas"), 520.0, 200.0))
 }
 
+fn is_watching(tab: BrowserTab) -> Bool { tab.count(css(".portrait")) == 1 }
+
+test "a pinch zooms and keeps the watch, though the last finger slips, and a new drag ends it" {
+  set_time_limit(240s)
+  (tab, canvas, slip) = (open_undrawn(is_touch: true), css("canvas"), each(1.0, 40.0))
+  watch(tab, 15)
+  tab.resize(390, 800)
+  skip(tab, 2s)
+
+  // This is beyond the queen's back until the view is closer.
+  expect not is_pink(tab.color_at(canvas, 195.0, 422.0))
+  tab.finger_down(canvas, 165.0, 300.0)
+  tab.finger_down(canvas, 225.0, 300.0, finger: 2)
+  tab.finger_move(canvas, 100.0, 300.0)
+  tab.finger_move(canvas, 290.0, 300.0, finger: 2)
+  tab.finger_up(finger: 2)
+  tab.finger_move(canvas, 100.0 + slip, 300.0)
+  tab.finger_up()
+  skip(tab, 2s)
+  expect is_watching(tab) and is_pink(tab.color_at(canvas, 195.0, 422.0))
+
+  tab.finger_down(canvas, 165.0, 300.0)
+  tab.finger_move(canvas, 205.0, 300.0)
+  tab.finger_up()
+  wait(50ms)
+  expect not is_watching(tab)
+}
+
+test "a sideways scroll keeps the watch and the animal in view, and an arrow key ends the watch" {
+  set_time_limit(240s)
+  (tab, canvas) = (open_undrawn(), css("canvas"))
+  watch(tab, 15)
+  wait(2s)
+  for pixels in [1.0, 200.0, -2000.0] {
+    tab.scroll_by(canvas, pixels, 0.0)
+    skip(tab, 0s)
+    expect is_watching(tab) and is_pink(tab.color_at(canvas, 420.0, 250.0))
+  }
+
+  tab.focus(canvas)
+  tab.press("left")
+  expect not is_watching(tab)
+}
+
 fn step_until(edit world: World, is_time: fn(World) -> Bool) {
   while not is_time(world) { world.step(F32(1.0 / 60.0)) }
 }

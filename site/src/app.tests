@@ -1,5 +1,6 @@
 // These open the page on a GPU, and look for things in the picture. The same seed always gives the
 // same world, so a second World says where each thing should be.
+import random { Rng }
 import shading { Vec2, vec2 }
 import test_tabs { BrowserTab, becomes_true, TestColor, css, open_blank_tab, open_tab, wait }
 import ./colony/rat { RatId }
@@ -302,6 +303,68 @@ test "a sideways scroll keeps the watch and the animal in view, and an arrow key
   tab.focus(canvas)
   tab.press("left")
   expect not is_watching(tab)
+}
+
+test "no pinch, scroll or zoom of any kind ends a watch, and a drag or an arrow key then does" {
+  set_time_limit(480s)
+  (seed, ending) = each((1, "finger"), (2, "mouse"), (3, "down"))
+  (tab, canvas) = (open_undrawn(is_touch: true), css("canvas"))
+  watch(tab, 15)
+  var rng = random.new(seed)
+  for _ in 0..8 {
+    pinch_at_random(tab, edit rng)
+    tab.scroll_by(canvas, any_distance(edit rng), any_distance(edit rng))
+    tab.press_in(canvas, ["+", "-", "0"][rng.below(3)])
+    wait(17ms)
+    expect is_watching(tab)
+  }
+
+  match ending {
+    "finger" => {
+      tab.finger_down(canvas, 300.0, 200.0)
+      tab.finger_move(canvas, 300.0, 240.0)
+    }
+    "mouse" => {
+      tab.point_at(canvas, 300.0, 200.0)
+      tab.pointer_down()
+      tab.point_at(canvas, 340.0, 200.0)
+    }
+    else => tab.press(ending)
+  }
+
+  expect not is_watching(tab)
+}
+
+fn any_distance(edit rng: Rng) -> F64 { [0.0, 0.0, 1.0, -1.0, 40.0, -40.0][rng.below(6)] }
+
+// Two fingers land. Then any of three may land, slide or lift, or a key be pressed, until they've
+// all lifted or the touch is interrupted.
+fn pinch_at_random(tab: BrowserTab, edit rng: Rng) {
+  var down: List<Int> = [1, 2]
+  for finger in down {
+    tab.finger_down(css("canvas"), F64(finger) * 150.0, 220.0, finger: finger)
+  }
+
+  while not down.is_empty() {
+    finger = 1 + rng.below(3)
+    (x, y) = (F64(finger) * 150.0 + any_distance(edit rng), 220.0 + any_distance(edit rng))
+    if not down.has(finger) {
+      if rng.chance(0.7) { continue }
+      tab.finger_down(css("canvas"), x, y, finger: finger)
+      down.push(finger)
+      continue
+    }
+
+    match rng.below(16) {
+      0 => return tab.cancel_touch()
+      1 => tab.press_in(css("canvas"), ["left", "enter"][rng.below(2)])
+      2..=8 => tab.finger_move(css("canvas"), x, y, finger: finger)
+      else => {
+        tab.finger_up(finger: finger)
+        down.retain(other => other != finger)
+      }
+    }
+  }
 }
 
 fn step_until(edit world: World, is_time: fn(World) -> Bool) {

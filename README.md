@@ -28,6 +28,10 @@ Drag to look around, scroll or pinch to zoom, and press `?` for help. With no mo
 - **The move.** The worker is a member of its new family at once, and eats from that larder. It hands on any scoop as a chain would, and walks to its new nest within two minutes. On the way no crew hires it, and hunger doesn't drive it away. Once there it's off duty. It keeps its name, and the news tells of it.
 - **What stays.** A move is neither a birth nor a leaving. It takes no food along, and restarts neither family's twenty seconds of hunger. The old family keeps its crews, and the new one may gain a crew as it would by a birth. A desert in which you send nobody runs just as it did before there were moves.
 
+## Watching an animal
+
+- **What ends a watch.** A drag with the mouse or one finger does, and so do the arrow keys. Zooming never does, and nor does any scroll. Once a second finger has landed on the picture, the touch is a pinch until every finger has lifted, and the picture takes no keys meanwhile. During a watch, a pinch or a scroll only zooms.
+
 ## Its rules
 
 ### Proved

@@ -36,17 +36,29 @@ view Page() {
 view Cutaway() {
   var pointers = gestures.Pointers.new()
 
+  // Once a second finger has landed, a touch is a pinch until every finger has lifted.
+  var has_pinched = false
+  live is_pinching = @has_pinched and @pointers.count() > 0
+
   <canvas
     role="img"
     aria-label="A cutaway of desert ground, where mole rats dig tunnels."
     tabindex="0"
     on.mount={session.draw_on(element)}
-    on.pointerdown={if event.button == 0 { @pointers.press(event) }}
-    on.pointermove={if @pointers.move(event) is some(motion) { session.move_view(motion) }}
+    on.pointerdown={
+      if event.button != 0 { return }
+      @pointers.press(event)
+      @has_pinched = @pointers.count() > 1
+    }
+    on.pointermove={
+      motion = @pointers.move(event) else return
+      if @is_pinching { session.zoom_view(motion) } else { session.drag_view(motion) }
+    }
     on.pointerup={if @pointers.lift(event) { session.use_tool(event.x, event.y) }}
     on.pointercancel={@pointers.cancel(event)}
-    on.wheel.prevent={session.move_view(gestures.wheel(event, always_zooms: true))}
+    on.wheel.prevent={session.zoom_view(gestures.wheel(event, always_zooms: true))}
     on.keydown={
+      if @is_pinching { return }
       (width, height) = (session.lens.width, session.lens.height)
       if event.key == "Enter" { session.use_tool_at_aim() }
       if gestures.key(event, width, height) is some(motion) { session.steer_view(motion) }

@@ -52,12 +52,18 @@ pub fn send(id: RatId, to: Size) { @orders.push(:send(id, to)) }
 
 pub fn start_over() { @orders.push(:start_over(Random.below(1_000_000))) }
 
-// Dragging the view lets go of the animal that it was following, but zooming doesn't.
-pub fn move_view(motion: Motion) {
-  if motion.scale == 1.0 { stop_watching() }
+// Dragging the view lets go of the animal that it was following.
+pub fn drag_view(motion: Motion) {
+  stop_watching()
   @lens.move(motion)
 }
 
+// A pinch or a scroll never lets go of an animal, so during a watch it only zooms.
+pub fn zoom_view(motion: Motion) {
+  @lens.move(if @watched is none { motion } else { Motion { ..motion, dx: 0.0, dy: 0.0 } })
+}
+
+// An arrow key lets go, and a key that zooms doesn't.
 pub fn steer_view(motion: Motion) {
   if motion.scale == 1.0 { stop_watching() }
   @lens.steer(motion)

@@ -2,7 +2,9 @@
 // same world, so a second World says where each thing should be.
 import random { Rng }
 import shading { Vec2, vec2 }
-import test_tabs { BrowserTab, becomes_true, TestColor, css, open_blank_tab, open_tab, wait }
+import test_tabs {
+  BoundingBox, BrowserTab, becomes_true, TestColor, css, open_blank_tab, open_tab, wait,
+}
 import ./colony/rat { RatId }
 import ./desert/land
 import ./page/lens { Lens }
@@ -438,6 +440,45 @@ fn watch(tab: BrowserTab, id: RatId) {
   wait(50ms)
   click_at(tab, colony.rats[id].position(colony.burrow))
   wait(50ms)
+}
+
+// How many pixels there are to a unit, a little beyond the zoom that Watch chooses.
+fn watching_scale(width: Int, height: Int) -> F64 {
+  F64(height) / F64(Lens.new(F64(width), F64(height)).camera().size.y) * 2.6
+}
+
+test "on a phone, an animal at the bottom of the desert is clear of every panel" {
+  set_time_limit(480s)
+  (tab, canvas) = (open_undrawn(is_touch: true), css("canvas"))
+  watch(tab, 10)
+  hurry(tab, 40.0, 138.3)
+  expect tab.texts(css(".portrait h2")) == ["Bramble of the western nest"]
+  expect tab.texts(css(".date")) == ["Year 1, green season, 0:42 left"]
+
+  for (width, height) in [(320, 568), (390, 664), (390, 800), (667, 375), (844, 390)] {
+    tab.resize(width, height)
+    skip(tab, 3s)
+    (x, unit) = (F64(width) / 2.0, watching_scale(width, height))
+
+    // Bramble is the lowest animal in the middle of the window.
+    y = List
+        .filled_by(height / 8, k => F64(k) * 8.0)
+        .last_where(y => is_pink(tab.color_at(canvas, x, y)))
+      else panic("Bramble is in the picture")
+    body = BoundingBox {
+      x: x - unit * 2.0,
+      y: y - unit * 2.0,
+      width: unit * 4.0,
+      height: unit * 3.5,
+    }
+
+    expect not tab.bounding_boxes(css(".panel")).any(panel => panel.overlaps(body))
+
+    for corner in [1.0, F64(width) - 2.0] {
+      rock = tab.color_at(canvas, corner, F64(height) - 2.0)
+      expect rock.a == 255 and rock.r > 50 and rock.r > rock.g > rock.b
+    }
+  }
 }
 
 fn members_shown(tab: BrowserTab) -> List<Text> { tab.texts(css(".families b + span")) }

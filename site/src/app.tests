@@ -7,7 +7,7 @@ import test_tabs {
 }
 import ./colony/rat { RatId }
 import ./desert/land
-import ./page/lens { Lens }
+import ./page/lens { Lens, animal_reach }
 import ./page/looking {
   click_at, color_at, is_cream, is_dark, is_gray, is_ochre, is_petal, is_pink, is_purple, is_sky,
   open_undrawn, open_world, shows_along, skip,
@@ -477,6 +477,30 @@ test "on a phone, an animal at the bottom of the desert is clear of every panel"
     for corner in [1.0, F64(width) - 2.0] {
       rock = tab.color_at(canvas, corner, F64(height) - 2.0)
       expect rock.a == 255 and rock.r > 50 and rock.r > rock.g > rock.b
+    }
+  }
+}
+
+// The lens keeps an animal between the heading and the toolbar, if it fits.
+test "from 320 by 568 or 667 by 375 up, there's room for an animal between the panels" {
+  set_time_limit(480s)
+  tab = open_undrawn(is_touch: each(true, false))
+  watch(tab, 10)
+  for time in [40.0, 70.0, 100.0, 130.0, 160.0, 190.0] {
+    hurry(tab, time, time + 30.0)
+    for (width, height) in [
+      (320, 568), (640, 568), (667, 375), (667, 481), (800, 375), (901, 481), (1920, 375),
+    ] {
+      tab.resize(width, height)
+      (heading, toolbar) = (tab.bounding_box(css(".heading")), tab.bounding_box(css(".toolbar")))
+      gap = BoundingBox {
+        ..heading,
+        y: heading.y + heading.height + 0.1,
+        height: toolbar.y - heading.y - heading.height - 0.2,
+      }
+
+      expect gap.height > 2.0 * animal_reach * watching_scale(width, height)
+      expect not tab.bounding_boxes(css(".panel, .zoom button")).any(panel => panel.overlaps(gap))
     }
   }
 }

@@ -84,6 +84,14 @@ pub fn Lens.center_on(edit self, at: Vec2) {
   @keep_on_world()
 }
 
+// The band of the window that's between the panels, in pixels from its top.
+pub data Gap { top: F64, bottom: F64 }
+
+// Glides after an animal.
+pub fn Lens.follow(edit self, at: Vec2, _gap: Gap, seconds: F64) {
+  @center_on(@center().mix(at, F32(seconds * 3.0)))
+}
+
 // A window that's too wide has the world in its middle, and one that's too tall has more sky.
 fn Lens.keep_on_world(edit self) {
   spare = @width - F64(land.width) * @place.scale

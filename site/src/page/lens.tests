@@ -56,3 +56,31 @@ test "in any window, the arrow keys bring the aim within half a press of any cel
 }
 
 fn presses(off: F32) -> F64 { F64(off.round().clamp(-1, 1)) }
+
+// A queen's tail ends this many units from her shoulders, and no part of any animal is farther.
+pub const animal_reach = 2.25
+
+fn follow_for_three_seconds(edit lens: Lens, at: Vec2, gap: Gap) {
+  for _ in 0..180 { lens.follow(at, gap, 1.0 / 60.0) }
+}
+
+// The gap is of any height that has room for the animal, and anywhere in the window.
+test "wherever an animal is, a view that has caught up has all of it between the panels" (
+  size: WindowSize,
+  cell: Cell,
+  above: u8,
+  below: u8,
+) {
+  (width, height, at) = (F64(size.width), F64(size.height), land.center_of(cell))
+  var lens = Lens.new(width, height)
+  lens.zoom_by(2.5)
+  spare = height * (1.0 - 2.0 * animal_reach / F64(lens.camera().size.y))
+  top = spare * F64(above) / 255.0
+  gap = Gap { top, bottom: height - (spare - top) * F64(below) / 255.0 }
+  follow_for_three_seconds(edit lens, at, gap)
+
+  (near, far) = (lens.point_under(0.0, gap.top), lens.point_under(width, gap.bottom))
+  for clearance in [at.x - near.x, at.y - near.y, far.x - at.x, far.y - at.y] {
+    expect F64(clearance) > animal_reach - 0.02
+  }
+}

@@ -3,13 +3,14 @@
 import browser
 import gpu
 import graphics
+import page
 import shading { Vec2 }
 import extra/gestures { Motion }
 import widgets/toasts
 import ../colony/rat { RatId }
 import ../picture/scene { Scene }
 import ../world { World }
-import ./lens { Lens }
+import ./lens { Gap, Lens }
 import ./report { Report }
 import ./story { Portrait }
 import ./tools { Tool }
@@ -130,8 +131,16 @@ fn keep_watch(id: RatId, world: World, seconds: F64) {
   if @is_closing_in { @lens.zoom_by(1.0 + seconds * 2.0) }
   if @lens.zoom() >= watching_zoom or not @lens.can_zoom_in() { @is_closing_in = false }
   at = world.colony.rats[id].position(world.colony.burrow)
-  @lens.center_on(@lens.center().mix(at, F32(seconds * 3.0)))
+  @lens.follow(at, gap_between_panels(), seconds)
   @portrait = story.portrait(id, world)
+}
+
+// The panels grow and shrink with their words, so they're measured afresh.
+fn gap_between_panels() -> Gap {
+  Gap {
+    top: page.rect(".heading").map(it => it.y + it.height) else 0.0,
+    bottom: page.rect(".toolbar")?.y else @lens.height,
+  }
 }
 
 fn obey(order: Order, edit world: World, edit scene: Scene) {

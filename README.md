@@ -31,6 +31,7 @@ Drag to look around, scroll or pinch to zoom, and press `?` for help. With no mo
 ## Watching an animal
 
 - **What ends a watch.** A drag with the mouse or one finger does, and so do the arrow keys. Zooming never does, and nor does any scroll. Once a second finger has landed on the picture, the touch is a pinch until every finger has lifted, and the picture takes no keys meanwhile. During a watch, a pinch or a scroll only zooms.
+- **Where the animal is.** It's in the middle of the window, or as near as the desert's edges allow. If a panel or a side of the window would hide it there, the view shifts, and may show more of the bedrock. The view comes back once the watch ends.
 
 ## Its rules
 

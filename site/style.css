@@ -84,7 +84,7 @@ main:has(.portrait) .toasts { --toasts-inset: auto 1rem 17rem auto; }
   .figures dl div:nth-child(n + 4) { display: none; }
 }
 
-/* A card has to stay below the middle of a short window, where its animal is. */
+/* A card has to leave room for its animal in a short window. */
 @media (max-height: 480px) and (min-width: 500px) {
   .portrait { grid-template-columns: 1fr 15rem auto; align-items: end; width: min(40rem, 100%); font-size: 13px; line-height: 1.2; }
   .portrait .send { grid-area: 1 / 2; margin: 0; }

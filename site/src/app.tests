@@ -481,6 +481,23 @@ test "on a phone, an animal at the bottom of the desert is clear of every panel"
   }
 }
 
+test "choosing one animal after another brings the view no closer, so that each still fits" {
+  set_time_limit(240s)
+  (tab, canvas) = (open_undrawn(), css("canvas"))
+  watch(tab, 15)
+  wait(2s)
+  tab.point_at(canvas, 420.0, 250.0)
+  for _ in 0..25 {
+    tab.pointer_down()
+    tab.pointer_up()
+    wait(34ms)
+  }
+
+  skip(tab, 0s)
+  expect is_pink(tab.color_at(canvas, 420.0, 250.0))
+  expect not is_pink(tab.color_at(canvas, 420.0, 268.0))
+}
+
 // The lens keeps an animal between the heading and the toolbar, if it fits.
 test "from 320 by 568 or 667 by 375 up, there's room for an animal between the panels" {
   set_time_limit(480s)

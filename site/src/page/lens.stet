@@ -1,4 +1,5 @@
 // Which part of the world the window shows. It can be zoomed and dragged, but not off the world.
+// It only leaves that to keep an animal in sight.
 import shading { Camera2d, Vec2, vec2 }
 import extra/gestures { Motion, Placement }
 import ../desert/land
@@ -13,13 +14,15 @@ const least_narrow_scale = 13.0
 const closest_scale = 96.0
 
 // `width` and `height` are the window's, in pixels, and the keyboard aims at the pixel `aim_x`,
-// `aim_y`.
+// `aim_y`. The overhang is how many pixels the view has gone off the world, to follow an animal.
 pub type Lens {
   pub readonly width: F64,
   pub readonly height: F64,
   pub readonly aim_x: F64,
   pub readonly aim_y: F64,
   place: Placement,
+  overhang_x: F64 = 0.0,
+  overhang_y: F64 = 0.0,
 }
 
 pub fn Lens.new(width: F64, height: F64) -> Lens {
@@ -87,16 +90,54 @@ pub fn Lens.center_on(edit self, at: Vec2) {
 // The band of the window that's between the panels, in pixels from its top.
 pub data Gap { top: F64, bottom: F64 }
 
-// Glides after an animal.
-pub fn Lens.follow(edit self, at: Vec2, _gap: Gap, seconds: F64) {
-  @center_on(@center().mix(at, F32(seconds * 3.0)))
+// An animal that's followed is kept this many units from a panel or a side of the window, if
+// there's room.
+const elbow_room = 3.0
+
+// Glides toward the view that's centered on an animal. Where a panel or a side of the window would
+// hide some of it in that view, the view is shifted, even past the edge of the world.
+pub fn Lens.follow(edit self, at: Vec2, gap: Gap, seconds: F64) {
+  var goal = Lens { ..self, overhang_x: 0.0, overhang_y: 0.0 }
+  goal.center_on(at)
+  (x, y, margin) = (F64(at.x) * @place.scale, F64(at.y) * @place.scale, elbow_room * @place.scale)
+  @glide_to(
+    well_between(goal.place.x + x, 0.0, @width, margin) - x,
+    well_between(goal.place.y + y, gap.top, gap.bottom, margin) - y,
+    seconds,
+  )
+}
+
+fn well_between(pixel: F64, low: F64, high: F64, margin: F64) -> F64 {
+  middle = (low + high) / 2.0
+  pixel.clamp(min(low + margin, middle), max(high - margin, middle))
+}
+
+// Glides back onto the world, once there's no animal to follow.
+pub fn Lens.settle(edit self, seconds: F64) {
+  (x, y) = @nearest_on_world(@place.x, @place.y)
+  @glide_to(x, y, seconds)
+}
+
+fn Lens.glide_to(edit self, x: F64, y: F64, seconds: F64) {
+  @place.x += (x - @place.x) * seconds * 3.0
+  @place.y += (y - @place.y) * seconds * 3.0
+  (world_x, world_y) = @nearest_on_world(@place.x, @place.y)
+  (@overhang_x, @overhang_y) = (@place.x - world_x, @place.y - world_y)
+}
+
+// It keeps any overhang, so that a zoom or a drag doesn't make the view jump.
+fn Lens.keep_on_world(edit self) {
+  (x, y) = @nearest_on_world(@place.x - @overhang_x, @place.y - @overhang_y)
+  (@place.x, @place.y) = (x + @overhang_x, y + @overhang_y)
 }
 
 // A window that's too wide has the world in its middle, and one that's too tall has more sky.
-fn Lens.keep_on_world(edit self) {
+fn Lens.nearest_on_world(self, x: F64, y: F64) -> (F64, F64) {
   spare = @width - F64(land.width) * @place.scale
-  @place.x = if spare > 0.0 { spare / 2.0 } else { @place.x.clamp(spare, 0.0) }
-  @place.y = max(min(@place.y, -top * @place.scale), @height - bottom * @place.scale)
+  (
+    if spare > 0.0 { spare / 2.0 } else { x.clamp(spare, 0.0) },
+    max(min(y, -top * @place.scale), @height - bottom * @place.scale),
+  )
 }
 
 // The place in the world that's under a pixel.

@@ -84,3 +84,23 @@ test "wherever an animal is, a view that has caught up has all of it between the
     expect F64(clearance) > animal_reach - 0.02
   }
 }
+
+test "an animal that's clear of the panels in the middle of the window is brought there" {
+  var lens = Lens.new(840.0, 500.0)
+  lens.zoom_by(2.5)
+  follow_for_three_seconds(edit lens, vec2(30, 20), Gap { top: 120.0, bottom: 350.0 })
+  expect land.distance(lens.center(), vec2(30, 20)) < 0.01
+}
+
+test "a view that has followed an animal off the world doesn't jump when zoomed, and comes back" {
+  var lens = Lens.new(390.0, 800.0)
+  lens.zoom_by(2.5)
+  follow_for_three_seconds(edit lens, vec2(0.5, 32), Gap { top: 150.0, bottom: 560.0 })
+  center = lens.center()
+  expect lens.point_under(0.0, 800.0).x < -2 and lens.point_under(0.0, 800.0).y > 42
+  lens.zoom_by(1.1)
+  expect land.distance(lens.center(), center) < 0.01
+
+  for _ in 0..180 { lens.settle(1.0 / 60.0) }
+  expect land.distance(lens.point_under(0.0, 800.0), vec2(0, 37.5)) < 0.01
+}

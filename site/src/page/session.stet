@@ -114,7 +114,7 @@ task play {
     scene.follow(world, F32(seconds * max(@pace.factor, 1.0)))
     graphics.resize_to_display(canvas)
     fit_lens(F64(canvas.client_width), F64(canvas.client_height))
-    if @watched is some(id) { keep_watch(id, world, seconds) }
+    if @watched is some(id) { keep_watch(id, world, seconds) } else { @lens.settle(seconds) }
     scene.draw(world, canvas, @lens.camera(), @watched)
   }
 }
@@ -128,8 +128,8 @@ const watching_zoom = 2.5
 // The view glides in on an animal, and after that the viewer may zoom as they like.
 fn keep_watch(id: RatId, world: World, seconds: F64) {
   if not world.colony.rats[id].is_here() { return stop_watching() }
-  if @is_closing_in { @lens.zoom_by(1.0 + seconds * 2.0) }
   if @lens.zoom() >= watching_zoom or not @lens.can_zoom_in() { @is_closing_in = false }
+  if @is_closing_in { @lens.zoom_by(1.0 + seconds * 2.0) }
   at = world.colony.rats[id].position(world.colony.burrow)
   @lens.follow(at, gap_between_panels(), seconds)
   @portrait = story.portrait(id, world)

@@ -210,6 +210,30 @@ test "rain brings a cloud, and darkens the soil under it and nowhere else" {
   expect color_at(tab, vec2(33, -8.2)).b < 150 and is_sky(color_at(tab, vec2(22, -8.2)))
 }
 
+test "rain that's made while paused has a cloud at once, which stays, and wets nothing until Play" {
+  set_time_limit(480s)
+  (tab, cloud, under) = (open_world(), vec2(28, -8.2), vec2(28, 1))
+  for label in ["Pause", "Rain"] { tab.click(label) }
+  skip(tab, 17ms)
+  dry = color_at(tab, under)
+  expect is_sky(color_at(tab, cloud))
+  click_at(tab, under)
+  skip(tab, 900ms)
+  expect color_at(tab, cloud).b < 150
+  expect color_at(tab, under) == dry
+  click_at(tab, under)
+  wait(50ms)
+  expect tab.is_visible("It's raining there already.")
+
+  tab.click("Play")
+  for time in [0s, 100ms, 200ms, 2s] {
+    skip(tab, time)
+    expect color_at(tab, cloud).b < 150
+  }
+
+  expect color_at(tab, under).r < dry.r - 40
+}
+
 test "flowers come up after rain" {
   set_time_limit(480s)
   tab = open_world()

@@ -13,6 +13,7 @@ import ./page/looking {
   open_undrawn, open_world, shows_along, skip,
 }
 import ./page/story
+import ./page/tools { Tool }
 import ./picture/mounds { Mounds, height_at }
 import ./rules/earth { Ledger }
 import ./rules/hex { Cell }
@@ -232,6 +233,32 @@ test "rain that's made while paused has a cloud at once, which stays, and wets n
   }
 
   expect color_at(tab, under).r < dry.r - 40
+}
+
+// Nothing else moves in a pause, so any change in the picture is the tool's. It has to be more than
+// a speck.
+test "every tool shows within a second while the page is paused" {
+  set_time_limit(480s)
+  tool = each(Tool.all)
+  at = if tool == :watch {
+    World.new(1).colony.families[1].center
+  } else {
+    land.center_of(hex.cell_at(33, 4))
+  }
+
+  seen = if tool == :rain { vec2(at.x, -8.2) } else { at }
+  places = List.filled_by(21, k => seen + vec2(F32(k - 10) * 0.1, 0))
+  tab = open_world()
+  for label in ["Pause", tool.label] { tab.click(label) }
+  skip(tab, 17ms)
+  before = places.map(place => (place, color_at(tab, place)))
+  click_at(tab, at)
+  skip(tab, 900ms)
+  expect before.count(((place, was)) => is_unlike(color_at(tab, place), was)) >= 6
+}
+
+fn is_unlike(a: TestColor, b: TestColor) -> Bool {
+  (a.r - b.r).abs() + (a.g - b.g).abs() + (a.b - b.b).abs() > 40
 }
 
 test "flowers come up after rain" {

@@ -108,6 +108,7 @@ Nothing about the shaders is proved, and they've only been run on Chromium's sof
 - The news tells of a leaver when it sets out. A new season, a meeting of burrows or a move breaks in at once. Any of those four that's cut short comes back, except that a later move replaces an earlier move's headline for good, and a new season the old season's.
 - There are 72 names. After that they come round again with a number, as in Button 2.
 - From the second year on, it sometimes rains by itself in the green season. That wears the volcanoes down, and gives an old colony a reason to go on building them.
+- Every tool shows while the page is paused. A cloud gathers and darkens the air under it, but no drop falls until you press Play. A tap is a small ring, which waits to spread.
 - Each visit opens on the same desert, forty seconds in. **New desert** makes a random one.
 
 ## The code

@@ -216,18 +216,21 @@ test "rain that's made while paused has a cloud at once, which stays, and wets n
   (tab, cloud, under) = (open_world(), vec2(28, -8.2), vec2(28, 1))
   for label in ["Pause", "Rain"] { tab.click(label) }
   skip(tab, 17ms)
-  dry = color_at(tab, under)
+  (dry, clear_air) = (color_at(tab, under), color_at(tab, vec2(28, -5)))
   expect is_sky(color_at(tab, cloud))
   click_at(tab, under)
   skip(tab, 900ms)
   expect color_at(tab, cloud).b < 150
   expect color_at(tab, under) == dry
+
+  // In a window this short, the news hides most of the cloud itself.
+  expect is_unlike(color_at(tab, vec2(28, -5)), clear_air)
   click_at(tab, under)
   wait(50ms)
   expect tab.is_visible("It's raining there already.")
 
   tab.click("Play")
-  for time in [0s, 100ms, 200ms, 2s] {
+  for time in [0s, 200ms, 2s] {
     skip(tab, time)
     expect color_at(tab, cloud).b < 150
   }

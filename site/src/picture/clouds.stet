@@ -13,12 +13,24 @@ const sunlit = srgb(0xd9dfe8)
 const heavy = srgb(0x55617c)
 const drops = srgb(0xdff1ff)
 
-pub fn draw(edit pass: RenderPass, showers: [Shower], look: Look) {
+// A cloud gathers by `seconds_seen`, which go on while the world is paused.
+pub data Cloud { shower: Shower, seconds_seen: F32 }
+
+// The clouds that there are `seconds` after those in `before`. A new shower may start just where an
+// old one is clearing, so the place alone doesn't say which cloud is which.
+pub fn following(before: [Cloud], showers: [Shower], seconds: F32) -> List<Cloud> {
+  showers.filter(shower => shower.age < cloud_seconds).map(shower => {
+    same = before.first_where(it => it.shower.x == shower.x and it.shower.age <= shower.age)
+    Cloud { shower, seconds_seen: (same?.seconds_seen else 0) + seconds }
+  })
+}
+
+pub fn draw(edit pass: RenderPass, clouds: [Cloud], look: Look) {
   pass.draw_quads(
-    gpu.Buffer.of(showers.filter(shower => shower.age < cloud_seconds)),
+    gpu.Buffer.of(clouds),
     :premultiplied,
-    shower => quad(shower),
-    (pixel, shower) => color_at(shower, pixel.position_2d(), look),
+    cloud => quad(cloud.shower),
+    (pixel, cloud) => color_at(cloud, pixel.position_2d(), look),
   )
 }
 
@@ -26,18 +38,21 @@ fn quad(shower: Shower) -> Quad {
   Quad.rectangle(vec2(shower.x, -6.4), vec2(half_width * 2 + 7, 13.4), 0)
 }
 
-fn color_at(shower: Shower, at: Vec2, look: Look) -> Rgba {
-  presence = smoothstep(0, 0.5, shower.age) * smoothstep(cloud_seconds, falling_seconds, shower.age)
+fn color_at(cloud: Cloud, at: Vec2, look: Look) -> Rgba {
+  shower = cloud.shower
+  gathered = smoothstep(0, 0.5, cloud.seconds_seen)
+  presence = gathered * smoothstep(cloud_seconds, falling_seconds, shower.age)
   light = look.daylight * 0.8 + 0.16
   x = at.x - shower.x
 
-  // The first drops take a moment to reach the ground, and so do the last.
+  // The air darkens as the cloud gathers, which shows even if a panel hides the cloud. The first
+  // drops take a moment to reach the ground, and so do the last.
   fall_time = shower.age - (at.y - cloud_base) / 16
   curtain = smoothstep(half_width + 0.6, half_width - 1, abs(x))
-    * smoothstep(-0.5, 0, at.y - cloud_base) * smoothstep(0, 0.2, fall_time)
+    * smoothstep(-0.5, 0, at.y - cloud_base)
     * smoothstep(falling_seconds, falling_seconds - 1, fall_time)
-  var color = over(transparent, heavy * light, curtain * 0.4)
-  color = over(color, drops * light, curtain * streaks(at, look) * 0.8)
+  var color = over(transparent, heavy * light, curtain * gathered * 0.4)
+  color = over(color, drops * light, curtain * smoothstep(0, 0.2, fall_time) * streaks(at, look) * 0.8)
 
   billows = to_billows(vec2(x, at.y - cloud_base) / (0.7 + presence * 0.3), shower)
   shade = smoothstep(0.3, -3.2, at.y - cloud_base) * (0.55 + smoothstep(-1.1, 0, billows) * 0.45)

@@ -7,7 +7,7 @@ import ../colony/rat { RatId }
 import ../rules/hex { Cell }
 import ../world { World }
 import ./boulders
-import ./clouds
+import ./clouds { Cloud }
 import ./food { Bulb }
 import ./ground
 import ./hollows
@@ -26,6 +26,7 @@ import ./specks { Speck }
 pub type Scene {
   plants: Plants,
   mounds: Mounds = Mounds.new(),
+  clouds: List<Cloud> = [],
   puppets: List<Puppet> = [],
   swells: Map<Cell, F32> = Map(),
 }
@@ -41,6 +42,7 @@ pub fn Scene.new(world: World) -> Scene {
 pub fn Scene.follow(edit self, world: World, seconds: F32) {
   @mounds.follow(world.colony.burrow.earth, seconds)
   @plants.follow(world.soil, @mounds, seconds)
+  @clouds = clouds.following(@clouds, world.soil.showers, seconds)
   @swells = Map.of(
     world.garden.buried.tubers,
     tuber => (tuber.cell, mix(1, @swells.get(tuber.cell) else 0, exp(-seconds * 6))),
@@ -77,7 +79,7 @@ pub fn Scene.draw(
     pass.camera = camera
     sky.draw(edit pass, look)
     @plants.draw(edit pass, look)
-    clouds.draw(edit pass, soil.showers, look)
+    clouds.draw(edit pass, @clouds, look)
     ground.draw(edit pass, soil.layers, map, @mounds, look)
     boulders.draw(edit pass, soil.boulders, look)
     nests.draw(edit pass, colony.families.map(family => family.center), map, look)

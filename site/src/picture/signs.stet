@@ -20,13 +20,14 @@ pub data Ring { center: Vec2, radius: F32, color: Rgb, opacity: F32, echo: F32 =
 pub fn ring_of(event: Event, age: F32) -> Ring? {
   range = hearing.range_of(event.what)
   ring = if range > 0 {
-    radius = age * hearing.sound_speed
-    (color, strength) = if event.what == :tapped {
-      (tap_color, F32(1))
+    // A tap's ring starts out big enough to see, since the world may be paused.
+    (color, strength, least_radius) = if event.what == :tapped {
+      (tap_color, F32(1), F32(0.8))
     } else {
-      (thump_color, F32(0.5))
+      (thump_color, F32(0.5), F32(0))
     }
 
+    radius = max(age * hearing.sound_speed, least_radius)
     Ring { center: event.at, radius, color, opacity: strength * max(1 - radius / range, 0).powi(2) }
   } else {
     color = match event.what {

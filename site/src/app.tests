@@ -645,6 +645,50 @@ test "in a window of any size, a click or a touch on either button says why a qu
   expect tab.bounding_box(css(".portrait")).y > F64(height) / 2.0 + 20.0
 }
 
+fn is_inside(box: BoundingBox, width: Int, height: Int) -> Bool {
+  box.x >= 0.0
+    and box.x + box.width <= F64(width)
+    and box.y >= 0.0
+    and box.y + box.height <= F64(height)
+}
+
+// The refusal and the card are wholly in the window, no toast is over the card's buttons, and no
+// other panel is under the card.
+fn expect_readable(tab: BrowserTab, refusal: Str, width: Int, height: Int) {
+  notices = tab.bounding_boxes(css(".toast"))
+  expect tab.is_visible(refusal) and notices.all(it => is_inside(it, width, height))
+  if not is_watching(tab) { return }
+
+  card = tab.bounding_box(css(".portrait"))
+  expect is_inside(card, width, height)
+  for button in tab.bounding_boxes(css(".portrait button")) {
+    expect not notices.any(it => it.overlaps(button))
+  }
+
+  expect tab.bounding_boxes(css(".panel, .zoom button")).count(it => it.overlaps(card)) == 1
+}
+
+test "in a small window, a refusal is wholly in view, and no text is under the card" {
+  set_time_limit(480s)
+  is_touch = each(false, true)
+  tab = open_undrawn(is_touch: is_touch)
+  watch(tab, 15)
+  sizes: List<(Int, Int)> = if is_touch {
+    [(480, 320), (568, 320)]
+  } else {
+    [(320, 256), (480, 270), (499, 300)]
+  }
+
+  for (width, height) in sizes {
+    tab.resize(width, height)
+    for label in ["Send to the western nest", "Send to the eastern nest"] {
+      if is_touch { tab.tap(label) } else { tab.click(label) }
+      wait(500ms)
+      expect_readable(tab, "Button can't go: a queen stays with her nest.", width, height)
+    }
+  }
+}
+
 // How many of sixty places along the crust are in a crack. There's no shaft among them.
 fn cracks_seen(tab: BrowserTab) -> Int {
   List.filled_by(60, k => color_at(tab, vec2(24 + F32(k) * 0.1, 0.4))).count(color => color.r < 130)

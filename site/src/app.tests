@@ -689,6 +689,41 @@ test "in a small window, a refusal is wholly in view, and no text is under the c
   }
 }
 
+// These are the least sizes, and those on each side of a change in the style sheet.
+const window_widths = [320, 361, 499, 500, 640, 641, 667, 901]
+const window_heights = [256, 300, 301, 375, 410, 411, 480, 481, 568, 640, 641]
+
+test "in any window from 320 by 256 up, the latest of a run of refusals can be read" {
+  set_time_limit(480s)
+  (is_touch, has_card) = (each(false, true), each(true, false))
+  tab = open_undrawn(is_touch: is_touch)
+  refusal = if has_card { refuse_three_moves(tab) } else { refuse_three_clicks(tab) }
+  wait(500ms)
+  for width in window_widths {
+    for height in window_heights {
+      tab.resize(width, height)
+      expect_readable(tab, refusal, width, height)
+    }
+  }
+}
+
+// Each of these repeats an earlier refusal, and returns it.
+fn refuse_three_moves(tab: BrowserTab) -> Text {
+  watch(tab, 11)
+  for nest in ["eastern", "middle", "eastern"] { tab.click("Send to the {nest} nest") }
+  "Mirage can't go: no tunnel leads to the eastern nest yet."
+}
+
+fn refuse_three_clicks(tab: BrowserTab) -> Text {
+  wait(50ms)
+  for tool in ["Rain", "Bury", "Rain", "Bury"] {
+    tab.click(tool)
+    click_at(tab, vec2(30, -3))
+  }
+
+  "A tuber needs some free soil, below the crust."
+}
+
 // How many of sixty places along the crust are in a crack. There's no shaft among them.
 fn cracks_seen(tab: BrowserTab) -> Int {
   List.filled_by(60, k => color_at(tab, vec2(24 + F32(k) * 0.1, 0.4))).count(color => color.r < 130)

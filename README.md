@@ -33,6 +33,12 @@ Drag to look around, scroll or pinch to zoom, and press `?` for help. With no mo
 - **What ends a watch.** A drag with the mouse or one finger does, and so do the arrow keys. Zooming never does, and nor does any scroll. Once a second finger has landed on the picture, the touch is a pinch until every finger has lifted, and the picture takes no keys meanwhile. During a watch, a pinch or a scroll only zooms.
 - **Where the animal is.** It's in the middle of the window, or as near as the desert's edges allow. If a panel or a side of the window would hide it there, the view shifts, and may show more of the bedrock. The view comes back once the watch ends.
 
+## Window sizes
+
+- **From 320 by 568, or 667 by 375,** the animal that you watch is clear of every panel, wherever it is, and the picture fills the window. That's at the zoom that Watch chooses, once the view has caught up. Watch doesn't zoom out if you're closer already, and a refusal may lie over the animal for its five seconds.
+- **From 320 by 256,** a refusal is wholly in view, and leaves the card's buttons uncovered. Below the sizes above, the panels may cover the picture, and the card may hide the news and the figures. No other text shows through it.
+- A window that's 640 high or less shows only the latest refusal.
+
 ## Its rules
 
 ### Proved

@@ -84,11 +84,40 @@ main:has(.portrait) .toasts { --toasts-inset: auto 1rem 17rem auto; }
   .figures dl div:nth-child(n + 4) { display: none; }
 }
 
+/* Three toasts need a tall window, and one above a card needs the top of a short one. */
+@media (max-height: 640px) {
+  .toast:has(~ .toast) { display: none; }
+}
+
+@media (max-height: 480px) {
+  .portrait { align-items: end; font-size: 13px; line-height: 1.2; }
+  main:has(.portrait) .toasts { --toasts-inset: 0.5rem auto auto 0.5rem; }
+}
+
 /* A card has to leave room for its animal in a short window. */
 @media (max-height: 480px) and (min-width: 500px) {
-  .portrait { grid-template-columns: 1fr 15rem auto; align-items: end; width: min(40rem, 100%); font-size: 13px; line-height: 1.2; }
+  .portrait { grid-template-columns: 1fr 15rem auto; width: min(40rem, 100%); }
   .portrait .send { grid-area: 1 / 2; margin: 0; }
-  main:has(.portrait) .toasts { --toasts-inset: 0.5rem auto auto 0.5rem; }
+}
+
+/* If it's narrow too, all of the card's buttons go along the bottom, out of a refusal's way. */
+@media (max-height: 480px) and (width < 500px) {
+  .portrait > :first-child { grid-column: 1 / -1; }
+  .portrait .send { grid-area: 2 / 1; }
+}
+
+/* The smallest windows have no room for everything, so the card and a refusal come first. */
+@media (max-height: 374px), (max-width: 640px) and (max-height: 480px) {
+  .portrait { background: rgb(36 18 11); }
+  .toast { padding-block: 4px; font-size: 13px; line-height: 1.2; }
+}
+
+@media (max-width: 640px) and (max-height: 410px) {
+  main:has(.portrait) .figures { display: none; }
+}
+
+@media (max-width: 640px) and (max-height: 300px) {
+  main:has(.portrait) .heading { display: none; }
 }
 
 /* The narrowest phones have no room for the tools' icons. */

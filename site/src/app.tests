@@ -691,7 +691,7 @@ test "in a small window, a refusal is wholly in view, and no text is under the c
 
 // These are the least sizes, and those on each side of a change in the style sheet.
 const window_widths = [320, 361, 499, 500, 640, 641, 667, 901]
-const window_heights = [256, 300, 301, 375, 410, 411, 480, 481, 568, 640, 641]
+const window_heights = [256, 300, 301, 374, 375, 410, 411, 480, 481, 568, 640, 641]
 
 test "in any window from 320 by 256 up, the latest of a run of refusals can be read" {
   set_time_limit(480s)
@@ -707,10 +707,10 @@ test "in any window from 320 by 256 up, the latest of a run of refusals can be r
   }
 }
 
-// Each of these repeats an earlier refusal, and returns it.
+// Each of these returns its last refusal. Here that's a new one, and below it repeats the first.
 fn refuse_three_moves(tab: BrowserTab) -> Text {
   watch(tab, 11)
-  for nest in ["eastern", "middle", "eastern"] { tab.click("Send to the {nest} nest") }
+  for nest in ["middle", "middle", "eastern"] { tab.click("Send to the {nest} nest") }
   "Mirage can't go: no tunnel leads to the eastern nest yet."
 }
 

@@ -39,6 +39,13 @@ Drag to look around, scroll or pinch to zoom, and press `?` for help. With no mo
 - **From 320 by 256,** a refusal is wholly in view, and leaves the card's buttons uncovered. Below the sizes above, the panels may cover the picture, and the card may hide the news and the figures. No other text shows through it.
 - A window that's 640 high or less shows only the latest refusal.
 
+## Limits
+
+- A move is still refused for a family's size, for want of a tunnel, or for a chain's only hand.
+- A starving family may still lose the newcomer.
+- A double click on a card's button is two clicks, so it may send on a worker that arrived at once.
+- Most of an hour of burying without pause may dig a desert out, and it then runs far more slowly.
+
 ## Its rules
 
 ### Proved
@@ -90,6 +97,9 @@ Any of these would stop the world with a panic: a chain that plans from a solid 
 - In twenty deserts, no shower starts by itself in a drought. The balance is as above, and with a tuber buried by each nest every thirty seconds, nobody leaves any of them in thirty minutes.
 - Four deserts in which nobody is sent have the same figures after twenty minutes as they had before there were moves.
 - After an hour left alone, two deserts still have room for wild tubers, and their colonies go on finding them.
+- **Zooming never ends a watch,** under random pinches, scrolls and keys.
+- **A watched animal is clear of the panels.** That's tried for random windows, places and panels, and the room between the real panels is measured in seven windows. Refusals are read in 96, with a mouse and with touch. The longest refusal, for a chain's only hand, was only checked by hand.
+- Every tool shows within a second while the page is paused.
 - Each animal is drawn inside a tunnel that's drawn. The page's tests look in the picture for each kind of thing, and read its figures.
 
 Nothing about the shaders is proved, and they've only been run on Chromium's software GPU.

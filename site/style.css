@@ -84,11 +84,12 @@ main:has(.portrait) .toasts { --toasts-inset: auto 1rem 17rem auto; }
   .figures dl div:nth-child(n + 4) { display: none; }
 }
 
-/* Three toasts need a tall window, and one above a card needs the top of a short one. */
+/* Three toasts need a tall window. The newest comes first. */
 @media (max-height: 640px) {
-  .toast:has(~ .toast) { display: none; }
+  .toast ~ .toast { display: none; }
 }
 
+/* A short window has no room for a refusal above a card, except at its top. */
 @media (max-height: 480px) {
   .portrait { align-items: end; font-size: 13px; line-height: 1.2; }
   main:has(.portrait) .toasts { --toasts-inset: 0.5rem auto auto 0.5rem; }

@@ -52,7 +52,8 @@ fn color_at(cloud: Cloud, at: Vec2, look: Look) -> Rgba {
     * smoothstep(-0.5, 0, at.y - cloud_base)
     * smoothstep(falling_seconds, falling_seconds - 1, fall_time)
   var color = over(transparent, heavy * light, curtain * gathered * 0.4)
-  color = over(color, drops * light, curtain * smoothstep(0, 0.2, fall_time) * streaks(at, look) * 0.8)
+  color =
+    over(color, drops * light, curtain * smoothstep(0, 0.2, fall_time) * streaks(at, look) * 0.8)
 
   billows = to_billows(vec2(x, at.y - cloud_base) / (0.7 + presence * 0.3), shower)
   shade = smoothstep(0.3, -3.2, at.y - cloud_base) * (0.55 + smoothstep(-1.1, 0, billows) * 0.45)

@@ -319,15 +319,19 @@ test "watching an animal names it and brings it to the middle, until the view is
 
 fn is_watching(tab: BrowserTab) -> Bool { tab.count(css(".portrait")) == 1 }
 
+// How many of forty places down the middle of a phone have skin on them.
+fn girth_seen(tab: BrowserTab) -> Int {
+  List.filled_by(40, k => tab.color_at(css("canvas"), 195.0, 290.0 + F64(k) * 4.0)).count(is_skin)
+}
+
 test "a pinch zooms and keeps the watch, though the last finger slips, and a new drag ends it" {
   set_time_limit(240s)
   (tab, canvas, slip) = (open_undrawn(is_touch: true), css("canvas"), each(1.0, 40.0))
   watch(tab, 15)
   tab.resize(390, 800)
   skip(tab, 2s)
-
-  // This is beyond the queen's back until the view is closer.
-  expect not is_pink(tab.color_at(canvas, 195.0, 422.0))
+  girth = girth_seen(tab)
+  expect girth > 0
   tab.finger_down(canvas, 165.0, 300.0)
   tab.finger_down(canvas, 225.0, 300.0, finger: 2)
   tab.finger_move(canvas, 100.0, 300.0)
@@ -336,7 +340,7 @@ test "a pinch zooms and keeps the watch, though the last finger slips, and a new
   tab.finger_move(canvas, 100.0 + slip, 300.0)
   tab.finger_up()
   skip(tab, 2s)
-  expect is_watching(tab) and is_pink(tab.color_at(canvas, 195.0, 422.0))
+  expect is_watching(tab) and girth_seen(tab) > 2 * girth
 
   tab.finger_down(canvas, 165.0, 300.0)
   tab.finger_move(canvas, 205.0, 300.0)
@@ -517,7 +521,7 @@ test "on a phone, an animal at the bottom of the desert is clear of every panel"
     // Bramble is the lowest animal in the middle of the window.
     y = List
         .filled_by(height / 8, k => F64(k) * 8.0)
-        .last_where(y => is_pink(tab.color_at(canvas, x, y)))
+        .last_where(y => is_skin(tab.color_at(canvas, x, y)))
       else panic("Bramble is in the picture")
     body = BoundingBox {
       x: x - unit * 2.0,

@@ -2,15 +2,16 @@
 // same world, so a second World says where each thing should be.
 import random { Rng }
 import shading { Vec2, vec2 }
-import test_tabs {
-  BoundingBox, BrowserTab, becomes_true, TestColor, css, open_blank_tab, open_tab, wait,
-}
-import ./colony/rat { RatId }
+import test_tabs { BoundingBox, BrowserTab, becomes_true, TestColor, css, open_tab, wait }
 import ./desert/land
+import ./page/driving {
+  bramble, click_at, click_pixel, hurry, is_watching, middle_queen, mirage, open_undrawn,
+  open_world, skip, watch,
+}
 import ./page/lens { Lens, animal_reach }
 import ./page/looking {
-  click_at, color_at, is_cream, is_dark, is_gray, is_ochre, is_petal, is_pink, is_purple, is_sky,
-  open_undrawn, open_world, shows_along, skip,
+  color_at, is_cream, is_dark, is_gray, is_ochre, is_petal, is_pink, is_purple, is_skin, is_sky,
+  is_unlike, shows_along,
 }
 import ./page/story
 import ./page/tools { Tool }
@@ -260,10 +261,6 @@ test "every tool shows within a second while the page is paused" {
   expect before.count(((place, was)) => is_unlike(color_at(tab, place), was)) >= 6
 }
 
-fn is_unlike(a: TestColor, b: TestColor) -> Bool {
-  (a.r - b.r).abs() + (a.g - b.g).abs() + (a.b - b.b).abs() > 40
-}
-
 test "flowers come up after rain" {
   set_time_limit(480s)
   tab = open_world()
@@ -299,10 +296,8 @@ test "the colony is still there after the GPU is lost and found" {
 
 test "watching an animal names it and brings it to the middle, until the view is dragged" {
   set_time_limit(480s)
-  (tab, world) = (open_world(), World.under_way(1))
-  tab.click("Pause")
-  tab.click("Watch")
-  click_at(tab, world.colony.rats[15].position(world.colony.burrow))
+  tab = open_undrawn()
+  watch(tab, middle_queen)
   skip(tab, 2s)
   expect tab.texts(css(".portrait h2")) == ["Button of the middle nest"]
   expect tab.is_visible("The queen. She has a pup whenever the larder allows.")
@@ -317,8 +312,6 @@ test "watching an animal names it and brings it to the middle, until the view is
   expect is_pink(tab.color_at(css("canvas"), 520.0, 200.0))
 }
 
-fn is_watching(tab: BrowserTab) -> Bool { tab.count(css(".portrait")) == 1 }
-
 // How many of forty places down the middle of a phone have skin on them.
 fn girth_seen(tab: BrowserTab) -> Int {
   List.filled_by(40, k => tab.color_at(css("canvas"), 195.0, 290.0 + F64(k) * 4.0)).count(is_skin)
@@ -327,7 +320,7 @@ fn girth_seen(tab: BrowserTab) -> Int {
 test "a pinch zooms and keeps the watch, though the last finger slips, and a new drag ends it" {
   set_time_limit(240s)
   (tab, canvas, slip) = (open_undrawn(is_touch: true), css("canvas"), each(1.0, 40.0))
-  watch(tab, 15)
+  watch(tab, middle_queen)
   tab.resize(390, 800)
   skip(tab, 2s)
   girth = girth_seen(tab)
@@ -352,7 +345,7 @@ test "a pinch zooms and keeps the watch, though the last finger slips, and a new
 test "a sideways scroll keeps the watch and the animal in view, and an arrow key ends the watch" {
   set_time_limit(240s)
   (tab, canvas) = (open_undrawn(), css("canvas"))
-  watch(tab, 15)
+  watch(tab, middle_queen)
   wait(2s)
   for pixels in [1.0, 200.0, -2000.0] {
     tab.scroll_by(canvas, pixels, 0.0)
@@ -369,7 +362,7 @@ test "no pinch, scroll or zoom of any kind ends a watch, and a drag or an arrow 
   set_time_limit(480s)
   (seed, ending) = each((1, "finger"), (2, "mouse"), (3, "down"))
   (tab, canvas) = (open_undrawn(is_touch: true), css("canvas"))
-  watch(tab, 15)
+  watch(tab, middle_queen)
   var rng = random.new(seed)
   for _ in 0..8 {
     pinch_at_random(tab, edit rng)
@@ -431,15 +424,6 @@ fn step_until(edit world: World, is_time: fn(World) -> Bool) {
   while not is_time(world) { world.step(F32(1.0 / 60.0)) }
 }
 
-// Runs the page ahead at its fastest, to within a third of a second of a time, and pauses it.
-fn hurry(tab: BrowserTab, from: F64, to: F64) {
-  tab.click("Fast")
-  tab.set_frame_rate(16)
-  wait(Duration.from_ms(((to - from) * 250.0).to_int_clamped()))
-  tab.click("Pause")
-  tab.set_frame_rate(60)
-}
-
 test "a leaver is counted and seen as it goes, and a watch ends only if it was on that animal" {
   set_time_limit(480s)
   is_watched = each(true, false)
@@ -454,9 +438,7 @@ test "a leaver is counted and seen as it goes, and a watch ends only if it was o
   start = World.under_way(1)
   watched = if is_watched { leaver } else { start.colony.rats.size - 1 }
   tab = open_undrawn()
-  for label in ["Pause", "Watch"] { tab.click(label) }
-  wait(50ms)
-  click_at(tab, start.colony.rats[watched].position(start.colony.burrow))
+  watch(tab, watched)
   wait(2s)
   portrait = story.portrait(watched, start)
   expect tab.texts(css(".portrait h2")) == ["{portrait.name} {portrait.family}"]
@@ -489,17 +471,6 @@ test "a leaver is counted and seen as it goes, and a watch ends only if it was o
   expect not trail.any(at => is_skin(color_at(tab, at)))
 }
 
-fn is_skin(color: TestColor) -> Bool { is_pink(color) and color.g - color.b < 25 }
-
-// The page is paused at its opening, and then watches an animal.
-fn watch(tab: BrowserTab, id: RatId) {
-  colony = World.under_way(1).colony
-  for label in ["Pause", "Watch"] { tab.click(label) }
-  wait(50ms)
-  click_at(tab, colony.rats[id].position(colony.burrow))
-  wait(50ms)
-}
-
 // How many pixels there are to a unit, a little beyond the zoom that Watch chooses.
 fn watching_scale(width: Int, height: Int) -> F64 {
   F64(height) / F64(Lens.new(F64(width), F64(height)).camera().size.y) * 2.6
@@ -508,7 +479,7 @@ fn watching_scale(width: Int, height: Int) -> F64 {
 test "on a phone, an animal at the bottom of the desert is clear of every panel" {
   set_time_limit(480s)
   (tab, canvas) = (open_undrawn(is_touch: true), css("canvas"))
-  watch(tab, 10)
+  watch(tab, bramble)
   hurry(tab, 40.0, 138.3)
   expect tab.texts(css(".portrait h2")) == ["Bramble of the western nest"]
   expect tab.texts(css(".date")) == ["Year 1, green season, 0:42 left"]
@@ -542,7 +513,7 @@ test "on a phone, an animal at the bottom of the desert is clear of every panel"
 test "choosing one animal after another brings the view no closer, so that each still fits" {
   set_time_limit(240s)
   (tab, canvas) = (open_undrawn(), css("canvas"))
-  watch(tab, 15)
+  watch(tab, middle_queen)
   wait(2s)
   tab.point_at(canvas, 420.0, 250.0)
   for _ in 0..25 {
@@ -560,7 +531,7 @@ test "choosing one animal after another brings the view no closer, so that each 
 test "from 320 by 568 or 667 by 375 up, there's room for an animal between the panels" {
   set_time_limit(480s)
   tab = open_undrawn(is_touch: each(true, false))
-  watch(tab, 10)
+  watch(tab, bramble)
   for time in [40.0, 70.0, 100.0, 130.0, 160.0, 190.0] {
     hurry(tab, time, time + 30.0)
     for (width, height) in [
@@ -585,7 +556,7 @@ fn members_shown(tab: BrowserTab) -> List<Text> { tab.texts(css(".families b + s
 test "a worker that's sent by keyboard on a paused phone changes family at once, and goes on Play" {
   set_time_limit(480s)
   tab = open_undrawn()
-  watch(tab, 11)
+  watch(tab, mirage)
   hurry(tab, 40.0, 670.0)
   tab.resize(390, 800)
   wait(100ms)
@@ -617,11 +588,6 @@ test "a worker that's sent by keyboard on a paused phone changes family at once,
   expect tab.texts(css(".portrait h2")) == ["Mirage of the middle nest"]
 }
 
-fn is_uncovered(tab: BrowserTab, label: Str, width: Int) -> Bool {
-  (button, toast) = (tab.bounding_box(label), tab.bounding_box(css(".toasts")))
-  button.x >= 0.0 and button.x + button.width <= F64(width) and toast.y + toast.height <= button.y
-}
-
 test "in a window of any size, a click or a touch on either button says why a queen can't go" {
   set_time_limit(480s)
   (width, height, is_touch) = each(
@@ -633,7 +599,7 @@ test "in a window of any size, a click or a touch on either button says why a qu
   )
 
   tab = open_undrawn(is_touch: is_touch)
-  watch(tab, 15)
+  watch(tab, middle_queen)
   tab.resize(width, height)
   wait(50ms)
   (members, refusal) = (members_shown(tab), "Button can't go: a queen stays with her nest.")
@@ -642,8 +608,8 @@ test "in a window of any size, a click or a touch on either button says why a qu
     expect becomes_true(6s, () => not tab.is_visible(refusal))
     if is_touch { tab.tap(label) } else { tab.click(label) }
     wait(500ms)
-    expect tab.is_visible(refusal) and members_shown(tab) == members
-    expect labels.all(it => is_uncovered(tab, it, width))
+    expect_readable(tab, refusal, width, height)
+    expect members_shown(tab) == members
   }
 
   expect tab.bounding_box(css(".portrait")).y > F64(height) / 2.0 + 20.0
@@ -656,17 +622,18 @@ fn is_inside(box: BoundingBox, width: Int, height: Int) -> Bool {
     and box.y + box.height <= F64(height)
 }
 
-// The refusal and the card are wholly in the window, no toast is over the card's buttons, and no
-// other panel is under the card.
+// The refusal and the card are wholly in the window, every toast is above the card's buttons, and
+// no other panel is under the card.
 fn expect_readable(tab: BrowserTab, refusal: Str, width: Int, height: Int) {
   notices = tab.bounding_boxes(css(".toast"))
   expect tab.is_visible(refusal) and notices.all(it => is_inside(it, width, height))
   if not is_watching(tab) { return }
 
-  card = tab.bounding_box(css(".portrait"))
+  (card, list) = (tab.bounding_box(css(".portrait")), tab.bounding_box(css(".toasts")))
   expect is_inside(card, width, height)
   for button in tab.bounding_boxes(css(".portrait button")) {
-    expect not notices.any(it => it.overlaps(button))
+    expect is_inside(button, width, height)
+    expect (notices + [list]).all(it => it.y + it.height <= button.y)
   }
 
   expect tab.bounding_boxes(css(".panel, .zoom button")).count(it => it.overlaps(card)) == 1
@@ -676,7 +643,7 @@ test "in a small window, a refusal is wholly in view, and no text is under the c
   set_time_limit(480s)
   is_touch = each(false, true)
   tab = open_undrawn(is_touch: is_touch)
-  watch(tab, 15)
+  watch(tab, middle_queen)
   sizes: List<(Int, Int)> = if is_touch {
     [(480, 320), (568, 320)]
   } else {
@@ -713,7 +680,7 @@ test "in any window from 320 by 256 up, the latest of a run of refusals can be r
 
 // Each of these returns its last refusal. Here that's a new one, and below it repeats the first.
 fn refuse_three_moves(tab: BrowserTab) -> Text {
-  watch(tab, 11)
+  watch(tab, mirage)
   for nest in ["middle", "middle", "eastern"] { tab.click("Send to the {nest} nest") }
   "Mirage can't go: no tunnel leads to the eastern nest yet."
 }
@@ -761,20 +728,14 @@ test "a drought bleaches the sky, withers the trees and cracks the crust, until 
 test "a viewer who's watching an animal can zoom back out, in a window of any size" {
   set_time_limit(240s)
   (width, height) = each((840, 500), (1920, 1080), (2160, 3840), (3840, 2160), (5120, 2880))
-  tab = open_blank_tab()
-  tab.add_gpu()
-  tab.set_gpu_drawing(false)
-  tab.resize(width, height)
-  tab.visit("/")
+  tab = open_undrawn(width, height)
   tab.click("Pause")
   tab.click("Watch")
   wait(50ms)
 
   camera = Lens.new(F64(width), F64(height)).camera()
   nest = (World.new(1).colony.families[1].center - camera.top_left) / camera.size
-  tab.point_at(css("canvas"), F64(nest.x) * F64(width), F64(nest.y) * F64(height))
-  tab.pointer_down()
-  tab.pointer_up()
+  click_pixel(tab, F64(nest.x) * F64(width), F64(nest.y) * F64(height))
   wait(1s)
   expect tab.count(css(".portrait")) == 1 and not tab.is_disabled("Zoom out")
   tab.click("Show all")
@@ -784,10 +745,7 @@ test "a viewer who's watching an animal can zoom back out, in a window of any si
 
 test "the figures are the world's own, and the scoops add up" {
   set_time_limit(120s)
-  tab = open_blank_tab()
-  tab.add_gpu()
-  tab.set_gpu_drawing(false)
-  tab.visit("/")
+  tab = open_undrawn(1280, 800)
   tab.press("p")
   wait(100ms)
 
@@ -862,11 +820,7 @@ test "the keys choose a tool, set the pace and open the help" {
 
 test "with only the keyboard, a viewer can make it rain at the edge of the desert" {
   set_time_limit(240s)
-  tab = open_blank_tab()
-  tab.add_gpu()
-  tab.set_gpu_drawing(false)
-  tab.resize(1920, 1080)
-  tab.visit("/")
+  tab = open_undrawn(1920, 1080)
   wait(50ms)
   for key in ["p", "tab", "2"] { tab.press(key) }
   for _ in 0..8 { tab.press("+") }
@@ -876,9 +830,7 @@ test "with only the keyboard, a viewer can make it rain at the edge of the deser
   wait(50ms)
   expect not tab.is_visible("It's raining there already.")
 
-  tab.point_at(css("canvas"), 5.0, 540.0)
-  tab.pointer_down()
-  tab.pointer_up()
+  click_pixel(tab, 5.0, 540.0)
   wait(50ms)
   expect tab.is_visible("It's raining there already.")
 }

@@ -1,46 +1,26 @@
-// What the page's tests use to open the world, touch it, and name the colors that they see.
+// What the page's tests use to read the picture, and to name the colors that they see.
 import shading { Vec2 }
-import test_tabs { BrowserTab, TestColor, css, open_blank_tab, wait }
+import test_tabs { BrowserTab, TestColor, css }
+import ./driving { pixel_of }
 
-// At this size a unit is ten pixels, and the surface is 125 pixels down.
-pub fn open_world() -> BrowserTab {
-  tab = open_blank_tab()
-  tab.add_gpu()
-  tab.resize(840, 500)
-  tab.visit("/")
-  skip(tab, 17ms)
-  tab
-}
-
-// The page at a size, for tests that only read its words.
-pub fn open_undrawn(width: Int = 840, height: Int = 500, is_touch: Bool = false) -> BrowserTab {
-  tab = open_blank_tab()
-  if is_touch { tab.add_touch_screen() }
-  tab.add_gpu()
-  tab.set_gpu_drawing(false)
-  tab.resize(width, height)
-  tab.visit("/")
-  tab
-}
+// ## Reading the picture
 
 pub fn color_at(tab: BrowserTab, at: Vec2) -> TestColor {
-  tab.color_at(css("canvas"), F64(at.x) * 10.0, F64(at.y) * 10.0 + 125.0)
+  (x, y) = pixel_of(at)
+  tab.color_at(css("canvas"), x, y)
 }
 
-pub fn click_at(tab: BrowserTab, at: Vec2) {
-  tab.point_at(css("canvas"), F64(at.x) * 10.0, F64(at.y) * 10.0 + 125.0)
-  tab.pointer_down()
-  tab.pointer_up()
+// Whether any of the pixels along a line is of the kind that's wanted.
+pub fn shows_along(
+  tab: BrowserTab,
+  from: Vec2,
+  to: Vec2,
+  is_wanted: fn(TestColor) -> Bool,
+) -> Bool {
+  List.filled_by(13, k => from.mix(to, F32(k) / 12)).any(at => is_wanted(color_at(tab, at)))
 }
 
-// Lets time pass without the cost of drawing it, and then draws a frame.
-pub fn skip(tab: BrowserTab, time: Duration) {
-  tab.set_gpu_drawing(false)
-  wait(time)
-  tab.set_gpu_drawing(true)
-  wait(34ms)
-  tab.set_gpu_drawing(false)
-}
+// ## Colors
 
 pub fn is_sky(color: TestColor) -> Bool { color.b > color.r and color.b > 130 }
 
@@ -60,16 +40,12 @@ pub fn is_purple(color: TestColor) -> Bool { color.r > 120 and color.b > color.g
 
 pub fn is_cream(color: TestColor) -> Bool { color.r > 220 and color.g > 200 and color.b < 200 }
 
-// Whether any of the pixels along a line is of the kind that's wanted.
-pub fn shows_along(
-  tab: BrowserTab,
-  from: Vec2,
-  to: Vec2,
-  is_wanted: fn(TestColor) -> Bool,
-) -> Bool {
-  List.filled_by(13, k => from.mix(to, F32(k) / 12)).any(at => is_wanted(color_at(tab, at)))
-}
-
 pub fn is_petal(color: TestColor) -> Bool {
   color.r > 220 and (color.b < 90 or color.b > color.g + 40)
+}
+
+pub fn is_skin(color: TestColor) -> Bool { is_pink(color) and color.g - color.b < 25 }
+
+pub fn is_unlike(a: TestColor, b: TestColor) -> Bool {
+  (a.r - b.r).abs() + (a.g - b.g).abs() + (a.b - b.b).abs() > 40
 }

@@ -1,4 +1,4 @@
-// What the page's tests use to open the page, work its controls and let time pass.
+// What the page's tests use to open the page, work its controls and read its panels.
 import shading { Vec2 }
 import test_tabs { BrowserTab, css, open_blank_tab, wait }
 import ../colony/rat { RatId }
@@ -78,4 +78,8 @@ pub fn watch(tab: BrowserTab, id: RatId) {
   wait(50ms)
 }
 
+// ## Reading the panels
+
 pub fn is_watching(tab: BrowserTab) -> Bool { tab.count(css(".portrait")) == 1 }
+
+pub fn members_shown(tab: BrowserTab) -> List<Text> { tab.texts(css(".families b + span")) }

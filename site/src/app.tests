@@ -63,6 +63,26 @@ test "the keys choose a tool, set the pace and open the help" {
   expect tab.has_text(css(".help"), "send a worker to live with relatives")
 }
 
+test "f and p each switch between their own pace and Play" {
+  set_time_limit(120s)
+  tab = open_undrawn()
+  for (key, pace) in [("f", "Fast"), ("p", "Pause"), ("p", "Play"), ("f", "Fast"), ("f", "Play")] {
+    tab.press(key)
+    expect tab.attribute(pace, "aria-pressed") == "true"
+  }
+}
+
+test "the Help button opens the help, and Close or Escape shuts it" {
+  set_time_limit(120s)
+  tab = open_undrawn()
+  for by_key in [false, true] {
+    tab.click("Help")
+    expect tab.is_visible(css(".help"))
+    if by_key { tab.press("escape") } else { tab.click("Close") }
+    expect not tab.is_visible(css(".help"))
+  }
+}
+
 test "a new desert has its boulders in other places" {
   set_time_limit(120s)
   (tab, world) = (open_world(), World.under_way(1))

@@ -62,6 +62,17 @@ test "only a family with nothing at all in store is hungry" {
   expect households.map(it => (it.bites, it.is_hungry)) == [(0, true), (1, false), (18, false)]
 }
 
+test "the opening desert's figures, after 33,600 of the page's steps" {
+  set_time_limit(120s)
+  var world = World.under_way(1)
+  for _ in 0..33_600 { world.step(F32(1.0 / 60.0)) }
+  report = Report.of(world)
+  expect (world.time() - 600.0).abs() < 0.001
+  expect report.ledger == Ledger { dug: 1322, carried: 14, packed: 287, piled: 1021 }
+  expect (report.census.here, report.born, report.census.left) == (50, 8, 3)
+  expect report.households.map(it => (it.members, it.bites)) == [(16, 8), (20, 7), (14, 3)]
+}
+
 const drought_news = "A drought has begun. The soil bakes hard, and nothing grows."
 const green_news = "The drought is over, and a new year begins green."
 

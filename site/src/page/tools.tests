@@ -89,6 +89,24 @@ test "rain that's made while paused has a cloud at once, which stays, and wets n
   expect color_at(tab, under).r < dry.r - 40
 }
 
+test "a second shower starts 4.5 units from the first, and not 3.5" {
+  set_time_limit(120s)
+  (tab, to_the_east) = (open_undrawn(), vec2(39, -8.2))
+  for label in ["Pause", "Rain"] { tab.click(label) }
+  wait(50ms)
+  click_at(tab, vec2(30, 1))
+  skip(tab, 900ms)
+  expect is_sky(color_at(tab, to_the_east))
+
+  click_at(tab, vec2(34.5, 1))
+  skip(tab, 900ms)
+  expect color_at(tab, to_the_east).b < 150 and tab.count(css(".toast")) == 0
+
+  click_at(tab, vec2(26.5, 1))
+  wait(50ms)
+  expect tab.is_visible("It's raining there already.")
+}
+
 test "flowers come up after rain" {
   set_time_limit(480s)
   tab = open_world()

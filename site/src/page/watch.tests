@@ -4,7 +4,9 @@ import shading { vec2 }
 import test_tabs { BrowserTab, becomes_true, css, wait }
 import ../picture/mounds { Mounds, height_at }
 import ../world { World }
-import ./driving { click_pixel, hurry, is_watching, middle_queen, open_undrawn, skip, watch }
+import ./driving {
+  bramble, click_at, click_pixel, hurry, is_watching, middle_queen, open_undrawn, skip, watch,
+}
 import ./lens { Lens }
 import ./looking { color_at, is_pink, is_skin }
 import ./story
@@ -107,7 +109,68 @@ test "a viewer who's watching an animal can zoom back out, in a window of any si
   expect tab.count(css(".portrait")) == 1 and tab.is_disabled("Zoom out")
 }
 
+// ## The card
+
+test "a digger's card says what it's doing, and when its family is hungry" {
+  set_time_limit(240s)
+  (tab, doing) = (open_undrawn(), "Driving a straight tunnel into the unknown.")
+  watch(tab, bramble)
+  expect tab.texts(css(".portrait p")) == [doing] and tab.count(css(".hungry")) == 0
+
+  hurry(tab, 40.0, 53.3)
+  expect tab.texts(css(".date")) == ["Year 1, green season, 2:07 left"]
+  expect tab.texts(css(".portrait p")) == ["{doing} Hungry, and slow."]
+  expect tab.texts(css(".families .hungry b")).has("Western: hungry")
+}
+
 // ## What ends a watch
+
+test "Stop watching closes the card and brings back the hint, and the view stays zoomed in" {
+  set_time_limit(240s)
+  tab = open_undrawn()
+  hint = "Click a mole rat to follow it. Drag to look around, and scroll or pinch to zoom."
+  watch(tab, middle_queen)
+  wait(2s)
+  expect is_watching(tab) and not tab.is_visible(hint)
+
+  tab.click("Stop watching")
+  skip(tab, 1s)
+  expect not is_watching(tab) and tab.is_visible(hint)
+  expect not tab.is_disabled("Zoom out") and is_pink(tab.color_at(css("canvas"), 420.0, 250.0))
+}
+
+test "a click in the sky with Watch ends a watch, and one with Bury is refused and doesn't" {
+  set_time_limit(240s)
+  (tool, refusals) =
+    each(("Watch", List<Text>()), ("Bury", ["A tuber needs some free soil, below the crust."]))
+
+  tab = open_undrawn()
+  watch(tab, middle_queen)
+  wait(2s)
+  for label in ["Show all", tool] { tab.click(label) }
+  wait(50ms)
+  expect is_watching(tab)
+
+  click_at(tab, vec2(30, -9))
+  wait(50ms)
+  expect is_watching(tab) == (tool == "Bury")
+  expect tab.count(css(".toast")) == refusals.size and refusals.all(it => tab.is_visible(it))
+}
+
+test "a new desert ends a watch and starts the news afresh, and keeps the tool and the pause" {
+  set_time_limit(240s)
+  (tab, opening) = (open_undrawn(), "Three blind families dig for food, and listen for each other.")
+  watch(tab, middle_queen)
+  hurry(tab, 40.0, each(40.0, 60.0))
+  expect is_watching(tab)
+
+  tab.click("New desert")
+  wait(50ms)
+  expect not is_watching(tab) and tab.texts(css(".news")) == [opening]
+  for label in ["Watch", "Pause"] { expect tab.attribute(label, "aria-pressed") == "true" }
+  wait(5s)
+  expect tab.texts(css(".date")) == ["Year 1, green season, 2:20 left"]
+}
 
 test "a pinch zooms and keeps the watch, though the last finger slips, and a new drag ends it" {
   set_time_limit(240s)

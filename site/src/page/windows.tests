@@ -61,7 +61,7 @@ fn refuse_three_clicks(tab: BrowserTab) -> Text {
   "A tuber needs some free soil, below the crust."
 }
 
-// ## The figures
+// ## The panels
 
 test "a window of any size shows the date, the families, and who has come and gone" {
   set_time_limit(240s)
@@ -86,6 +86,20 @@ test "a window of any size shows the date, the families, and who has come and go
     box = tab.bounding_box(part)
     expect tab.is_visible(part) and box.x >= 0.0 and box.x + box.width <= F64(width)
     expect box.y + box.height < F64(height) / 3.0
+  }
+}
+
+test "a window 640 wide drops three of the counts, and one 360 wide drops the tools' icons" {
+  set_time_limit(120s)
+  tab = open_undrawn(641, 800)
+  expect tab.texts(css("dt")) == ["mole rats", "born", "have left", "tubers", "meetings", "fooled"]
+  tab.resize(640, 800)
+  expect tab.texts(css("dt")) == ["mole rats", "born", "have left"]
+
+  for width in [361, 360] {
+    tab.resize(width, 640)
+    expect tab.is_visible(css(`[aria-label="Tool"] svg`)) == (width == 361)
+    expect tab.texts(css(`[aria-label="Tool"] button`)) == ["Bury", "Rain", "Tap", "Watch"]
   }
 }
 

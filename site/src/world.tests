@@ -1,53 +1,10 @@
 import math { tau }
 import shading { direction }
-import ./colony/colony { adopt }
-import ./colony/events { What }
 import ./colony/fixtures { bare_soil, one_family, open_row }
-import ./colony/leaving { thin_out }
 import ./colony/paths
 import ./rules/earth { Census }
 import ./rules/hex
 import ./rules/tubers { Buried }
-
-// Makes something happen by magic, `seconds` from now, as only a test can.
-pub fn stage(edit world: World, what: What, seconds: F64) {
-  world.colony.burrow.time += seconds
-  world.colony.note(what, vec2(42, 10))
-}
-
-pub fn stock(edit world: World, family: Size, bites: F64) {
-  world.colony.families[family].larder = bites
-}
-
-// A worker sets out for good, as if its family had been starving.
-pub fn send_off(edit world: World, id: RatId) {
-  stock(edit world, world.colony.rats[id].family, 0.0)
-  world.colony.part_with(id)
-}
-
-pub fn step_without_food(edit world: World) {
-  world.garden.buried = Buried.new()
-  world.step(0.05)
-}
-
-// Every family has enough to stay, and too little for a pup.
-pub fn step_fed(edit world: World) {
-  for family in 0..3 { stock(edit world, family, 8.0) }
-  world.step(0.05)
-}
-
-// The desert that the page opens on, eleven minutes in, with families of these sizes.
-pub fn opening_desert(sizes: [Int]) -> World {
-  var world = World.new(1)
-  world.run(600)
-  for family, size in sizes {
-    while world.colony.families[family].members < size { adopt(edit world.colony, family) }
-    while world.colony.families[family].members > size { thin_out(edit world, family) }
-  }
-
-  for _ in 0..60 * 20 { step_fed(edit world) }
-  world
-}
 
 test "three families begin in burrows that aren't joined" (seed: u16) {
   world = World.new(seed)
@@ -255,7 +212,7 @@ fn Vigil.step(edit self, seconds: F32) {
 
 // Time passes in the page's own steps.
 fn Vigil.wait(edit self, time: Duration) {
-  for _ in 0..time.ms() * 60 / 1000 { @step(F32(1.0 / 60.0)) }
+  for _ in 0..time.ms() * 60 / 1000 { @step(page_step) }
 }
 
 // A tap gives every digger a fresh minute.

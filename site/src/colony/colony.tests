@@ -1,10 +1,5 @@
 import ./fixtures { one_family }
 
-// A family gains a grown worker, by magic.
-pub fn adopt(edit colony: Colony, family: Size) {
-  colony.add_rat(family, colony.families[family].pantry(), :resting)
-}
-
 fn pass_time(edit colony: Colony, seconds: Int) {
   for _ in 0..seconds * 10 { colony.step(0.1) }
 }

@@ -1,60 +1,30 @@
-import ../world { World, send_off, step_without_food, stock }
+import ../world { World, send_off, starve_west, step_starving, step_without_food, stock }
 import ./rat { Role }
 
-// The worker that hunger would choose sets out for good.
-pub fn thin_out(edit world: World, family: Size) {
-  send_off(
-    edit world,
-    worker_to_spare(family, world.colony, world.crews) else panic("one is spare"),
-  )
-}
-
-// The western family has nothing from 170 seconds on, and the others have too little to share.
-fn step_starving(edit world: World) {
-  for family in 0..3 {
-    if family > 0 or world.time() < 170.0 { stock(edit world, family, 5.0) }
-  }
-
-  if 170.0 <= world.time() < 171.0 { stock(edit world, 0, 0.0) }
-  step_without_food(edit world)
-}
-
-// The whole seconds at which workers set out, up to `end`.
-fn departures(edit world: World, end: F64) -> List<Int> {
-  var times = List<Int>()
-  while world.time() < end {
-    (now, leavers) = (world.time(), world.colony.leavers.size)
-    step_starving(edit world)
-    for _ in leavers..world.colony.leavers.size {
-      expect now - now.floor() < 0.06
-      times.push(now.floor().to_int_clamped())
-    }
-  }
-
-  times
-}
+// The western larder is emptied ten seconds before the first drought.
+const famine_start = 170.0
 
 test "a starving family of fifteen loses a worker every twenty seconds of drought, down to ten" {
   set_time_limit(120s)
   var world = World.new(each(1..=4))
-  expect departures(edit world, 620.0) == [200, 220, 240, 260, 280]
+  expect starve_west(edit world, famine_start, 620.0) == [200, 220, 240, 260, 280]
   expect world.colony.families.map(family => family.members) == [10, 15, 15]
   expect world.colony.burrow.earth.census().left == 5 and world.colony.rats[0].role == :queen
 
   dug = world.colony.families[0].diggings.size
-  expect departures(edit world, 740.0).is_empty()
+  expect starve_west(edit world, famine_start, 740.0).is_empty()
   expect world.colony.families[0].diggings.size > dug
   expect world.crews.count(crew => crew.family == 0) == 1
 }
 
 test "a bite at 195 seconds starts the twenty seconds afresh, from when it's eaten" {
   var world = World.new(1)
-  expect departures(edit world, 195.0).is_empty()
+  expect starve_west(edit world, famine_start, 195.0).is_empty()
   stock(edit world, 0, 1.0)
-  while not world.colony.families[0].is_hungry() { step_starving(edit world) }
+  while not world.colony.families[0].is_hungry() { step_starving(edit world, famine_start) }
 
   emptied = world.time()
-  while world.colony.leavers.is_empty() { step_starving(edit world) }
+  while world.colony.leavers.is_empty() { step_starving(edit world, famine_start) }
   expect emptied > 195.0 and (world.time() - emptied - 20.0).abs() < 0.11
 }
 
@@ -67,7 +37,7 @@ test "a drought's last twenty seconds count, and a family that has shrunk grows 
   }
 
   expect world.colony.families[0].members == 21
-  expect departures(edit world, 520.5) == [200, 220, 240, 260, 280, 300, 500, 520]
+  expect starve_west(edit world, famine_start, 520.5) == [200, 220, 240, 260, 280, 300, 500, 520]
 
   while world.time() < 900.0 {
     stock(edit world, 0, 20.0)

@@ -1,22 +1,10 @@
-import ../world { World, opening_desert, send_off, step_fed, step_without_food, stock }
+import ../world {
+  World, desert_with_families, off_duty, send_off, send_someone, starve_west, step_fed, stock,
+  wait_for,
+}
 import ./leaving
-import ./rat { Rat }
 
 fn members(world: World) -> List<Int> { world.colony.families.map(family => family.members) }
-
-// Time passes until some animal is as wanted.
-fn wait_for(edit world: World, is_wanted: fn(Rat) -> Bool) -> RatId {
-  deadline = world.time() + 120.0
-  loop {
-    if world.colony.rats.find_where(is_wanted) is some(id) { return id }
-    expect world.time() < deadline
-    step_fed(edit world)
-  }
-}
-
-pub fn off_duty(family: Size, edit world: World) -> RatId {
-  wait_for(edit world, rat => rat.family == family and rat.role == :resting)
-}
 
 // It's in no crew on the way, and ends up off duty in its family's nest within two minutes.
 fn expect_arrival(id: RatId, edit world: World, sent_at: F64) {
@@ -40,7 +28,7 @@ fn expect_refused(id: RatId, to: Size, edit world: World, why: Refusal) {
 
 test "an off-duty worker changes family at once, walks to its new nest, and works again" {
   set_time_limit(120s)
-  var world = opening_desert([20, 17, 14])
+  var world = desert_with_families([20, 17, 14])
   id = off_duty(0, edit world)
   (census, born) = (world.colony.burrow.earth.census(), world.colony.count_of(:born))
   expect world.send(id, 1) is none
@@ -53,7 +41,7 @@ test "an off-duty worker changes family at once, walks to its new nest, and work
 
 test "a mover takes no food along, and eats from its new larder at once" {
   set_time_limit(120s)
-  var world = opening_desert([20, 17, 14])
+  var world = desert_with_families([20, 17, 14])
   id = off_duty(0, edit world)
   for family in [0, 2] { stock(edit world, family, 10.0) }
   expect world.send(id, 2) is none
@@ -71,7 +59,7 @@ test "a mover takes no food along, and eats from its new larder at once" {
 
 test "a queen, a pup, a forager, a digger, a leaver and a mover are refused, and nothing changes" {
   set_time_limit(120s)
-  var world = opening_desert([20, 17, 14])
+  var world = desert_with_families([20, 17, 14])
   stock(edit world, 0, 20.0)
   while not world.colony.rats.any(rat => rat.role == :pup) { world.step(0.05) }
   pup = wait_for(edit world, rat => rat.role == :pup)
@@ -99,7 +87,7 @@ test "a queen, a pup, a forager, a digger, a leaver and a mover are refused, and
 
 test "a move can take a family down to ten or up to 24, and no further" {
   set_time_limit(120s)
-  var world = opening_desert([11, 23, 17])
+  var world = desert_with_families([11, 23, 17])
   expect world.send(off_duty(0, edit world), 1) is none
   expect members(world) == [10, 24, 17]
   expect_refused(off_duty(0, edit world), 2, edit world, :too_few)
@@ -119,7 +107,7 @@ fn idle_in(family: Size, world: World) -> Int {
 
 test "the old family keeps its crews, and the new one gains one as soon as it has three idle" {
   set_time_limit(120s)
-  var world = opening_desert([21, 20, 13])
+  var world = desert_with_families([21, 20, 13])
   while crews_of(0, world) < 3 { step_fed(edit world) }
   id = off_duty(0, edit world)
   expect crews_of(2, world) == 1
@@ -153,7 +141,7 @@ fn line_behind(digger: RatId, world: World) -> List<RatId> {
 
 test "the second of four hands passes its scoop to the third and goes, and the rest carry on" {
   set_time_limit(120s)
-  var world = opening_desert([20, 17, 14])
+  var world = desert_with_families([20, 17, 14])
   crew = wait_for_crew(edit world, (it, colony) => {
     [_, second, _, _] = it.chain.hands else return false
     colony.rats[second].family == 1 and colony.has_scoop(second)
@@ -183,7 +171,7 @@ test "the second of four hands passes its scoop to the third and goes, and the r
 
 test "a worker that's running to join a chain turns for its new nest" {
   set_time_limit(120s)
-  var world = opening_desert([20, 17, 14])
+  var world = desert_with_families([20, 17, 14])
   crew = wait_for_crew(edit world, (it, _) => not it.chain.recruits.is_empty())
   id = crew.chain.recruits[0]
   expect world.send(id, (world.colony.rats[id].family + 1) % 3) is none
@@ -206,14 +194,14 @@ fn down_to_one_hand(edit world: World, idle: Int) -> (RatId, RatId) {
 
 test "a chain's only hand can't go while nobody is off duty" {
   set_time_limit(120s)
-  var world = opening_desert([17, 17, 14])
+  var world = desert_with_families([17, 17, 14])
   (_, hand) = down_to_one_hand(edit world, 0)
   expect_refused(hand, (world.colony.rats[hand].family + 1) % 3, edit world, :needed)
 }
 
 test "a chain's only hand can go if an idle worker takes its place" {
   set_time_limit(120s)
-  var world = opening_desert([17, 17, 14])
+  var world = desert_with_families([17, 17, 14])
   (digger, hand) = down_to_one_hand(edit world, 1)
   idle = wait_for(edit world, rat => rat.role == :resting)
   expect world.send(hand, (world.colony.rats[hand].family + 1) % 3) is none
@@ -222,47 +210,24 @@ test "a chain's only hand can go if an idle worker takes its place" {
 
 // ## Hunger
 
-// The western larder is empty from 770 seconds on, and the others have too little to share. Returns
-// the whole seconds at which workers set out for good, up to `end`.
-fn starve_west(edit world: World, end: F64) -> List<Int> {
-  var times = List<Int>()
-  while world.time() < end {
-    (now, leavers) = (world.time(), world.colony.leavers.size)
-    for family in 0..3 {
-      stock(edit world, family, if family == 0 and now >= 770.0 { 0.0 } else { 8.0 })
-    }
-
-    step_without_food(edit world)
-    for _ in leavers..world.colony.leavers.size { times.push(now.floor().to_int_clamped()) }
-  }
-
-  times
-}
-
-// Some worker of one family is sent to another.
-fn send_one(from: Size, to: Size, edit world: World) -> RatId {
-  for id in 0..world.colony.rats.size {
-    if world.colony.rats[id].family == from and world.send(id, to) is none { return id }
-  }
-
-  panic("the family has a worker to spare")
-}
+// The western larder is emptied ten seconds before the third drought.
+const famine_start = 770.0
 
 test "sending a worker away doesn't put off a hungry family's next leaver" {
   set_time_limit(120s)
-  var world = opening_desert([15, 17, 14])
-  expect starve_west(edit world, 790.0).is_empty()
-  mover = send_one(0, 1, edit world)
-  expect starve_west(edit world, 801.0) == [800] and members(world) == [13, 18, 14]
+  var world = desert_with_families([15, 17, 14])
+  expect starve_west(edit world, famine_start, 790.0).is_empty()
+  mover = send_someone(edit world, from: 0, to: 1)?.id else panic("somebody can go")
+  expect starve_west(edit world, famine_start, 801.0) == [800] and members(world) == [13, 18, 14]
   expect world.colony.rats[mover].is_member()
 }
 
 test "nor does taking one in, and the leaver isn't the one that's on its way" {
   set_time_limit(120s)
-  var world = opening_desert([15, 17, 14])
-  expect starve_west(edit world, 799.0).is_empty()
-  mover = send_one(2, 0, edit world)
-  expect starve_west(edit world, 801.0) == [800] and members(world) == [15, 17, 13]
+  var world = desert_with_families([15, 17, 14])
+  expect starve_west(edit world, famine_start, 799.0).is_empty()
+  mover = send_someone(edit world, from: 2, to: 0)?.id else panic("somebody can go")
+  expect starve_west(edit world, famine_start, 801.0) == [800] and members(world) == [15, 17, 13]
   expect world.colony.rats[mover].role == :moving
 }
 
@@ -270,16 +235,16 @@ test "nor does taking one in, and the leaver isn't the one that's on its way" {
 test "a starving family of ten owes no leavers, and with an eleventh it loses one at its next turn" {
   set_time_limit(120s)
   (sent_at, turn) = each((790.0, 800), (845.0, 860), (930.0, 1100))
-  var world = opening_desert([10, 17, 14])
-  expect starve_west(edit world, sent_at).is_empty()
-  _ = send_one(1, 0, edit world)
-  expect starve_west(edit world, 1130.0) == [turn]
+  var world = desert_with_families([10, 17, 14])
+  expect starve_west(edit world, famine_start, sent_at).is_empty()
+  expect send_someone(edit world, from: 1, to: 0) is not none
+  expect starve_west(edit world, famine_start, 1130.0) == [turn]
 }
 
 test "a family whose spare workers are all on their way waits for one to arrive" {
   set_time_limit(120s)
-  var world = opening_desert([11, 17, 14])
-  expect starve_west(edit world, 799.0).is_empty()
+  var world = desert_with_families([11, 17, 14])
+  expect starve_west(edit world, famine_start, 799.0).is_empty()
   var colony = copy world.colony
   for edit rat in colony.rats {
     if rat.family == 0 and rat.role is :resting | :hauling { rat.role = :moving }

@@ -1,6 +1,8 @@
 import random
-import ../colony/moving { off_duty }
-import ../world { opening_desert, send_off, stage, step_without_food, stock }
+import ../world {
+  desert_with_families, off_duty, opening_at, page_step, send_off, send_someone, stage,
+  step_without_food, stock,
+}
 
 test "the first meeting of two burrows is in the news at once" {
   var world = World.under_way(1)
@@ -65,7 +67,7 @@ test "only a family with nothing at all in store is hungry" {
 test "the opening desert's figures, after 33,600 of the page's steps" {
   set_time_limit(120s)
   var world = World.under_way(1)
-  for _ in 0..33_600 { world.step(F32(1.0 / 60.0)) }
+  for _ in 0..33_600 { world.step(page_step) }
   report = Report.of(world)
   expect (world.time() - 600.0).abs() < 0.001
   expect report.ledger == Ledger { dug: 1322, carried: 14, packed: 287, piled: 1021 }
@@ -118,7 +120,7 @@ test "a new season and a leaver are still told of when two burrows meet in the s
 
 test "a move shows in the families and the news at once, and in none of the counts" {
   set_time_limit(120s)
-  var world = opening_desert([20, 17, 14])
+  var world = desert_with_families([20, 17, 14])
   id = off_duty(0, edit world)
   before = Report.of(world)
   expect world.send(id, 1) is none
@@ -133,7 +135,7 @@ test "a move shows in the families and the news at once, and in none of the coun
 
 test "a move replaces the one before it, but doesn't crowd out a leaver" {
   set_time_limit(120s)
-  var world = opening_desert([20, 17, 14]), told = List<Text>()
+  var world = desert_with_families([20, 17, 14]), told = List<Text>()
   var report = Report.of(world)
   ids = world.crews[..3].map(crew => crew.chain.hands[0])
   send_off(edit world, ids[0])
@@ -156,29 +158,11 @@ test "a move replaces the one before it, but doesn't crowd out a leaver" {
   ]
 }
 
-// The opening desert at a time, stepped as the page steps it.
-fn opening_at(time: F64) -> World {
-  var world = World.under_way(1)
-  while world.time() < time { world.step(F32(1.0 / 60.0)) }
-  world
-}
-
-// Sends the first worker that can go to the next nest, and returns that move's headline.
-fn send_someone(edit world: World) -> Text? {
-  for id in 0..world.colony.rats.size {
-    if world.send(id, (world.colony.rats[id].family + 1) % 3) is none {
-      return story.relocation(try world.colony.moves.last())
-    }
-  }
-
-  none
-}
-
 // What the news says in each frame up to a time.
 fn news_until(time: F64, edit world: World, edit report: Report) -> List<Text> {
   var told = List<Text>()
   while world.time() < time {
-    world.step(F32(1.0 / 60.0))
+    world.step(page_step)
     report = report.updated(world)
     told.push(report.news())
   }
@@ -192,7 +176,7 @@ test "after eleven moves in a drought, the news goes back over none, and keeps t
   var report = Report.of(world)
   expect news_until(781.0, edit world, edit report).last() == drought_news
   for k in 1..=11 {
-    moves.push(send_someone(edit world) else panic("somebody can go"))
+    moves.push(story.relocation(send_someone(edit world) else panic("somebody can go")))
     told = news_until(781.0 + F64(k) * 5.0, edit world, edit report)
     expect told.all(news => news == moves[k - 1])
   }
@@ -224,7 +208,7 @@ test "a single move is up for six seconds, and then the new season's headline co
   var world = opening_at(779.0)
   var report = Report.of(world)
   _ = news_until(781.0, edit world, edit report)
-  move = send_someone(edit world) else panic("somebody can go")
+  move = story.relocation(send_someone(edit world) else panic("somebody can go"))
   expect news_until(786.95, edit world, edit report).all(news => news == move)
   expect news_until(787.1, edit world, edit report).last() == drought_news
 }
@@ -247,7 +231,7 @@ fn check_random_news(take world: World, seed: Int) {
         0 => drive_someone_away(edit world)
         1 => stage(edit world, :joined, 0.0)
         2 => stage(edit world, :found, 0.0)
-        else => if send_someone(edit world) is some(news) { moves.push(news) }
+        else => if send_someone(edit world) is some(move) { moves.push(story.relocation(move)) }
       }
     }
 

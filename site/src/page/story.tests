@@ -1,4 +1,4 @@
-import ../world { opening_desert, send_off, step_fed, step_without_food, stock }
+import ../world { desert_with_families, send_off, step_fed, step_without_food, stock }
 
 test "every animal that there can be has a name of its own" {
   expect Set.of(List.filled_by(1000, id => name_of(id))).size == 1000
@@ -40,7 +40,7 @@ test "a portrait says when a forager is fetching from relatives, there and back"
 
 test "a mover's portrait keeps its name, gives its new nest, and says it's moving until it's there" {
   set_time_limit(120s)
-  var world = opening_desert([20, 17, 14])
+  var world = desert_with_families([20, 17, 14])
   id = world.colony.rats.find_where(rat => {
     rat.family == 0 and rat.role == :hauling and world.colony.has_scoop(rat.id)
   }) else panic("a western hand has a scoop")

@@ -3,7 +3,7 @@ import random { Rng }
 import shading { vec2 }
 import test_tabs { BrowserTab, becomes_true, css, wait }
 import ../picture/mounds { Mounds, height_at }
-import ../world { World }
+import ../world { World, step_until }
 import ./driving {
   bramble, click_at, click_pixel, hurry, is_watching, middle_queen, open_undrawn, skip, watch,
 }
@@ -12,10 +12,6 @@ import ./looking { color_at, is_pink, is_skin }
 import ./story
 
 with test_tabs
-
-fn step_until(edit world: World, is_time: fn(World) -> Bool) {
-  while not is_time(world) { world.step(F32(1.0 / 60.0)) }
-}
 
 // How many of forty places down the middle of a phone have skin on them.
 fn girth_seen(tab: BrowserTab) -> Int {

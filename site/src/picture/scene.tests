@@ -8,7 +8,7 @@ import ../page/looking {
   color_at, is_cream, is_dark, is_gray, is_ochre, is_pink, is_purple, is_sky, shows_along,
 }
 import ../rules/hex { Cell }
-import ../world { World }
+import ../world { World, page_step }
 
 with test_tabs
 
@@ -121,7 +121,7 @@ test "a sweeper's kick sprays earth above its volcano" {
   set_time_limit(120s)
   var world = World.under_way(1), steps = 0
   while not world.colony.events.any(it => it.what == :kicked and it.time > 40.1) {
-    world.step(F32(1.0 / 60.0))
+    world.step(page_step)
     steps += 1
   }
 
@@ -148,7 +148,7 @@ test "some minutes on, it's night, old tunnels are packed, and new volcanoes hav
   tab.set_frame_rate(60)
   skip(tab, 7s)
   var world = World.under_way(1)
-  for _ in 0..188 * 60 { world.step(F32(1.0 / 60.0)) }
+  for _ in 0..188 * 60 { world.step(page_step) }
   earth = world.colony.burrow.earth
 
   // Backfill is darker than the soil at that depth, but not as dark as a tunnel.

@@ -15,7 +15,7 @@ limits site
 
   // Only a worker that has set out climbs out, and only that way or by a move does a family shrink.
   only site/src/colony/leaving may use site/src/rules/earth.Earth.climb_out
-  only site/src/colony/colony may use site/src/colony/family.Family.shrink
-  only site/src/colony/colony may use site/src/colony/rat.Rat.move_to
+  only site/src/colony/colony may use site/src/colony/family.Family.lose_leaver
+  only site/src/colony/colony may use site/src/colony/rat.Rat.change_family
 
 ui site/

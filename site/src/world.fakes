@@ -75,7 +75,7 @@ fn thin_out(edit world: World, family: Size) {
   stock(edit world, family, 0.0)
   world.colony.families[family].hungry_since = 0.0
   leavers = world.colony.leavers.size
-  leaving.send_away(family, edit world.colony, world.crews)
+  leaving.drive_away(family, edit world.colony, world.crews)
   expect world.colony.leavers.size == leavers + 1
 }
 
@@ -92,7 +92,7 @@ pub fn stock(edit world: World, family: Size, bites: F64) {
 }
 
 // A worker sets out for good, as if its family had been starving.
-pub fn send_off(edit world: World, id: RatId) {
+pub fn make_leaver(edit world: World, id: RatId) {
   stock(edit world, world.colony.rats[id].family, 0.0)
   world.colony.part_with(id)
 }

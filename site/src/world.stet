@@ -34,12 +34,13 @@ pub fn World.new(seed: Int) -> World { World.sown(seed, random.stream(seed, 2)) 
 // `food` decides where the wild tubers grow, and nothing else.
 fn World.sown(seed: Int, take food: Rng) -> World {
   var rng = random.stream(seed, 0)
-  homes = List.filled_by(3, k => {
+  nest_centers = List.filled_by(3, k => {
     x = land.width * (0.18 + 0.32 * F32(k)) + dice.between(edit rng, -2, 2)
     vec2(x, dice.between(edit rng, 9, 18))
   })
 
-  (soil, colony) = (Soil.new(edit rng, homes), Colony.new(random.stream(seed, 1), homes))
+  soil = Soil.new(edit rng, nest_centers)
+  colony = Colony.new(random.stream(seed, 1), nest_centers)
   garden = Garden.new(food, soil, colony.burrow.earth)
   World { soil, garden, colony, weather: rng }
 }
@@ -142,7 +143,7 @@ fn step_blind(
 
   step_weather(edit colony, edit soil, edit weather, seconds)
   for family in 0..colony.families.size {
-    leaving.send_away(family, edit colony, crews)
+    leaving.drive_away(family, edit colony, crews)
     muster_crew(family, edit colony, edit crews)
   }
 

@@ -83,7 +83,7 @@ pub fn Chain.depends_on(self, id: RatId, colony: Colony) -> Bool {
 }
 
 // Hires an idle worker to take over from its only hand. Returns false if there's none to be had,
-// or if the digger has waited too long already. Else each could be sent away before it got there.
+// or if the digger has waited too long already. Else each could be sent on before it got there.
 pub fn Chain.find_relief(edit self, edit colony: Colony) -> Bool {
   if colony.burrow.time - @last_free >= jam_seconds { return false }
   survey = paths.survey(colony.burrow.earth, @route[0])
@@ -108,12 +108,12 @@ pub fn Chain.step(edit self, digger: RatId, edit colony: Colony) {
 
   for k, id in @hands {
     if not colony.has_scoop(id) {
-      @send(id, @post(k), edit colony)
+      @walk_hand(id, @post(k), edit colony)
       hand_over(if k == 0 { digger } else { @hands[k - 1] }, id, edit colony)
     } else if k + 1 < @hands.size {
-      @send(id, max(@post(k + 1) - reach, 0), edit colony)
+      @walk_hand(id, max(@post(k + 1) - reach, 0), edit colony)
     } else {
-      @send(id, @route.size - 1, edit colony)
+      @walk_hand(id, @route.size - 1, edit colony)
     }
   }
 
@@ -173,8 +173,9 @@ fn Chain.post(self, hand: Int) -> Int {
   min(reach + 2 * hand * max(end - reach, 0) / (2 * @hands.size - 1), end)
 }
 
-// Everyone on the route faces the digger, whichever way they're going.
-fn Chain.send(self, id: RatId, place: Int, edit colony: Colony) {
+// Sets a hand walking to a place on the route. Everyone there faces the digger, whichever way
+// they're going.
+fn Chain.walk_hand(self, id: RatId, place: Int, edit colony: Colony) {
   if colony.rats[id].is_bound_for(@route[place], colony.burrow) { return }
   is_backing = @place_of(id, colony) is some(now) and now < place
   colony.rats[id].go_to(@route[place], colony.burrow, is_backing: is_backing)

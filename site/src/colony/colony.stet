@@ -47,28 +47,28 @@ spec fn Colony.has_homes_for(self, founders: [Founder]) -> Bool {
 }
 
 // Every nest is dug before any animal is put in one, since after that only animals can dig.
-pub fn Colony.new(take rng: Rng, homes: [Vec2]) -> Colony {
+pub fn Colony.new(take rng: Rng, nest_centers: [Vec2]) -> Colony {
   claim result.is_housed()
 
   var colony = Colony { burrow: Burrow.new(), rng }, founders = List<Founder>()
-  for home in homes {
+  for center in nest_centers {
     invariant colony.is_housed() and colony.has_homes_for(founders)
 
-    founders.append(colony.found_family(home))
+    founders.append(colony.found_family(center))
   }
 
   for founder in founders { colony.add_rat(founder.family, founder.cell, founder.role) }
   colony
 }
 
-fn Colony.found_family(edit self, home: Vec2) -> List<Founder> {
+fn Colony.found_family(edit self, center: Vec2) -> List<Founder> {
   proved require @is_housed()
   claim @is_housed() and @has_homes_for(result)
   claim every cell: Cell {
     if old @burrow.earth.homes[cell] { @burrow.earth.homes[cell] }
   }
 
-  middle = land.cell_near(home) else panic("a home is inside the world")
+  middle = land.cell_near(center) else panic("a nest is inside the world")
   nest = @burrow.found_nest(middle, dice.between(edit @rng, -6, 6))
   family = @families.size
   @families.push(Family { nest, center: land.center_of(middle) })
@@ -122,14 +122,14 @@ pub fn Colony.part_with(edit self, id: RatId) {
     and family.members > 10
     and family.larder <= 0.0
 
-  @families[@rats[id].family].shrink()
+  @families[@rats[id].family].lose_leaver()
   @rats[id].role = :leaving
   @rats[id].halt()
   @leavers.push(id)
 }
 
 // A worker is a member of another family from now on, and has yet to walk to its nest.
-pub fn Colony.rehome(edit self, id: RatId, to: Size) {
+pub fn Colony.begin_move(edit self, id: RatId, to: Size) {
   proved require @rats.get(id) is some(rat)
     and rat.role is :resting | :hauling
     and rat.family != to
@@ -138,10 +138,11 @@ pub fn Colony.rehome(edit self, id: RatId, to: Size) {
     and @families.get(to) is some(new_family)
     and new_family.members < 24
 
+  // This isn't `lose_leaver`, which would restart the old family's twenty seconds of hunger.
   from = @rats[id].family
   @families[from].members -= 1
   @families[to].members += 1
-  @rats[id].move_to(to)
+  @rats[id].change_family(to)
   @moves.push(Move { id, from, to })
 }
 

@@ -91,13 +91,14 @@ pub fn Family.afford_pup(edit self, now: F64) -> Bool {
 
 fn Family.next_departure(self) -> F64 { season.after_drought(@hungry_since, seconds_to_leave) }
 
-pub fn Family.is_due_to_shrink(self, now: F64) -> Bool {
+pub fn Family.is_leaver_due(self, now: F64) -> Bool {
   claim if result { @members > 10 and @larder <= 0.0 }
 
   @is_hungry() and @can_shrink() and now >= @next_departure()
 }
 
-pub fn Family.shrink(edit self) {
+// It has one member fewer, and its twenty seconds of hunger start again.
+pub fn Family.lose_leaver(edit self) {
   proved require @members > 10
 
   (@members, @hungry_since) = (@members - 1, @next_departure())

@@ -7,8 +7,8 @@ import ./paths
 import ./rat { RatId }
 
 // If no worker can be spared when one is due to go, the family waits until one can.
-pub fn send_away(family: Size, edit colony: Colony, crews: [Crew]) {
-  if not colony.families[family].is_due_to_shrink(colony.burrow.time) { return }
+pub fn drive_away(family: Size, edit colony: Colony, crews: [Crew]) {
+  if not colony.families[family].is_leaver_due(colony.burrow.time) { return }
   colony.part_with(worker_to_spare(family, colony, crews) else return)
 }
 

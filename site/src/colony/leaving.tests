@@ -1,4 +1,4 @@
-import ../world { World, send_off, starve_west, step_starving, step_without_food, stock }
+import ../world { World, make_leaver, starve_west, step_starving, step_without_food, stock }
 import ./rat { Role }
 
 // The western larder is emptied ten seconds before the first drought.
@@ -64,7 +64,7 @@ test "a worker that sets out with a scoop gets rid of it by its chain, and then 
   var world = World.under_way(seed)
   while holder(role, world) is none { world.step(0.05) }
   id = holder(role, world) else panic("it was just found")
-  send_off(edit world, id)
+  make_leaver(edit world, id)
   expect not world.colony.rats[id].is_member()
 
   while world.colony.has_scoop(id) {

@@ -1,4 +1,5 @@
-// The viewer can send a worker to live with its relatives.
+// The viewer can send a worker to live with its relatives. To "send" always means that, and what
+// comes of it is a "move". Hunger "drives away" a worker instead, which makes a "leaver".
 import ./colony { Colony }
 import ./crew { Crew }
 import ./paths
@@ -40,7 +41,7 @@ pub fn send(id: RatId, to: Size, edit colony: Colony, edit crews: List<Crew>) ->
     if not crews[k].find_relief(edit colony) { return :needed }
   }
 
-  colony.rehome(id, to)
+  colony.begin_move(id, to)
   none
 }
 

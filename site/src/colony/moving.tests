@@ -1,5 +1,5 @@
 import ../world {
-  World, desert_with_families, off_duty, send_off, send_someone, starve_west, step_fed, stock,
+  World, desert_with_families, off_duty, make_leaver, send_someone, starve_west, step_fed, stock,
   wait_for,
 }
 import ./leaving
@@ -79,7 +79,7 @@ test "a queen, a pup, a forager, a digger, a leaver and a mover are refused, and
   for to in [0, 1] { expect_refused(mover, to, edit world, :on_its_way) }
 
   leaver = off_duty(0, edit world)
-  send_off(edit world, leaver)
+  make_leaver(edit world, leaver)
   expect_refused(leaver, 1, edit world, :leaver)
   _ = wait_for(edit world, rat => rat.id == leaver and not rat.is_here())
   expect_refused(leaver, 1, edit world, :leaver)
@@ -252,12 +252,12 @@ test "a family whose spare workers are all on their way waits for one to arrive"
 
   colony.burrow.time = 805.0
   leavers = copy colony.leavers
-  leaving.send_away(0, edit colony, world.crews)
+  leaving.drive_away(0, edit colony, world.crews)
   expect colony.leavers == leavers
 
   first = colony.rats.find_where(rat => rat.role == :moving) else panic("there are six")
   colony.rats[first].role = :resting
-  leaving.send_away(0, edit colony, world.crews)
+  leaving.drive_away(0, edit colony, world.crews)
   expect colony.leavers == leavers + [first]
 }
 

@@ -105,7 +105,8 @@ pub fn Rat.go_to(edit self, goal: Cell, burrow: Burrow, is_backing: Bool = false
 // It finishes its stride, and goes no farther.
 pub fn Rat.halt(edit self) { @path.clear() }
 
-pub fn Rat.move_to(edit self, family: Size) {
+// It drops what it was doing, and has yet to set off for its new nest.
+pub fn Rat.change_family(edit self, family: Size) {
   (@family, @role) = (family, :moving)
   @halt()
 }

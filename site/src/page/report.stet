@@ -49,7 +49,7 @@ pub data Report {
 pub fn Report.news(self) -> Text {
   match @headline {
     :new_season(which) => season_headline(which)
-    :move(_, move) => story.relocation(move)
+    :move(_, move) => story.move_headline(move)
     :other(text) => text
   }
 }
@@ -136,7 +136,7 @@ fn Report.read_news(edit self, world: World) {
   for id in colony.leavers[@leavers..] {
     invariant if was_up_to_date { is_up_to_date(self) }
 
-    @waiting.push(:other(story.departure(id, world)))
+    @waiting.push(:other(story.leaver_headline(id, world)))
   }
 
   for place in @moves..colony.moves.size {

@@ -1,6 +1,6 @@
 import random
 import ../world {
-  desert_with_families, off_duty, opening_at, page_step, send_off, send_someone, stage,
+  desert_with_families, off_duty, opening_at, page_step, make_leaver, send_someone, stage,
   step_without_food, stock,
 }
 
@@ -94,7 +94,7 @@ test "the news tells of each new season at once, and of every leaver, for six se
 
   // With no food at all, three workers set out at a time.
   expect changes == [drought_news, green_news] and world.colony.leavers.size == 15
-  for news in changes + world.colony.leavers.map(id => story.departure(id, world)) {
+  for news in changes + world.colony.leavers.map(id => story.leaver_headline(id, world)) {
     expect (seconds_shown.get(news) else 0.0) >= 5.99
   }
 }
@@ -102,7 +102,7 @@ test "the news tells of each new season at once, and of every leaver, for six se
 test "a new season and a leaver are still told of when two burrows meet in the same frame" {
   var world = World.new(1), told = List<Text>()
   var report = Report.of(world)
-  send_off(edit world, 14)
+  make_leaver(edit world, 14)
   stage(edit world, :joined, 180.0)
   for _ in 0..4 {
     report = report.updated(world)
@@ -138,7 +138,7 @@ test "a move replaces the one before it, but doesn't crowd out a leaver" {
   var world = desert_with_families([20, 17, 14]), told = List<Text>()
   var report = Report.of(world)
   ids = world.crews[..3].map(crew => crew.chain.hands[0])
-  send_off(edit world, ids[0])
+  make_leaver(edit world, ids[0])
   stage(edit world, :found, 6.5)
   report = report.updated(world)
   for id in ids[1..] {
@@ -152,8 +152,8 @@ test "a move replaces the one before it, but doesn't crowd out a leaver" {
   }
 
   expect told == [
-    story.relocation(world.colony.moves[1]),
-    story.departure(ids[0], world),
+    story.move_headline(world.colony.moves[1]),
+    story.leaver_headline(ids[0], world),
     "A tuber! There may be more close by.",
   ]
 }
@@ -176,7 +176,7 @@ test "after eleven moves in a drought, the news goes back over none, and keeps t
   var report = Report.of(world)
   expect news_until(781.0, edit world, edit report).last() == drought_news
   for k in 1..=11 {
-    moves.push(story.relocation(send_someone(edit world) else panic("somebody can go")))
+    moves.push(story.move_headline(send_someone(edit world) else panic("somebody can go")))
     told = news_until(781.0 + F64(k) * 5.0, edit world, edit report)
     expect told.all(news => news == moves[k - 1])
   }
@@ -199,7 +199,7 @@ test "a worker that sets out during ten moves is told of within 15 seconds of th
   }
 
   expect world.colony.leavers.size == earlier + 1
-  leaver = story.departure(world.colony.leavers[earlier], world)
+  leaver = story.leaver_headline(world.colony.leavers[earlier], world)
   expect news_until(526.0 + 15.0, edit world, edit report).has(leaver)
 }
 
@@ -208,7 +208,7 @@ test "a single move is up for six seconds, and then the new season's headline co
   var world = opening_at(779.0)
   var report = Report.of(world)
   _ = news_until(781.0, edit world, edit report)
-  move = story.relocation(send_someone(edit world) else panic("somebody can go"))
+  move = story.move_headline(send_someone(edit world) else panic("somebody can go"))
   expect news_until(786.95, edit world, edit report).all(news => news == move)
   expect news_until(787.1, edit world, edit report).last() == drought_news
 }
@@ -231,7 +231,7 @@ fn check_random_news(take world: World, seed: Int) {
         0 => drive_someone_away(edit world)
         1 => stage(edit world, :joined, 0.0)
         2 => stage(edit world, :found, 0.0)
-        else => if send_someone(edit world) is some(move) { moves.push(story.relocation(move)) }
+        else => if send_someone(edit world) is some(move) { moves.push(story.move_headline(move)) }
       }
     }
 
@@ -243,7 +243,7 @@ fn check_random_news(take world: World, seed: Int) {
   }
 
   expect not moves.is_empty()
-  for id in world.colony.leavers { expect told.has(story.departure(id, world)) }
+  for id in world.colony.leavers { expect told.has(story.leaver_headline(id, world)) }
 }
 
 fn drive_someone_away(edit world: World) {
@@ -251,5 +251,5 @@ fn drive_someone_away(edit world: World) {
     rat.role is :resting | :hauling and world.colony.families[rat.family].can_shrink()
   })
 
-  send_off(edit world, id else return)
+  make_leaver(edit world, id else return)
 }

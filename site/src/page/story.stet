@@ -25,11 +25,11 @@ fn name_of(id: RatId) -> Text {
   if id < names.size { name } else { "{name} {id / names.size + 1}" }
 }
 
-pub fn departure(id: RatId, world: World) -> Text {
+pub fn leaver_headline(id: RatId, world: World) -> Text {
   "Hunger has driven {name_of(id)} to leave the {families[world.colony.rats[id].family]} nest for good."
 }
 
-pub fn relocation(move: Move) -> Text {
+pub fn move_headline(move: Move) -> Text {
   "{name_of(move.id)} has been sent from the {families[move.from]} nest to live in the {families[move.to]} nest."
 }
 

@@ -1,4 +1,4 @@
-import ../world { desert_with_families, send_off, step_fed, step_without_food, stock }
+import ../world { desert_with_families, make_leaver, step_fed, step_without_food, stock }
 
 test "every animal that there can be has a name of its own" {
   expect Set.of(List.filled_by(1000, id => name_of(id))).size == 1000
@@ -19,7 +19,7 @@ test "a portrait says when an animal is leaving, even while it's still in its ch
   var world = World.under_way(1)
   id = world.crews[0].chain.hands[0]
   while not world.colony.has_scoop(id) { world.step(0.05) }
-  send_off(edit world, id)
+  make_leaver(edit world, id)
   expect doing(id, world) == "Leaving for good, once it's rid of its scoop."
   while world.colony.has_scoop(id) { world.step(0.05) }
   expect doing(id, world) == "Leaving for good, by the nearest hole."

@@ -266,7 +266,7 @@ test "a leaver is counted and seen as it goes, and a watch ends only if it was o
   expect becomes_true(20s, () => tab.texts(css("dd"))[2] == "1")
   expect tab.texts(css("dd"))[0] == "{here}"
   expect tab.count(css(".portrait")) == (if is_watched { 0 } else { 1 })
-  expect becomes_true(7s, () => tab.is_visible(story.departure(leaver, world)))
+  expect becomes_true(7s, () => tab.is_visible(story.leaver_headline(leaver, world)))
   if not is_watched {
     expect tab.texts(css(".portrait h2")) == ["{portrait.name} {portrait.family}"]
     return

@@ -1,9 +1,9 @@
-import ../world { World, send_off }
+import ../world { World, make_leaver }
 
 test "a leaver comes out of its hole, runs along the ground with no jump, and goes out of sight" {
   var world = World.under_way(each(1..=4)), mounds = Mounds.new()
   id = world.crews[each(0, 5)].chain.hands[0]
-  send_off(edit world, id)
+  make_leaver(edit world, id)
   while world.colony.rats[id].is_here() {
     expect figure(world.colony.rats[id], world.colony.burrow, mounds) is none
     world.step(0.05)

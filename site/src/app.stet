@@ -4,6 +4,7 @@ import extra/gestures
 import extra/zoomable/buttons
 import widgets/toasts
 import widgets/tooltips
+import ./page/gesture { Touch }
 import ./page/heading { Heading }
 import ./page/help
 import ./page/session
@@ -34,34 +35,25 @@ view Page() {
 // A click uses the tool, and a drag moves the view. With the keyboard, the arrows move a mark, and
 // Enter uses the tool there.
 view Cutaway() {
-  var pointers = gestures.Pointers.new()
-
-  // Once a second finger has landed, a touch is a pinch until every finger has lifted.
-  var has_pinched = false
-  live is_pinching = @has_pinched and @pointers.count() > 0
+  var touch = Touch.new()
 
   <canvas
     role="img"
     aria-label="A cutaway of desert ground, where mole rats dig tunnels."
     tabindex="0"
     on.mount={session.draw_on(element)}
-    on.pointerdown={
-      if event.button != 0 { return }
-      @pointers.press(event)
-      @has_pinched = @pointers.count() > 1
-    }
+    on.pointerdown={if event.button == 0 { @touch.press(event) }}
     on.pointermove={
-      motion = @pointers.move(event) else return
-      if @is_pinching { session.zoom_view(motion) } else { session.drag_view(motion) }
+      if @touch.move(event) is some((kind, motion)) { session.move_view(kind, motion) }
     }
-    on.pointerup={if @pointers.lift(event) { session.use_tool(event.x, event.y) }}
-    on.pointercancel={@pointers.cancel(event)}
-    on.wheel.prevent={session.zoom_view(gestures.wheel(event, always_zooms: true))}
+    on.pointerup={if @touch.lift(event) { session.use_tool(event.x, event.y) }}
+    on.pointercancel={@touch.cancel(event)}
+    on.wheel.prevent={session.move_view(:scroll, gestures.wheel(event, always_zooms: true))}
     on.keydown={
-      if @is_pinching { return }
-      (width, height) = (session.lens.width, session.lens.height)
+      if @touch.is_pinch() { return }
       if event.key == "Enter" { session.use_tool_at_aim() }
-      if gestures.key(event, width, height) is some(motion) { session.steer_view(motion) }
+      motion = gestures.key(event, session.lens.width, session.lens.height) else return
+      session.move_view(gesture.of_key(event), motion)
     }
   ></canvas>
   <div class="aim" style.left="{session.lens.aim_x}px" style.top="{session.lens.aim_y}px"></div>

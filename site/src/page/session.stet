@@ -10,10 +10,12 @@ import widgets/toasts
 import ../colony/rat { RatId }
 import ../picture/scene { Scene }
 import ../world { World }
+import ./gesture { Gesture }
 import ./lens { Gap, Lens }
 import ./report { Report }
-import ./story { Portrait }
+import ./story
 import ./tools { Tool }
+import ./watch { Watch }
 
 const step_seconds = 1.0 / 60.0
 pub const first_seed = 1
@@ -31,10 +33,8 @@ pub var tool = Tool.bury
 pub var pace = Pace.normal
 pub var lens = Lens.new(840.0, 500.0)
 pub var report = Report {}
-pub var portrait: Portrait? = none
+pub var watch: Watch? = none
 
-var watched: RatId? = none
-var is_closing_in = false
 var screen: HTMLCanvasElement? = none
 var orders: List<Order> = []
 
@@ -53,26 +53,18 @@ pub fn send(id: RatId, to: Size) { @orders.push(:send(id, to)) }
 
 pub fn start_over() { @orders.push(:start_over(Random.below(1_000_000))) }
 
-// Dragging the view lets go of the animal that it was following.
-pub fn drag_view(motion: Motion) {
-  stop_watching()
-  @lens.move(motion)
-}
-
-// A pinch or a scroll never lets go of an animal, so during a watch it only zooms.
-pub fn zoom_view(motion: Motion) {
-  @lens.move(if @watched is none { motion } else { Motion { ..motion, dx: 0.0, dy: 0.0 } })
-}
-
-// An arrow key lets go, and a key that zooms doesn't.
-pub fn steer_view(motion: Motion) {
-  if motion.scale == 1.0 { stop_watching() }
-  @lens.steer(motion)
+pub fn move_view(gesture: Gesture, motion: Motion) {
+  if watch.is_ended_by(gesture) { stop_watching() }
+  match gesture {
+    :arrow_key | :zoom_key => @lens.steer(motion)
+    :drag | :pinch | :scroll =>
+      @lens.move(if @watch is none { motion } else { watch.zoom_only(motion) })
+  }
 }
 
 pub fn zoom_by(scale: F64) { @lens.zoom_by(scale) }
 
-pub fn stop_watching() { (@watched, @portrait) = (none, none) }
+pub fn stop_watching() { @watch = none }
 
 // A browser may take its GPU away, as after a long sleep, and then have none for a while.
 task find_gpu {
@@ -94,7 +86,11 @@ task play {
   var world = World.under_way(first_seed)
   var scene = Scene.new(world)
   @report = Report.of(world)
-  var last_frame = await Window.next_frame(), unspent = step_seconds / 4.0
+  var last_frame = await Window.next_frame()
+
+  // A frame usually lasts a step or half of one, give or take a little. From zero, the total would
+  // hover at a whole number of steps, and frames would jerk between taking none and taking two.
+  var unspent = step_seconds / 4.0
   loop {
     now = await Window.next_frame()
 
@@ -114,25 +110,18 @@ task play {
     scene.follow(world, F32(seconds * max(@pace.factor, 1.0)))
     graphics.resize_to_display(canvas)
     fit_lens(F64(canvas.client_width), F64(canvas.client_height))
-    if @watched is some(id) { keep_watch(id, world, seconds) } else { @lens.settle(seconds) }
-    scene.draw(world, canvas, @lens.camera(), @watched)
+    if @watch is some(current) {
+      @watch = current.follow(world, edit @lens, gap_between_panels(), seconds)
+    } else {
+      @lens.settle(seconds)
+    }
+
+    scene.draw(world, canvas, @lens.camera(), @watch?.id())
   }
 }
 
 fn fit_lens(width: F64, height: F64) {
   if width != @lens.width or height != @lens.height { @lens = @lens.resized(width, height) }
-}
-
-const watching_zoom = 2.5
-
-// The view glides in on an animal, and after that the viewer may zoom as they like.
-fn keep_watch(id: RatId, world: World, seconds: F64) {
-  if not world.colony.rats[id].is_here() { return stop_watching() }
-  if @lens.zoom() >= watching_zoom or not @lens.can_zoom_in() { @is_closing_in = false }
-  if @is_closing_in { @lens.zoom_by(1.0 + seconds * 2.0) }
-  at = world.colony.rats[id].position(world.colony.burrow)
-  @lens.follow(at, gap_between_panels(), seconds)
-  @portrait = story.portrait(id, world)
 }
 
 // The panels grow and shrink with their words, so they're measured afresh.
@@ -154,13 +143,10 @@ fn obey(order: Order, edit world: World, edit scene: Scene) {
     }
     :use_tool(:rain, at) => if not world.rain(at.x) { toasts.show("It's raining there already.") }
     :use_tool(:tap, at) => world.tap(at)
-    :use_tool(:watch, at) => {
-      stop_watching()
-      (@watched, @is_closing_in) = (world.colony.rat_near(at), true)
-    }
+    :use_tool(:watch, at) => @watch = world.colony.rat_near(at).map(id => Watch.of(id, world))
     :send(id, to) => {
       // An order just before this one may have replaced the desert.
-      if @watched != id { return }
+      if @watch?.id() != id { return }
       if world.send(id, to) is some(why) { toasts.show(story.refusal(id, to, why)) }
     }
     :start_over(seed) => {

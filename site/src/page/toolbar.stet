@@ -20,8 +20,8 @@ table pace_icon(pace: Pace) -> icons.Drawing {
 
 pub view Toolbar() {
   <footer class="toolbar">
-    if session.portrait is some(portrait) {
-      <Watching portrait={portrait}/>
+    if session.watch is some(watch) {
+      <Watching portrait={watch.portrait}/>
     } else {
       <p class="hint">{session.tool.hint}</p>
     }

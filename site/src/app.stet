@@ -16,7 +16,7 @@ view Page() {
     if session.has_gpu == false {
       <p class="panel no-gpu">"This page needs WebGPU."</p>
     } else {
-      <Heading report={session.report}/>
+      <Heading news={session.news.text()} figures={session.figures}/>
       <Toolbar/>
       <div class="zoom wide-only">
         <buttons.Buttons

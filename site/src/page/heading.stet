@@ -1,32 +1,33 @@
 // The title, the news and the figures along the top of the window.
+import ../rules/earth { Ledger }
 import ../rules/season { Season }
-import ./report { Calendar, Household, Report }
+import ./figures { Calendar, Figures, Household }
 import ./story
 
-pub view Heading(report: Report) {
+pub view Heading(news: Str, figures: Figures) {
   <header class="heading">
     <hgroup class="panel">
       <h1>"Tunnels That Meet"</h1>
-      <p class="news">{report.news()}</p>
+      <p class="news">{news}</p>
     </hgroup>
     <section class="panel figures" aria-label="The colony">
       <div>
-        <Date calendar={report.calendar}/>
+        <Date calendar={figures.calendar}/>
         <ul class="families">
-          for k, household in report.households key k {
+          for k, household in figures.households key k {
             <Family name={story.families[k]} household={household}/>
           }
         </ul>
       </div>
       <div>
-        <Scoops report={report}/>
+        <Scoops ledger={figures.ledger}/>
         <dl>
-          <Figure label="mole rats" count={report.census.here}/>
-          <Figure label="born" count={report.born}/>
-          <Figure label="have left" count={report.census.left}/>
-          <Figure label="tubers" count={report.tubers}/>
-          <Figure label="meetings" count={report.meetings}/>
-          <Figure label="fooled" count={report.fooled}/>
+          <Figure label="mole rats" count={figures.census.here}/>
+          <Figure label="born" count={figures.born}/>
+          <Figure label="have left" count={figures.census.left}/>
+          <Figure label="tubers" count={figures.tubers}/>
+          <Figure label="meetings" count={figures.meetings}/>
+          <Figure label="fooled" count={figures.fooled}/>
         </dl>
       </div>
     </section>
@@ -58,21 +59,19 @@ view Family(name: Str, household: Household) {
   </li>
 }
 
-view Scoops(report: Report) {
-  live ledger = report.ledger
-
+view Scoops(ledger: Ledger) {
   <p class="sum">
-    "{@ledger.dug.with_commas()} scoops dug = "
-    <span class="carried">"{@ledger.carried} carried"</span>
+    "{ledger.dug.with_commas()} scoops dug = "
+    <span class="carried">"{ledger.carried} carried"</span>
     " + "
-    <span class="packed">"{@ledger.packed.with_commas()} packed"</span>
+    <span class="packed">"{ledger.packed.with_commas()} packed"</span>
     " + "
-    <span class="piled">"{@ledger.piled.with_commas()} piled"</span>
+    <span class="piled">"{ledger.piled.with_commas()} piled"</span>
   </p>
   <div class="shares" aria-hidden="true">
-    <div class="carried" style.flex-grow={@ledger.carried}></div>
-    <div class="packed" style.flex-grow={@ledger.packed}></div>
-    <div class="piled" style.flex-grow={@ledger.piled}></div>
+    <div class="carried" style.flex-grow={ledger.carried}></div>
+    <div class="packed" style.flex-grow={ledger.packed}></div>
+    <div class="piled" style.flex-grow={ledger.piled}></div>
   </div>
 }
 

@@ -10,9 +10,10 @@ import widgets/toasts
 import ../colony/rat { RatId }
 import ../picture/scene { Scene }
 import ../world { World }
+import ./figures { Figures }
 import ./gesture { Gesture }
 import ./lens { Gap, Lens }
-import ./report { Report }
+import ./news { News }
 import ./story
 import ./tools { Tool }
 import ./watch { Watch }
@@ -32,7 +33,8 @@ pub var has_gpu: Bool? = none
 pub var tool = Tool.bury
 pub var pace = Pace.normal
 pub var lens = Lens.new(840.0, 500.0)
-pub var report = Report {}
+pub var figures = Figures {}
+pub var news = News.new()
 pub var watch: Watch? = none
 
 var screen: HTMLCanvasElement? = none
@@ -85,7 +87,7 @@ task play {
 
   var world = World.under_way(first_seed)
   var scene = Scene.new(world)
-  @report = Report.of(world)
+  (@figures, @news) = (Figures.of(world), News.of(world))
   var last_frame = await Window.next_frame()
 
   // A frame usually lasts a step or half of one, give or take a little. From zero, the total would
@@ -106,7 +108,7 @@ task play {
       unspent -= step_seconds
     }
 
-    @report = @report.updated(world)
+    (@figures, @news) = (Figures.of(world), @news.updated(world))
     scene.follow(world, F32(seconds * max(@pace.factor, 1.0)))
     graphics.resize_to_display(canvas)
     fit_lens(F64(canvas.client_width), F64(canvas.client_height))
@@ -153,7 +155,7 @@ fn obey(order: Order, edit world: World, edit scene: Scene) {
       stop_watching()
       world = World.under_way(seed)
       scene = Scene.new(world)
-      @report = Report.of(world)
+      (@figures, @news) = (Figures.of(world), News.of(world))
     }
   }
 }

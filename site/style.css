@@ -21,17 +21,7 @@ canvas:focus-visible + .aim { display: block; }
 .toolbar [aria-pressed="true"] { color: #2a140c; background: #f0b868; }
 .hint { margin: 0; text-align: center; color: #fbeedd; text-shadow: 0 1px 3px #2a140c, 0 0 8px #2a140c; }
 
-.toasts { --toasts-inset: auto 1rem 6rem auto; }
-/* A refusal mustn't cover the buttons on an animal's card. */
-main:has(.portrait) .toasts { --toasts-inset: auto 1rem 17rem auto; }
 .zoom { position: fixed; right: 0; bottom: 0; }
-
-.portrait { display: grid; grid-template-columns: 1fr auto; align-items: center; gap: 4px 6px; width: min(26rem, 100%); padding-left: 14px; }
-.portrait .send { grid-column: 1 / -1; display: flex; gap: 6px; margin-left: -8px; }
-.portrait .send button { flex: 1; height: auto; padding: 3px 6px; line-height: 1.15; white-space: normal; }
-.portrait h2 { margin: 0; font-size: 1rem; }
-.portrait p { margin: 0; }
-.portrait small { display: inline; font-weight: normal; color: #d9b894; }
 
 .heading { position: fixed; inset: 12px 12px auto; display: flex; justify-content: space-between; align-items: start; gap: 6px 8px; pointer-events: none; }
 .heading hgroup { flex: 1 0 12rem; max-width: 28rem; padding: 6px 14px 8px; }
@@ -84,44 +74,82 @@ main:has(.portrait) .toasts { --toasts-inset: auto 1rem 17rem auto; }
   .figures dl div:nth-child(n + 4) { display: none; }
 }
 
-/* Three toasts need a tall window. The newest comes first. */
-@media (max-height: 640px) {
-  .toast ~ .toast { display: none; }
-}
-
-/* A short window has no room for a refusal above a card, except at its top. */
-@media (max-height: 480px) {
-  .portrait { align-items: end; font-size: 13px; line-height: 1.2; }
-  main:has(.portrait) .toasts { --toasts-inset: 0.5rem auto auto 0.5rem; }
-}
-
-/* A card has to leave room for its animal in a short window. */
-@media (max-height: 480px) and (min-width: 500px) {
-  .portrait { grid-template-columns: 1fr 15rem auto; width: min(40rem, 100%); }
-  .portrait .send { grid-area: 1 / 2; margin: 0; }
-}
-
-/* If it's narrow too, all of the card's buttons go along the bottom, out of a refusal's way. */
-@media (max-height: 480px) and (width < 500px) {
-  .portrait > :first-child { grid-column: 1 / -1; }
-  .portrait .send { grid-area: 2 / 1; }
-}
-
-/* The smallest windows have no room for everything, so the card and a refusal come first. */
-@media (max-height: 374px), (max-width: 640px) and (max-height: 480px) {
-  .portrait { background: rgb(36 18 11); }
-  .toast { padding-block: 4px; font-size: 13px; line-height: 1.2; }
-}
-
-@media (max-width: 640px) and (max-height: 410px) {
-  main:has(.portrait) .figures { display: none; }
-}
-
-@media (max-width: 640px) and (max-height: 300px) {
-  main:has(.portrait) .heading { display: none; }
-}
-
 /* The narrowest phones have no room for the tools' icons. */
 @media (max-width: 360px) {
   .toolbar [aria-label="Tool"] svg { display: none; }
+}
+
+/* ## The watched animal's card, and refusals
+
+   The card is a .panel, and the rest of its style is here. A window gets just one of the card's
+   three shapes, and one level of crowding:
+
+     height       width under 500     500 to 640          over 640
+     over 640     tall, roomy         tall, roomy         tall, roomy
+     481 to 640   tall, one refusal   tall, one refusal   tall, one refusal
+     411 to 480   squat, tight        strip, tight        strip, one refusal
+     375 to 410   squat, no figures   strip, no figures   strip, one refusal
+     301 to 374   squat, no figures   strip, no figures   strip, tight
+     up to 300    squat, no news      strip, no news      strip, tight
+
+   The sums below are for the worst case, which is 320 wide with touch, where the tools take two
+   rows. page/windows.tests checks the table at the corners of each of its cells. */
+
+.portrait { display: grid; gap: 4px 6px; padding-left: 14px; }
+.portrait > div:first-child { grid-area: words; }
+.portrait > button { grid-area: close; }
+.portrait .send { grid-area: send; display: flex; gap: 6px; }
+.portrait .send button { flex: 1; height: auto; padding: 3px 6px; line-height: 1.15; white-space: normal; }
+.portrait h2 { margin: 0; font-size: 1rem; }
+.portrait p { margin: 0; }
+.portrait small { display: inline; font-weight: normal; color: #d9b894; }
+
+/* With no card, a refusal is just above the tools. */
+.toasts { --toasts-inset: auto 1rem 6rem auto; }
+
+/* ### The three shapes. Each also says where a refusal goes, so that it covers no button. */
+
+/* Tall. The tools and the card come to 238px, so a refusal at 17rem, or 272px, is above the card. */
+@media (height > 480px) {
+  .portrait { grid-template: "words close" "send send" / 1fr auto; align-items: center; width: min(26rem, 100%); }
+  .portrait .send { margin-left: -8px; }
+  main:has(.portrait) .toasts { --toasts-inset: auto 1rem 17rem auto; }
+}
+
+/* Strip. One row leaves room for the animal. A refusal only fits at the top of the window. */
+@media (height <= 480px) and (width >= 500px) {
+  .portrait { grid-template: "words send close" / 1fr 15rem auto; align-items: end; width: min(40rem, 100%); font-size: 13px; line-height: 1.2; }
+  main:has(.portrait) .toasts { --toasts-inset: 0.5rem auto auto 0.5rem; }
+}
+
+/* Squat. It's too narrow for one row, so the buttons go along the bottom, out of a refusal's way. */
+@media (height <= 480px) and (width < 500px) {
+  .portrait { grid-template: "words words" "send close" / 1fr auto; align-items: end; width: min(26rem, 100%); font-size: 13px; line-height: 1.2; }
+  .portrait .send { margin-left: -8px; }
+  main:has(.portrait) .toasts { --toasts-inset: 0.5rem auto auto 0.5rem; }
+}
+
+/* ### Crowding. Each level keeps all that the ones around it do, and a roomy window has none. */
+
+/* One refusal. Three could reach the card or leave the window. The newest comes first. */
+@media (height <= 640px) {
+  .toast ~ .toast { display: none; }
+
+  /* Tight. The panels may meet, so the card is opaque and a refusal is small. A wide window has
+     room for them down to 375, which is the height of a phone on its side (667 by 375). */
+  @media (height <= 374px), (width <= 640px) and (height <= 480px) {
+    .portrait { background: rgb(36 18 11); }
+    .toast { padding-block: 4px; font-size: 13px; line-height: 1.2; }
+
+    /* No figures. Up to 640 wide they're under the news, and end 149px down. The tools and a squat
+       card come to 229px, so 410 leaves two more lines for the news or the card to grow by. */
+    @media (width <= 640px) and (height <= 410px) {
+      main:has(.portrait) .figures { display: none; }
+
+      /* No news. It ends 47px down, so 300 leaves one more line. */
+      @media (height <= 300px) {
+        main:has(.portrait) .heading { display: none; }
+      }
+    }
+  }
 }

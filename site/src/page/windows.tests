@@ -61,6 +61,43 @@ fn refuse_three_clicks(tab: BrowserTab) -> Text {
   "A tuber needs some free soil, below the crust."
 }
 
+// The card's shapes and the levels of crowding, by the names that style.css gives them.
+type Shape = tall | strip | squat
+type Crowding = roomy | one_refusal | tight | no_figures | no_news
+
+fn shape_seen(tab: BrowserTab) -> Shape {
+  words = tab.bounding_box(css(".portrait > div:first-child"))
+  if tab.bounding_box(css(".send")).x > words.x + words.width { return :strip }
+  if tab.bounding_box("Stop watching").y > words.y + words.height { :squat } else { :tall }
+}
+
+// There have to be several refusals up. One of two lines is under 50 pixels high if it's small.
+fn crowding_seen(tab: BrowserTab) -> Crowding {
+  notices = tab.bounding_boxes(css(".toast"))
+  has_figures = tab.is_visible(css(".figures"))
+  match (notices.size > 1, notices[0].height > 50.0, has_figures, tab.is_visible(css(".news"))) {
+    (true, true, true, true) => :roomy
+    (false, true, true, true) => :one_refusal
+    (false, false, true, true) => :tight
+    (false, false, false, true) => :no_figures
+    (false, false, false, false) => :no_news
+    else => panic("each level keeps what the ones before it do")
+  }
+}
+
+table layout_for(width: Int, height: Int) -> (Shape, Crowding) {
+  _     | 641..     => (:tall, :roomy)
+  _     | 481..=640 => (:tall, :one_refusal)
+  641.. | 375..=480 => (:strip, :one_refusal)
+  641.. | _         => (:strip, :tight)
+  500.. | 411..=480 => (:strip, :tight)
+  500.. | 301..=410 => (:strip, :no_figures)
+  500.. | _         => (:strip, :no_news)
+  _     | 411..=480 => (:squat, :tight)
+  _     | 301..=410 => (:squat, :no_figures)
+  _     | _         => (:squat, :no_news)
+}
+
 // ## The panels
 
 test "a window of any size shows the date, the families, and who has come and gone" {
@@ -163,7 +200,7 @@ test "from 320 by 568 or 667 by 375 up, there's room for an animal between the p
   }
 }
 
-// ## Refusals
+// ## Refusals and the card
 
 test "in a window of any size, a click or a touch on either button says why a queen can't go" {
   set_time_limit(480s)
@@ -223,6 +260,19 @@ test "in any window from 320 by 256 up, the latest of a run of refusals can be r
     for height in window_heights {
       tab.resize(width, height)
       expect_readable(tab, refusal, width, height)
+    }
+  }
+}
+
+test "each window gets the card's shape and the crowding that the table in style.css gives it" {
+  set_time_limit(480s)
+  tab = open_undrawn()
+  _ = refuse_three_moves(tab)
+  wait(500ms)
+  for width in window_widths {
+    for height in window_heights {
+      tab.resize(width, height)
+      expect (shape_seen(tab), crowding_seen(tab)) == layout_for(width, height)
     }
   }
 }

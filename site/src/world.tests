@@ -171,6 +171,23 @@ test "taps can lead a digger to a tuber that it would have missed" {
   expect not is_buried(at, led) and is_buried(at, left_alone)
 }
 
+// A viewer who follows README.md may be a little late, and a little off.
+test "the tuber in README.md's example is found within 75 seconds if it's tapped, and else isn't" {
+  set_time_limit(120s)
+  var led = opening_at(each(40.0, 45.0, 50.0))
+  at = vec2(each(28, 31), each(21, 23))
+  expect led.bury(at)
+  var left_alone = copy led
+  for _ in 0..15 {
+    if is_buried(at, led) { led.tap(at) }
+    until = led.time() + 5.0
+    step_until(edit led, it => it.time() >= until)
+    step_until(edit left_alone, it => it.time() >= until)
+  }
+
+  expect not is_buried(at, led) and is_buried(at, left_alone)
+}
+
 test "a tuber can't be buried on top of one that has been found" {
   var world = World.new(1)
   wall = world.colony.families[0].center + vec2(0, 1.8)

@@ -5,7 +5,7 @@ import ../desert/land
 import ../rules/hex
 import ../world { World }
 import ./driving { click_at, click_pixel, open_undrawn, open_world, skip }
-import ./looking { color_at, is_ochre, is_petal, is_purple, is_sky, is_unlike }
+import ./looking { color_at, is_cream, is_ochre, is_petal, is_purple, is_sky, is_unlike }
 
 with test_tabs
 
@@ -147,6 +147,26 @@ test "a tap sends out a blue ring, which stands still while the world is paused"
   tab.click("Pause")
   skip(tab, 1s)
   expect List.filled_by(15, k => color_at(tab, at + vec2(2.2 + F32(k) * 0.1, 0))).any(is_sky)
+}
+
+// This is the example in README.md, step by step.
+test "taps on a tuber that's buried between two nests lead a digger to it in about a minute" {
+  set_time_limit(480s)
+  (tab, at) = (open_world(), land.center_of(hex.cell_at(29, 24)))
+  tab.press("p")
+  click_at(tab, at)
+  skip(tab, 600ms)
+  expect is_purple(color_at(tab, at))
+
+  for key in ["3", "p"] { tab.press(key) }
+  tab.set_frame_rate(30)
+  var seconds = 0
+  while not is_cream(color_at(tab, at)) {
+    expect seconds < 75
+    click_at(tab, at)
+    skip(tab, 5s)
+    seconds += 5
+  }
 }
 
 // ## Every tool

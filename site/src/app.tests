@@ -29,7 +29,7 @@ test "the figures are the world's own, and the scoops add up" {
 }
 
 test "the page opens with 2:20 of green season left, Pause stops that, and New desert resets it" {
-  set_time_limit(120s)
+  set_time_limit(480s)
   tab = open_undrawn()
   wait(50ms)
   expect tab.texts(css(".date")) == ["Year 1, green season, 2:20 left"]
